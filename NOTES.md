@@ -1,0 +1,30 @@
+# Notes
+
+## Open questions
+- **Is "one request open at a time" for each puzzle, or in all?** In all. Someone who is waiting on one puzzle has to withdraw that request to ask about another.
+- **What if a solver leaps ahead?** Ticking an insight doesn't tick the ones before it, and "earlier insights" means all of them, however far back. So the hints go back to fill the gap.
+- **Which hint comes first when several insights are within reach?** The weakest of them all, and in a tie, the one that's higher in the setter's list. The setter may instead pick the weakest unused hint of another insight that's within reach.
+- **Do the insights become public when the week is over?** No. The setter can publish an answer when they close the puzzle.
+
+## Rules that always hold
+Anyone with an account may set a puzzle. They're its *setter*, and everyone else is one of its *solvers*. Staff and admins look after accounts, and see no more of a puzzle than any other solver. A visitor sees only the sign-in form.
+
+Who sees what:
+- Only its setter sees a draft.
+- Only its setter sees a puzzle's insights, its unreleased hints, the ticks, and where everyone is stuck.
+- A solver sees their own requests and what was sent back, and nothing of anyone else's.
+
+Who does what:
+- Only its setter changes a puzzle or its insights, though staff may close it.
+- Nobody asks, or says that they've solved a puzzle, in someone else's name.
+- Nobody asks about their own puzzle, or about one that isn't open.
+- Only its setter ticks insights, releases hints and writes replies.
+
+Hints and requests:
+- Every insight has three hints, and none depends on itself, however indirectly.
+- A hint is never proposed or released for an insight that the solver already has.
+- A hint is never proposed or released for an insight whose earlier insights the solver lacks.
+- Nobody gets the same hint twice, or a stronger hint before that insight's weaker ones.
+- Nobody has more than one request open.
+- A request is answered only once, and what was sent never changes.
+- A puzzle that has been opened is never deleted, and never becomes a draft again.
