@@ -1,0 +1,16 @@
+// A puzzle, as it's saved.
+
+// A form shows the message that follows each `where`.
+pub type Title = Text
+  where not it.is_blank() and it.char_count() <= 80, "Enter a title of up to 80 characters."
+
+pub type Statement = Text
+  where not it.is_blank() and it.char_count() <= 5_000,
+    "Write the puzzle in up to 5,000 characters."
+
+pub data Wording { title: Title, statement: Statement }
+
+pub type Stage = draft | open | closed
+
+// `set_at` is when the puzzle was first opened, or for a draft, when it was begun.
+pub data Puzzle { setter_id: Text, wording: Wording, set_at: Moment, stage: Stage = :draft }

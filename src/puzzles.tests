@@ -1,0 +1,55 @@
+import test_tabs { css, open_tab }
+import server/scenarios { anonymous, kill, start }
+import ./account { join_by_form, joined, signed_in }
+import ./main { play }
+
+with scenarios
+
+pub const lockers = Wording { title: "Lockers", statement: "Which stay open?" }
+
+test "a colleague joins, writes a draft and rewords it" with test_tabs {
+  play(() => {
+    tab = open_tab("/")
+    join_by_form(tab, "ann")
+    tab.click("Set this week's puzzle")
+    tab.type("Title", " ")
+    tab.type("The puzzle", "Which stay open?")
+    tab.click("Save the draft")
+    expect tab.is_visible("Enter a title of up to 80 characters.")
+    tab.type("Title", "Lockers")
+    tab.click("Save the draft")
+
+    tab.click("Edit the wording")
+    tab.type("Title", "A hundred lockers")
+    tab.click("Save")
+    expect tab.texts(css("h1")) == ["A hundred lockers"] and tab.is_visible("Which stay open?")
+    open_tab("/").click("Sign out")
+    expect tab.is_visible("Sign in") and not tab.is_visible("Which stay open?")
+  })
+}
+
+test "nobody else sees or rewords a draft, not even an admin" {
+  play(() => {
+    id = joined("ann").send(Server.puzzles.create(lockers))
+    rewording = Server.puzzles.reword(id, Edit.of(lockers, Wording { ..lockers, title: "Mine" }))
+    for other in [joined("bo"), signed_in("admin")] {
+      expect other.send(Server.puzzles.list()).is_empty()
+      expect other.send(Server.puzzles.one(id)) fails e and e.kind is :not_found
+      expect other.send(rewording) fails e and e.kind is :not_found
+    }
+
+    expect anonymous().send(Server.puzzles.list()) fails e and e.kind is :signed_out
+  })
+}
+
+test "a draft is saved once, even if it's sent again after the server is killed" {
+  play(() => {
+    ann = joined("ann")
+    same_call = ann.with_header("idempotency-key", "k1")
+    id = same_call.send(Server.puzzles.create(lockers))
+    kill()
+    start([])
+    expect same_call.send(Server.puzzles.create(lockers)) == id
+    expect ann.send(Server.puzzles.list()).size == 1
+  })
+}
