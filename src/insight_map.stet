@@ -1,0 +1,121 @@
+// A puzzle's insights, and which depend on which.
+import calls
+import ../share/strength { Strength }
+
+// This is far more than a lunchtime puzzle needs, and keeps its diagram legible.
+const max_insights = 30
+
+pub type InsightTitle = Text
+  where not it.is_blank() and it.char_count() <= 80, "Name the insight in up to 80 characters."
+
+pub type HintText = Text
+  where not it.is_blank() and it.char_count() <= 500, "Write this hint in up to 500 characters."
+
+pub data Hints { nudge: HintText, clue: HintText, giveaway: HintText }
+
+pub fn Hints.text(self, strength: Strength) -> HintText {
+  match strength {
+    :nudge => @nudge
+    :clue => @clue
+    :giveaway => @giveaway
+  }
+}
+
+// `needs` has the ids of the insights that this one directly depends on.
+pub data Details { title: InsightTitle, needs: List<Int>, hints: Hints }
+pub data Insight { key id: Int, details: Details }
+
+// Whether the ids differ, and each insight comes after all that it needs. That leaves no room for
+// a circle, or for needing an insight that doesn't exist.
+pub fn is_in_order(insights: [Insight]) -> Bool {
+  claim result == every i in 0..insights.size {
+    (every j in 0..i { insights[j].id != insights[i].id })
+      and every need in insights[i].details.needs {
+        any j in 0..i { insights[j].id == need }
+      }
+  }
+
+  for i, insight in insights {
+    if lists(insights[..i], insight.id) or not can_follow(insight, insights[..i]) { return false }
+  }
+
+  true
+}
+
+fn lists(insights: [Insight], id: Int) -> Bool { insights.any(it => it.id == id) }
+
+fn can_follow(insight: Insight, earlier: [Insight]) -> Bool {
+  insight.details.needs.all(need => lists(earlier, need))
+}
+
+pub type InOrder = List<Insight> where is_in_order(it)
+
+// An id is never used again, so a tick for a removed insight can't count for a new one.
+pub type InsightMap { pub readonly insights: InOrder = [], last_id: Int = 0 }
+
+pub fn InsightMap.new() -> InsightMap { InsightMap {} }
+
+fn InsightMap.position(self, id: Int) -> Size {
+  @insights.find_where(it => it.id == id) else fail calls.invalid("That insight has been removed.")
+}
+
+pub fn InsightMap.get(self, id: Int) -> Insight { @insights[@position(id)] }
+
+// Returns the new insight's id.
+pub fn InsightMap.add(edit self, details: Details) -> Int {
+  if @insights.size >= max_insights {
+    fail calls.invalid("A puzzle can have up to {max_insights} insights.")
+  }
+
+  @check_needs(details.needs)
+  id = @last_id + 1
+  var longer: List<Insight> = copy @insights
+  longer.push(Insight { id, details })
+  @insights = put_in_order(longer)
+  @last_id = id
+  id
+}
+
+pub fn InsightMap.change(edit self, id: Int, details: Details) {
+  @check_needs(details.needs)
+  var changed: List<Insight> = copy @insights
+  changed[@position(id)].details = details
+  @insights = put_in_order(changed)
+}
+
+// Dropping it from the others' needs instead would bring their hints within reach too early.
+pub fn InsightMap.remove(edit self, id: Int) {
+  if @insights.first_where(it => it.details.needs.has(id)) is some(later) {
+    fail calls.invalid("“{later.details.title}” depends on this insight, so change that first.")
+  }
+
+  @insights = put_in_order(@insights.filter(it => it.id != id))
+}
+
+// Moves an insight to just above another, or to the end if `above` is none.
+pub fn InsightMap.move(edit self, id: Int, above: Int?) {
+  var moved = @insights.filter(it => it.id != id)
+  moved.insert(moved.find_where(it => it.id == above) else moved.size, @get(id))
+  @insights = InOrder.of(moved)
+    else fail calls.invalid("An insight has to stay below those that it depends on.")
+}
+
+fn InsightMap.check_needs(self, needs: [Int]) {
+  if not needs.all(need => lists(@insights, need)) {
+    fail calls.invalid("An insight that this depends on has been removed.")
+  }
+
+  if Set.of(needs).size < needs.size { fail calls.invalid("List each earlier insight only once.") }
+}
+
+// Keeps the setter's order, except that an insight waits until all that it needs have been placed.
+fn put_in_order(take unplaced: List<Insight>) -> InOrder {
+  var placed = List<Insight>()
+  while not unplaced.is_empty() {
+    next = unplaced.find_where(it => can_follow(it, placed))
+      else fail calls.invalid("That would go in a circle, so nobody could ever reach this insight.")
+    placed.push(unplaced.remove(next))
+  }
+
+  InOrder.of(placed) else panic("no two insights have the same id")
+}
