@@ -1,0 +1,121 @@
+// How far one solver has got, and which hints that makes it fair to propose.
+import ../share/strength { Strength }
+import ./insight_map { Insight, InsightMap }
+
+pub data Hint { insight_id: Int, strength: Strength }
+
+// `ticked` has the ids of the insights that they've shown, and `used` the hints that they've had.
+pub data Progress { ticked: List<Int> = [], used: List<Hint> = [] }
+
+pub fn Progress.set_tick(edit self, insight_id: Int, is_ticked: Bool) {
+  @ticked.retain(id => id != insight_id)
+  if is_ticked { @ticked.push(insight_id) }
+}
+
+// The insights that the solver has along with everything before them. Someone who has leapt ahead,
+// as by a lucky guess, has a tick that isn't grounded, and no hint builds on that.
+fn grounded(map: InsightMap, ticked: [Int]) -> List<Int> {
+  claim every id in result { ticked.has(id) }
+  claim every insight in map.insights {
+    result.has(insight.id)
+      == (ticked.has(insight.id) and every need in insight.details.needs { result.has(need) })
+  }
+
+  var found = List<Int>()
+  for insight in map.insights {
+    if ticked.has(insight.id) and insight.details.needs.all(need => found.has(need)) {
+      found.push(insight.id)
+    }
+  }
+
+  found
+}
+
+// Whether the solver lacks this insight, and has every one before it.
+pub fn Progress.can_reach(self, map: InsightMap, insight: Insight) -> Bool {
+  ground = grounded(map, @ticked)
+  not @ticked.has(insight.id) and insight.details.needs.all(need => ground.has(need))
+}
+
+fn Progress.weakest_unused(self, insight_id: Int) -> Hint? {
+  claim if result is some(hint) { hint.insight_id == insight_id and not @used.has(hint) }
+  claim every strength: Strength {
+    @used.has(Hint { insight_id, strength })
+      or (result is some(hint) and Int(hint.strength) <= Int(strength))
+  }
+
+  for strength in Strength.all {
+    hint = Hint { insight_id, strength }
+    if not @used.has(hint) { return hint }
+  }
+
+  none
+}
+
+// The weakest unused hint of each insight that's within reach, in the setter's order.
+pub fn Progress.fair_hints(self, map: InsightMap) -> List<Hint> {
+  // None is for an insight that they have, has been used, or skips a weaker one.
+  claim every hint in result { not @ticked.has(hint.insight_id) and not @used.has(hint) }
+  claim every hint in result {
+    every weaker: Strength {
+      if Int(weaker) < Int(hint.strength) { @used.has(Hint { ..hint, strength: weaker }) }
+    }
+  }
+
+  claim every hint in result {
+    any insight in map.insights { insight.id == hint.insight_id and @can_reach(map, insight) }
+  }
+
+  // None is left out.
+  claim every insight in map.insights {
+    if @can_reach(map, insight) and @weakest_unused(insight.id) is some(hint) { result.has(hint) }
+  }
+
+  map.insights.filter(it => @can_reach(map, it)).filter_map(it => @weakest_unused(it.id))
+}
+
+// The hint that the app proposes. In a tie, it's for the insight that's higher in the list.
+pub fn Progress.proposal(self, map: InsightMap) -> Hint? {
+  claim if result is some(hint) { @fair_hints(map).has(hint) }
+
+  // If any hint within reach is unused, then there's a proposal, and it's no stronger.
+  claim every insight in map.insights {
+    every strength: Strength {
+      if @can_reach(map, insight) and not @used.has(Hint { insight_id: insight.id, strength }) {
+        result is some(hint) and Int(hint.strength) <= Int(strength)
+      }
+    }
+  }
+
+  @fair_hints(map).min_by(hint => Int(hint.strength))
+}
+
+// ## No later step is given away
+
+// Whether each of these insights directly depends on the next.
+spec fn is_chain(map: InsightMap, ids: [Int]) -> Bool {
+  every i in 1..ids.size {
+    any insight in map.insights {
+      insight.id == ids[i - 1] and insight.details.needs.has(ids[i])
+    }
+  }
+}
+
+// Start at a fair hint's insight, and follow its dependencies back by any path, for any number of
+// steps. The solver has the insight where you stop.
+pub proof fn solver_has_every_earlier_insight(
+  map: InsightMap,
+  progress: Progress,
+  hint: Hint,
+  path: [Int],
+  steps: Int,
+) {
+  require progress.fair_hints(map).has(hint)
+  require is_chain(map, path) and 1 <= steps < path.size and path[0] == hint.insight_id
+  claim progress.ticked.has(path[steps])
+  claim grounded(map, progress.ticked).has(path[steps])
+
+  if steps > 1 {
+    solver_has_every_earlier_insight(map, progress, hint, path, steps - 1)
+  }
+}
