@@ -2,6 +2,8 @@
 // test the user themselves.
 import calls
 import server/backend { User }
+import server/private_rows { Private }
+import ./insight_map { InsightMap }
 import ./puzzle { Puzzle }
 import ./state { State }
 
@@ -33,4 +35,20 @@ pub fn own_puzzle(db: State, user: User, id: Str) -> Puzzle {
   }
 
   saved
+}
+
+// ## What only the setter sees
+
+pub fn insights(db: State, user: User, puzzle_id: Str) -> InsightMap {
+  _ = own_puzzle(db, user, puzzle_id)
+  if db.insights.get(puzzle_id) is some(stored) { read_own(user, stored) } else { InsightMap() }
+}
+
+// ## Looking inside a private row
+// main.stet claims that no query or mutation has any other way to.
+
+pub fn read_own<T: Copy + Owned>(user: User, stored: Private<T>) -> T {
+  claim succeeds == (stored.owner == user.id)
+
+  stored.read(private_rows.read_as(user.id)) else fail calls.not_found()
 }

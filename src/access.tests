@@ -1,9 +1,13 @@
 import server/access_test { Customer }
-import server/scenarios { anonymous }
+import server/scenarios { TestClient, anonymous }
 import server/two_worlds
 import ./account { joined, signed_in }
+import ./insight_map { details }
 import ./main { play }
 import ./people { invited }
+import ./puzzle { Wording }
+import ./puzzles
+import ./insights
 
 // This fails if a user can see or change what's another's, or use what's only for staff. It finds
 // each export by itself. What the app is meant to share is listed here.
@@ -43,6 +47,7 @@ fn set_up_users(name: Str) -> Customer {
   expect signed_out.post("/_calls/sign_out", "").status() == 204
   ((clerk, _), (leaver, leaver_id)) =
     (invited("clerk-{name}", :staff), invited("left-{name}", :staff))
+  use_every_feature(user, name)
   Customer {
     people: [user],
     staff: [copy admin, copy clerk],  // They may see every user's data.
@@ -50,4 +55,12 @@ fn set_up_users(name: Str) -> Customer {
     refused: [(signed_out, "/_calls/account/my_name"), (clerk, only_for_admins)],
     leavers: [(leaver, admin.new_call(Server.people.set_disabled(leaver_id, true)))],
   }
+}
+
+// A leak is recognized by the user's name, so that goes in each text that should stay private.
+fn use_every_feature(setter: TestClient, name: Str) {
+  draft = setter.send(Server.puzzles.create(Wording { title: name, statement: "{name}'s draft" }))
+  setter.send(Server.insights.add(draft, details("{name}'s first")))
+  setter.send(Server.insights.add(draft, details("{name}'s second")))
+  setter.send(Server.insights.move(draft, 2, 1))
 }

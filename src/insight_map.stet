@@ -1,5 +1,6 @@
 // A puzzle's insights, and which depend on which.
 import calls
+import server/store
 import ../share/strength { Strength }
 
 // This is far more than a lunchtime puzzle needs, and keeps its diagram legible.
@@ -52,6 +53,8 @@ pub type InOrder = List<Insight> where is_in_order(it)
 
 // An id is never used again, so a tick for a removed insight can't count for a new one.
 pub type InsightMap { pub readonly insights: InOrder = [], last_id: Int = 0 }
+
+pub InsightMap is store.Row
 
 pub fn InsightMap.new() -> InsightMap { InsightMap {} }
 

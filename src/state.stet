@@ -1,8 +1,10 @@
 // What the server saves, and the rules that it follows. Rows are held in memory, and each change is
 // synced to a log on disk before the reply is sent.
 import server/members
+import server/private_rows { Private }
 import server/saved_state
 import server/store
+import ./insight_map { InsightMap }
 import ./puzzle { Puzzle }
 import ./roles { Role }
 
@@ -15,6 +17,9 @@ pub type State {
   // By user id. Show these to others, and not email addresses.
   pub names: store.Table<Text, UserName> = store.Table(),
   pub puzzles: store.Table<Text, Puzzle> = store.Table(),  // by id
+
+  // By puzzle. These belong to its setter.
+  pub insights: store.Table<Text, Private<InsightMap>> = store.Table(),
 }
 
 pub State is store.Tables
@@ -41,7 +46,7 @@ pub State is saved_state.Stored {
   // nothing is saved. Each `proved require` has the prover show that no mutation breaks its rule.
   fn rules(before: State, after: State, edit tx: saved_state.Tx) {
     // A new table won't compile until it's listed here. Give it a rule, or write `name: _`.
-    State { names, puzzles } = after
+    State { names, puzzles, insights } = after
 
     only_own_name = names.all_changes(before.names, (member_id, _, _) => member_id == tx.user_id)
     tx.guard_rule(
@@ -53,5 +58,17 @@ pub State is saved_state.Stored {
       and puzzles.all_new_values(before.puzzles, it => it.setter_id, id => id == tx.user_id)
     kept_own_puzzles = tx.keeps_rule("only its setter changes a puzzle", only_own_puzzles)
     proved require kept_own_puzzles
+
+    only_own_insights = insights.all_changes(before.insights, (id, _, row) => {
+      before.is_setter(tx.user_id, id) and (row is none or row?.owner == tx.user_id)
+    })
+
+    kept_own_insights =
+      tx.keeps_rule("only its setter changes a puzzle's insights", only_own_insights)
+    proved require kept_own_insights
   }
+}
+
+fn State.is_setter(self, user_id: Str, puzzle_id: Str) -> Bool {
+  @puzzles.get(puzzle_id) is some(saved) and saved.setter_id == user_id
 }

@@ -1,5 +1,6 @@
 // These tests break each rule in `State.rules` on purpose. The mutations never do, so nothing else
 // would notice if a rule were weakened or removed.
+import ./insight_map { diamond }
 import ./puzzle { Stage, Wording }
 
 fn puzzle_by(setter_id: Str, stage: Stage) -> Puzzle {
@@ -35,4 +36,11 @@ test "only its setter changes a puzzle" {
   expect broken_rule("bo", db => db.puzzles.put("new", puzzle_by("ann", :draft))).contains(rule)
   expect broken_rule("bo", db => db.puzzles.put("open", puzzle_by("bo", :open))).contains(rule)
   expect broken_rule("bo", :admin, db => db.puzzles.remove("draft")).contains(rule)
+}
+
+test "only its setter changes a puzzle's insights, and can't hand them to a solver" {
+  rule = "only its setter changes a puzzle's insights"
+  expect broken_rule("ann", db => db.insights.put("draft", Private("ann", diamond()))) == ""
+  expect broken_rule(each("ann", "bo"), db => db.insights.put("draft", Private("bo", diamond())))
+    .contains(rule)
 }
