@@ -1,3 +1,4 @@
+import test_tabs { css, role }
 import server/scenarios { TestClient }
 import ./account { joined }
 import ./insight_map { details, diamond }
@@ -32,5 +33,64 @@ test "a screen that's out of date can't overwrite or remove an insight" {
     expect ann.send(late_change) fails e and e.code == "changed_elsewhere"
     expect ann.send(Server.insights.remove(id, Seen.of(seen))) fails e
       and e.code == "changed_elsewhere"
+  })
+}
+
+// ## Through the page
+
+test "a setter adds an insight that depends on two others" with test_tabs {
+  play(() => {
+    ann = joined("ann")
+    id = draft_diamond(ann)
+    tab = ann.open_tab("/desk/{id}")
+    tab.click("Add an insight")
+    for earlier in ["D", "A"] {
+      tab.type("Depends on", earlier)
+      tab.click(role(:option, earlier))
+    }
+
+    tab.type("What they have to realize", "E")
+    tab.type("Nudge", "E nudge")
+    tab.type("Clue", " ")
+    tab.type("Giveaway", "E giveaway")
+    tab.click("Save")
+    expect tab.is_visible("Write this hint in up to 500 characters.")
+    tab.type("Clue", "E clue")
+    tab.click("Save")
+
+    expect tab.texts(css(".needs"))
+      == ["A place to start", "After “A”", "After “A”", "After “B” and “C”", "After “A” and “D”"]
+    expect tab.texts(css("dt, dd"))[24..]
+      == ["Nudge", "E nudge", "Clue", "E clue", "Giveaway", "E giveaway"]
+  })
+}
+
+test "a setter is told why an insight can't be changed or removed" with test_tabs {
+  play(() => {
+    ann = joined("ann")
+    tab = ann.open_tab("/desk/{draft_diamond(ann)}")
+    tab.click("Edit A")
+    tab.type("Depends on", "D")
+    tab.click(role(:option, "D"))
+    tab.click("Save")
+    expect tab.has_text(css("dialog"), "That would go in a circle")
+    tab.click("Cancel")
+
+    tab.click("Remove C")
+    tab.click("Remove")
+    expect tab.is_visible("“D” depends on this insight, so change that first.")
+    tab.click("Remove D")
+    tab.click("Remove")
+    expect tab.texts(css(".insight h3")) == ["A", "B", "C"]
+  })
+}
+
+test "a setter moves an insight up the list" with test_tabs {
+  play(() => {
+    ann = joined("ann")
+    tab = ann.open_tab("/desk/{draft_diamond(ann)}")
+    tab.focus("Move C")
+    for key in ["space", "up", "space"] { tab.press(key) }
+    expect tab.texts(css(".insight h3")) == ["A", "C", "B", "D"]
   })
 }

@@ -19,6 +19,7 @@ test "a colleague joins, writes a draft and rewords it" with test_tabs {
     tab.type("Title", "Lockers")
     tab.click("Save the draft")
 
+    tab.click("Read the puzzle")
     tab.click("Edit the wording")
     tab.type("Title", "A hundred lockers")
     tab.click("Save")

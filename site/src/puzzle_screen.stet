@@ -10,6 +10,7 @@ view PuzzleScreen(id: Text) at "/puzzles/{id}" in Shell {
   <PuzzleHeader shown={@shown}>
     if @shown.is_mine {
       <a class="button ghost" href="/puzzles/{id}/edit">"Edit the wording"</a>
+      <a class="button" href="/desk/{id}">"Go to your desk"</a>
     }
   </PuzzleHeader>
   <p class="statement written">{@shown.wording.statement}</p>

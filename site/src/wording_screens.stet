@@ -19,7 +19,7 @@ view NewPuzzle() at "/new" in Shell {
     key={1}
     on.submit={
       id = await Server.puzzles.create(form)
-      router.push("/puzzles/{id}")
+      router.push("/desk/{id}")
     }
   >
     <WordingFields wording={edit @draft}/>

@@ -1,0 +1,17 @@
+// The setter's side of a puzzle.
+import ../../src/insights
+import ../../src/puzzles
+import ./insight_list { InsightList }
+import ./layout { Shell }
+import ./puzzle_parts { PuzzleHeader }
+
+view DeskScreen(id: Text) at "/desk/{id}" in Shell {
+  live shown = await Server.puzzles.one(id)
+  live listed = await Server.insights.list(id)
+
+  <title>{@shown.wording.title}</title>
+  <PuzzleHeader shown={@shown}>
+    <a class="button ghost" href="/puzzles/{id}">"Read the puzzle"</a>
+  </PuzzleHeader>
+  <InsightList puzzle_id={id} listed={@listed}/>
+}

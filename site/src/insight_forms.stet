@@ -1,0 +1,94 @@
+// The dialogs that add an insight and edit one.
+import editing { Draft }
+import text_search
+import widgets/combobox
+import widgets/dialog
+import ../../share/strength { Strength }
+import ../../src/insight_map { Details, Insight }
+import ../../src/insights
+import ./layout { Field }
+import ./strength_badge { StrengthBadge }
+
+pub view NewInsight(puzzle_id: Str, listed: [Insight], on.close) {
+  var draft = Draft<Details>.blank()
+
+  <dialog.AlertDialog class="insight-dialog" aria-label="A new insight" on.close={on.close()}>
+    <form
+      edits={edit @draft}
+      key={puzzle_id}
+      on.submit={
+        await Server.insights.add(puzzle_id, form)
+        on.close()
+      }
+    >
+      <h2>"A new insight"</h2>
+      <InsightFields details={edit @draft} others={listed} on.cancel={on.close()}/>
+    </form>
+  </dialog.AlertDialog>
+}
+
+pub view EditInsight(puzzle_id: Str, insight: Insight, listed: [Insight], on.close) {
+  var draft = Draft.of(insight.details)
+  live others = listed.filter(it => it.id != insight.id)
+
+  <dialog.AlertDialog class="insight-dialog" aria-label="Edit the insight" on.close={on.close()}>
+    <form
+      edits={edit @draft}
+      key={insight.id}
+      on.submit={
+        await Server.insights.change(puzzle_id, insight.id, form)
+        on.close()
+      }
+    >
+      <h2>"Edit the insight"</h2>
+      <InsightFields details={edit @draft} others={@others} on.cancel={on.close()}/>
+    </form>
+  </dialog.AlertDialog>
+}
+
+view InsightFields(edit details: Draft<Details>, others: [Insight], on.cancel) {
+  <Field label="What they have to realize" value={edit @details.title} required autocomplete="off"/>
+  if not others.is_empty() {
+    <NeedsField
+      needs={@details.needs.value() else []}
+      others={others}
+      on.change={@details.needs.set(value)}
+    />
+  }
+  <HintField strength={:nudge} value={edit @details.hints.nudge}/>
+  <HintField strength={:clue} value={edit @details.hints.clue}/>
+  <HintField strength={:giveaway} value={edit @details.hints.giveaway}/>
+  <footer>
+    <button type="button" on.click={on.cancel()}>"Cancel"</button>
+    <button class="primary">"Save"</button>
+  </footer>
+}
+
+view NeedsField(needs: [Int], others: [Insight], on.change: List<Int>) {
+  var search = ""
+
+  <div class="stack needs-field">
+    <label for="needs">"Depends on"</label>
+    <combobox.MultiSelect
+      id="needs"
+      placeholder="Choose any earlier insights"
+      chosen={others.filter(it => needs.has(it.id)).map(as_option)}
+      options={others.filter(it => text_search.contains(it.details.title, @search)).map(as_option)}
+      on.search={@search = value}
+      on.change={on.change(value.filter_map(option => option.value.to_int()))}
+    />
+  </div>
+}
+
+fn as_option(insight: Insight) -> combobox.Option {
+  combobox.Option { value: "{insight.id}", label: insight.details.title }
+}
+
+view HintField(strength: Strength, ...textarea) {
+  <div>
+    <label>
+      <span class="row"><StrengthBadge strength={strength}/><small>{strength.advice}</small></span>
+      <textarea aria-label={strength.label} required ...></textarea>
+    </label>
+  </div>
+}

@@ -1,0 +1,108 @@
+// The setter's list of insights, with their hints.
+import calls
+import icons { Icon }
+import locale
+import extra/sortable { Sortable }
+import widgets/dialog
+import ../../share/strength { Strength }
+import ../../src/insight_map { Insight }
+import ../../src/insights
+import ./insight_forms { EditInsight, NewInsight }
+import ./strength_badge { StrengthBadge }
+
+pub view InsightList(puzzle_id: Str, listed: [Insight]) {
+  var is_adding = false
+  var editing_id: Int? = none
+
+  <div class="stack">
+    if listed.is_empty() {
+      <p class="empty">
+        "What does someone have to realize to solve this? List each “aha”, beginning with the earliest. Only you will see them."
+      </p>
+    } else {
+      <p class="muted">
+        "Only you can see these. Of two equally gentle hints, the higher goes first."
+      </p>
+      <Sortable
+        class="insights"
+        items={listed}
+        id={insight => insight.id}
+        name={insight => insight.details.title}
+        label="Insights"
+        by_handle_only
+        on.move={await Server.insights.move(puzzle_id, value.id, value.before)}
+      >
+        view row(insight) {
+          <InsightRow
+            puzzle_id={puzzle_id}
+            insight={insight}
+            listed={listed}
+            on.edit={@editing_id = insight.id}
+          />
+        }
+      </Sortable>
+    }
+    <div>
+      <button class.primary={listed.is_empty()} on.click={@is_adding = true}>
+        <Icon name={icons.plus}/>"Add an insight"
+      </button>
+    </div>
+  </div>
+  if @is_adding {
+    <NewInsight puzzle_id={puzzle_id} listed={listed} on.close={@is_adding = false}/>
+  }
+  for insight in listed if insight.id == @editing_id {
+    <EditInsight
+      puzzle_id={puzzle_id}
+      insight={insight}
+      listed={listed}
+      on.close={@editing_id = none}
+    />
+  }
+}
+
+view InsightRow(puzzle_id: Str, insight: Insight, listed: [Insight], on.edit) {
+  live decision = calls.deciding_on(insight)
+  live title = insight.details.title
+
+  fn remove() {
+    detail = "Any of its hints that you've released stay with their solvers."
+    if await dialog.confirm(
+      "Remove “{@title}”?",
+      detail: detail,
+      accept: "Remove",
+      is_destructive: true,
+    ) {
+      await Server.insights.remove(puzzle_id, @decision.seen)
+    }
+  }
+
+  <div class="insight">
+    <div>
+      <h3>{@title}</h3>
+      <p class="muted needs">{describe_needs(insight, listed)}</p>
+    </div>
+    <button class="ghost icon" aria-label="Edit {@title}" on.click={on.edit()}>
+      <Icon name={icons.pencil}/>
+    </button>
+    <button class="ghost icon" aria-label="Remove {@title}" on.click={await remove()}>
+      <Icon name={icons.trash_2}/>
+    </button>
+    <dl>
+      <HintRow strength={:nudge} text={insight.details.hints.nudge}/>
+      <HintRow strength={:clue} text={insight.details.hints.clue}/>
+      <HintRow strength={:giveaway} text={insight.details.hints.giveaway}/>
+    </dl>
+  </div>
+}
+
+view HintRow(strength: Strength, text: Str) {
+  <dt><StrengthBadge strength={strength}/></dt>
+  <dd class="written">{text}</dd>
+}
+
+fn describe_needs(insight: Insight, listed: [Insight]) -> Text {
+  earlier = listed.filter(it => insight.details.needs.has(it.id))
+  if earlier.is_empty() { return "A place to start" }
+  "After {locale.list(earlier.map(it => "“{it.details.title}”"))}"
+}
