@@ -5,6 +5,7 @@ import server/backend { User }
 import server/private_rows { Private }
 import ./insight_map { InsightMap }
 import ./puzzle { Puzzle }
+import ./roles { Role }
 import ./state { State }
 
 // ## Puzzles
@@ -35,6 +36,16 @@ pub fn own_puzzle(db: State, user: User, id: Str) -> Puzzle {
   }
 
   saved
+}
+
+// Staff may close a puzzle too, since its setter may have left.
+pub fn may_close(user: User, saved: Puzzle) -> Bool {
+  is_setter(user, saved) or user.role >= Role.staff.rank()
+}
+
+pub fn puzzle_to_close(db: State, user: User, id: Str, with_solution: Bool) -> Puzzle {
+  saved = visible_puzzle(db, user, id)
+  if may_close(user, saved) and not with_solution { saved } else { own_puzzle(db, user, id) }
 }
 
 // ## What only the setter sees

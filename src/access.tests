@@ -1,3 +1,4 @@
+import calls { Edit }
 import server/access_test { Customer }
 import server/scenarios { TestClient, anonymous }
 import server/two_worlds
@@ -16,6 +17,8 @@ test "each route keeps users apart" with scenarios {
   access_test.run(play, set_up_users, [
     :shared("/_calls/account/join"),
     :shared("/_calls/reset/*"),
+    :shared_reply("/_calls/puzzles/list"),  // Everyone sees a puzzle once it's been opened.
+    :grants_access("/_calls/stages/open"),
   ])
 }
 
@@ -30,6 +33,19 @@ test "only staff can tell what a member's email address is" with scenarios {
       outsiders: [bo, anonymous()],
       () => admin.post_call(Server.people.invite("Ann", "ann@example.com", :member)),
       () => admin.post_call(Server.people.invite("Ann", "amy@example.com", :member)),
+    )
+  })
+}
+
+test "nobody can tell that someone else has a draft" with scenarios {
+  set_time_limit(5m)
+  two_worlds.run(play, worlds => {
+    (ann, bo, admin) = (joined("ann"), joined("bo"), signed_in("admin"))
+    wording = Wording { title: "Secret", statement: "Next week's puzzle" }
+    _ = worlds.secretly(
+      owner: ann,
+      outsiders: [bo, admin],
+      () => ann.post_call(Server.puzzles.create(wording)),
     )
   })
 }
@@ -63,4 +79,7 @@ fn use_every_feature(setter: TestClient, name: Str) {
   setter.send(Server.insights.add(draft, details("{name}'s first")))
   setter.send(Server.insights.add(draft, details("{name}'s second")))
   setter.send(Server.insights.move(draft, 2, 1))
+  third = details("{name}'s third", [1, 2])
+  setter.send(Server.insights.add(draft, third))
+  _ = setter.send(Server.insights.change(draft, 3, Edit.of(third, third)))
 }

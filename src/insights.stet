@@ -40,5 +40,9 @@ export mutation remove(user: User, edit db: State, puzzle_id: Text, seen: Seen<I
   var map = access.insights(db, user, puzzle_id)
   seen.check_unchanged(map.get(seen.value.id))
   map.remove(seen.value.id)
+  if map.insights.is_empty() and access.own_puzzle(db, user, puzzle_id).stage != :draft {
+    fail calls.invalid("A puzzle that has been opened needs at least one insight.")
+  }
+
   db.insights.put(puzzle_id, Private(user.id, map))
 }

@@ -8,9 +8,16 @@ pub type Statement = Text
   where not it.is_blank() and it.char_count() <= 5_000,
     "Write the puzzle in up to 5,000 characters."
 
+pub type Solution = Text where it.char_count() <= 5_000, "Keep the answer to 5,000 characters."
+
 pub data Wording { title: Title, statement: Statement }
 
 pub type Stage = draft | open | closed
 
-// `set_at` is when the puzzle was first opened, or for a draft, when it was begun.
-pub data Puzzle { setter_id: Text, wording: Wording, set_at: Moment, stage: Stage = :draft }
+pub data Puzzle {
+  setter_id: Text,
+  wording: Wording,
+  set_at: Moment,  // when it was first opened, or for a draft, when it was begun
+  stage: Stage = :draft,
+  solution: Solution = "",  // Everyone can read this, so only a closed puzzle has one.
+} where stage == :closed or solution.is_empty()

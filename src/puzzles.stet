@@ -11,18 +11,22 @@ pub data ShownPuzzle {
   wording: Wording,
   stage: Stage,
   set_at: Moment,
+  solution: Text,
   setter: Text,
   is_mine: Bool,
+  may_close: Bool,
 }
 
-fn shown(db: State, user: User, id: Str, saved: Puzzle) -> ShownPuzzle {
+pub fn shown(db: State, user: User, id: Str, saved: Puzzle) -> ShownPuzzle {
   ShownPuzzle {
     id,
     wording: saved.wording,
     stage: saved.stage,
     set_at: saved.set_at,
+    solution: saved.solution,
     setter: account.name_of(db, saved.setter_id),
     is_mine: access.is_setter(user, saved),
+    may_close: saved.stage == :open and access.may_close(user, saved),
   }
 }
 

@@ -1,5 +1,7 @@
 // What the server saves, and the rules that it follows. Rows are held in memory, and each change is
 // synced to a log on disk before the reply is sent.
+part rules
+
 import server/members
 import server/private_rows { Private }
 import server/saved_state
@@ -54,10 +56,19 @@ pub State is saved_state.Stored {
       only_own_name or tx.role >= Role.staff.rank(),
     )
 
-    only_own_puzzles = puzzles.all_old_rows(before.puzzles, it => it.setter_id == tx.user_id)
-      and puzzles.all_new_values(before.puzzles, it => it.setter_id, id => id == tx.user_id)
-    kept_own_puzzles = tx.keeps_rule("only its setter changes a puzzle", only_own_puzzles)
+    only_own_puzzles = puzzles.all_changes(before.puzzles, (_, was, now) => {
+      is_own_puzzle(tx.user_id, was, now)
+        or (tx.role >= Role.staff.rank() and only_closes(was, now))
+    })
+
+    kept_own_puzzles =
+      tx.keeps_rule("only its setter changes a puzzle, though staff may close it", only_own_puzzles)
     proved require kept_own_puzzles
+
+    stays_public =
+      puzzles.all_changes(before.puzzles, (_, was, now) => is_public(now) or not is_public(was))
+    kept_public = tx.keeps_rule("a puzzle that has been opened stays on show", stays_public)
+    proved require kept_public
 
     only_own_insights = insights.all_changes(before.insights, (id, _, row) => {
       before.is_setter(tx.user_id, id) and (row is none or row?.owner == tx.user_id)
@@ -67,8 +78,4 @@ pub State is saved_state.Stored {
       tx.keeps_rule("only its setter changes a puzzle's insights", only_own_insights)
     proved require kept_own_insights
   }
-}
-
-fn State.is_setter(self, user_id: Str, puzzle_id: Str) -> Bool {
-  @puzzles.get(puzzle_id) is some(saved) and saved.setter_id == user_id
 }

@@ -38,6 +38,25 @@ test "only its setter changes a puzzle" {
   expect broken_rule("bo", :admin, db => db.puzzles.remove("draft")).contains(rule)
 }
 
+test "staff may close someone else's puzzle, and do no more than that" {
+  closed = puzzle_by("ann", :closed)
+  spoiled = Puzzle { ..closed, solution: "Ten" }
+  expect broken_rule("bo", :staff, db => db.puzzles.put("open", closed)) == ""
+  expect broken_rule("bo", db => db.puzzles.put("open", closed)).contains("only its setter")
+  expect broken_rule("bo", :staff, db => db.puzzles.put("open", spoiled))
+    .contains("only its setter")
+  expect broken_rule("bo", :staff, db => db.puzzles.put("draft", closed))
+    .contains("only its setter")
+}
+
+test "a puzzle that has been opened stays on show" {
+  id = each("open", "closed")
+  expect broken_rule("ann", db => db.puzzles.remove("draft")) == ""
+  expect broken_rule("ann", db => db.puzzles.remove(id)).contains("stays on show")
+  expect broken_rule("ann", db => db.puzzles.put(id, puzzle_by("ann", :draft)))
+    .contains("stays on show")
+}
+
 test "only its setter changes a puzzle's insights, and can't hand them to a solver" {
   rule = "only its setter changes a puzzle's insights"
   expect broken_rule("ann", db => db.insights.put("draft", Private("ann", diamond()))) == ""

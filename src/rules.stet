@@ -1,0 +1,17 @@
+// The tests that `State.rules` makes of each changed row. `was` is the row before the change, and
+// `now` is the row after it. One is none if the row was added or removed.
+part of state
+
+fn State.is_setter(self, user_id: Str, puzzle_id: Str) -> Bool {
+  @puzzles.get(puzzle_id) is some(saved) and saved.setter_id == user_id
+}
+
+fn is_own_puzzle(user_id: Str, was: Puzzle?, now: Puzzle?) -> Bool {
+  (was is none or was?.setter_id == user_id) and (now is none or now?.setter_id == user_id)
+}
+
+fn only_closes(was: Puzzle?, now: Puzzle?) -> Bool {
+  was is some(saved) and saved.stage == :open and now == Puzzle { ..saved, stage: :closed }
+}
+
+fn is_public(row: Puzzle?) -> Bool { row is some(saved) and saved.stage != :draft }
