@@ -10,7 +10,12 @@ h1, h2, h3 { overflow-wrap: anywhere }
 
 /* Text that someone typed keeps its line breaks. */
 .written { white-space: pre-wrap; overflow-wrap: anywhere }
-.statement { font-family: var(--font-heading); font-size: 1.2rem; line-height: 1.55 }
+.statement { max-width: 46rem; font-family: var(--font-heading); font-size: 1.2rem; line-height: 1.55 }
+.sheet-of-paper {
+  padding: clamp(1.25rem, 4vw, 2rem);
+  border-top: 4px solid var(--primary);
+  background: color-mix(in oklab, var(--warning-soft) 40%, var(--card));
+}
 .short-form { max-width: 30rem }
 .long-form { max-width: 44rem }
 

@@ -19,7 +19,12 @@ export mutation open(user: User, now: Now, edit db: State, seen: Seen<ShownPuzzl
   db.puzzles.put(id, Puzzle { ..saved, stage: :open, set_at, solution: "" })
 }
 
-export mutation close(user: User, edit db: State, seen: Seen<ShownPuzzle>, solution: Solution) {
+export mutation close(
+  user: User,
+  edit db: State,
+  seen: Seen<ShownPuzzle>,
+  solution: Solution = "",
+) {
   id = seen.value.id
   saved = access.puzzle_to_close(db, user, id, with_solution: not solution.is_empty())
   if saved.stage != :open { fail calls.invalid("This puzzle isn't open.") }

@@ -1,3 +1,4 @@
+import test_tabs { css }
 import server/scenarios { TestClient, wait }
 import ./account { joined, signed_in }
 import ./insight_map { details, diamond }
@@ -67,5 +68,39 @@ test "a draft can't be closed, and a screen that's out of date can't delete an o
     ann.send(Server.stages.open(draft))
     expect ann.send(Server.stages.delete_draft(draft)) fails e
       and e.message.contains("can't be deleted")
+  })
+}
+
+// ## Through the page
+
+test "a solver sees a puzzle when it opens, and its answer only if they ask" with test_tabs {
+  play(() => {
+    ann = joined("ann")
+    (desk, home) = (ann.open_tab("/desk/{draft_diamond(ann)}"), joined("bo").open_tab("/"))
+    expect not home.is_visible("Lockers")
+    desk.click("Open to solvers")
+    desk.click("Open it")
+    wait(5s)
+    expect home.is_visible("Which stay open?") and home.is_visible("Set by ann on Mar 1, 2027")
+
+    desk.click("Close the puzzle")
+    desk.type("The answer (optional)", "The ten squares")
+    desk.click("Close it")
+    wait(5s)
+    expect home.texts(css("tbody td")) == ["Lockers", "ann", "Mar 1, 2027"]
+    home.click("Lockers")
+    expect not home.is_visible("The ten squares") and not home.is_visible("Reopen")
+    home.click("Show the answer")
+    expect home.is_visible("The ten squares")
+  })
+}
+
+test "a setter deletes a draft" with test_tabs {
+  play(() => {
+    ann = joined("ann")
+    desk = ann.open_tab("/desk/{draft_diamond(ann)}")
+    desk.click("Delete the draft")
+    desk.click("Delete")
+    expect desk.address() == "/" and not desk.is_visible("Lockers")
   })
 }

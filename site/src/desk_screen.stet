@@ -4,6 +4,7 @@ import ../../src/puzzles
 import ./insight_list { InsightList }
 import ./layout { Shell }
 import ./puzzle_parts { PuzzleHeader }
+import ./stage_buttons { StageButtons }
 
 view DeskScreen(id: Text) at "/desk/{id}" in Shell {
   live shown = await Server.puzzles.one(id)
@@ -12,6 +13,7 @@ view DeskScreen(id: Text) at "/desk/{id}" in Shell {
   <title>{@shown.wording.title}</title>
   <PuzzleHeader shown={@shown}>
     <a class="button ghost" href="/puzzles/{id}">"Read the puzzle"</a>
+    <StageButtons shown={@shown}/>
   </PuzzleHeader>
   <InsightList puzzle_id={id} listed={@listed}/>
 }
