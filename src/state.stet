@@ -71,7 +71,8 @@ pub State is saved_state.Stored {
     proved require kept_public
 
     only_own_insights = insights.all_changes(before.insights, (id, _, row) => {
-      before.is_setter(tx.user_id, id) and (row is none or row?.owner == tx.user_id)
+      saved = row else return before.is_setter(tx.user_id, id)
+      after.is_setter(tx.user_id, id) and saved.owner == tx.user_id
     })
 
     kept_own_insights =

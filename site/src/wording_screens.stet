@@ -1,6 +1,7 @@
 // Where a setter writes a puzzle, and rewords it.
 import editing { Draft }
 import router
+import ../../src/example
 import ../../src/puzzle { Wording }
 import ../../src/puzzles
 import ./layout { Field, Shell }
@@ -23,7 +24,19 @@ view NewPuzzle() at "/new" in Shell {
     }
   >
     <WordingFields wording={edit @draft}/>
-    <footer><button class="primary">"Save the draft"</button></footer>
+    <footer>
+      <button
+        type="button"
+        class="ghost"
+        on.click={
+          id = await Server.example.load()
+          router.push("/desk/{id}")
+        }
+      >
+        "Start from a worked example"
+      </button>
+      <button class="primary">"Save the draft"</button>
+    </footer>
   </form>
 }
 
