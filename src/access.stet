@@ -5,6 +5,7 @@ import server/backend { User }
 import server/private_rows { Private }
 import ./insight_map { InsightMap }
 import ./puzzle { Puzzle }
+import ./request { Request }
 import ./roles { Role }
 import ./state { State }
 
@@ -38,6 +39,15 @@ pub fn own_puzzle(db: State, user: User, id: Str) -> Puzzle {
   saved
 }
 
+pub fn puzzle_to_solve(db: State, user: User, id: Str) -> Puzzle {
+  saved = visible_puzzle(db, user, id)
+  if is_setter(user, saved) {
+    fail calls.forbidden("You set this puzzle, so you can't be one of its solvers.")
+  }
+
+  saved
+}
+
 // Staff may close a puzzle too, since its setter may have left.
 pub fn may_close(user: User, saved: Puzzle) -> Bool {
   is_setter(user, saved) or user.role >= Role.staff.rank()
@@ -62,4 +72,20 @@ pub fn read_own<T: Copy + Owned>(user: User, stored: Private<T>) -> T {
   claim succeeds == (stored.owner == user.id)
 
   stored.read(private_rows.read_as(user.id)) else fail calls.not_found()
+}
+
+// A solver's open request. It's none if they have none, or if the user may not see it.
+pub fn open_request(db: State, user: User, solver_id: Str) -> Request? {
+  claim if result is some(request) {
+    solver_id == user.id or db.puzzles.row(request.puzzle_id)?.setter_id == user.id
+  }
+
+  stored = try db.requests.get(solver_id)
+  found = try stored.read(private_rows.read_as(solver_id))
+  if is_party_to(db, user, solver_id, found) { found } else { none }
+}
+
+fn is_party_to(db: State, user: User, solver_id: Str, request: Request) -> Bool {
+  solver_id == user.id
+    or (db.puzzles.get(request.puzzle_id) is some(saved) and is_setter(user, saved))
 }

@@ -7,8 +7,10 @@ import ./insight_map { details }
 import ./main { play }
 import ./people { invited }
 import ./puzzle { Wording }
+import ./stages { as_seen, open_diamond }
 import ./puzzles
 import ./insights
+import ./asking
 
 // This fails if a user can see or change what's another's, or use what's only for staff. It finds
 // each export by itself. What the app is meant to share is listed here.
@@ -17,7 +19,11 @@ test "each route keeps users apart" with scenarios {
   access_test.run(play, set_up_users, [
     :shared("/_calls/account/join"),
     :shared("/_calls/reset/*"),
-    :shared_reply("/_calls/puzzles/list"),  // Everyone sees a puzzle once it's been opened.
+
+    // Once a puzzle has been opened, everyone can read it and ask about it.
+    :shared_reply("/_calls/puzzles/list"),
+    :shared("/_calls/puzzles/one"),
+    :shared_input("/_calls/asking/*", "puzzle_id"),
     :grants_access("/_calls/stages/open"),
   ])
 }
@@ -63,9 +69,11 @@ fn set_up_users(name: Str) -> Customer {
   expect signed_out.post("/_calls/sign_out", "").status() == 204
   ((clerk, _), (leaver, leaver_id)) =
     (invited("clerk-{name}", :staff), invited("left-{name}", :staff))
-  use_every_feature(user, name)
+  solver = joined("solver-{name}")
+  write_draft(user, name)
+  use_hint_desk(user, solver, name)
   Customer {
-    people: [user],
+    people: [user, solver],
     staff: [copy admin, copy clerk],  // They may see every user's data.
     staff_only: ["/_calls/people/*"],
     refused: [(signed_out, "/_calls/account/my_name"), (clerk, only_for_admins)],
@@ -74,7 +82,7 @@ fn set_up_users(name: Str) -> Customer {
 }
 
 // A leak is recognized by the user's name, so that goes in each text that should stay private.
-fn use_every_feature(setter: TestClient, name: Str) {
+fn write_draft(setter: TestClient, name: Str) {
   draft = setter.send(Server.puzzles.create(Wording { title: name, statement: "{name}'s draft" }))
   setter.send(Server.insights.add(draft, details("{name}'s first")))
   setter.send(Server.insights.add(draft, details("{name}'s second")))
@@ -82,4 +90,10 @@ fn use_every_feature(setter: TestClient, name: Str) {
   third = details("{name}'s third", [1, 2])
   setter.send(Server.insights.add(draft, third))
   _ = setter.send(Server.insights.change(draft, 3, Edit.of(third, third)))
+}
+
+fn use_hint_desk(setter: TestClient, solver: TestClient, name: Str) {
+  setter.send(Server.stages.close(as_seen(setter, open_diamond(setter))))
+  id = open_diamond(setter)
+  solver.send(Server.asking.ask(id, "{name} is still stuck"))
 }

@@ -8,11 +8,15 @@ import server/saved_state
 import server/store
 import ./insight_map { InsightMap }
 import ./puzzle { Puzzle }
+import ./request { Request }
 import ./roles { Role }
 
 // A form shows the message that follows each `where`.
 pub type UserName = Text
   where not it.is_blank() and it.char_count() <= 100, "Enter a name of up to 100 characters."
+
+// A solver has one of these for each puzzle that they've asked about, or have said they've solved.
+pub data Attempt { is_solved: Bool = false }
 
 // Queries and mutations read these tables through access.stet.
 pub type State {
@@ -22,6 +26,10 @@ pub type State {
 
   // By puzzle. These belong to its setter.
   pub insights: store.Table<Text, Private<InsightMap>> = store.Table(),
+
+  // The open requests, which belong to their solvers. The key is the solver, so nobody has two.
+  pub requests: store.Table<Text, Private<Request>> = store.Table(),
+  pub attempts: store.Table<(Text, Text), Attempt> = store.Table(),  // by puzzle and solver
 }
 
 pub State is store.Tables
@@ -48,7 +56,7 @@ pub State is saved_state.Stored {
   // nothing is saved. Each `proved require` has the prover show that no mutation breaks its rule.
   fn rules(before: State, after: State, edit tx: saved_state.Tx) {
     // A new table won't compile until it's listed here. Give it a rule, or write `name: _`.
-    State { names, puzzles, insights } = after
+    State { names, puzzles, insights, requests, attempts } = after
 
     only_own_name = names.all_changes(before.names, (member_id, _, _) => member_id == tx.user_id)
     tx.guard_rule(
@@ -78,5 +86,26 @@ pub State is saved_state.Stored {
     kept_own_insights =
       tx.keeps_rule("only its setter changes a puzzle's insights", only_own_insights)
     proved require kept_own_insights
+
+    speaks_for_self = attempts.all_changes(before.attempts, (key, _, _) => key.1 == tx.user_id)
+      and requests.all_changes(before.requests, (solver_id, _, now) => {
+        solver_id == tx.user_id and (now is none or now?.owner == solver_id)
+      })
+
+    kept_own_requests = tx.keeps_rule("nobody speaks for another solver", speaks_for_self)
+    proved require kept_own_requests
+
+    asks_when_open = requests.all_changes(before.requests, (solver_id, was, now) => {
+      stored = now else return true
+      was is not none or before.takes_requests(solver_id, inside(stored).puzzle_id)
+    })
+
+    kept_open = tx.keeps_rule("a request is about someone else's open puzzle", asks_when_open)
+    proved require kept_open
+
+    one_at_a_time =
+      requests.all_changes(before.requests, (_, was, now) => not replaces_request(was, now))
+    kept_one = tx.keeps_rule("a second request doesn't replace an open one", one_at_a_time)
+    proved require kept_one
   }
 }

@@ -8,10 +8,15 @@ fn puzzle_by(setter_id: Str, stage: Stage) -> Puzzle {
   Puzzle { setter_id, wording, set_at: Moment.epoch(), stage }
 }
 
-// Ann has set a puzzle at each stage, whose id is that stage's name.
+fn request_about(puzzle_id: Str) -> Request {
+  Request { puzzle_id, description: "Help", asked_at: Moment.epoch() }
+}
+
+// Ann has set a puzzle at each stage, whose id is that stage's name. Bo has a request open.
 fn sample_state() -> State {
   var sample = State {}
   for stage in Stage.all { sample.puzzles.insert(stage.name, puzzle_by("ann", stage)) }
+  sample.requests.insert("bo", Private("bo", request_about("open")))
   sample
 }
 
@@ -62,4 +67,25 @@ test "only its setter changes a puzzle's insights, and can't hand them to a solv
   expect broken_rule("ann", db => db.insights.put("draft", Private("ann", diamond()))) == ""
   expect broken_rule(each("ann", "bo"), db => db.insights.put("draft", Private("bo", diamond())))
     .contains(rule)
+}
+
+test "nobody speaks for another solver" {
+  (rule, from_cy) = ("another solver", Private("cy", request_about("open")))
+  expect broken_rule("cy", db => db.requests.put("cy", from_cy)) == ""
+  expect broken_rule(each("ann", "bo"), db => db.requests.put("cy", from_cy)).contains(rule)
+  expect broken_rule("cy", db => db.requests.remove("bo")).contains(rule)
+  expect broken_rule("cy", db => db.attempts.put(("open", "bo"), Attempt {})).contains(rule)
+}
+
+test "a request is about someone else's open puzzle" {
+  (who, puzzle_id) = each(("ann", "open"), ("cy", "draft"), ("cy", "closed"), ("cy", "missing"))
+  asked = Private(who, request_about(puzzle_id))
+  expect broken_rule(who, db => db.requests.put(who, asked)).contains("open puzzle")
+}
+
+test "a second request doesn't replace an open one" {
+  reworded = Private("bo", Request { ..request_about("open"), description: "More" })
+  second = Private("bo", Request { ..request_about("open"), asked_at: Moment.epoch() + 1s })
+  expect broken_rule("bo", db => db.requests.put("bo", reworded)) == ""
+  expect broken_rule("bo", db => db.requests.put("bo", second)).contains("second request")
 }
