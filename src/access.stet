@@ -4,6 +4,7 @@ import calls
 import server/backend { User }
 import server/private_rows { Private }
 import ./insight_map { InsightMap }
+import ./progress { Progress }
 import ./puzzle { Puzzle }
 import ./request { Request }
 import ./roles { Role }
@@ -63,6 +64,23 @@ pub fn puzzle_to_close(db: State, user: User, id: Str, with_solution: Bool) -> P
 pub fn insights(db: State, user: User, puzzle_id: Str) -> InsightMap {
   _ = own_puzzle(db, user, puzzle_id)
   if db.insights.get(puzzle_id) is some(stored) { read_own(user, stored) } else { InsightMap() }
+}
+
+pub fn progress_of(db: State, user: User, puzzle_id: Str, solver_id: Str) -> Progress {
+  _ = own_puzzle(db, user, puzzle_id)
+  if not db.attempts.has((puzzle_id, solver_id)) {
+    fail calls.not_found("That person hasn't asked about this puzzle.")
+  }
+
+  stored = db.progress.get((puzzle_id, solver_id)) else return Progress {}
+  read_own(user, stored)
+}
+
+// ## What a solver and their setter both see
+
+pub fn request_about(db: State, user: User, puzzle_id: Str, solver_id: Str) -> Request? {
+  found = try open_request(db, user, solver_id)
+  if found.puzzle_id == puzzle_id { found } else { none }
 }
 
 // ## Looking inside a private row

@@ -43,17 +43,24 @@ test "only staff can tell what a member's email address is" with scenarios {
   })
 }
 
+// An outsider would sign in with the scene's own passwords, and be sent a random token.
+const signing_in = "POST /_calls/account/sign_in"
+
 test "nobody can tell that someone else has a draft" with scenarios {
   set_time_limit(5m)
-  two_worlds.run(play, worlds => {
-    (ann, bo, admin) = (joined("ann"), joined("bo"), signed_in("admin"))
-    wording = Wording { title: "Secret", statement: "Next week's puzzle" }
-    _ = worlds.secretly(
-      owner: ann,
-      outsiders: [bo, admin],
-      () => ann.post_call(Server.puzzles.create(wording)),
-    )
-  })
+  two_worlds.run(
+    play,
+    worlds => {
+      (ann, bo, admin) = (joined("ann"), joined("bo"), signed_in("admin"))
+      wording = Wording { title: "Secret", statement: "Next week's puzzle" }
+      _ = worlds.secretly(
+        owner: ann,
+        outsiders: [bo, admin],
+        () => ann.post_call(Server.puzzles.create(wording)),
+      )
+    },
+    except: [signing_in],
+  )
 }
 
 // List what a lower role may use after `except`, so that a route that's added later is refused too.

@@ -37,6 +37,13 @@ pub fn Progress.can_reach(self, map: InsightMap, insight: Insight) -> Bool {
   not @ticked.has(insight.id) and insight.details.needs.all(need => ground.has(need))
 }
 
+pub type Reach = found | within_reach | later
+
+pub fn Progress.reach(self, map: InsightMap, insight: Insight) -> Reach {
+  if @ticked.has(insight.id) { return :found }
+  if @can_reach(map, insight) { :within_reach } else { :later }
+}
+
 fn Progress.weakest_unused(self, insight_id: Int) -> Hint? {
   claim if result is some(hint) { hint.insight_id == insight_id and not @used.has(hint) }
   claim every strength: Strength {

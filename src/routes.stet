@@ -3,6 +3,7 @@ import server/backend
 import server/http
 import ./account
 import ./account_mail
+import ./answering
 import ./asking
 import ./example
 import ./insights
@@ -22,6 +23,7 @@ pub fn config() -> http.Config {
 // A file's add_routes serves its queries and mutations.
 pub fn add(edit router: backend.Router) {
   account.add_routes(edit router)
+  answering.add_routes(edit router)
   asking.add_routes(edit router)
   example.add_routes(edit router)
   insights.add_routes(edit router)

@@ -7,6 +7,7 @@ import server/private_rows { Private }
 import server/saved_state
 import server/store
 import ./insight_map { InsightMap }
+import ./progress { Progress }
 import ./puzzle { Puzzle }
 import ./request { Request }
 import ./roles { Role }
@@ -24,8 +25,10 @@ pub type State {
   pub names: store.Table<Text, UserName> = store.Table(),
   pub puzzles: store.Table<Text, Puzzle> = store.Table(),  // by id
 
-  // By puzzle. These belong to its setter.
+  // These belong to the puzzle's setter. The first is by puzzle, and the second by puzzle and
+  // solver.
   pub insights: store.Table<Text, Private<InsightMap>> = store.Table(),
+  pub progress: store.Table<(Text, Text), Private<Progress>> = store.Table(),
 
   // The open requests, which belong to their solvers. The key is the solver, so nobody has two.
   pub requests: store.Table<Text, Private<Request>> = store.Table(),
@@ -56,7 +59,7 @@ pub State is saved_state.Stored {
   // nothing is saved. Each `proved require` has the prover show that no mutation breaks its rule.
   fn rules(before: State, after: State, edit tx: saved_state.Tx) {
     // A new table won't compile until it's listed here. Give it a rule, or write `name: _`.
-    State { names, puzzles, insights, requests, attempts } = after
+    State { names, puzzles, insights, progress, requests, attempts } = after
 
     only_own_name = names.all_changes(before.names, (member_id, _, _) => member_id == tx.user_id)
     tx.guard_rule(
@@ -86,6 +89,13 @@ pub State is saved_state.Stored {
     kept_own_insights =
       tx.keeps_rule("only its setter changes a puzzle's insights", only_own_insights)
     proved require kept_own_insights
+
+    only_setter_ticks = progress.all_changes(before.progress, (key, _, now) => {
+      before.is_setter(tx.user_id, key.0) and now?.owner == tx.user_id
+    })
+
+    kept_ticks = tx.keeps_rule("only the setter ticks an insight", only_setter_ticks)
+    proved require kept_ticks
 
     speaks_for_self = attempts.all_changes(before.attempts, (key, _, _) => key.1 == tx.user_id)
       and requests.all_changes(before.requests, (solver_id, _, now) => {

@@ -89,3 +89,10 @@ test "a second request doesn't replace an open one" {
   expect broken_rule("bo", db => db.requests.put("bo", reworded)) == ""
   expect broken_rule("bo", db => db.requests.put("bo", second)).contains("second request")
 }
+
+test "only the setter ticks an insight" {
+  ticks = Progress { ticked: [1] }
+  expect broken_rule("ann", db => db.progress.put(("open", "bo"), Private("ann", ticks))) == ""
+  forged = Private(each("ann", "bo"), ticks)
+  expect broken_rule("bo", db => db.progress.put(("open", "bo"), forged)).contains("setter ticks")
+}
