@@ -6,7 +6,7 @@ import server/private_rows { Private }
 import ./insight_map { InsightMap }
 import ./progress { Progress }
 import ./puzzle { Puzzle }
-import ./request { Request }
+import ./request { Exchange, Request }
 import ./roles { Role }
 import ./state { State }
 
@@ -83,6 +83,11 @@ pub fn request_about(db: State, user: User, puzzle_id: Str, solver_id: Str) -> R
   if found.puzzle_id == puzzle_id { found } else { none }
 }
 
+pub fn history(db: State, user: User, puzzle_id: Str, solver_id: Str) -> List<Exchange> {
+  stored = db.exchanges.all().under((puzzle_id, solver_id)).values()
+  stored.filter_map(row => read_exchange(db, user, row))
+}
+
 // ## Looking inside a private row
 // main.stet claims that no query or mutation has any other way to.
 
@@ -101,6 +106,15 @@ pub fn open_request(db: State, user: User, solver_id: Str) -> Request? {
   stored = try db.requests.get(solver_id)
   found = try stored.read(private_rows.read_as(solver_id))
   if is_party_to(db, user, solver_id, found) { found } else { none }
+}
+
+pub fn read_exchange(db: State, user: User, stored: Private<Exchange>) -> Exchange? {
+  claim if result is some(exchange) {
+    stored.owner == user.id or db.puzzles.row(exchange.request.puzzle_id)?.setter_id == user.id
+  }
+
+  found = try stored.read(private_rows.read_as(stored.owner))
+  if is_party_to(db, user, stored.owner, found.request) { found } else { none }
 }
 
 fn is_party_to(db: State, user: User, solver_id: Str, request: Request) -> Bool {

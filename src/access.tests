@@ -1,4 +1,4 @@
-import calls { Edit }
+import calls { Edit, Seen }
 import server/access_test { Customer }
 import server/scenarios { TestClient, anonymous }
 import server/two_worlds
@@ -10,7 +10,8 @@ import ./puzzle { Wording }
 import ./stages { as_seen, open_diamond }
 import ./puzzles
 import ./insights
-import ./asking
+import ./answering { Pair }
+import ./asking { own_request }
 
 // This fails if a user can see or change what's another's, or use what's only for staff. It finds
 // each export by itself. What the app is meant to share is listed here.
@@ -76,9 +77,9 @@ fn set_up_users(name: Str) -> Customer {
   expect signed_out.post("/_calls/sign_out", "").status() == 204
   ((clerk, _), (leaver, leaver_id)) =
     (invited("clerk-{name}", :staff), invited("left-{name}", :staff))
-  solver = joined("solver-{name}")
+  (solver, solver_id) = invited("solver-{name}")
   write_draft(user, name)
-  use_hint_desk(user, solver, name)
+  use_hint_desk(Pair { setter: user, puzzle_id: open_diamond(user), solver, solver_id }, name)
   Customer {
     people: [user, solver],
     staff: [copy admin, copy clerk],  // They may see every user's data.
@@ -99,8 +100,21 @@ fn write_draft(setter: TestClient, name: Str) {
   _ = setter.send(Server.insights.change(draft, 3, Edit.of(third, third)))
 }
 
-fn use_hint_desk(setter: TestClient, solver: TestClient, name: Str) {
-  setter.send(Server.stages.close(as_seen(setter, open_diamond(setter))))
-  id = open_diamond(setter)
-  solver.send(Server.asking.ask(id, "{name} is still stuck"))
+fn use_hint_desk(pair: Pair, name: Str) {
+  user = pair.setter
+  pair.ask("{name} is stuck")
+  pair.tick([1])
+  pair.release()
+  pair.ask("{name} is stuck again")
+  pair.reply("{name} is getting warm")
+  pair.ask("{name} is still stuck")
+  user.send(Server.stages.close(as_seen(user, open_diamond(user))))
+
+  // The two then change places.
+  other_id = open_diamond(pair.solver)
+  user.send(Server.asking.ask(other_id, "{name} wonders"))
+  user.send(Server.asking.withdraw(Seen.of(own_request(user))))
+  user.send(Server.asking.ask(other_id, "{name} wonders"))
+  asked = own_request(user)
+  _ = user.send(Server.asking.reword(asked.asked_at, Edit.of(asked.description, "{name} sighs")))
 }

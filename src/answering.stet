@@ -1,13 +1,17 @@
 // The setter's dealings with one solver.
-import server/backend { User }
+import calls { Seen }
+import server/backend { Now, User }
 import server/private_rows { Private }
 import ../share/strength { Strength }
 import ./access
 import ./account
 import ./insight_map { InsightMap }
 import ./progress { Hint, Reach }
-import ./request { ShownRequest }
+import ./request { Exchange, Request, ShownExchange, ShownRequest }
 import ./state { State }
+
+pub type ReplyText = Text
+  where not it.is_blank() and it.char_count() <= 2_000, "Write a reply of up to 2,000 characters."
 
 // One insight, for one solver.
 pub data Step { key insight_id: Int, title: Text, reach: Reach, hints_used: Int }
@@ -18,6 +22,7 @@ pub data Offer { key insight_id: Int, title: Text, strength: Strength, text: Tex
 // `others` has the weakest unused hint of each other insight that's within reach.
 pub data SolverFile {
   name: Text,
+  history: List<ShownExchange>,
   waiting: ShownRequest?,
   steps: List<Step>,
   proposal: Offer?,
@@ -30,6 +35,7 @@ export query file(user: User, db: State, puzzle_id: Text, solver_id: Text) -> So
   proposal = so_far.proposal(map)
   SolverFile {
     name: account.name_of(db, solver_id),
+    history: access.history(db, user, puzzle_id, solver_id).map(it => it.shown()),
     waiting: access.request_about(db, user, puzzle_id, solver_id)?.shown(),
     steps: map.insights.map(insight => Step {
       insight_id: insight.id,
@@ -61,4 +67,55 @@ export mutation set_tick(
   insight = access.insights(db, user, puzzle_id).get(insight_id)
   so_far.set_tick(insight.id, is_ticked)
   db.progress.put((puzzle_id, solver_id), Private(user.id, so_far))
+}
+
+// The setter may release the proposal, or any of the others that `file` offers.
+export mutation release(
+  user: User,
+  now: Now,
+  edit db: State,
+  solver_id: Text,
+  seen: Seen<ShownRequest>,
+  chosen: Seen<Offer>,
+) {
+  request = request_to_answer(db, user, solver_id, seen)
+  map = access.insights(db, user, request.puzzle_id)
+  var so_far = access.progress_of(db, user, request.puzzle_id, solver_id)
+  hint = Hint { insight_id: chosen.value.insight_id, strength: chosen.value.strength }
+  if not so_far.fair_hints(map).has(hint) {
+    fail calls.invalid("That hint doesn't fit what's ticked now, so it wasn't sent.")
+  }
+
+  released = offer(map, hint)
+  chosen.check_unchanged(released)
+  so_far.used.push(hint)
+  db.progress.put((request.puzzle_id, solver_id), Private(user.id, so_far))
+  send_back(edit db, solver_id, Exchange { request, hint, text: released.text, answered_at: now })
+}
+
+export mutation reply(
+  user: User,
+  now: Now,
+  edit db: State,
+  solver_id: Text,
+  seen: Seen<ShownRequest>,
+  text: ReplyText,
+) {
+  request = request_to_answer(db, user, solver_id, seen)
+  send_back(edit db, solver_id, Exchange { request, hint: none, text, answered_at: now })
+}
+
+fn request_to_answer(db: State, user: User, solver_id: Str, seen: Seen<ShownRequest>) -> Request {
+  _ = access.own_puzzle(db, user, seen.value.puzzle_id)
+  request = access.request_about(db, user, seen.value.puzzle_id, solver_id)
+    else fail calls.invalid("That request has already been answered or withdrawn.")
+  seen.check_unchanged(request.shown(), "They've changed their request, so please read it again.")
+  request
+}
+
+fn send_back(edit db: State, solver_id: Str, exchange: Exchange) {
+  puzzle_id = exchange.request.puzzle_id
+  number = db.exchanges.count_under((puzzle_id, solver_id))
+  db.exchanges.insert((puzzle_id, solver_id, number), Private(solver_id, exchange))
+  db.requests.remove(solver_id)
 }

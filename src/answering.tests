@@ -1,8 +1,11 @@
+import calls { ExportCall }
 import server/scenarios { TestClient }
 import ./account { joined, signed_in }
 import ./asking
+import ./insight_map { diamond }
 import ./main { play }
 import ./people { invited }
+import ./progress { hint }
 import ./stages { open_diamond }
 import ./insights
 
@@ -32,6 +35,30 @@ pub fn Pair.tick(self, ids: [Int], is_ticked: Bool = true) {
   }
 }
 
+pub fn Pair.ask(self, description: Str = "Still stuck") {
+  @solver.send(Server.asking.ask(@puzzle_id, description))
+}
+
+pub fn Pair.seen(self) -> Seen<ShownRequest> {
+  Seen.of(@file().waiting else panic("nobody is waiting"))
+}
+
+// The call that the Release button would make now.
+pub fn Pair.releasing(self) -> ExportCall<()> {
+  proposal = @file().proposal else panic("nothing is proposed")
+  Server.answering.release(@solver_id, @seen(), Seen.of(proposal))
+}
+
+pub fn Pair.release(self) { @setter.send(@releasing()) }
+
+pub fn Pair.reply(self, text: Str) {
+  @setter.send(Server.answering.reply(@solver_id, @seen(), text))
+}
+
+pub fn Pair.received(self) -> List<Text> {
+  @solver.send(Server.asking.history(@puzzle_id)).map(it => it.text)
+}
+
 test "the proposal follows one solver's ticks, and nobody else's" {
   play(() => {
     bo = ann_and_bo()
@@ -54,6 +81,47 @@ test "only the setter sees the insights or a solver's file, or ticks anything" {
       expect other.send(Server.answering.file(puzzle_id, solver_id)) fails e
         and e.kind is :forbidden
       expect other.send(Server.answering.set_tick(1, puzzle_id, solver_id, true)) fails e
+        and e.kind is :forbidden
+    }
+  })
+}
+
+test "each request gets the weakest hint that's left, and a reply uses none up" {
+  play(() => {
+    bo = ann_and_bo()
+    bo.tick([1])
+    bo.reply("Keep going")
+    for _ in 0..6 {
+      bo.ask()
+      bo.release()
+    }
+
+    expect bo.received()
+      == ["Keep going", "B nudge", "C nudge", "B clue", "C clue", "B giveaway", "C giveaway"]
+    expect bo.file().proposal is none
+  })
+}
+
+test "a setter who calls the server directly can't release a hint that isn't offered" {
+  play(() => {
+    bo = ann_and_bo()
+    bo.tick([1])
+    for unfair in [hint(1, :nudge), hint(2, :clue), hint(4, :nudge)] {
+      releasing =
+        Server.answering.release(bo.solver_id, bo.seen(), Seen.of(offer(diamond(), unfair)))
+      expect bo.setter.send(releasing) fails e and e.message.contains("doesn't fit what's ticked")
+    }
+
+    expect bo.received().is_empty()
+  })
+}
+
+test "neither the solver nor an admin can answer a request" {
+  play(() => {
+    bo = ann_and_bo()
+    for other in [copy bo.solver, signed_in("admin")] {
+      expect other.send(bo.releasing()) fails e and e.kind is :forbidden
+      expect other.send(Server.answering.reply(bo.solver_id, bo.seen(), "Ten")) fails e
         and e.kind is :forbidden
     }
   })

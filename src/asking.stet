@@ -3,12 +3,17 @@ import calls { Edit, Seen }
 import server/backend { Now, User }
 import server/private_rows { Private }
 import ./access
-import ./request { Description, Request, ShownRequest }
+import ./request { Description, Request, ShownExchange, ShownRequest }
 import ./state { Attempt, State }
 
 // The user's one open request, whichever puzzle it's about.
 export query waiting(user: User, db: State) -> ShownRequest? {
   access.open_request(db, user, user.id)?.shown()
+}
+
+// The user's answered requests about a puzzle, from the first to the latest.
+export query history(user: User, db: State, puzzle_id: Text) -> List<ShownExchange> {
+  access.history(db, user, puzzle_id, user.id).map(it => it.shown())
 }
 
 export mutation ask(

@@ -21,6 +21,7 @@ import ./state { database }
 claim never uses private_rows.read_as except [
   access.read_own,
   access.open_request,
+  access.read_exchange,
   state.State.rules,
 ]
 

@@ -1,4 +1,6 @@
 // What passes between a solver and a setter, as it's saved and as it's shown.
+import ../share/strength { Strength }
+import ./progress { Hint }
 
 pub type Description = Text
   where not it.is_blank() and it.char_count() <= 2_000,
@@ -9,4 +11,24 @@ pub data ShownRequest { puzzle_id: Text, description: Description, asked_at: Mom
 
 pub fn Request.shown(self) -> ShownRequest {
   ShownRequest { puzzle_id: @puzzle_id, description: @description, asked_at: @asked_at }
+}
+
+// An answered request. `text` is a copy of the hint that was released, or else the setter's reply.
+pub data Exchange { request: Request, hint: Hint?, text: Text, answered_at: Moment }
+
+// This doesn't say which insight a hint was for, since that would show the shape of the puzzle.
+pub data ShownExchange {
+  request: ShownRequest,
+  strength: Strength?,
+  text: Text,
+  answered_at: Moment,
+}
+
+pub fn Exchange.shown(self) -> ShownExchange {
+  ShownExchange {
+    request: @request.shown(),
+    strength: @hint?.strength,
+    text: @text,
+    answered_at: @answered_at,
+  }
 }

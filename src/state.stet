@@ -7,9 +7,9 @@ import server/private_rows { Private }
 import server/saved_state
 import server/store
 import ./insight_map { InsightMap }
-import ./progress { Progress }
+import ./progress { Hint, Progress }
 import ./puzzle { Puzzle }
-import ./request { Request }
+import ./request { Exchange, Request }
 import ./roles { Role }
 
 // A form shows the message that follows each `where`.
@@ -32,6 +32,9 @@ pub type State {
 
   // The open requests, which belong to their solvers. The key is the solver, so nobody has two.
   pub requests: store.Table<Text, Private<Request>> = store.Table(),
+
+  // The answered ones, which do too. These are by puzzle, by solver, and then in order.
+  pub exchanges: store.Table<(Text, Text, Int), Private<Exchange>> = store.Table(),
   pub attempts: store.Table<(Text, Text), Attempt> = store.Table(),  // by puzzle and solver
 }
 
@@ -59,7 +62,7 @@ pub State is saved_state.Stored {
   // nothing is saved. Each `proved require` has the prover show that no mutation breaks its rule.
   fn rules(before: State, after: State, edit tx: saved_state.Tx) {
     // A new table won't compile until it's listed here. Give it a rule, or write `name: _`.
-    State { names, puzzles, insights, progress, requests, attempts } = after
+    State { names, puzzles, insights, progress, requests, exchanges, attempts } = after
 
     only_own_name = names.all_changes(before.names, (member_id, _, _) => member_id == tx.user_id)
     tx.guard_rule(
@@ -98,8 +101,8 @@ pub State is saved_state.Stored {
     proved require kept_ticks
 
     speaks_for_self = attempts.all_changes(before.attempts, (key, _, _) => key.1 == tx.user_id)
-      and requests.all_changes(before.requests, (solver_id, _, now) => {
-        solver_id == tx.user_id and (now is none or now?.owner == solver_id)
+      and requests.all_changes(before.requests, (solver_id, was, now) => {
+        before.may_change_request(tx.user_id, solver_id, was, now)
       })
 
     kept_own_requests = tx.keeps_rule("nobody speaks for another solver", speaks_for_self)
@@ -117,5 +120,31 @@ pub State is saved_state.Stored {
       requests.all_changes(before.requests, (_, was, now) => not replaces_request(was, now))
     kept_one = tx.keeps_rule("a second request doesn't replace an open one", one_at_a_time)
     proved require kept_one
+
+    answers_once = exchanges.all_changes(before.exchanges, (key, was, now) => {
+      was is none
+        and now is some(stored)
+        and answers_open_request(before, after, tx.user_id, key, stored)
+    })
+
+    kept_answers = tx.keeps_rule("the setter answers a request once, and for good", answers_once)
+    proved require kept_answers
+
+    only_fair_hints = exchanges.all_changes(before.exchanges, (key, _, now) => {
+      stored = now else return true
+      hint = inside(stored).hint else return true
+      before.is_fair(key.0, key.1, hint) and after.progress_of(key.0, key.1).used.has(hint)
+    })
+
+    kept_fair = tx.keeps_rule("a released hint is fair, and counts as used", only_fair_hints)
+    proved require kept_fair
+
+    stays_used = progress.all_changes(before.progress, (key, _, _) => {
+      used = after.progress_of(key.0, key.1).used
+      before.progress_of(key.0, key.1).used.all(hint => used.has(hint))
+    })
+
+    kept_used = tx.keeps_rule("a used hint stays used", stays_used)
+    proved require kept_used
   }
 }

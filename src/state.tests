@@ -1,6 +1,7 @@
 // These tests break each rule in `State.rules` on purpose. The mutations never do, so nothing else
 // would notice if a rule were weakened or removed.
 import ./insight_map { diamond }
+import ./progress { hint }
 import ./puzzle { Stage, Wording }
 
 fn puzzle_by(setter_id: Str, stage: Stage) -> Puzzle {
@@ -12,11 +13,21 @@ fn request_about(puzzle_id: Str) -> Request {
   Request { puzzle_id, description: "Help", asked_at: Moment.epoch() }
 }
 
-// Ann has set a puzzle at each stage, whose id is that stage's name. Bo has a request open.
+fn answered_with(sent: Hint?) -> Exchange {
+  Exchange { request: request_about("open"), hint: sent, text: "Look", answered_at: Moment.epoch() }
+}
+
+const bos_progress = Progress { ticked: [1], used: [hint(2, :nudge)] }
+
+// Ann has set a puzzle at each stage, whose id is that stage's name. The open one has the diamond's
+// insights. Bo has shown A, has had B's nudge, and has asked again.
 fn sample_state() -> State {
   var sample = State {}
   for stage in Stage.all { sample.puzzles.insert(stage.name, puzzle_by("ann", stage)) }
   sample.requests.insert("bo", Private("bo", request_about("open")))
+  sample.insights.insert("open", Private("ann", diamond()))
+  sample.progress.insert(("open", "bo"), Private("ann", bos_progress))
+  sample.exchanges.insert(("open", "bo", 0), Private("bo", answered_with(hint(2, :nudge))))
   sample
 }
 
@@ -91,8 +102,54 @@ test "a second request doesn't replace an open one" {
 }
 
 test "only the setter ticks an insight" {
-  ticks = Progress { ticked: [1] }
+  ticks = Progress { ..bos_progress, ticked: [1, 2] }
   expect broken_rule("ann", db => db.progress.put(("open", "bo"), Private("ann", ticks))) == ""
   forged = Private(each("ann", "bo"), ticks)
   expect broken_rule("bo", db => db.progress.put(("open", "bo"), forged)).contains("setter ticks")
+}
+
+// Answers Bo, without any of the mutations' checks.
+fn force_answer(edit db: State, sent: Hint?, number: Int = 1) {
+  var so_far = bos_progress
+  if sent is some(released) { so_far.used.push(released) }
+  db.progress.put(("open", "bo"), Private("ann", so_far))
+  db.exchanges.put(("open", "bo", number), Private("bo", answered_with(sent)))
+  db.requests.remove("bo")
+}
+
+test "the setter answers a request once, and for good" {
+  rule = "once, and for good"
+  expect broken_rule("ann", db => force_answer(edit db, none)) == ""
+  expect broken_rule("bo", db => force_answer(edit db, none)).contains(rule)
+  expect broken_rule("ann", db => force_answer(edit db, none, number: 0)).contains(rule)
+  expect broken_rule("ann", db => db.exchanges.remove(("open", "bo", 0))).contains(rule)
+
+  answered_twice = broken_rule("ann", db => {
+    for number in [1, 2] { force_answer(edit db, none, number) }
+  })
+
+  left_open = broken_rule("ann", db => {
+    db.exchanges.put(("open", "bo", 1), Private("bo", answered_with(none)))
+  })
+
+  expect answered_twice.contains(rule) and left_open.contains(rule)
+}
+
+test "a released hint is fair, and counts as used" {
+  expect broken_rule("ann", db => force_answer(edit db, hint(2, :clue))) == ""
+  unfair =
+    each(hint(1, :nudge), hint(2, :nudge), hint(2, :giveaway), hint(4, :nudge), hint(9, :nudge))
+  expect broken_rule("ann", db => force_answer(edit db, unfair)).contains("is fair")
+
+  not_counted = broken_rule("ann", db => {
+    force_answer(edit db, hint(2, :clue))
+    db.progress.put(("open", "bo"), Private("ann", bos_progress))
+  })
+
+  expect not_counted.contains("counts as used")
+}
+
+test "a used hint stays used" {
+  forgotten = Private("ann", Progress { ticked: [1] })
+  expect broken_rule("ann", db => db.progress.put(("open", "bo"), forgotten)).contains("stays used")
 }
