@@ -16,6 +16,10 @@ h1, h2, h3 { overflow-wrap: anywhere }
   border-top: 4px solid var(--primary);
   background: color-mix(in oklab, var(--warning-soft) 40%, var(--card));
 }
+.side-by-side {
+  display: grid; grid-template-columns: repeat(auto-fit, minmax(min(24rem, 100%), 1fr));
+  gap: 2rem 2.5rem; align-items: start;
+}
 .short-form { max-width: 30rem }
 .long-form { max-width: 44rem }
 

@@ -1,6 +1,8 @@
 import tasks
+import test_tabs { css }
 import server/scenarios { TestClient, wait }
 import ./account { joined }
+import ./answering { ann_and_bo, stuck }
 import ./main { play }
 import ./stages
 import ./stages { as_seen, open_diamond }
@@ -60,5 +62,55 @@ test "a screen that's out of date can't withdraw or reword a newer request" {
     expect bo.send(Server.asking.withdraw(Seen.of(first))) fails e and e.message == gone
     expect bo.send(Server.asking.reword(first.asked_at, Edit.of("Help", "More"))) fails e
       and e.message == gone
+  })
+}
+
+// ## Through the page
+
+const ask_field = "What have you worked out so far?"
+
+test "a solver sees their own questions and answers arrive, and nobody else's" with test_tabs {
+  play(() => {
+    bo = ann_and_bo()
+    stuck("cy", bo.setter, bo.puzzle_id).reply("Just for Cy")
+    tab = bo.solver.open_tab("/puzzles/{bo.puzzle_id}")
+    expect tab.is_visible("Waiting for ann") and not tab.is_visible(ask_field)
+    bo.release()
+    wait(5s)
+    tab.type(ask_field, "Is it nine?")
+    tab.click("Ask for a small hint")
+    tab.click("Add to it")
+    tab.type("Your request", "Is it nine, or ten?")
+    tab.click("Save")
+    bo.reply("One of those")
+    wait(5s)
+
+    expect tab.texts(css(".bubble .written"))
+      == ["bo is stuck", "A nudge", "Is it nine, or ten?", "One of those"]
+    expect tab.texts(css(".bubble .badge")) == ["Nudge"] and tab.value(ask_field) == ""
+  })
+}
+
+test "a solver who is waiting on another puzzle is led there, and can withdraw" with test_tabs {
+  play(() => {
+    bo = ann_and_bo()
+    tab = bo.solver.open_tab("/puzzles/{open_diamond(bo.setter)}")
+    expect not tab.is_visible(ask_field)
+    tab.click("another puzzle")
+    tab.click("Withdraw")
+    tab.back()
+    expect tab.is_visible(ask_field) and bo.file().waiting is none
+  })
+}
+
+test "a request is taken once, with no false refusal, whatever the network does" with test_tabs {
+  play(() => {
+    tab = joined("bo").open_tab("/puzzles/{open_diamond(joined("ann"))}")
+    tab.type(ask_field, "Nothing yet")
+    tab.set_network(each(:lost_request(1), :lost_reply(1), :repeat(5s)))
+    tab.click("Ask for a small hint")
+    wait(45s)
+    expect tab.texts(css(".bubble .written")) == ["Nothing yet"]
+    expect not tab.screen().contains("already have")
   })
 }

@@ -1,11 +1,15 @@
 // One puzzle, as its solvers see it.
-import ../../src/puzzles
+import ../../src/asking
+import ../../src/puzzles { ShownPuzzle }
 import ./layout { Shell }
 import ./puzzle_parts { PuzzleHeader }
+import ./solver_panel { SolverPanel }
 import ./stage_buttons { StageButtons }
 
 view PuzzleScreen(id: Text) at "/puzzles/{id}" in Shell {
   live shown = await Server.puzzles.one(id)
+  live history = await Server.asking.history(id)
+  live waiting = await Server.asking.waiting()
 
   <title>{@shown.wording.title}</title>
   <PuzzleHeader shown={@shown}>
@@ -16,12 +20,21 @@ view PuzzleScreen(id: Text) at "/puzzles/{id}" in Shell {
       <StageButtons shown={@shown}/>
     }
   </PuzzleHeader>
+  <div class="side-by-side">
+    <Statement shown={@shown}/>
+    if not @shown.is_mine {
+      <SolverPanel shown={@shown} history={@history} waiting={@waiting}/>
+    }
+  </div>
+}
+
+view Statement(shown: ShownPuzzle) {
   <div class="card stack sheet-of-paper">
-    <p class="statement written">{@shown.wording.statement}</p>
-    if not @shown.solution.is_blank() {
+    <p class="statement written">{shown.wording.statement}</p>
+    if not shown.solution.is_blank() {
       <details>
         <summary>"Show the answer"</summary>
-        <p class="written">{@shown.solution}</p>
+        <p class="written">{shown.solution}</p>
       </details>
     }
   </div>

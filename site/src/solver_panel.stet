@@ -1,0 +1,96 @@
+// Where a solver asks for hints, and reads the ones that they've had.
+import calls
+import editing { Draft }
+import ../../src/asking
+import ../../src/puzzles { ShownPuzzle }
+import ../../src/request { ShownExchange, ShownRequest }
+import ./conversation { History, Question }
+
+pub view SolverPanel(shown: ShownPuzzle, history: [ShownExchange], waiting: ShownRequest?) {
+  <div class="stack">
+    <hgroup>
+      <h2>"Your hints"</h2>
+      <p>"Only you and {shown.setter} can see these."</p>
+    </hgroup>
+    <div role="log" aria-label="Your hints" style.display="contents">
+      <History exchanges={history} solver="You" setter={shown.setter}/>
+    </div>
+    if waiting is some(asked) and asked.puzzle_id == shown.id {
+      <OpenRequest key={asked.asked_at.ms()} asked={asked} setter={shown.setter}/>
+    } else if shown.stage == :closed {
+      <p class="muted">"This puzzle has closed, so it takes no new requests."</p>
+    } else if waiting is some(elsewhere) {
+      <p class="alert">
+        <span>
+          "You can have one request open at a time, and yours is about "
+          <a href="/puzzles/{elsewhere.puzzle_id}">"another puzzle"</a>
+          "."
+        </span>
+      </p>
+    } else {
+      <AskForm puzzle_id={shown.id}/>
+    }
+  </div>
+}
+
+view AskForm(puzzle_id: Str) {
+  <form
+    class="card"
+    on.submit={
+      await Server.asking.ask(puzzle_id, form)
+      form.reset()
+    }
+  >
+    <div>
+      <label>
+        "What have you worked out so far?"
+        <textarea
+          name="description"
+          placeholder="The more you say, the gentler the hint can be. Dead ends count too."
+          required
+        ></textarea>
+      </label>
+    </div>
+    <button class="primary">"Ask for a small hint"</button>
+  </form>
+}
+
+view OpenRequest(asked: ShownRequest, setter: Str) {
+  live decision = calls.deciding_on(asked)
+  var is_editing = false
+
+  if @is_editing {
+    <RequestEditor asked={asked} on.close={@is_editing = false}/>
+  } else {
+    <Question asked={asked} solver="You"/>
+    <div class="row">
+      <span class="status warning">"Waiting for {setter}"</span>
+      <button class="small end" on.click={@is_editing = true}>"Add to it"</button>
+      <button class="small ghost" on.click={await Server.asking.withdraw(@decision.seen)}>
+        "Withdraw"
+      </button>
+    </div>
+  }
+}
+
+view RequestEditor(asked: ShownRequest, on.close) {
+  var draft = Draft.of(asked.description)
+
+  <form
+    class="card"
+    edits={edit @draft}
+    key={asked.asked_at.ms()}
+    on.submit={
+      await Server.asking.reword(asked.asked_at, form)
+      on.close()
+    }
+  >
+    <div>
+      <label>"Your request" <textarea value={edit @draft} required autofocus></textarea></label>
+    </div>
+    <div class="row">
+      <button class="primary">"Save"</button>
+      <button type="button" on.click={on.close()}>"Cancel"</button>
+    </div>
+  </form>
+}
