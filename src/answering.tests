@@ -1,5 +1,6 @@
-import calls { ExportCall }
-import server/scenarios { TestClient }
+import calls { Edit, ExportCall }
+import test_tabs { BrowserTab, css }
+import server/scenarios { TestClient, wait }
 import ./account { joined, signed_in }
 import ./asking
 import ./insight_map { diamond }
@@ -124,5 +125,69 @@ test "neither the solver nor an admin can answer a request" {
       expect other.send(Server.answering.reply(bo.solver_id, bo.seen(), "Ten")) fails e
         and e.kind is :forbidden
     }
+  })
+}
+
+// ## Through the page
+
+pub fn Pair.open_file(self) -> BrowserTab {
+  @setter.open_tab("/desk/{@puzzle_id}/solvers/{@solver_id}")
+}
+
+test "the setter ticks, sees the proposal change, and releases it" with test_tabs {
+  play(() => {
+    bo = ann_and_bo()
+    tab = bo.open_file()
+    expect tab.is_visible("bo is stuck") and tab.texts(css(".proposal .written")) == ["A nudge"]
+    tab.click("A")
+    tab.click("B")
+    expect tab.texts(css(".proposal .written")) == ["C nudge"] and tab.is_visible("toward “C”")
+    expect tab.texts(css(".step")).map(it => it.contains("Within reach"))
+      == [false, false, true, false]
+    tab.click("Release this hint")
+    expect tab.is_visible("Hint sent to bo.") and tab.address() == "/desk/{bo.puzzle_id}"
+
+    bo.ask()
+    again = bo.open_file()
+    expect again.is_checked("B") and again.texts(css(".proposal .written")) == ["C clue"]
+    expect again.texts(css(".step small")) == ["1 of 3 hints sent"]
+    expect again.texts(css(".exchange .written")) == ["bo is stuck", "C nudge"]
+  })
+}
+
+test "the setter picks the track that the solver is on" with test_tabs {
+  play(() => {
+    bo = ann_and_bo()
+    bo.tick([1])
+    tab = bo.open_file()
+    tab.click("Are they on another track? 1 more within reach")
+    tab.click("Release this instead: C")
+    expect bo.received() == ["C nudge"]
+  })
+}
+
+test "a solver who has every insight gets a reply" with test_tabs {
+  play(() => {
+    bo = ann_and_bo()
+    bo.tick([1, 2, 3, 4])
+    tab = bo.open_file()
+    expect tab.is_visible("bo has every insight, so there's nothing left to hint at.")
+    tab.type("Or write a reply", "That's it!")
+    tab.click("Send the reply")
+    expect bo.received() == ["That's it!"] and not bo.open_file().is_visible("Send the reply")
+  })
+}
+
+test "the setter is stopped once if the request changes while they read" with test_tabs {
+  play(() => {
+    bo = ann_and_bo()
+    (tab, asked) = (bo.open_file(), bo.seen().value)
+    _ = bo.solver.send(Server.asking.reword(asked.asked_at, Edit.of(asked.description, "Got A")))
+    wait(5s)
+    tab.click("Release this hint")
+    expect tab.is_visible("Got A") and bo.received().is_empty()
+    tab.click("A")
+    tab.click("Release this hint")
+    expect bo.received() == ["B nudge"]
   })
 }

@@ -9,6 +9,7 @@ import ./home_screen
 import ./people_screen
 import ./puzzle_screen
 import ./reset_screens
+import ./solver_file_screen
 import ./welcome { Welcome }
 import ./wording_screens
 

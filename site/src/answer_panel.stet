@@ -1,0 +1,62 @@
+// The ways to answer a request: the proposed hint, another that's within reach, or a reply.
+import calls
+import router
+import widgets/toasts
+import ../../src/answering { Offer, SolverFile }
+import ../../src/request { ShownRequest }
+import ./strength_badge { StrengthBadge }
+
+pub view AnswerPanel(solver_id: Str, asked: ShownRequest, file: SolverFile) {
+  live decision = calls.deciding_on(asked)
+
+  fn release(offer: Offer) {
+    // The offers are meant to change with each tick, so only the server checks this one.
+    await Server.answering.release(solver_id, @decision.seen, calls.Seen.of(offer))
+    back_to_desk("Hint sent to {file.name}.")
+  }
+
+  fn back_to_desk(message: Str) {
+    toasts.show(message, kind: :success)
+    router.push("/desk/{asked.puzzle_id}")
+  }
+
+  if file.proposal is some(offer) {
+    <div class="card stack sheet-of-paper proposal" aria-live="polite">
+      <OfferText offer={offer}/>
+      <div><button class="primary" on.click={await release(offer)}>"Release this hint"</button></div>
+    </div>
+  } else if file.steps.all(step => step.reach == :found) {
+    <p class="alert success">"{file.name} has every insight, so there's nothing left to hint at."</p>
+  } else {
+    <p class="alert warning">"{file.name} has had every hint that's within reach. Tick what they have now, or write a reply."</p>
+  }
+  if not file.others.is_empty() {
+    <details>
+      <summary>"Are they on another track? {file.others.size} more within reach"</summary>
+      <div class="stack">
+        for offer in file.others {
+          <div class="card stack">
+            <OfferText offer={offer}/>
+            <div>
+              <button aria-label="Release this instead: {offer.title}" on.click={await release(offer)}>"Release this instead"</button>
+            </div>
+          </div>
+        }
+      </div>
+    </details>
+  }
+  <form
+    on.submit={
+      await Server.answering.reply(solver_id, @decision.seen, form)
+      back_to_desk("Reply sent to {file.name}.")
+    }
+  >
+    <div><label>"Or write a reply" <textarea name="text" required></textarea></label></div>
+    <button>"Send the reply"</button>
+  </form>
+}
+
+view OfferText(offer: Offer) {
+  <p class="row muted"><StrengthBadge strength={offer.strength}/><span>"toward “{offer.title}”"</span></p>
+  <p class="statement written">{offer.text}</p>
+}

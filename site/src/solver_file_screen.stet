@@ -1,0 +1,65 @@
+// Where the setter reads one solver's request, ticks what it shows, and answers it.
+import icons { Icon }
+import ../../src/answering { Step }
+import ../../src/puzzles
+import ./answer_panel { AnswerPanel }
+import ./conversation { History, Question }
+import ./layout { Shell }
+
+view SolverFileScreen(id: Text, solver_id: Text) at "/desk/{id}/solvers/{solver_id}" in Shell {
+  live shown = await Server.puzzles.one(id)
+  live file = await Server.answering.file(id, solver_id)
+
+  <title>"{@file.name} · {@shown.wording.title}"</title>
+  <header>
+    <hgroup><h1>{@file.name}</h1><p>{@shown.wording.title}</p></hgroup>
+    <a class="button ghost" href="/desk/{id}"><Icon name={icons.arrow_left}/>"Back to your desk"</a>
+  </header>
+  <div class="side-by-side">
+    <div class="stack">
+      if @file.waiting is some(asked) {
+        <h2>"Tick what this shows"</h2>
+        <Question asked={asked} solver={@file.name}/>
+      } else {
+        <h2>"What they've shown"</h2>
+      }
+      <div class="steps" role="group" aria-label="Insights">
+        for step in @file.steps { <StepBox puzzle_id={id} solver_id={solver_id} step={step}/> }
+      </div>
+    </div>
+    <div class="stack">
+      <h2>"The gentlest hint"</h2>
+      if @file.waiting is some(asked) {
+        <AnswerPanel solver_id={solver_id} asked={asked} file={@file}/>
+      } else {
+        <p class="empty">"{@file.name} has no request open. You can send a hint when they ask."</p>
+      }
+    </div>
+  </div>
+  if not @file.history.is_empty() {
+    <section>
+      <h2>"So far"</h2>
+      <div class="stack long-form"><History exchanges={@file.history} solver={@file.name} setter="You"/></div>
+    </section>
+  }
+}
+
+view StepBox(puzzle_id: Str, solver_id: Str, step: Step) {
+  // The box shows the value that's being saved until the server replies.
+  live saving = Server.answering.set_tick.pending_for(step.insight_id)
+  live is_ticked = if @saving is some(call) and call.solver_id == solver_id { call.is_ticked } else { step.reach == :found }
+
+  <label class="step" class.ticked={@is_ticked}>
+    <input
+      type="checkbox"
+      aria-label={step.title}
+      checked={@is_ticked}
+      on.change={Server.answering.set_tick(step.insight_id, puzzle_id, solver_id, checked)}
+    />
+    <span class="title">
+      {step.title}
+      if step.hints_used > 0 { <small>"{step.hints_used} of 3 hints sent"</small> }
+    </span>
+    if step.reach == :within_reach { <span class="badge primary">"Within reach"</span> }
+  </label>
+}
