@@ -1,13 +1,14 @@
 import calls { Edit, ExportCall }
+import tasks
 import test_tabs { BrowserTab, css }
-import server/scenarios { TestClient, wait }
+import server/scenarios { TestClient, kill, start, wait }
 import ./account { joined, signed_in }
 import ./asking
-import ./insight_map { diamond }
+import ./insight_map { details, diamond }
 import ./main { play }
 import ./people { invited }
 import ./progress { hint }
-import ./stages { open_diamond }
+import ./stages { as_seen, open_diamond }
 import ./insights
 
 with scenarios
@@ -125,6 +126,94 @@ test "neither the solver nor an admin can answer a request" {
       expect other.send(Server.answering.reply(bo.solver_id, bo.seen(), "Ten")) fails e
         and e.kind is :forbidden
     }
+  })
+}
+
+// ## When things change meanwhile
+
+test "a hint isn't sent if its insight has been ticked, reworded or put out of reach" {
+  play(() => {
+    bo = ann_and_bo()
+    bo.tick([1])
+    releasing = bo.releasing()
+    if each(none, some(details("New B", [1])), some(details("B", [3]))) is some(changed) {
+      change = Edit.of(details("B", [1]), changed)
+      _ = bo.setter.send(Server.insights.change(bo.puzzle_id, 2, change))
+    } else {
+      bo.tick([2])
+    }
+
+    expect bo.setter.send(releasing) fails e and e.kind is :invalid
+    expect bo.received().is_empty() and bo.file().waiting is not none
+  })
+}
+
+test "a late second press doesn't answer the solver's next request" {
+  play(() => {
+    bo = ann_and_bo()
+    replying = Server.answering.reply(bo.solver_id, bo.seen(), "Keep going")
+    bo.setter.send(replying)
+    bo.ask("bo is stuck")
+    expect bo.setter.send(replying) fails e and e.message.contains("read it again")
+  })
+}
+
+test "when a release, a reply and a withdrawal race, exactly one wins" {
+  play(() => {
+    bo = ann_and_bo()
+    racers = [
+      (copy bo.setter, bo.releasing()),
+      (copy bo.setter, Server.answering.reply(bo.solver_id, bo.seen(), "Keep going")),
+      (copy bo.solver, Server.asking.withdraw(bo.seen())),
+    ]
+    replies = simulate(only: [], () => tasks.map_index(3, i => racers[i].0.post_call(racers[i].1)))
+    expect replies.map(it => it.status()).sorted() == [200, 400, 400]
+    outcomes = [("A nudge", 1), ("Keep going", 0), ("", 0)]
+    (text, hints_used) = outcomes[replies.find_where(it => it.status() == 200) else never]
+    expect bo.received().join("") == text and bo.file().steps[0].hints_used == hints_used
+  })
+}
+
+test "a hint is sent and used up once, even if the server crashes or its disk fails" {
+  play(() => {
+    bo = ann_and_bo()
+    (same_call, releasing) = (bo.setter.with_header("idempotency-key", "k1"), bo.releasing())
+    _ = simulate(() => same_call.post_call(releasing))
+    same_call.send(releasing)
+    expect bo.received() == ["A nudge"] and bo.file().proposal?.text == "A clue"
+  })
+}
+
+test "ticks, hints and an open request last through a restart" {
+  play(() => {
+    bo = ann_and_bo()
+    bo.tick([1])
+    bo.release()
+    bo.ask()
+    before = bo.file()
+    kill()
+    start([])
+    expect bo.file() == before
+  })
+}
+
+test "a released hint stays as it was sent, even if its insight is removed" {
+  play(() => {
+    bo = ann_and_bo()
+    bo.tick([1, 2, 3])
+    bo.release()
+    bo.setter.send(Server.insights.remove(bo.puzzle_id, Seen.of(diamond().get(4))))
+    expect bo.received() == ["D nudge"] and bo.file().steps.size == 3
+    expect bo.tick([4]) fails e and e.message == "That insight has been removed."
+  })
+}
+
+test "a request that was waiting when the puzzle closed can still be answered" {
+  play(() => {
+    bo = ann_and_bo()
+    bo.setter.send(Server.stages.close(as_seen(bo.setter, bo.puzzle_id)))
+    bo.release()
+    expect bo.received() == ["A nudge"]
   })
 }
 
