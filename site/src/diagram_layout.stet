@@ -1,0 +1,98 @@
+// Works out where a diagram's boxes and arrows go. Each box is in a row below all that it needs. An
+// arrow that skips a row gets a narrow lane of its own there, so it never runs behind a box.
+
+pub const box_width = 236
+const column_gap = 28
+const row_gap = 38
+
+pub data Node { id: Int, needs: List<Int>, height: Int }
+
+pub data Point { x: Int, y: Int }
+pub data PlacedBox { key id: Int, left: Int, top: Int, height: Int }
+pub data Arrow { from: Int, to: Int, points: List<Point> }
+
+// The diagram is centered on x = 0.
+pub data Layout { width: Int, height: Int, boxes: List<PlacedBox>, arrows: List<Arrow> }
+
+// A node's box, or a lane for the arrows from it, which has no width. `x` is its middle.
+data Slot { id: Int, width: Int, x: Int }
+data Row { top: Int, bottom: Int, width: Int, slots: List<Slot> }
+
+// Each node has to come after those that it needs.
+pub fn lay_out(nodes: [Node]) -> Layout {
+  depths = find_depths(nodes)
+  rows = make_rows(nodes, depths)
+  var boxes = Map<Int, PlacedBox>(), arrows = List<Arrow>()
+  for Node { id, needs, height } in nodes {
+    row = rows[depths[id]]
+    boxes[id] = PlacedBox { id, left: row.x_of(id) - box_width / 2, top: row.top, height }
+    for need in needs {
+      arrows.push(route(boxes[need], id, rows[depths[need]..=depths[id]]))
+    }
+  }
+
+  width = rows.map(row => row.width).max() else 0
+  Layout { width, height: rows.last()?.bottom else 0, boxes: boxes.values(), arrows }
+}
+
+// Each node's row, by its id.
+fn find_depths(nodes: [Node]) -> Map<Int, Int> {
+  var depths = Map<Int, Int>()
+  for node in nodes {
+    depths[node.id] = node.needs.map(need => depths[need] + 1).max() else 0
+  }
+
+  depths
+}
+
+fn make_rows(nodes: [Node], depths: Map<Int, Int>) -> List<Row> {
+  var rows = List<Row>()
+  var above = Row { top: 0, bottom: -row_gap, width: 0, slots: [] }
+  for depth in 0..=(depths.values().max() else -1) {
+    here = nodes.filter(node => depths[node.id] == depth)
+    needed_below = nodes.filter(node => depths[node.id] > depth).flat_map(node => node.needs)
+    lanes =
+      above.slots.filter(slot => needed_below.has(slot.id)).map(slot => Slot { ..slot, width: 0 })
+    boxes = here.map(node => Slot { id: node.id, width: box_width, x: above.middle_of(node.needs) })
+    height = here.map(node => node.height).max() else 0
+    above = pack(boxes + lanes, above.bottom + row_gap, height)
+    rows.push(above)
+  }
+
+  rows
+}
+
+// Each slot comes in with the x that it would like. Keeping that order avoids most crossings.
+fn pack(take slots: List<Slot>, top: Int, height: Int) -> Row {
+  slots.sort_by(slot => slot.x)
+  width = slots.sum(slot => slot.width + column_gap) - column_gap
+  var left = -width / 2
+  for edit slot in slots {
+    slot.x = left + slot.width / 2
+    left += slot.width + column_gap
+  }
+
+  Row { top, bottom: top + height, width, slots }
+}
+
+fn Row.x_of(self, id: Int) -> Int {
+  @slots.first_where(slot => slot.id == id)?.x else panic("whatever is needed below has a slot")
+}
+
+fn Row.middle_of(self, ids: [Int]) -> Int {
+  if ids.is_empty() { 0 } else { ids.sum(id => @x_of(id)) / ids.size }
+}
+
+// `rows` goes from the row where the arrow starts to the row where it ends.
+fn route(start: PlacedBox, to: Int, rows: [Row]) -> Arrow {
+  var points = List<Point>()
+  for i, row in rows[..rows.size - 1] {
+    x = row.x_of(start.id)
+    points.push(Point { x, y: if i == 0 { start.top + start.height } else { row.top } })
+    points.push(Point { x, y: row.bottom })
+  }
+
+  last = rows[rows.size - 1]
+  points.push(Point { x: last.x_of(to), y: last.top })
+  Arrow { from: start.id, to, points }
+}
