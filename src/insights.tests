@@ -62,6 +62,7 @@ test "a setter adds an insight that depends on two others" with test_tabs {
       == ["A place to start", "After “A”", "After “A”", "After “B” and “C”", "After “A” and “D”"]
     expect tab.texts(css("dt, dd"))[24..]
       == ["Nudge", "E nudge", "Clue", "E clue", "Giveaway", "E giveaway"]
+    expect tab.texts(css(".box")) == ["A", "B", "C", "D", "E"] and tab.count(css(".arrow")) == 6
   })
 }
 

@@ -1,7 +1,7 @@
 // The setter's side of a puzzle.
 import ../../src/insights
 import ../../src/puzzles
-import ./insight_list { InsightList }
+import ./insight_list { Insights }
 import ./layout { Shell }
 import ./puzzle_parts { PuzzleHeader }
 import ./stage_buttons { StageButtons }
@@ -15,5 +15,5 @@ view DeskScreen(id: Text) at "/desk/{id}" in Shell {
     <a class="button ghost" href="/puzzles/{id}">"Read the puzzle"</a>
     <StageButtons shown={@shown}/>
   </PuzzleHeader>
-  <InsightList puzzle_id={id} listed={@listed}/>
+  <Insights puzzle_id={id} listed={@listed}/>
 }

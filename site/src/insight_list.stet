@@ -7,10 +7,28 @@ import widgets/dialog
 import ../../share/strength { Strength }
 import ../../src/insight_map { Insight }
 import ../../src/insights
+import ./diagram { Diagram, title_height }
+import ./diagram_layout { Node }
 import ./insight_forms { EditInsight, NewInsight }
 import ./strength_badge { StrengthBadge }
 
-pub view InsightList(puzzle_id: Str, listed: [Insight]) {
+pub view Insights(puzzle_id: Str, listed: [Insight]) {
+  live nodes = listed.map(it => Node { id: it.id, needs: it.details.needs, height: title_height(it.details.title) + 22 })
+
+  <div class="side-by-side">
+    <InsightList puzzle_id={puzzle_id} listed={listed}/>
+    if not listed.is_empty() {
+      <Diagram nodes={@nodes} label="How the insights depend on each other">
+        view content(id) {
+          insight = listed.first_where(it => it.id == id) else return
+          <div class="box"><strong>{insight.details.title}</strong></div>
+        }
+      </Diagram>
+    }
+  </div>
+}
+
+view InsightList(puzzle_id: Str, listed: [Insight]) {
   var is_adding = false
   var editing_id: Int? = none
 

@@ -1,0 +1,47 @@
+// Draws boxes, with an arrow to each from those that it needs.
+import extra/zoomable { Zoomable }
+import ./diagram_layout { Node, Point, box_width, lay_out }
+
+const margin = 20
+
+// The room that a box's title takes, at a cautious 24 characters to a line.
+pub fn title_height(title: Str) -> Int { 19 * title.char_count().ceil_div(24) }
+
+// `content` draws the inside of the box that has the given id.
+pub view Diagram(nodes: [Node], label: Str, content: view(Int)) {
+  live layout = lay_out(nodes)
+
+  // The picture fills its frame, so a narrow diagram is padded to keep its text at a usual size.
+  live width = max(@layout.width + 2 * margin, 560)
+  live height = @layout.height + 2 * margin
+
+  <Zoomable label={label} class="diagram">
+    <svg viewBox="{-@width / 2} {-margin} {@width} {@height}">
+      <marker id="arrowhead" markerWidth="5" markerHeight="6" refX="2.5" refY="5">
+        <path d="M0 0H5L2.5 5Z"/>
+      </marker>
+      for arrow in @layout.arrows key (arrow.from, arrow.to) {
+        <path class="arrow" d={path_through(arrow.points)}/>
+      }
+      for box in @layout.boxes {
+        <foreignObject x={box.left} y={box.top} width={box_width} height={box.height}>
+          content(box.id)
+        </foreignObject>
+      }
+    </svg>
+  </Zoomable>
+}
+
+// The curve is vertical at each point.
+fn path_through(points: [Point]) -> Text {
+  var path = "M{points[0].x} {points[0].y}"
+  for i in 1..points.size {
+    (from, to) = (points[i - 1], points[i])
+    bend = from.y + (to.y - from.y) * 2 / 5
+    path.add("C{from.x} {bend} {to.x} {bend} {to.x} {to.y}")
+  }
+
+  path
+}
+
+expect path_through([Point { x: 0, y: 10 }, Point { x: 30, y: 60 }]) == "M0 10C0 30 30 30 30 60"
