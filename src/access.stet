@@ -88,6 +88,10 @@ pub fn history(db: State, user: User, puzzle_id: Str, solver_id: Str) -> List<Ex
   stored.filter_map(row => read_exchange(db, user, row))
 }
 
+pub fn has_solved(db: State, user: User, puzzle_id: Str) -> Bool {
+  db.attempts.get((puzzle_id, user.id))?.is_solved else false
+}
+
 // ## Looking inside a private row
 // main.stet claims that no query or mutation has any other way to.
 

@@ -58,7 +58,7 @@ pub fn Pair.reply(self, text: Str) {
 }
 
 pub fn Pair.received(self) -> List<Text> {
-  @solver.send(Server.asking.history(@puzzle_id)).map(it => it.text)
+  @solver.send(Server.asking.thread(@puzzle_id)).history.map(it => it.text)
 }
 
 test "the proposal follows one solver's ticks, and nobody else's" {

@@ -11,9 +11,14 @@ export query waiting(user: User, db: State) -> ShownRequest? {
   access.open_request(db, user, user.id)?.shown()
 }
 
-// The user's answered requests about a puzzle, from the first to the latest.
-export query history(user: User, db: State, puzzle_id: Text) -> List<ShownExchange> {
-  access.history(db, user, puzzle_id, user.id).map(it => it.shown())
+// How the user is getting on with one puzzle. Their answered requests are in order.
+pub data Thread { history: List<ShownExchange>, is_solved: Bool }
+
+export query thread(user: User, db: State, puzzle_id: Text) -> Thread {
+  Thread {
+    history: access.history(db, user, puzzle_id, user.id).map(it => it.shown()),
+    is_solved: access.has_solved(db, user, puzzle_id),
+  }
 }
 
 export mutation ask(
@@ -51,6 +56,16 @@ export mutation reword(
 export mutation withdraw(user: User, edit db: State, seen: Seen<ShownRequest>) {
   seen.check_unchanged(still_open(db, user, seen.value.asked_at).shown())
   db.requests.remove(user.id)
+}
+
+// Someone who has solved it needs no hint, so this withdraws any request about it.
+export mutation set_solved(user: User, edit db: State, puzzle_id: Text, is_solved: Bool) {
+  _ = access.puzzle_to_solve(db, user, puzzle_id)
+  if is_solved and access.request_about(db, user, puzzle_id, user.id) is not none {
+    db.requests.remove(user.id)
+  }
+
+  db.attempts.put((puzzle_id, user.id), Attempt { is_solved })
 }
 
 // The time tells the request that was on their screen from one that they've made since.

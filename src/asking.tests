@@ -65,6 +65,22 @@ test "a screen that's out of date can't withdraw or reword a newer request" {
   })
 }
 
+test "solving a puzzle withdraws a request about it, but not about another" {
+  play(() => {
+    bo = ann_and_bo()
+    bo.solver.send(Server.asking.set_solved(open_diamond(bo.setter), true))
+    expect bo.file().waiting is not none
+    solving = Server.asking.set_solved(bo.puzzle_id, true)
+    expect bo.setter.send(solving) fails e and e.kind is :forbidden
+    bo.solver.send(solving)
+    expect bo.file().waiting is none
+
+    // Asking again, as from an old tab, shows that they haven't solved it after all.
+    bo.ask()
+    expect not bo.solver.send(Server.asking.thread(bo.puzzle_id)).is_solved
+  })
+}
+
 // ## Through the page
 
 const ask_field = "What have you worked out so far?"
@@ -112,5 +128,16 @@ test "a request is taken once, with no false refusal, whatever the network does"
     wait(45s)
     expect tab.texts(css(".bubble .written")) == ["Nothing yet"]
     expect not tab.screen().contains("already have")
+  })
+}
+
+test "a solver says that they've solved it, and takes that back" with test_tabs {
+  play(() => {
+    tab = joined("bo").open_tab("/puzzles/{open_diamond(joined("ann"))}")
+    tab.click("I've solved it")
+    expect tab.is_visible("You've solved it. Not a word at lunch!")
+      and not tab.is_visible(ask_field)
+    tab.click("I spoke too soon")
+    expect tab.is_visible(ask_field)
   })
 }

@@ -23,12 +23,18 @@ pub view AnswerPanel(solver_id: Str, asked: ShownRequest, file: SolverFile) {
   if file.proposal is some(offer) {
     <div class="card stack sheet-of-paper proposal" aria-live="polite">
       <OfferText offer={offer}/>
-      <div><button class="primary" on.click={await release(offer)}>"Release this hint"</button></div>
+      <div>
+        <button class="primary" on.click={await release(offer)}>"Release this hint"</button>
+      </div>
     </div>
   } else if file.steps.all(step => step.reach == :found) {
-    <p class="alert success">"{file.name} has every insight, so there's nothing left to hint at."</p>
+    <p class="alert success">
+      "{file.name} has every insight, so there's nothing left to hint at."
+    </p>
   } else {
-    <p class="alert warning">"{file.name} has had every hint that's within reach. Tick what they have now, or write a reply."</p>
+    <p class="alert warning">
+      "{file.name} has had every hint that's within reach. Tick what they have now, or write a reply."
+    </p>
   }
   if not file.others.is_empty() {
     <details>
@@ -38,7 +44,12 @@ pub view AnswerPanel(solver_id: Str, asked: ShownRequest, file: SolverFile) {
           <div class="card stack">
             <OfferText offer={offer}/>
             <div>
-              <button aria-label="Release this instead: {offer.title}" on.click={await release(offer)}>"Release this instead"</button>
+              <button
+                aria-label="Release this instead: {offer.title}"
+                on.click={await release(offer)}
+              >
+                "Release this instead"
+              </button>
             </div>
           </div>
         }
@@ -57,6 +68,8 @@ pub view AnswerPanel(solver_id: Str, asked: ShownRequest, file: SolverFile) {
 }
 
 view OfferText(offer: Offer) {
-  <p class="row muted"><StrengthBadge strength={offer.strength}/><span>"toward “{offer.title}”"</span></p>
+  <p class="row muted">
+    <StrengthBadge strength={offer.strength}/><span>"toward “{offer.title}”"</span>
+  </p>
   <p class="statement written">{offer.text}</p>
 }

@@ -13,7 +13,11 @@ import ./insight_forms { EditInsight, NewInsight }
 import ./strength_badge { StrengthBadge }
 
 pub view Insights(puzzle_id: Str, listed: [Insight]) {
-  live nodes = listed.map(it => Node { id: it.id, needs: it.details.needs, height: title_height(it.details.title) + 22 })
+  live nodes = listed.map(it => Node {
+    id: it.id,
+    needs: it.details.needs,
+    height: title_height(it.details.title) + 22,
+  })
 
   <div class="side-by-side">
     <InsightList puzzle_id={puzzle_id} listed={listed}/>

@@ -8,7 +8,7 @@ import ./stage_buttons { StageButtons }
 
 view PuzzleScreen(id: Text) at "/puzzles/{id}" in Shell {
   live shown = await Server.puzzles.one(id)
-  live history = await Server.asking.history(id)
+  live thread = await Server.asking.thread(id)
   live waiting = await Server.asking.waiting()
 
   <title>{@shown.wording.title}</title>
@@ -23,7 +23,7 @@ view PuzzleScreen(id: Text) at "/puzzles/{id}" in Shell {
   <div class="side-by-side">
     <Statement shown={@shown}/>
     if not @shown.is_mine {
-      <SolverPanel shown={@shown} history={@history} waiting={@waiting}/>
+      <SolverPanel shown={@shown} thread={@thread} waiting={@waiting}/>
     }
   </div>
 }

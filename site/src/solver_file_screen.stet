@@ -24,7 +24,9 @@ view SolverFileScreen(id: Text, solver_id: Text) at "/desk/{id}/solvers/{solver_
         <h2>"What they've shown"</h2>
       }
       <div class="steps" role="group" aria-label="Insights">
-        for step in @file.steps { <StepBox puzzle_id={id} solver_id={solver_id} step={step}/> }
+        for step in @file.steps {
+          <StepBox puzzle_id={id} solver_id={solver_id} step={step}/>
+        }
       </div>
     </div>
     <div class="stack">
@@ -39,7 +41,9 @@ view SolverFileScreen(id: Text, solver_id: Text) at "/desk/{id}/solvers/{solver_
   if not @file.history.is_empty() {
     <section>
       <h2>"So far"</h2>
-      <div class="stack long-form"><History exchanges={@file.history} solver={@file.name} setter="You"/></div>
+      <div class="stack long-form">
+        <History exchanges={@file.history} solver={@file.name} setter="You"/>
+      </div>
     </section>
   }
 }
@@ -47,7 +51,11 @@ view SolverFileScreen(id: Text, solver_id: Text) at "/desk/{id}/solvers/{solver_
 view StepBox(puzzle_id: Str, solver_id: Str, step: Step) {
   // The box shows the value that's being saved until the server replies.
   live saving = Server.answering.set_tick.pending_for(step.insight_id)
-  live is_ticked = if @saving is some(call) and call.solver_id == solver_id { call.is_ticked } else { step.reach == :found }
+  live is_ticked = if @saving is some(call) and call.solver_id == solver_id {
+    call.is_ticked
+  } else {
+    step.reach == :found
+  }
 
   <label class="step" class.ticked={@is_ticked}>
     <input

@@ -1,22 +1,38 @@
 // Where a solver asks for hints, and reads the ones that they've had.
 import calls
 import editing { Draft }
-import ../../src/asking
+import icons { Icon }
+import ../../src/asking { Thread }
 import ../../src/puzzles { ShownPuzzle }
-import ../../src/request { ShownExchange, ShownRequest }
+import ../../src/request { ShownRequest }
 import ./conversation { History, Question }
 
-pub view SolverPanel(shown: ShownPuzzle, history: [ShownExchange], waiting: ShownRequest?) {
+pub view SolverPanel(shown: ShownPuzzle, thread: Thread, waiting: ShownRequest?) {
   <div class="stack">
-    <hgroup>
-      <h2>"Your hints"</h2>
-      <p>"Only you and {shown.setter} can see these."</p>
-    </hgroup>
+    <div class="row">
+      <hgroup>
+        <h2>"Your hints"</h2>
+        <p>"Only you and {shown.setter} can see these."</p>
+      </hgroup>
+      if not thread.is_solved {
+        <button class="end" on.click={await Server.asking.set_solved(shown.id, true)}>
+          <Icon name={icons.check}/>"I've solved it"
+        </button>
+      }
+    </div>
     <div role="log" aria-label="Your hints" style.display="contents">
-      <History exchanges={history} solver="You" setter={shown.setter}/>
+      <History exchanges={thread.history} solver="You" setter={shown.setter}/>
     </div>
     if waiting is some(asked) and asked.puzzle_id == shown.id {
       <OpenRequest key={asked.asked_at.ms()} asked={asked} setter={shown.setter}/>
+    } else if thread.is_solved {
+      <p class="alert success">
+        <Icon name={icons.party_popper}/>
+        <span>"You've solved it. Not a word at lunch!"</span>
+        <button class="link end" on.click={await Server.asking.set_solved(shown.id, false)}>
+          "I spoke too soon"
+        </button>
+      </p>
     } else if shown.stage == :closed {
       <p class="muted">"This puzzle has closed, so it takes no new requests."</p>
     } else if waiting is some(elsewhere) {
