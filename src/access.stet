@@ -8,7 +8,7 @@ import ./progress { Progress }
 import ./puzzle { Puzzle }
 import ./request { Exchange, Request }
 import ./roles { Role }
-import ./state { State }
+import ./state { Attempt, State }
 
 // ## Puzzles
 
@@ -64,6 +64,12 @@ pub fn puzzle_to_close(db: State, user: User, id: Str, with_solution: Bool) -> P
 pub fn insights(db: State, user: User, puzzle_id: Str) -> InsightMap {
   _ = own_puzzle(db, user, puzzle_id)
   if db.insights.get(puzzle_id) is some(stored) { read_own(user, stored) } else { InsightMap() }
+}
+
+// Everyone's attempt at the puzzle, with their id.
+pub fn attempts(db: State, user: User, puzzle_id: Str) -> List<(Text, Attempt)> {
+  _ = own_puzzle(db, user, puzzle_id)
+  db.attempts.all().under(puzzle_id).map(row => (row.key().1, row.value()))
 }
 
 pub fn progress_of(db: State, user: User, puzzle_id: Str, solver_id: Str) -> Progress {

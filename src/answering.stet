@@ -6,7 +6,7 @@ import ../share/strength { Strength }
 import ./access
 import ./account
 import ./insight_map { InsightMap }
-import ./progress { Hint, Reach }
+import ./progress { Hint, Progress, Reach }
 import ./request { Exchange, Request, ShownExchange, ShownRequest }
 import ./state { State }
 
@@ -37,15 +37,19 @@ export query file(user: User, db: State, puzzle_id: Text, solver_id: Text) -> So
     name: account.name_of(db, solver_id),
     history: access.history(db, user, puzzle_id, solver_id).map(it => it.shown()),
     waiting: access.request_about(db, user, puzzle_id, solver_id)?.shown(),
-    steps: map.insights.map(insight => Step {
-      insight_id: insight.id,
-      title: insight.details.title,
-      reach: so_far.reach(map, insight),
-      hints_used: so_far.used.count(hint => hint.insight_id == insight.id),
-    }),
+    steps: steps(map, so_far),
     proposal: proposal.map(hint => offer(map, hint)),
     others: so_far.fair_hints(map).filter(hint => hint != proposal).map(hint => offer(map, hint)),
   }
+}
+
+pub fn steps(map: InsightMap, so_far: Progress) -> List<Step> {
+  map.insights.map(insight => Step {
+    insight_id: insight.id,
+    title: insight.details.title,
+    reach: so_far.reach(map, insight),
+    hints_used: so_far.used.count(hint => hint.insight_id == insight.id),
+  })
 }
 
 fn offer(map: InsightMap, hint: Hint) -> Offer {

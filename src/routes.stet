@@ -7,6 +7,7 @@ import ./answering
 import ./asking
 import ./example
 import ./insights
+import ./overview
 import ./people
 import ./puzzles
 import ./reset
@@ -27,6 +28,7 @@ pub fn add(edit router: backend.Router) {
   asking.add_routes(edit router)
   example.add_routes(edit router)
   insights.add_routes(edit router)
+  overview.add_routes(edit router)
   people.add_routes(edit router)
   puzzles.add_routes(edit router)
   reset.add_routes(edit router)

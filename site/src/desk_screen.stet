@@ -1,19 +1,48 @@
 // The setter's side of a puzzle.
+import widgets/tabs
 import ../../src/insights
+import ../../src/overview
 import ../../src/puzzles
 import ./insight_list { Insights }
 import ./layout { Shell }
+import ./overview_panel { Overview }
 import ./puzzle_parts { PuzzleHeader }
 import ./stage_buttons { StageButtons }
 
-view DeskScreen(id: Text) at "/desk/{id}" in Shell {
+table Tab  | label: Str {
+  solvers  | "Solvers"
+  insights | "Insights and hints"
+}
+
+view DeskScreen(id: Text, edit tab: Tab = :solvers) at "/desk/{id}" in Shell {
   live shown = await Server.puzzles.one(id)
   live listed = await Server.insights.list(id)
+  live solvers = await Server.overview.solvers(id)
+  live waiting = @solvers.count(it => it.waiting is not none)
+  live title_prefix = if @waiting > 0 { "({@waiting}) " } else { "" }
 
-  <title>{@shown.wording.title}</title>
+  <title>"{@title_prefix}{@shown.wording.title}"</title>
   <PuzzleHeader shown={@shown}>
     <a class="button ghost" href="/puzzles/{id}">"Read the puzzle"</a>
     <StageButtons shown={@shown}/>
   </PuzzleHeader>
-  <Insights puzzle_id={id} listed={@listed}/>
+  if @shown.stage == :draft {
+    <Insights puzzle_id={id} listed={@listed}/>
+  } else {
+    <tabs.Tabs
+      id="desk"
+      aria-label="Your desk"
+      items={Tab.all}
+      selected={@tab}
+      on.select={@tab = value}
+    >
+      view label(item) { {item.label} }
+    </tabs.Tabs>
+    <tabs.Panel id="desk">
+      match @tab {
+        :solvers => <Overview puzzle_id={id} listed={@listed} solvers={@solvers}/>
+        :insights => <Insights puzzle_id={id} listed={@listed}/>
+      }
+    </tabs.Panel>
+  }
 }

@@ -1,0 +1,46 @@
+// Who is waiting for the setter, and where everyone has got to.
+import avatar { Avatar }
+import widgets/relative_time { RelativeTime }
+import ../../src/insight_map { Insight }
+import ../../src/overview { Solver }
+import ../../src/request { ShownRequest }
+import ./stuck_diagram { StuckDiagram }
+
+pub view Overview(puzzle_id: Str, listed: [Insight], solvers: [Solver]) {
+  <div class="side-by-side">
+    <div class="stack">
+      <h2>"Waiting for you"</h2>
+      if solvers.all(it => it.waiting is none) {
+        <p class="empty">"Nobody is waiting. Requests will appear here as they come."</p>
+      }
+      for solver in solvers {
+        if solver.waiting is some(asked) { <RequestCard solver={solver} asked={asked}/> }
+      }
+    </div>
+    <div class="stack">
+      <h2>"Where everyone is stuck"</h2>
+      <StuckDiagram puzzle_id={puzzle_id} listed={listed} solvers={solvers}/>
+      <p class="muted">
+        "Each solver is at every insight that's within their reach. A raised hand means that they're waiting for you."
+      </p>
+    </div>
+  </div>
+}
+
+view RequestCard(solver: Solver, asked: ShownRequest) {
+  <article class="card stack request">
+    <div class="row">
+      <Avatar name={solver.name}/>
+      <h3>{solver.name}</h3>
+      <RelativeTime class="muted" at={asked.asked_at} is_past/>
+      <a
+        class="button end"
+        aria-label="Answer {solver.name}"
+        href="/desk/{asked.puzzle_id}/solvers/{solver.id}"
+      >
+        "Answer"
+      </a>
+    </div>
+    <p class="written">{asked.description}</p>
+  </article>
+}

@@ -1,0 +1,36 @@
+// Where everyone has got to, for the setter.
+import server/backend { User }
+import ./access
+import ./account
+import ./answering { Step, steps }
+import ./request { ShownRequest }
+import ./state { State }
+
+pub data Solver {
+  key id: Text,
+  name: Text,
+  waiting: ShownRequest?,
+  is_solved: Bool,
+  hints_used: Int,
+  steps: List<Step>,
+}
+
+// Those who are waiting come first, beginning with whoever asked the earliest.
+export query solvers(user: User, db: State, puzzle_id: Text) -> List<Solver> {
+  map = access.insights(db, user, puzzle_id)
+  everyone = access.attempts(db, user, puzzle_id).map(((id, attempt)) => {
+    so_far = access.progress_of(db, user, puzzle_id, id)
+    Solver {
+      id,
+      name: account.name_of(db, id),
+      waiting: access.request_about(db, user, puzzle_id, id)?.shown(),
+      is_solved: attempt.is_solved,
+      hints_used: so_far.used.size,
+      steps: steps(map, so_far),
+    }
+  })
+
+  everyone.sorted_by(
+    it => (it.waiting is none, it.waiting?.asked_at else Moment.epoch(), it.name[..])
+  )
+}

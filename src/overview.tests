@@ -1,0 +1,89 @@
+import test_tabs { BrowserTab, css }
+import server/scenarios { wait }
+import ./account { joined, signed_in }
+import ./answering { Pair, ann_and_bo, stuck }
+import ./asking
+import ./main { play }
+import ./stages { open_diamond }
+
+with scenarios
+
+// Five people are on Ann's diamond, and a sixth is on another puzzle. This returns Bo.
+// - Bo has A, has had two hints for B and one for C, and is the latest to ask.
+// - Cy has leapt to B and C without A, and has waited the longest.
+// - Di has had a hint for A, and then says that she's solved it.
+// - Ed has A, B and C, and Flo has everything. Both have had a reply.
+fn busy_lunchroom() -> Pair {
+  bo = ann_and_bo()
+  [cy, di, ed, flo] =
+    ["cy", "di", "ed", "flo"].map(name => stuck(name, bo.setter, bo.puzzle_id)) else never
+  _ = stuck("gus", bo.setter, open_diamond(bo.setter))
+  bo.tick([1])
+  for _ in 0..3 {
+    bo.release()
+    bo.ask()
+  }
+
+  cy.tick([2, 3])
+  di.release()
+  di.solver.send(Server.asking.set_solved(bo.puzzle_id, true))
+  ed.tick([1, 2, 3])
+  ed.reply("Nearly")
+  flo.tick([1, 2, 3, 4])
+  flo.reply("That's it")
+  bo
+}
+
+fn open_desk(pair: Pair) -> BrowserTab { pair.setter.open_tab("/desk/{pair.puzzle_id}") }
+
+test "the diagram shows where each solver is stuck" with test_tabs {
+  play(() => {
+    tab = open_desk(busy_lunchroom())
+    names = [1, 2, 3, 4].map(id => tab.texts(css("[data-insight='{id}'] .name")).join(" "))
+    expect names == ["cy", "bo", "bo", "ed"]
+    expect tab.texts(css(".finish .name")) == ["di", "flo"]
+    expect tab.texts(css(".box .waiting .name")) == ["cy", "bo", "bo"]
+    expect tab.texts(css(".box .hints")) == ["2 hints", "1 hint", "1 hint"]
+    expect tab.texts(css(".box small")) == [
+      "Shown by 3 of 5", "Shown by 3 of 5", "Shown by 3 of 5", "Shown by 1 of 5",
+      "Reached by 2 of 5",
+    ]
+    expect tab.count(css(".arrow")) == 5
+  })
+}
+
+test "requests are queued from the oldest, and follow what happens" with test_tabs {
+  play(() => {
+    bo = busy_lunchroom()
+    tab = open_desk(bo)
+    expect tab.texts(css(".request h3")) == ["cy", "bo"] and tab.title() == "(2) Lockers"
+    expect tab.texts(css(".request .written")) == ["cy is stuck", "Still stuck"]
+    tab.click("Answer cy")
+    tab.click("Release this hint")
+    expect tab.texts(css(".request h3")) == ["bo"]
+    bo.solver.send(Server.asking.withdraw(bo.seen()))
+    wait(5s)
+    expect tab.count(css(".request")) == 0 and tab.title() == "Lockers"
+  })
+}
+
+test "a puzzle that nobody has asked about has an empty desk" with test_tabs {
+  play(() => {
+    ann = joined("ann")
+    tab = ann.open_tab("/desk/{open_diamond(ann)}")
+    expect tab.is_visible("Nobody is waiting. Requests will appear here as they come.")
+    tab.click("Insights and hints")
+    expect tab.count(css(".insight")) == 4
+  })
+}
+
+test "anyone else who opens the desk is turned away" with test_tabs {
+  play(() => {
+    bo = ann_and_bo()
+    expect bo.solver.open_tab("/desk/{bo.puzzle_id}")
+      .is_visible("That's only for this puzzle's setter.")
+    for other in [copy bo.solver, signed_in("admin")] {
+      expect other.send(Server.overview.solvers(bo.puzzle_id)) fails e and e.kind is :forbidden
+    }
+  })
+}
