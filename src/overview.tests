@@ -52,6 +52,19 @@ test "the diagram shows where each solver is stuck" with test_tabs {
   })
 }
 
+test "the table has each solver's status, insights and hints" with test_tabs {
+  play(() => {
+    cells = open_desk(busy_lunchroom()).texts(css("tbody td")).filter(it => not it.is_empty())
+    expect cells.chunks(4).map(row => row.join(", ")) == [
+      "cy, Waiting, 2 of 4, 0",
+      "bo, Waiting, 1 of 4, 3",
+      "di, Solved, 0 of 4, 1",
+      "ed, Thinking, 3 of 4, 0",
+      "flo, Thinking, 4 of 4, 0",
+    ]
+  })
+}
+
 test "requests are queued from the oldest, and follow what happens" with test_tabs {
   play(() => {
     bo = busy_lunchroom()

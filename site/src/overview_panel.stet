@@ -4,6 +4,7 @@ import widgets/relative_time { RelativeTime }
 import ../../src/insight_map { Insight }
 import ../../src/overview { Solver }
 import ../../src/request { ShownRequest }
+import ./solver_table { SolverTable }
 import ./stuck_diagram { StuckDiagram }
 
 pub view Overview(puzzle_id: Str, listed: [Insight], solvers: [Solver]) {
@@ -15,6 +16,10 @@ pub view Overview(puzzle_id: Str, listed: [Insight], solvers: [Solver]) {
       }
       for solver in solvers {
         if solver.waiting is some(asked) { <RequestCard solver={solver} asked={asked}/> }
+      }
+      if not solvers.is_empty() {
+        <h2 style.margin-top="1rem">"Everyone so far"</h2>
+        <SolverTable puzzle_id={puzzle_id} solvers={solvers}/>
       }
     </div>
     <div class="stack">

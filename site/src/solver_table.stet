@@ -1,0 +1,47 @@
+// Everyone who has asked about a puzzle or solved it, with their figures.
+import fields
+import extra/data_table
+import ../../src/overview { Solver }
+
+data SolverRow { id: Text, name: Text, status: Text, found: Int, total: Int, hints: Int }
+
+SolverRow is fields.Fields
+
+fn SolverRow.new(solver: Solver) -> SolverRow {
+  SolverRow {
+    id: solver.id,
+    name: solver.name,
+    status: status(is_waiting: solver.waiting is not none, is_solved: solver.is_solved),
+    found: solver.steps.count(step => step.reach == :found),
+    total: solver.steps.size,
+    hints: solver.hints_used,
+  }
+}
+
+table status(is_waiting: Bool, is_solved: Bool) -> Str {
+  true  | _     => "Waiting"
+  false | true  => "Solved"
+  false | false => "Thinking"
+}
+
+pub view SolverTable(puzzle_id: Str, solvers: [Solver]) {
+  live rows = solvers.map(solver => SolverRow(solver))
+  live columns = [
+    data_table.column("name", "Solver"),
+    data_table.column("status", "Status"),
+    data_table.column("found", "Insights", numeric: true),
+    data_table.column("hints", "Hints", numeric: true),
+  ]
+  live table = data_table.table(@rows, row => row.id, @columns, is_paged: false)
+
+  <data_table.Table table={@table} label="Solvers" cards={false}>
+    view cell(row, field) {
+      match field {
+        "name" => <a class="row-link" href="/desk/{puzzle_id}/solvers/{row.id}">{row.name}</a>
+        "status" => "{row.status}"
+        "found" => "{row.found} of {row.total}"
+        else => "{row.hints}"
+      }
+    }
+  </data_table.Table>
+}
