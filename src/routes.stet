@@ -6,6 +6,7 @@ import ./account_mail
 import ./answering
 import ./asking
 import ./example
+import ./home
 import ./insights
 import ./overview
 import ./people
@@ -27,6 +28,7 @@ pub fn add(edit router: backend.Router) {
   answering.add_routes(edit router)
   asking.add_routes(edit router)
   example.add_routes(edit router)
+  home.add_routes(edit router)
   insights.add_routes(edit router)
   overview.add_routes(edit router)
   people.add_routes(edit router)

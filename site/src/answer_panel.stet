@@ -10,7 +10,7 @@ pub view AnswerPanel(solver_id: Str, asked: ShownRequest, file: SolverFile) {
   live decision = calls.deciding_on(asked)
 
   fn release(offer: Offer) {
-    // The offers are meant to change with each tick, so only the server checks this one.
+    // allow(unchecked-edit): The offers are meant to change with each of the setter's ticks.
     await Server.answering.release(solver_id, @decision.seen, calls.Seen.of(offer))
     back_to_desk("Hint sent to {file.name}.")
   }

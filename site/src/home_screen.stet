@@ -1,4 +1,6 @@
-// The first screen has the open puzzles, the user's drafts, and then the puzzles of past weeks.
+// The first screen has the current puzzles, the user's drafts, and then the puzzles of past weeks.
+import widgets/relative_time { RelativeTime }
+import ../../src/home { News, PuzzleNews }
 import ../../src/puzzles { ShownPuzzle }
 import ./layout { Shell }
 import ./past_puzzles { PastPuzzles }
@@ -6,41 +8,72 @@ import ./puzzle_parts { StageBadge, byline }
 
 view Home() at "/" in Shell {
   live listed = await Server.puzzles.list()
-  live open = @listed.filter(it => it.stage == :open)
+  live news = await Server.home.news()
+  live current = @listed.filter(it => is_current(it, @news))
   live drafts = @listed.filter(it => it.stage == :draft)
-  live closed = @listed.filter(it => it.stage == :closed)
+  live past = @listed.filter(it => it.stage == :closed and not is_current(it, @news))
 
-  <h1>"On the lunchroom table"</h1>
-  if @open.is_empty() {
-    <div class="empty">
-      <p>"There's no puzzle this week yet. Could it be your turn?"</p>
-      <a class="button primary" href="/new">"Set this week's puzzle"</a>
-    </div>
-  }
-  for shown in @open + @drafts { <PuzzleCard shown={shown}/> }
-  if not @closed.is_empty() {
-    <section>
-      <h2>"Past weeks"</h2>
-      <PastPuzzles closed={@closed}/>
-    </section>
-  }
+  <div class="stack home">
+    <h1>"On the lunchroom table"</h1>
+    if @current.is_empty() {
+      <div class="empty">
+        <p>"There's no puzzle this week yet. Could it be your turn?"</p>
+        <a class="button primary" href="/new">"Set this week's puzzle"</a>
+      </div>
+    }
+    for shown in @current { <PuzzleCard shown={shown} news={news_of(shown, @news)}/> }
+    for shown in @drafts { <DraftCard shown={shown}/> }
+    if not @past.is_empty() {
+      <h2 class="past">"Past weeks"</h2>
+      <PastPuzzles closed={@past}/>
+    }
+  </div>
 }
 
-view PuzzleCard(shown: ShownPuzzle) {
-  <article class="card stack" class.sheet-of-paper={shown.stage == :open}>
+fn news_of(shown: ShownPuzzle, news: [PuzzleNews]) -> News? {
+  news.first_where(it => it.puzzle_id == shown.id)?.news
+}
+
+// A request that outlasts its puzzle would otherwise be forgotten.
+fn is_current(shown: ShownPuzzle, news: [PuzzleNews]) -> Bool {
+  shown.stage == :open or news_of(shown, news) is some(:requests_to_answer(_) | :awaiting_answer)
+}
+
+view PuzzleCard(shown: ShownPuzzle, news: News?) {
+  <div class="card stack sheet-of-paper">
     <hgroup>
       <h2>{shown.wording.title}</h2>
       <p class="row"><StageBadge stage={shown.stage}/><span>{byline(shown)}</span></p>
     </hgroup>
-    if shown.stage == :open { <p class="statement written">{shown.wording.statement}</p> }
-    <div class="row">
-      if shown.stage == :draft {
-        <a class="button" href="/desk/{shown.id}">"Keep working on it"</a>
-      } else if shown.is_mine {
+    <p class="statement written">{shown.wording.statement}</p>
+    <div class="row actions">
+      if shown.is_mine {
         <a class="button primary" href="/desk/{shown.id}">"Go to your desk"</a>
       } else {
         <a class="button primary" href="/puzzles/{shown.id}">"Go to the hint desk"</a>
       }
+      if news is some(latest) { <NewsLine news={latest} setter={shown.setter}/> }
     </div>
-  </article>
+  </div>
+}
+
+view NewsLine(news: News, setter: Str) {
+  match news {
+    :requests_to_answer(count) => <span class="status warning">
+      "{count.with_noun("person is", "people are")} waiting for you"
+    </span>
+    :awaiting_answer => <span class="status warning">"Waiting for {setter}"</span>
+    :answered(when) => <span class="status primary">
+      <span>"{setter} answered you " <RelativeTime at={when} is_past/></span>
+    </span>
+    :solved => <span class="status success">"You've solved it"</span>
+  }
+}
+
+view DraftCard(shown: ShownPuzzle) {
+  <div class="card row">
+    <h3>{shown.wording.title}</h3>
+    <StageBadge stage={:draft}/>
+    <a class="button end" href="/desk/{shown.id}">"Keep working on it"</a>
+  </div>
 }

@@ -1,0 +1,29 @@
+// What's going on for the user, across all the puzzles.
+import server/backend { User }
+import ./access
+import ./puzzle { Puzzle }
+import ./state { State }
+
+pub type News = requests_to_answer(Int) | awaiting_answer | answered(Moment) | solved
+pub data PuzzleNews { puzzle_id: Text, news: News }
+
+// A puzzle that has no news is left out.
+export query news(user: User, db: State) -> List<PuzzleNews> {
+  access.visible_puzzles(db, user).filter_map(((puzzle_id, saved)) => {
+    news_of(db, user, puzzle_id, saved).map(found => PuzzleNews { puzzle_id, news: found })
+  })
+}
+
+fn news_of(db: State, user: User, puzzle_id: Str, saved: Puzzle) -> News? {
+  if access.is_setter(user, saved) {
+    waiting = access.attempts(db, user, puzzle_id).count(((solver_id, _)) => {
+      access.request_about(db, user, puzzle_id, solver_id) is not none
+    })
+
+    return if waiting > 0 { News.requests_to_answer(waiting) } else { none }
+  }
+
+  if access.request_about(db, user, puzzle_id, user.id) is not none { return :awaiting_answer }
+  if access.has_solved(db, user, puzzle_id) { return :solved }
+  :answered(try access.history(db, user, puzzle_id, user.id).last()?.answered_at)
+}

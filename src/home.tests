@@ -1,0 +1,41 @@
+import test_tabs { css }
+import server/scenarios { TestClient, wait }
+import ./account { joined }
+import ./answering { ann_and_bo, stuck }
+import ./asking
+import ./main { play }
+import ./stages { as_seen }
+
+with scenarios
+
+fn news_for(person: TestClient) -> List<Text> { person.open_tab("/").texts(css(".card .status")) }
+
+test "the first screen tells each person what's going on for them" with test_tabs {
+  play(() => {
+    bo = ann_and_bo()
+    [cy, di, _] = ["cy", "di", "ed"].map(name => stuck(name, bo.setter, bo.puzzle_id)) else never
+    cy.release()
+    wait(1h)
+    cy.ask()
+    cy.release()
+    di.solver.send(Server.asking.set_solved(bo.puzzle_id, true))
+    wait(5m + 1s)
+
+    expect news_for(bo.setter) == ["2 people are waiting for you"]
+    expect news_for(bo.solver) == ["Waiting for ann"]
+    expect news_for(cy.solver) == ["ann answered you 5 minutes ago"]
+    expect news_for(di.solver) == ["You've solved it"]
+    expect news_for(joined("flo")).is_empty()
+  })
+}
+
+test "a closed puzzle stays at the top for as long as a request is open" with test_tabs {
+  play(() => {
+    bo = ann_and_bo()
+    bo.setter.send(Server.stages.close(as_seen(bo.setter, bo.puzzle_id)))
+    expect news_for(bo.setter) == ["1 person is waiting for you"]
+    expect news_for(bo.solver) == ["Waiting for ann"]
+    bo.release()
+    expect news_for(bo.setter).is_empty() and news_for(bo.solver).is_empty()
+  })
+}
