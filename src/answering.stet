@@ -1,11 +1,12 @@
 // The setter's dealings with one solver.
 import calls { Seen }
-import server/backend { Now, User }
+import server/backend { Tx, User }
 import server/private_rows { Private }
 import ../share/strength { Strength }
 import ./access
 import ./account
 import ./insight_map { InsightMap }
+import ./notifications
 import ./progress { Hint, Progress, Reach }
 import ./request { Exchange, Request, ShownExchange, ShownRequest }
 import ./state { State }
@@ -76,8 +77,8 @@ export mutation set_tick(
 // The setter may release the proposal, or any of the others that `file` offers.
 export mutation release(
   user: User,
-  now: Now,
   edit db: State,
+  edit tx: Tx,
   solver_id: Text,
   seen: Seen<ShownRequest>,
   chosen: Seen<Offer>,
@@ -94,19 +95,19 @@ export mutation release(
   chosen.check_unchanged(released)
   so_far.used.push(hint)
   db.progress.put((request.puzzle_id, solver_id), Private(user.id, so_far))
-  send_back(edit db, solver_id, Exchange { request, hint, text: released.text, answered_at: now })
+  send_back(edit db, edit tx, solver_id, request, released.text, hint)
 }
 
 export mutation reply(
   user: User,
-  now: Now,
   edit db: State,
+  edit tx: Tx,
   solver_id: Text,
   seen: Seen<ShownRequest>,
   text: ReplyText,
 ) {
   request = request_to_answer(db, user, solver_id, seen)
-  send_back(edit db, solver_id, Exchange { request, hint: none, text, answered_at: now })
+  send_back(edit db, edit tx, solver_id, request, text, hint: none)
 }
 
 fn request_to_answer(db: State, user: User, solver_id: Str, seen: Seen<ShownRequest>) -> Request {
@@ -117,9 +118,18 @@ fn request_to_answer(db: State, user: User, solver_id: Str, seen: Seen<ShownRequ
   request
 }
 
-fn send_back(edit db: State, solver_id: Str, exchange: Exchange) {
-  puzzle_id = exchange.request.puzzle_id
+fn send_back(
+  edit db: State,
+  edit tx: Tx,
+  solver_id: Str,
+  request: Request,
+  text: Str,
+  hint: Hint?,
+) {
+  puzzle_id = request.puzzle_id
+  exchange = Exchange { request, hint, text, answered_at: tx.now }
   number = db.exchanges.count_under((puzzle_id, solver_id))
   db.exchanges.insert((puzzle_id, solver_id, number), Private(solver_id, exchange))
   db.requests.remove(solver_id)
+  notifications.notify(edit tx, solver_id, puzzle_id, :answered)
 }

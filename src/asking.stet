@@ -1,8 +1,9 @@
 // The solver's side of the hint desk.
 import calls { Edit, Seen }
-import server/backend { Now, User }
+import server/backend { Tx, User }
 import server/private_rows { Private }
 import ./access
+import ./notifications
 import ./request { Description, Request, ShownExchange, ShownRequest }
 import ./state { Attempt, State }
 
@@ -23,12 +24,13 @@ export query thread(user: User, db: State, puzzle_id: Text) -> Thread {
 
 export mutation ask(
   user: User,
-  now: Now,
   edit db: State,
+  edit tx: Tx,
   puzzle_id: Text,
   description: Description,
 ) {
-  if access.puzzle_to_solve(db, user, puzzle_id).stage != :open {
+  saved = access.puzzle_to_solve(db, user, puzzle_id)
+  if saved.stage != :open {
     fail calls.invalid("This puzzle has closed, so it takes no new requests.")
   }
 
@@ -36,8 +38,10 @@ export mutation ask(
     fail calls.invalid("You already have a request open. Wait for its answer, or withdraw it.")
   }
 
-  db.requests.insert(user.id, Private(user.id, Request { puzzle_id, description, asked_at: now }))
+  request = Request { puzzle_id, description, asked_at: tx.now }
+  db.requests.insert(user.id, Private(user.id, request))
   db.attempts.put((puzzle_id, user.id), Attempt {})
+  notifications.notify(edit tx, saved.setter_id, puzzle_id, :asked)
 }
 
 // The request keeps its place in the queue.

@@ -8,6 +8,7 @@ import ./asking
 import ./example
 import ./home
 import ./insights
+import ./notifications
 import ./overview
 import ./people
 import ./puzzles
@@ -30,6 +31,7 @@ pub fn add(edit router: backend.Router) {
   example.add_routes(edit router)
   home.add_routes(edit router)
   insights.add_routes(edit router)
+  notifications.add_routes(edit router)
   overview.add_routes(edit router)
   people.add_routes(edit router)
   puzzles.add_routes(edit router)
@@ -38,6 +40,7 @@ pub fn add(edit router: backend.Router) {
   backend.add_sign_out(edit router, database)
   router.background(() => account_mail.send_codes(database))
   router.background(() => account_mail.send_links(database))
+  router.background(() => notifications.send_all())
 }
 
 // Says who sent each request.

@@ -23,6 +23,7 @@ pub data Attempt { is_solved: Bool = false }
 pub type State {
   // By user id. Show these to others, and not email addresses.
   pub names: store.Table<Text, UserName> = store.Table(),
+  pub muted: store.Table<Text, Bool> = store.Table(),      // has the ids of those who want no mail
   pub puzzles: store.Table<Text, Puzzle> = store.Table(),  // by id
 
   // These belong to the puzzle's setter. The first is by puzzle, and the second by puzzle and
@@ -62,13 +63,16 @@ pub State is saved_state.Stored {
   // nothing is saved. Each `proved require` has the prover show that no mutation breaks its rule.
   fn rules(before: State, after: State, edit tx: saved_state.Tx) {
     // A new table won't compile until it's listed here. Give it a rule, or write `name: _`.
-    State { names, puzzles, insights, progress, requests, exchanges, attempts } = after
+    State { names, muted, puzzles, insights, progress, requests, exchanges, attempts } = after
 
     only_own_name = names.all_changes(before.names, (member_id, _, _) => member_id == tx.user_id)
     tx.guard_rule(
       "only staff can set someone else's name",
       only_own_name or tx.role >= Role.staff.rank(),
     )
+
+    only_own_mail = muted.all_changes(before.muted, (member_id, _, _) => member_id == tx.user_id)
+    tx.guard_rule("nobody turns off someone else's mail", only_own_mail)
 
     only_own_puzzles = puzzles.all_changes(before.puzzles, (_, was, now) => {
       is_own_puzzle(tx.user_id, was, now)

@@ -46,6 +46,11 @@ test "only staff can set someone else's name" {
   expect broken_rule("bo", :staff, db => db.names.put("ann", "Ann")) == ""
 }
 
+test "nobody turns off someone else's mail" {
+  expect broken_rule("ann", db => db.muted.put("ann", true)) == ""
+  expect broken_rule("bo", db => db.muted.put("ann", true)).contains("someone else's mail")
+}
+
 test "only its setter changes a puzzle" {
   rule = "only its setter changes a puzzle"
   expect broken_rule("bo", db => db.puzzles.put("new", puzzle_by("bo", :draft))) == ""

@@ -2,14 +2,27 @@
 import editing { Draft }
 import widgets/toasts
 import ../../src/account
+import ../../src/notifications
 import ./layout { Field, Shell }
 
 view AccountScreen() at "/account" in Shell {
   live name = await Server.account.my_name()
+  live gets_mail = await Server.notifications.is_on()
 
   <title>"Your account"</title>
   <h1>"Your account"</h1>
   <NameForm name={@name}/>
+  <div class="card short-form">
+    <label>
+      <input
+        type="checkbox"
+        role="switch"
+        checked={@gets_mail}
+        on.change={await Server.notifications.turn(checked)}
+      />
+      "Email me about requests and answers"
+    </label>
+  </div>
   <PasswordForm/>
 }
 

@@ -1,0 +1,46 @@
+import test_tabs
+import server/scenarios { Checkpoint, checkpoint, last_as_reply, wait }
+import ./account { signed_in }
+import ./answering { ann_and_bo }
+import ./main { play }
+import ./people
+
+with scenarios
+
+// The one mail that they've been sent since the checkpoint, or "" if there's none.
+fn mail_to(name: Str, since: Checkpoint) -> Text {
+  wait(1m)
+  sent = since.outgoing_calls("MAIL {name}@example.com")
+  expect sent.size <= 1
+  if sent.is_empty() { "" } else { last_as_reply(sent).body }
+}
+
+fn quiet_moment() -> Checkpoint {
+  wait(1m)
+  checkpoint()
+}
+
+test "the solver and the setter are each mailed a link, and nothing that was said" {
+  play(() => {
+    bo = ann_and_bo()
+    since = quiet_moment()
+    bo.release()
+    bo.ask()
+    ending = "{bo.puzzle_id}\n\nYou can turn these emails off on your account's page.\n"
+    expect mail_to("bo", since) == "https://app.example/puzzles/{ending}"
+    expect mail_to("ann", since) == "https://app.example/desk/{ending}"
+  })
+}
+
+test "no mail goes to someone who has turned it off, or who has left" with test_tabs {
+  play(() => {
+    bo = ann_and_bo()
+    bo.release()
+    since = quiet_moment()
+    bo.setter.open_tab("/account").click("Email me about requests and answers")
+    bo.ask()
+    signed_in("admin").send(Server.people.set_disabled(bo.solver_id, true))
+    bo.release()
+    expect mail_to("ann", since) == "" and mail_to("bo", since) == ""
+  })
+}
