@@ -10,7 +10,7 @@ import ./puzzle { Wording }
 import ./stages { as_seen, open_diamond }
 import ./puzzles
 import ./insights
-import ./answering { Pair }
+import ./answering { Pair, ann_and_bo }
 import ./asking { own_request }
 
 // This fails if a user can see or change what's another's, or use what's only for staff. It finds
@@ -64,6 +64,45 @@ test "nobody can tell that someone else has a draft" with scenarios {
   )
 }
 
+test "a solver can't tell what the insights are, or which are ticked" with scenarios {
+  set_time_limit(5m)
+  two_worlds.run(
+    play,
+    worlds => {
+      bo = ann_and_bo()
+      bo.release()
+      bo.ask()
+      _ = worlds.secretly(owner: bo.setter, outsiders: [bo.solver], () => {
+        bo.tick([1, 2])
+        bo.setter.post_call(Server.insights.add(bo.puzzle_id, details("Secret", [4])))
+      })
+
+      // These would work for the setter, but only in the world that has the secret.
+      _ = bo.solver.post_call(Server.insights.add(bo.puzzle_id, details("Probe", [5])))
+      _ = bo.solver.post_call(Server.insights.move(bo.puzzle_id, 5, none))
+      _ = bo.solver.post_call(Server.answering.set_tick(5, bo.puzzle_id, bo.solver_id, true))
+    },
+    except: [signing_in],
+  )
+}
+
+test "nobody can tell that another solver has asked, or had a hint" with scenarios {
+  set_time_limit(5m)
+  two_worlds.run(
+    play,
+    worlds => {
+      (bo, admin, (solver, solver_id)) = (ann_and_bo(), signed_in("admin"), invited("cy"))
+      cy = Pair { ..bo, solver, solver_id }
+      _ = worlds.secretly(owner: cy.solver, outsiders: [bo.solver, admin], () => {
+        cy.ask("Is it squares?")
+        cy.release()
+        cy.solver.post_call(Server.asking.ask(cy.puzzle_id, "Is it ten?"))
+      })
+    },
+    except: [signing_in],
+  )
+}
+
 // List what a lower role may use after `except`, so that a route that's added later is refused too.
 const only_for_admins = """
   /_calls/people/* except /_calls/people/list /_calls/people/invite /_calls/people/withdraw
@@ -73,7 +112,9 @@ const only_for_admins = """
 // This is called for each of two users, on one server. If the test can't make an export work, it
 // prints a line to add here, and a release waits for that.
 fn set_up_users(name: Str) -> Customer {
-  (user, signed_out, admin) = (joined(name), joined("old-{name}"), signed_in("admin"))
+  (newcomer, signed_out, admin) = (joined(name), joined("old-{name}"), signed_in("admin"))
+  new_password = Server.account.change_password("a-password", "another-password")
+  user = newcomer.with_login(newcomer.post_call(new_password))
   expect signed_out.post("/_calls/sign_out", "").status() == 204
   ((clerk, _), (leaver, leaver_id)) =
     (invited("clerk-{name}", :staff), invited("left-{name}", :staff))

@@ -1,9 +1,10 @@
 import test_tabs { css, role }
 import server/scenarios { TestClient }
-import ./account { joined }
+import ./account { joined, signed_in }
 import ./insight_map { details, diamond }
 import ./main { play }
 import ./puzzles { lockers }
+import ./stages { open_diamond }
 
 with scenarios
 
@@ -33,6 +34,19 @@ test "a screen that's out of date can't overwrite or remove an insight" {
     expect ann.send(late_change) fails e and e.code == "changed_elsewhere"
     expect ann.send(Server.insights.remove(id, Seen.of(seen))) fails e
       and e.code == "changed_elsewhere"
+  })
+}
+
+test "only its setter changes an open puzzle's insights, even with a right guess at them" {
+  play(() => {
+    (id, last) = (open_diamond(joined("ann")), diamond().get(4))
+    change = Edit.of(last.details, details("E"))
+    for other in [joined("bo"), signed_in("admin")] {
+      expect other.send(Server.insights.add(id, details("E"))) fails e and e.kind is :forbidden
+      expect other.send(Server.insights.change(id, 4, change)) fails e and e.kind is :forbidden
+      expect other.send(Server.insights.move(id, 3, 2)) fails e and e.kind is :forbidden
+      expect other.send(Server.insights.remove(id, Seen.of(last))) fails e and e.kind is :forbidden
+    }
   })
 }
 
