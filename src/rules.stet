@@ -1,14 +1,13 @@
-// The tests that `State.rules` makes of each changed row. `was` is the row before the change, and
-// `now` is the row after it. One is none if the row was added or removed.
+// What each of the rules in `State.rules` means. For a changed row, `was` is that row before the
+// change and `now` is it after, so one is none if it was added or removed.
 part of state
 
-// The rules may look inside anyone's row, since they send nothing back.
-fn inside<T: Copy + Owned>(stored: Private<T>) -> T {
-  stored.read(private_rows.read_as(stored.owner)) else never
-}
+// ## Puzzles
 
-fn State.is_setter(self, user_id: Str, puzzle_id: Str) -> Bool {
-  @puzzles.get(puzzle_id) is some(saved) and saved.setter_id == user_id
+fn only_setter_changes_puzzle(before: State, after: State, user_id: Str, is_staff: Bool) -> Bool {
+  after.puzzles.all_changes(before.puzzles, (_, was, now) => {
+    is_own_puzzle(user_id, was, now) or (is_staff and only_closes(was, now))
+  })
 }
 
 fn is_own_puzzle(user_id: Str, was: Puzzle?, now: Puzzle?) -> Bool {
@@ -19,54 +18,106 @@ fn only_closes(was: Puzzle?, now: Puzzle?) -> Bool {
   was is some(saved) and saved.stage == :open and now == Puzzle { ..saved, stage: :closed }
 }
 
+fn puzzles_stay_public(before: State, after: State) -> Bool {
+  after.puzzles.all_changes(before.puzzles, (_, was, now) => is_public(now) or not is_public(was))
+}
+
 fn is_public(row: Puzzle?) -> Bool { row is some(saved) and saved.stage != :draft }
 
+fn only_setter_changes_insights(before: State, after: State, user_id: Str) -> Bool {
+  after.insights.all_changes(before.insights, (id, _, now) => {
+    stored = now else return before.is_setter(user_id, id)
+    after.is_setter(user_id, id) and stored.owner == user_id
+  })
+}
+
+// ## Requests
+
 // A setter can only take a request away, which they do by answering it.
-fn State.may_change_request(
-  self,
-  user_id: Str,
-  solver_id: Str,
-  was: Private<Request>?,
-  now: Private<Request>?,
-) -> Bool {
-  if now is some(stored) { return user_id == solver_id and stored.owner == solver_id }
-  user_id == solver_id or (was is some(removed) and @is_setter(user_id, inside(removed).puzzle_id))
+fn solvers_speak_for_themselves(before: State, after: State, user_id: Str) -> Bool {
+  after.attempts.all_changes(before.attempts, (key, _, _) => key.1 == user_id)
+    and after.requests.all_changes(before.requests, (solver_id, was, now) => {
+      if now is some(stored) { return user_id == solver_id and stored.owner == solver_id }
+      user_id == solver_id
+        or (was is some(removed) and before.is_setter(user_id, inside(removed).puzzle_id))
+    })
 }
 
-fn State.takes_requests(self, solver_id: Str, puzzle_id: Str) -> Bool {
-  @puzzles.get(puzzle_id) is some(saved) and saved.stage == :open and saved.setter_id != solver_id
+fn requests_are_for_open_puzzles(before: State, after: State) -> Bool {
+  after.requests.all_changes(before.requests, (solver_id, was, now) => {
+    if was is not none { return true }
+    asked = inside(now else return true)
+    saved = before.puzzles.get(asked.puzzle_id) else return false
+    saved.stage == :open and saved.setter_id != solver_id
+  })
 }
 
-// Rewording a request doesn't count.
-fn replaces_request(was: Private<Request>?, now: Private<Request>?) -> Bool {
-  was is some(first)
-    and now is some(second)
-    and inside(second) != Request { ..inside(first), description: inside(second).description }
+fn open_requests_are_only_reworded(before: State, after: State) -> Bool {
+  after.requests.all_changes(before.requests, (_, was, now) => {
+    first = inside(was else return true)
+    second = inside(now else return true)
+    second == Request { ..first, description: second.description }
+  })
 }
 
-// Whether this new row is the setter's one answer to the request that was open, and closes it.
-fn answers_open_request(
-  before: State,
-  after: State,
-  user_id: Str,
-  key: (Text, Text, Int),
-  stored: Private<Exchange>,
-) -> Bool {
-  (puzzle_id, solver_id, number) = key
-  asked = inside(before.requests.get(solver_id) else return false)
-  before.is_setter(user_id, puzzle_id)
-    and asked.puzzle_id == puzzle_id
-    and inside(stored).request == asked
-    and stored.owner == solver_id
-    and number == before.exchanges.count_under((puzzle_id, solver_id))
-    and not after.requests.has(solver_id)
+// ## Ticks and answers
+
+fn only_setter_ticks(before: State, after: State, user_id: Str) -> Bool {
+  after.progress.all_changes(before.progress, (key, _, now) => {
+    before.is_setter(user_id, key.0) and now?.owner == user_id
+  })
 }
 
-fn State.progress_of(self, puzzle_id: Str, solver_id: Str) -> Progress {
-  inside(@progress.get((puzzle_id, solver_id)) else return Progress {})
+// An exchange can only be added, as the next of its solver's, in place of their open request.
+fn setter_answers_once(before: State, after: State, user_id: Str) -> Bool {
+  after.exchanges.all_changes(before.exchanges, (key, was, now) => {
+    (puzzle_id, solver_id, number) = key
+    stored = now else return false
+    asked = inside(before.requests.get(solver_id) else return false)
+    was is none
+      and before.is_setter(user_id, puzzle_id)
+      and asked.puzzle_id == puzzle_id
+      and inside(stored).request == asked
+      and stored.owner == solver_id
+      and number == before.exchanges.count_under((puzzle_id, solver_id))
+      and not after.requests.has(solver_id)
+  })
 }
 
-fn State.is_fair(self, puzzle_id: Str, solver_id: Str, hint: Hint) -> Bool {
-  map = inside(@insights.get(puzzle_id) else return false)
-  @progress_of(puzzle_id, solver_id).fair_hints(map).has(hint)
+fn released_hints_are_fair(before: State, after: State) -> Bool {
+  after.exchanges.all_changes(before.exchanges, (key, _, now) => {
+    (puzzle_id, solver_id, _) = key
+    sent = inside(now else return true)
+    hint = sent.hint else return true
+    map = inside(before.insights.get(puzzle_id) else return false)
+    before.progress_at((puzzle_id, solver_id)).fair_hints(map).has(hint)
+      and is_text_of(map, hint, sent.text)
+      and after.progress_at((puzzle_id, solver_id)).used.has(hint)
+  })
+}
+
+fn is_text_of(map: InsightMap, hint: Hint, text: Str) -> Bool {
+  map.insights.any(it => it.id == hint.insight_id and it.details.hints.text(hint.strength) == text)
+}
+
+fn used_hints_stay_used(before: State, after: State) -> Bool {
+  after.progress.all_changes(before.progress, (key, _, _) => {
+    used = after.progress_at(key).used
+    before.progress_at(key).used.all(hint => used.has(hint))
+  })
+}
+
+// ## Reading rows
+
+fn State.is_setter(self, user_id: Str, puzzle_id: Str) -> Bool {
+  @puzzles.get(puzzle_id) is some(saved) and saved.setter_id == user_id
+}
+
+fn State.progress_at(self, key: (Text, Text)) -> Progress {
+  inside(@progress.get(key) else return Progress {})
+}
+
+// The rules may look inside anyone's row, since they send nothing back.
+fn inside<T: Copy + Owned>(stored: Private<T>) -> T {
+  stored.read(private_rows.read_as(stored.owner)) else never
 }

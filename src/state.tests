@@ -13,8 +13,12 @@ fn request_about(puzzle_id: Str) -> Request {
   Request { puzzle_id, description: "Help", asked_at: Moment.epoch() }
 }
 
+// The diamond's hints are "A nudge" and so on.
+fn text_of(sent: Hint) -> Text { "{Char(u8(64 + sent.insight_id))} {sent.strength.name}" }
+
 fn answered_with(sent: Hint?) -> Exchange {
-  Exchange { request: request_about("open"), hint: sent, text: "Look", answered_at: Moment.epoch() }
+  text = sent.map(text_of) else "Keep going"
+  Exchange { request: request_about("open"), hint: sent, text, answered_at: Moment.epoch() }
 }
 
 const bos_progress = Progress { ticked: [1], used: [hint(2, :nudge)] }
@@ -152,6 +156,16 @@ test "a released hint is fair, and counts as used" {
   })
 
   expect not_counted.contains("counts as used")
+}
+
+test "a later step's words can't be sent as a fair hint" {
+  spoiler = Exchange { ..answered_with(hint(2, :clue)), text: "D giveaway" }
+  rule = broken_rule("ann", db => {
+    force_answer(edit db, spoiler.hint)
+    db.exchanges.put(("open", "bo", 1), Private("bo", spoiler))
+  })
+
+  expect rule.contains("is fair")
 }
 
 test "a used hint stays used" {
