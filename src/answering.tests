@@ -280,3 +280,16 @@ test "the setter is stopped once if the request changes while they read" with te
     expect bo.received() == ["B nudge"]
   })
 }
+
+test "a hint can't be released while a tick is still on its way" with test_tabs {
+  play(() => {
+    tab = ann_and_bo().open_file()
+    tab.set_network(:late_request(5s))
+    tab.click("A")
+    expect tab.is_checked("A") and tab.is_disabled("Release this hint")
+    tab.set_network(:ok)
+    wait(15s)
+    expect tab.is_enabled("Release this hint")
+      and tab.texts(css(".proposal .written")) == ["B nudge"]
+  })
+}

@@ -9,6 +9,9 @@ import ./strength_badge { StrengthBadge }
 pub view AnswerPanel(solver_id: Str, asked: ShownRequest, file: SolverFile) {
   live decision = calls.deciding_on(asked)
 
+  // Until a tick has been saved, the offers are still the ones from before it.
+  live is_stale = not Server.answering.set_tick.pending.is_empty()
+
   fn release(offer: Offer) {
     // allow(unchecked-edit): The offers are meant to change with each of the setter's ticks.
     await Server.answering.release(solver_id, @decision.seen, calls.Seen.of(offer))
@@ -21,10 +24,12 @@ pub view AnswerPanel(solver_id: Str, asked: ShownRequest, file: SolverFile) {
   }
 
   if file.proposal is some(offer) {
-    <div class="card stack sheet-of-paper proposal" aria-live="polite">
+    <div class="card stack sheet-of-paper proposal" aria-live="polite" aria-busy={@is_stale}>
       <OfferText offer={offer}/>
       <div>
-        <button class="primary" on.click={await release(offer)}>"Release this hint"</button>
+        <button class="primary" disabled={@is_stale} on.click={await release(offer)}>
+          "Release this hint"
+        </button>
       </div>
     </div>
   } else if file.steps.all(step => step.reach == :found) {
@@ -46,6 +51,7 @@ pub view AnswerPanel(solver_id: Str, asked: ShownRequest, file: SolverFile) {
             <div>
               <button
                 aria-label="Release this instead: {offer.title}"
+                disabled={@is_stale}
                 on.click={await release(offer)}
               >
                 "Release this instead"
