@@ -5,12 +5,13 @@ import server/two_worlds
 import ./account { joined, signed_in }
 import ./insight_map { details }
 import ./main { play }
+import ./pair { Pair, ann_and_bo }
 import ./people { invited }
 import ./puzzle { Wording }
 import ./stages { as_seen, open_diamond }
 import ./puzzles
 import ./insights
-import ./answering { Pair, ann_and_bo }
+import ./answering
 import ./asking { own_request }
 
 // This fails if a user can see or change what's another's, or use what's only for staff. It finds

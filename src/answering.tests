@@ -1,65 +1,17 @@
-import calls { Edit, ExportCall }
+import calls { Edit }
 import tasks
 import test_tabs { BrowserTab, css }
-import server/scenarios { TestClient, kill, start, wait }
-import ./account { joined, signed_in }
+import server/scenarios { kill, start, wait }
+import ./account { signed_in }
 import ./asking
 import ./insight_map { details, diamond }
-import ./main { play }
-import ./people { invited }
-import ./progress { hint }
-import ./stages { as_seen, open_diamond }
 import ./insights
+import ./main { play }
+import ./pair { Pair, ann_and_bo, stuck }
+import ./progress { hint }
+import ./stages { as_seen }
 
 with scenarios
-
-// A solver of a puzzle, and the calls that pass between them and its setter.
-pub data Pair { setter: TestClient, puzzle_id: Text, solver: TestClient, solver_id: Text }
-
-// Adds a solver, who asks for help.
-pub fn stuck(name: Str, setter: TestClient, puzzle_id: Str) -> Pair {
-  (solver, solver_id) = invited(name)
-  solver.send(Server.asking.ask(puzzle_id, "{name} is stuck"))
-  Pair { setter, puzzle_id, solver, solver_id }
-}
-
-// Ann has opened the diamond, and Bo has asked about it.
-pub fn ann_and_bo() -> Pair {
-  ann = joined("ann")
-  stuck("bo", ann, open_diamond(ann))
-}
-
-pub fn Pair.file(self) -> SolverFile { @setter.send(Server.answering.file(@puzzle_id, @solver_id)) }
-
-pub fn Pair.tick(self, ids: [Int], is_ticked: Bool = true) {
-  for id in ids {
-    @setter.send(Server.answering.set_tick(id, @puzzle_id, @solver_id, is_ticked))
-  }
-}
-
-pub fn Pair.ask(self, description: Str = "Still stuck") {
-  @solver.send(Server.asking.ask(@puzzle_id, description))
-}
-
-pub fn Pair.seen(self) -> Seen<ShownRequest> {
-  Seen.of(@file().waiting else panic("nobody is waiting"))
-}
-
-// The call that the Release button would make now.
-pub fn Pair.releasing(self) -> ExportCall<()> {
-  proposal = @file().proposal else panic("nothing is proposed")
-  Server.answering.release(@solver_id, @seen(), Seen.of(proposal))
-}
-
-pub fn Pair.release(self) { @setter.send(@releasing()) }
-
-pub fn Pair.reply(self, text: Str) {
-  @setter.send(Server.answering.reply(@solver_id, @seen(), text))
-}
-
-pub fn Pair.received(self) -> List<Text> {
-  @solver.send(Server.asking.thread(@puzzle_id)).history.map(it => it.text)
-}
 
 test "the proposal follows one solver's ticks, and nobody else's" {
   play(() => {
@@ -219,7 +171,7 @@ test "a request that was waiting when the puzzle closed can still be answered" {
 
 // ## Through the page
 
-pub fn Pair.open_file(self) -> BrowserTab {
+fn Pair.open_file(self) -> BrowserTab {
   @setter.open_tab("/desk/{@puzzle_id}/solvers/{@solver_id}")
 }
 

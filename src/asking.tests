@@ -2,8 +2,8 @@ import tasks
 import test_tabs { css }
 import server/scenarios { TestClient, wait }
 import ./account { joined }
-import ./answering { ann_and_bo, stuck }
 import ./main { play }
+import ./pair { ann_and_bo, stuck }
 import ./stages
 import ./stages { as_seen, open_diamond }
 import ./insights { draft_diamond }

@@ -1,9 +1,9 @@
 import test_tabs { css }
 import server/scenarios { TestClient, wait }
 import ./account { joined }
-import ./answering { ann_and_bo, stuck }
 import ./asking
 import ./main { play }
+import ./pair { ann_and_bo, stuck }
 import ./stages { as_seen }
 
 with scenarios

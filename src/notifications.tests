@@ -1,8 +1,8 @@
 import test_tabs
 import server/scenarios { Checkpoint, checkpoint, last_as_reply, wait }
 import ./account { signed_in }
-import ./answering { ann_and_bo }
 import ./main { play }
+import ./pair { ann_and_bo }
 import ./people
 
 with scenarios

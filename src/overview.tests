@@ -1,9 +1,9 @@
 import test_tabs { BrowserTab, css }
 import server/scenarios { wait }
 import ./account { joined, signed_in }
-import ./answering { Pair, ann_and_bo, stuck }
 import ./asking
 import ./main { play }
+import ./pair { Pair, ann_and_bo, stuck }
 import ./stages { open_diamond }
 
 with scenarios

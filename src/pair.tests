@@ -1,0 +1,57 @@
+// Helpers for the scenes in which a solver asks and a setter answers.
+import calls { ExportCall, Seen }
+import server/scenarios { TestClient }
+import ./account { joined }
+import ./answering { SolverFile }
+import ./asking
+import ./people { invited }
+import ./request { ShownRequest }
+import ./stages { open_diamond }
+
+// A solver of a puzzle, and the calls that pass between them and its setter.
+pub data Pair { setter: TestClient, puzzle_id: Text, solver: TestClient, solver_id: Text }
+
+// Adds a solver, who asks for help.
+pub fn stuck(name: Str, setter: TestClient, puzzle_id: Str) -> Pair {
+  (solver, solver_id) = invited(name)
+  solver.send(Server.asking.ask(puzzle_id, "{name} is stuck"))
+  Pair { setter, puzzle_id, solver, solver_id }
+}
+
+// Ann has opened the diamond, and Bo has asked about it.
+pub fn ann_and_bo() -> Pair {
+  ann = joined("ann")
+  stuck("bo", ann, open_diamond(ann))
+}
+
+pub fn Pair.file(self) -> SolverFile { @setter.send(Server.answering.file(@puzzle_id, @solver_id)) }
+
+pub fn Pair.tick(self, ids: [Int], is_ticked: Bool = true) {
+  for id in ids {
+    @setter.send(Server.answering.set_tick(id, @puzzle_id, @solver_id, is_ticked))
+  }
+}
+
+pub fn Pair.ask(self, description: Str = "Still stuck") {
+  @solver.send(Server.asking.ask(@puzzle_id, description))
+}
+
+pub fn Pair.seen(self) -> Seen<ShownRequest> {
+  Seen.of(@file().waiting else panic("nobody is waiting"))
+}
+
+// The call that the Release button would make now.
+pub fn Pair.releasing(self) -> ExportCall<()> {
+  proposal = @file().proposal else panic("nothing is proposed")
+  Server.answering.release(@solver_id, @seen(), Seen.of(proposal))
+}
+
+pub fn Pair.release(self) { @setter.send(@releasing()) }
+
+pub fn Pair.reply(self, text: Str) {
+  @setter.send(Server.answering.reply(@solver_id, @seen(), text))
+}
+
+pub fn Pair.received(self) -> List<Text> {
+  @solver.send(Server.asking.thread(@puzzle_id)).history.map(it => it.text)
+}
