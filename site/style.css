@@ -20,6 +20,7 @@ h1, h2, h3 { overflow-wrap: anywhere }
   display: grid; grid-template-columns: repeat(auto-fit, minmax(min(24rem, 100%), 1fr));
   gap: 2rem 2.5rem; align-items: start;
 }
+.empty { max-width: none; border: 1px dashed var(--input); border-radius: var(--radius) }
 .short-form { max-width: 30rem }
 .long-form { max-width: 44rem }
 

@@ -2,6 +2,8 @@ import test_tabs { BrowserTab, css }
 import server/scenarios { wait }
 import ./account { joined, signed_in }
 import ./asking
+import ./insight_map { details }
+import ./insights
 import ./main { play }
 import ./pair { Pair, ann_and_bo, stuck }
 import ./stages { open_diamond }
@@ -85,8 +87,25 @@ test "a puzzle that nobody has asked about has an empty desk" with test_tabs {
     ann = joined("ann")
     tab = ann.open_tab("/desk/{open_diamond(ann)}")
     expect tab.is_visible("Nobody is waiting. Requests will appear here as they come.")
+    expect tab.texts(css(".finish small")) == ["Reached by nobody yet"]
     tab.click("Insights and hints")
     expect tab.count(css(".insight")) == 4
+  })
+}
+
+test "the largest map is drawn whole, and a name in it leads to that solver" with test_tabs {
+  set_time_limit(2m)
+  play(() => {
+    bo = ann_and_bo()
+    for id in 5..=30 {
+      insight = details("Insight {id} ".pad_end(80), List.filled_by(id - 1, i => i + 1))
+      bo.setter.send(Server.insights.add(bo.puzzle_id, insight))
+    }
+
+    tab = open_desk(bo)
+    expect tab.count(css(".box")) == 31 and tab.count(css(".arrow")) == 4 + 429 + 1
+    tab.click(css(".box a"))
+    expect tab.texts(css("h1")) == ["bo"] and tab.count(css(".step")) == 30
   })
 }
 

@@ -10,3 +10,4 @@ svg :global(.box) {
   border: 1.5px solid var(--input); border-radius: 10px; background: var(--card);
   font-size: 14px; line-height: 19px; overflow-wrap: anywhere;
 }
+strong { overflow: hidden }

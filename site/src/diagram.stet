@@ -3,9 +3,13 @@ import extra/zoomable { Zoomable }
 import ./diagram_layout { Node, Point, box_width, lay_out }
 
 const margin = 20
+const room_for_buttons = 44
 
 // The room that a box's title takes, at a cautious 24 characters to a line.
 pub fn title_height(title: Str) -> Int { 19 * title.char_count().ceil_div(24) }
+
+// A title with unusually wide letters may be cut short, so it's a tooltip too.
+pub view BoxTitle(title: Str) { <strong data-tip={title}>{title}</strong> }
 
 // `content` draws the inside of the box that has the given id.
 pub view Diagram(nodes: [Node], label: Str, content: view(Int)) {
@@ -13,7 +17,7 @@ pub view Diagram(nodes: [Node], label: Str, content: view(Int)) {
 
   // The picture fills its frame, so a narrow diagram is padded to keep its text at a usual size.
   live width = max(@layout.width + 2 * margin, 560)
-  live height = @layout.height + 2 * margin
+  live height = @layout.height + 2 * margin + room_for_buttons
 
   <Zoomable label={label} class="diagram">
     <svg viewBox="{-@width / 2} {-margin} {@width} {@height}">

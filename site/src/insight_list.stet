@@ -7,7 +7,7 @@ import widgets/dialog
 import ../../share/strength { Strength }
 import ../../src/insight_map { Insight }
 import ../../src/insights
-import ./diagram { Diagram, title_height }
+import ./diagram { BoxTitle, Diagram, title_height }
 import ./diagram_layout { Node }
 import ./insight_forms { EditInsight, NewInsight }
 import ./strength_badge { StrengthBadge }
@@ -22,12 +22,14 @@ pub view Insights(puzzle_id: Str, listed: [Insight]) {
   <div class="side-by-side">
     <InsightList puzzle_id={puzzle_id} listed={listed}/>
     if not listed.is_empty() {
-      <Diagram nodes={@nodes} label="How the insights depend on each other">
-        view content(id) {
-          insight = listed.first_where(it => it.id == id) else return
-          <div class="box"><strong>{insight.details.title}</strong></div>
-        }
-      </Diagram>
+      <div class="in-view">
+        <Diagram nodes={@nodes} label="How the insights depend on each other">
+          view content(id) {
+            insight = listed.first_where(it => it.id == id) else return
+            <div class="box"><BoxTitle title={insight.details.title}/></div>
+          }
+        </Diagram>
+      </div>
     }
   </div>
 }

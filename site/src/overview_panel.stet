@@ -33,7 +33,7 @@ pub view Overview(puzzle_id: Str, listed: [Insight], solvers: [Solver]) {
 }
 
 view RequestCard(solver: Solver, asked: ShownRequest) {
-  <article class="card stack request">
+  <div class="card stack request">
     <div class="row">
       <Avatar name={solver.name}/>
       <h3>{solver.name}</h3>
@@ -47,5 +47,5 @@ view RequestCard(solver: Solver, asked: ShownRequest) {
       </a>
     </div>
     <p class="written">{asked.description}</p>
-  </article>
+  </div>
 }

@@ -10,7 +10,7 @@ import ./conversation { History, Question }
 pub view SolverPanel(shown: ShownPuzzle, thread: Thread, waiting: ShownRequest?) {
   <div class="stack">
     <div class="row">
-      <hgroup>
+      <hgroup style.flex="1">
         <h2>"Your hints"</h2>
         <p>"Only you and {shown.setter} can see these."</p>
       </hgroup>

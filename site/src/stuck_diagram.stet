@@ -3,7 +3,7 @@ import icons { Icon }
 import ../../src/answering { Step }
 import ../../src/insight_map { Insight }
 import ../../src/overview { Solver }
-import ./diagram { Diagram, title_height }
+import ./diagram { BoxTitle, Diagram, title_height }
 import ./diagram_layout { Node }
 
 // The box below all of the insights, whose ids start at 1.
@@ -47,13 +47,17 @@ fn has_finished(solver: Solver) -> Bool {
   solver.is_solved or solver.steps.all(it => it.reach == :found)
 }
 
+fn tally(count: Int, solvers: [Solver]) -> Text {
+  if count == 0 { "nobody yet" } else { "{count} of {solvers.size}" }
+}
+
 view InsightBox(puzzle_id: Str, insight: Insight, solvers: [Solver]) {
   live stuck = solvers.filter(it => is_stuck_at(it, insight.id))
   live found_by = solvers.count(it => step_at(it, insight.id)?.reach == :found)
 
   <div class="box" class.stuck={not @stuck.is_empty()} data-insight={insight.id}>
-    <strong>{insight.details.title}</strong>
-    <small>"Shown by {@found_by} of {solvers.size}"</small>
+    <BoxTitle title={insight.details.title}/>
+    <small>"Shown by {tally(@found_by, solvers)}"</small>
     for solver in @stuck {
       <NameTag
         puzzle_id={puzzle_id}
@@ -69,7 +73,7 @@ view FinishBox(puzzle_id: Str, solvers: [Solver]) {
 
   <div class="box finish">
     <strong>"The finish"</strong>
-    <small>"Reached by {@finished.size} of {solvers.size}"</small>
+    <small>"Reached by {tally(@finished.size, solvers)}"</small>
     for solver in @finished {
       <NameTag puzzle_id={puzzle_id} solver={solver} hints={solver.hints_used}/>
     }
