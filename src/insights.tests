@@ -1,5 +1,5 @@
 import test_tabs { css, role }
-import server/scenarios { TestClient }
+import server/scenarios { TestClient, wait }
 import ./account { joined, signed_in }
 import ./insight_map { details, diamond }
 import ./main { play }
@@ -107,5 +107,20 @@ test "a setter moves an insight up the list" with test_tabs {
     tab.focus("Move C")
     for key in ["space", "up", "space"] { tab.press(key) }
     expect tab.texts(css(".insight h3")) == ["A", "C", "B", "D"]
+  })
+}
+
+test "a move shows at once, and goes back if it's refused" with test_tabs {
+  play(() => {
+    ann = joined("ann")
+    tab = ann.open_tab("/desk/{draft_diamond(ann)}")
+    tab.set_network(:late_request(5s))
+    tab.focus("Move B")
+    for key in ["space", "up", "space"] { tab.press(key) }
+    expect tab.texts(css(".insight h3")) == ["B", "A", "C", "D"]
+    tab.set_network(:ok)
+    wait(10s)
+    expect tab.texts(css(".insight h3")) == ["A", "B", "C", "D"]
+    expect tab.screen().contains("An insight has to stay below those that it depends on.")
   })
 }

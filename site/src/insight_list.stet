@@ -37,6 +37,7 @@ pub view Insights(puzzle_id: Str, listed: [Insight]) {
 view InsightList(puzzle_id: Str, listed: [Insight]) {
   var is_adding = false
   var editing_id: Int? = none
+  live moves = Server.insights.move.pending.map(call => (call.args.id, call.args.above))
 
   <div class="stack">
     if listed.is_empty() {
@@ -49,12 +50,12 @@ view InsightList(puzzle_id: Str, listed: [Insight]) {
       </p>
       <Sortable
         class="insights"
-        items={listed}
+        items={with_moves(listed, @moves)}
         id={insight => insight.id}
         name={insight => insight.details.title}
         label="Insights"
         by_handle_only
-        on.move={await Server.insights.move(puzzle_id, value.id, value.before)}
+        on.move={Server.insights.move(puzzle_id, value.id, value.before)}
       >
         view row(insight) {
           <InsightRow
@@ -83,6 +84,17 @@ view InsightList(puzzle_id: Str, listed: [Insight]) {
       on.close={@editing_id = none}
     />
   }
+}
+
+// Makes the moves that are still being saved, so that a row stays where it was dropped.
+fn with_moves(listed: [Insight], moves: [(Int, Int?)]) -> List<Insight> {
+  var rows: List<Insight> = copy listed
+  for (id, above) in moves {
+    moved = rows.remove(rows.find_where(it => it.id == id) else continue)
+    rows.insert(rows.find_where(it => it.id == above) else rows.size, moved)
+  }
+
+  rows
 }
 
 view InsightRow(puzzle_id: Str, insight: Insight, listed: [Insight], on.edit) {
