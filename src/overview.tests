@@ -51,6 +51,9 @@ test "the diagram shows where each solver is stuck" with test_tabs {
       "Reached by 2 of 5",
     ]
     expect tab.count(css(".arrow")) == 5
+    for ends in ["1-2", "1-3", "2-4", "3-4", "4-0"] {
+      expect tab.count(css("[data-joins='{ends}']")) == 1
+    }
   })
 }
 

@@ -2,6 +2,7 @@ import test_tabs { css, open_tab }
 import server/scenarios { anonymous, kill, start }
 import ./account { join_by_form, joined, signed_in }
 import ./main { play }
+import ./stages { open_diamond }
 
 with scenarios
 
@@ -40,6 +41,14 @@ test "nobody else sees or rewords a draft, not even an admin" {
     }
 
     expect anonymous().send(Server.puzzles.list()) fails e and e.kind is :signed_out
+  })
+}
+
+test "a solver can't reword an open puzzle" {
+  play(() => {
+    (id, bo) = (open_diamond(joined("ann")), joined("bo"))
+    rewording = Server.puzzles.reword(id, Edit.of(lockers, Wording { ..lockers, title: "Mine" }))
+    expect bo.send(rewording) fails e and e.message == "That's only for this puzzle's setter."
   })
 }
 

@@ -104,3 +104,13 @@ test "a setter deletes a draft" with test_tabs {
     expect desk.address() == "/" and not desk.is_visible("Lockers")
   })
 }
+
+test "staff close a puzzle from its page, and aren't asked for an answer" with test_tabs {
+  play(() => {
+    tab = signed_in("admin").open_tab("/puzzles/{open_diamond(joined("ann"))}")
+    tab.click("Close the puzzle")
+    expect not tab.is_visible("The answer (optional)")
+    tab.click("Close it")
+    expect tab.is_visible("This puzzle has closed, so it takes no new requests.")
+  })
+}

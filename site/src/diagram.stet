@@ -25,7 +25,7 @@ pub view Diagram(nodes: [Node], label: Str, content: view(Int)) {
         <path d="M0 0H5L2.5 5Z"/>
       </marker>
       for arrow in @layout.arrows key (arrow.from, arrow.to) {
-        <path class="arrow" d={path_through(arrow.points)}/>
+        <path class="arrow" data-joins="{arrow.from}-{arrow.to}" d={path_through(arrow.points)}/>
       }
       for box in @layout.boxes {
         <foreignObject x={box.left} y={box.top} width={box_width} height={box.height}>
