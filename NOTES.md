@@ -28,3 +28,18 @@ Hints and requests:
 - Nobody has more than one request open.
 - A request is answered only once, and what was sent never changes.
 - A puzzle that has been opened is never deleted, and never becomes a draft again.
+
+## Other rules that a user would notice
+- A puzzle has up to 30 insights, and needs at least one from the time that it's opened. Several puzzles can be open at once.
+- The setter can change the wording and the insights at any time. An insight can't be removed while another depends on it, or be listed above one that it depends on.
+- Rewording a hint doesn't make it unused again.
+- Ticks carry over from one request to the next. The setter can change them at any time, for anyone who has asked about the puzzle or said that they've solved it.
+- Releasing a hint never ticks its insight, even if it's the strongest. A reply uses up no hint.
+- A solver sees how strong a hint is, but not which insight it's for.
+- A solver can reword or withdraw an open request. Rewording keeps its place in the queue, and the setter has to see the new words before answering.
+- "I've solved it" is taken on trust, and only the setter sees it. It withdraws any request about that puzzle, and asking again takes it back.
+- The diagram has everyone who has asked or has said that they've solved it. They're at each insight within their reach, or at the finish if they've solved it or shown every insight.
+- A request that's waiting when its puzzle closes can still be answered or withdrawn.
+- Only its setter can reopen a puzzle, which takes down any published answer.
+- The setter is mailed about each request, and the solver about each answer, unless they've turned that off. The mail has a link, and none of what was said.
+- Anyone can copy the worked example, so its hints are no secret.
