@@ -1,0 +1,93 @@
+#!/usr/bin/env python3
+"""Plays the largest puzzle through the built server: 30 insights, each of which needs all the
+earlier ones, with every text at its limit. One solver is given all 90 hints."""
+import http.cookiejar
+import json
+import os
+import re
+import subprocess
+import tempfile
+import time
+import urllib.request
+
+STRENGTHS = ["nudge", "clue", "giveaway"]
+PASSWORD = "a-long-password"
+
+
+def logged(log, pattern):
+    for _ in range(300):
+        with open(log) as lines:
+            if found := re.search(pattern, lines.read()):
+                return found[1]
+        time.sleep(0.1)
+    raise TimeoutError(f"the server never logged {pattern}")
+
+
+def client(port):
+    cookies = urllib.request.HTTPCookieProcessor(http.cookiejar.CookieJar())
+    opener = urllib.request.build_opener(cookies, urllib.request.ProxyHandler({}))
+
+    def call(export, **arguments):
+        address = f"http://127.0.0.1:{port}/_calls/{export}"
+        body = json.dumps(arguments).encode()
+        request = urllib.request.Request(address, body, {"content-type": "application/json"})
+        return json.load(opener.open(request, timeout=30))
+
+    return call
+
+
+def longest(start, limit):
+    return start.ljust(limit, "🧩")
+
+
+def set_puzzle(setter):
+    wording = {"title": longest("", 80), "statement": longest("", 5000)}
+    puzzle_id = setter("puzzles/create", wording=wording)
+    for number in range(1, 31):
+        hints = {strength: longest(f"{number} {strength}", 500) for strength in STRENGTHS}
+        details = {"title": longest("", 80), "needs": list(range(1, number)), "hints": hints}
+        setter("insights/add", puzzle_id=puzzle_id, details=details)
+    setter("stages/open", seen=setter("puzzles/one", id=puzzle_id))
+    return puzzle_id
+
+
+def play(setter, solver):
+    puzzle_id = set_puzzle(setter)
+    for number in range(1, 31):
+        for _ in STRENGTHS:
+            solver("asking/ask", puzzle_id=puzzle_id, description=longest("", 2000))
+            solver_id = setter("overview/solvers", puzzle_id=puzzle_id)[0]["id"]
+            pair = {"puzzle_id": puzzle_id, "solver_id": solver_id}
+            file = setter("answering/file", **pair)
+            answer = {"seen": file["waiting"], "chosen": file["proposal"]}
+            setter("answering/release", solver_id=solver_id, **answer)
+        setter("answering/set_tick", insight_id=number, is_ticked=True, **pair)
+
+    received = [it["text"] for it in solver("asking/thread", puzzle_id=puzzle_id)["history"]]
+    assert received == [longest(f"{n} {s}", 500) for n in range(1, 31) for s in STRENGTHS]
+
+
+def sign_in_both(log):
+    port = logged(log, r"ready (\d+)\n")
+    setter, solver = client(port), client(port)
+    setter("account/sign_in", email="ann@example.com", password=PASSWORD)
+    bo = {"name": "Bo", "email": "bo@example.com", "password": PASSWORD}
+    solver("account/join", **bo)
+    solver("account/join", code=logged(log, r"(?s)Your code to join.*?(\w{4}-\w{4}-\w{4})"), **bo)
+    return setter, solver
+
+
+with tempfile.TemporaryDirectory() as folder, open(f"{folder}/log", "w") as output:
+    settings = {
+        "DATA": f"{folder}/data",
+        "SMTP": "log",
+        "ADMIN_EMAIL": "ann@example.com",
+        "ADMIN_PASSWORD": PASSWORD,
+    }
+    program = os.environ["PROGRAM"]
+    server = subprocess.Popen([program], env=os.environ | settings, stdout=output, stderr=output)
+    try:
+        play(*sign_in_both(output.name))
+    finally:
+        server.terminate()
+        server.wait()
