@@ -17,7 +17,7 @@ Of the code that chooses a hint, for any insights and any ticks:
 - If it finds an unused hint within reach, it proposes one, and none that it finds is weaker. That it finds every insight within reach is only tested, against a plain version.
 
 Of every change that the server can make:
-- A released hint is one that this code allows for that solver, in the setter's words for it, and stays used. A written reply can say anything.
+- A released hint is one that this code allows for that solver, and stays used. Its words are ones that the setter wrote for that insight. That they're those of the right strength is only tested, and a written reply can say anything.
 - Nobody has two requests open. A request is answered at most once, by the setter, and the answer never changes.
 - Nobody asks in another's name, or about their own puzzle, or about one that isn't open.
 - Only its setter changes a puzzle, its insights or its ticks, except that staff may close it. Once opened, it's never deleted or made a draft.
@@ -46,4 +46,4 @@ Run `stet accept` whenever the saved types change. For a hosting service, run `s
 - STET_BEHIND_PROXY=https says that a proxy in front of it handles TLS. With no proxy, as on a local network, set it to `none`. Passwords and cookies then travel unencrypted.
 - DATA is the folder that it saves in, which has to be on a disk that lasts. After the first start, set DATA_THERE=1, so that it won't start empty if that disk is missing. Back it up with `out/backup --from FOLDER --to NEW_FOLDER`, and never with cp.
 - ADMIN_EMAIL and ADMIN_PASSWORD add an admin. Use an address that's yours, since its mail can reset the password. If no admin can sign in, a new address adds another.
-- SMTP is the mail relay's HOST:PORT, and SMTP_LOGIN is user:password@HOST if it needs a login. MAIL_FROM is the sender's address, and SITE_URL is where a mail's links lead.
+- SMTP is the mail relay's HOST:PORT, and SMTP_LOGIN is user:password@HOST if it needs a login. MAIL_FROM is the sender's address, and SITE_URL is where a mail's links lead. The server starts without these, but nobody can join until they're set. To try it on your own machine, SMTP=log prints each mail instead.
