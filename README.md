@@ -25,7 +25,7 @@ Of every change that the server can make:
 Of reading: insights, ticks, requests and answers are private rows. The only three functions that let a query or a mutation look inside one do so for its owner, or for the setter of the puzzle that was asked about. That each export passes them the real user, and sends on no more than it should, is only tested.
 
 ## What's only tested
-- That a solver can't detect a draft, an insight, a tick or another solver's request. Scenes are played with and without each secret, and the replies are compared.
+- That a solver can't detect a draft, an insight, a tick or another solver's request. Scenes are played with and without each secret, and the replies are compared. That misses a few of the mutations, which `stet test` names.
 - That insights never go in a circle, and that people change only their own name and mail setting, apart from staff naming someone they invite. These are also checked on every change.
 - That fair calls succeed, and what happens with stale screens, races, lost replies, crashes and restarts.
 - The mail, the accounts and all of the page, including that it shows the chosen hint, and the diagram.
