@@ -14,7 +14,7 @@ Anyone can join, unless share/joining.stet says otherwise. Staff invite and disa
 Of the code that chooses a hint, for any insights and any ticks:
 - It never chooses one for an insight that's ticked, or for one with an unticked insight anywhere before it.
 - It never repeats a hint, or skips a weaker one for the same insight.
-- If it finds an unused hint within reach, it proposes one, and none that it finds is weaker. That it finds every insight within reach is only tested, against a plain version.
+- It finds every insight that's within reach. If any of those has an unused hint, it proposes one, and none is weaker. Which one wins a tie is only tested.
 
 Of every change that the server can make:
 - A released hint is one that this code allows for that solver, and stays used. Its words are ones that the setter wrote for that insight. That they're those of the right strength is only tested, and a written reply can say anything.

@@ -40,6 +40,9 @@ pub fn Progress.can_reach(self, map: InsightMap, insight: Insight) -> Bool {
 pub type Reach = found | within_reach | later
 
 pub fn Progress.reach(self, map: InsightMap, insight: Insight) -> Reach {
+  claim (result == :found) == @ticked.has(insight.id)
+  claim (result == :within_reach) == @can_reach(map, insight)
+
   if @ticked.has(insight.id) { return :found }
   if @can_reach(map, insight) { :within_reach } else { :later }
 }
@@ -125,4 +128,40 @@ pub proof fn solver_has_every_earlier_insight(
   if steps > 1 {
     solver_has_every_earlier_insight(map, progress, hint, path, steps - 1)
   }
+}
+
+// ## No insight within reach is missed
+
+// Whether the solver lacks the insight at this position, and has all that come before it. This
+// follows the dependencies themselves, so that it can't share a mistake with `grounded`.
+pub spec fn is_within_reach(map: InsightMap, ticked: [Int], at: Size) -> Bool {
+  has_all_earlier(map, ticked, at) and not ticked.has(map.insights[at].id)
+}
+
+// Whether they have each insight that this one needs, and each that those need, and so on.
+spec fn has_all_earlier(map: InsightMap, ticked: [Int], at: Size) -> Bool {
+  decreases at
+
+  at < map.insights.size and every earlier in 0..at {
+    if map.insights[at].details.needs.has(map.insights[earlier].id) {
+      ticked.has(map.insights[earlier].id) and has_all_earlier(map, ticked, earlier)
+    }
+  }
+}
+
+pub proof fn finds_just_those_within_reach(map: InsightMap, progress: Progress, at: Size) {
+  require at < map.insights.size
+  claim progress.can_reach(map, map.insights[at]) == is_within_reach(map, progress.ticked, at)
+
+  grounded_is_right(map, progress.ticked, at)
+}
+
+proof fn grounded_is_right(map: InsightMap, ticked: [Int], count: Size) {
+  require count <= map.insights.size
+  claim every at in 0..count {
+    grounded(map, ticked).has(map.insights[at].id)
+      == (ticked.has(map.insights[at].id) and has_all_earlier(map, ticked, at))
+  }
+
+  if count > 0 { grounded_is_right(map, ticked, count - 1) }
 }
