@@ -17,7 +17,7 @@ Of the code that chooses a hint, for any insights and any ticks:
 - It finds every insight that's within reach. If any of those has an unused hint, it proposes one, and none is weaker. Which one wins a tie is only tested.
 
 Of every change that the server can make:
-- A released hint is one that this code allows for that solver, and stays used. Its words are ones that the setter wrote for that insight. That they're those of the right strength is only tested, and a written reply can say anything.
+- A released hint is one that this code allows for that solver, and stays used. Its words are the ones that the setter wrote for that insight and that strength. A written reply can say anything.
 - Nobody has two requests open. A request is answered at most once, by the setter, and the answer never changes.
 - Nobody asks in another's name, or about their own puzzle, or about one that isn't open.
 - Only its setter changes a puzzle, its insights or its ticks, except that staff may close it. Once opened, it's never deleted or made a draft.

@@ -15,11 +15,21 @@ pub type HintText = Text
 pub data Hints { nudge: HintText, clue: HintText, giveaway: HintText }
 
 pub fn Hints.text(self, strength: Strength) -> HintText {
+  claim @says(strength, result)
+
   match strength {
     :nudge => @nudge
     :clue => @clue
     :giveaway => @giveaway
   }
+}
+
+// Whether the setter wrote these words for this strength. It's for the rules and the claims, and
+// doesn't call `text`, or a mistake in choosing the words would be in their check too.
+pub fn Hints.says(self, strength: Strength, words: Str) -> Bool {
+  (strength == :nudge and words == @nudge)
+    or (strength == :clue and words == @clue)
+    or (strength == :giveaway and words == @giveaway)
 }
 
 // `needs` has the ids of the insights that this one directly depends on.

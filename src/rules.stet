@@ -97,7 +97,7 @@ fn released_hints_are_fair(before: State, after: State) -> Bool {
 }
 
 fn is_text_of(map: InsightMap, hint: Hint, text: Str) -> Bool {
-  map.insights.any(it => it.id == hint.insight_id and it.details.hints.text(hint.strength) == text)
+  map.insights.any(it => it.id == hint.insight_id and it.details.hints.says(hint.strength, text))
 }
 
 fn used_hints_stay_used(before: State, after: State) -> Bool {

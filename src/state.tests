@@ -158,8 +158,9 @@ test "a released hint is fair, and counts as used" {
   expect not_counted.contains("counts as used")
 }
 
-test "a later step's words can't be sent as a fair hint" {
-  spoiler = Exchange { ..answered_with(hint(2, :clue)), text: "D giveaway" }
+test "the words of a later step, or of another strength, can't be sent as a fair hint" {
+  text = each("D giveaway", "D clue", "B giveaway", "B nudge")
+  spoiler = Exchange { ..answered_with(hint(2, :clue)), text }
   rule = broken_rule("ann", db => {
     force_answer(edit db, spoiler.hint)
     db.exchanges.put(("open", "bo", 1), Private("bo", spoiler))
