@@ -25,7 +25,10 @@ Hints and requests:
 - A hint is never proposed or released for an insight that the solver already has.
 - A hint is never proposed or released for an insight whose earlier insights the solver lacks.
 - Nobody gets the same hint twice, or a stronger hint before that insight's weaker ones.
+- A hint is only used up by being sent, so a reply uses up none.
+- An answer changes no ticks, even if it's an insight's strongest hint.
 - Nobody has more than one request open.
+- A request stays open until its solver withdraws it or the setter answers it.
 - A request is answered only once, and what was sent never changes.
 - A puzzle that has been opened is never deleted, and never becomes a draft again.
 
@@ -34,7 +37,6 @@ Hints and requests:
 - The setter can change the wording and the insights at any time. An insight can't be removed while another depends on it, or be listed above one that it depends on.
 - Rewording a hint doesn't make it unused again.
 - Ticks carry over from one request to the next. The setter can change them at any time, for anyone who has asked about the puzzle or said that they've solved it.
-- Releasing a hint never ticks its insight, even if it's the strongest. A reply uses up no hint.
 - A solver sees how strong a hint is, but not which insight it's for.
 - A solver can reword or withdraw an open request. Rewording keeps its place in the queue, and the setter has to see the new words before answering.
 - "I've solved it" is taken on trust, and only the setter sees it. It withdraws any request about that puzzle, and asking again takes it back.

@@ -33,7 +33,7 @@ fn only_setter_changes_insights(before: State, after: State, user_id: Str) -> Bo
 
 // ## Requests
 
-// A setter can only take a request away, which they do by answering it.
+// A setter can only take a request away, and the next rule says when.
 fn solvers_speak_for_themselves(before: State, after: State, user_id: Str) -> Bool {
   after.attempts.all_changes(before.attempts, (key, _, _) => key.1 == user_id)
     and after.requests.all_changes(before.requests, (solver_id, was, now) => {
@@ -41,6 +41,14 @@ fn solvers_speak_for_themselves(before: State, after: State, user_id: Str) -> Bo
       user_id == solver_id
         or (was is some(removed) and before.is_setter(user_id, inside(removed).puzzle_id))
     })
+}
+
+fn requests_are_withdrawn_or_answered(before: State, after: State, user_id: Str) -> Bool {
+  after.requests.all_changes(before.requests, (solver_id, was, now) => {
+    if now is not none or user_id == solver_id { return true }
+    asked = inside(was else return true)
+    new_answer(before, after, asked.puzzle_id, solver_id)?.request == asked
+  })
 }
 
 fn requests_are_for_open_puzzles(before: State, after: State) -> Bool {
@@ -65,6 +73,14 @@ fn open_requests_are_only_reworded(before: State, after: State) -> Bool {
 fn only_setter_ticks(before: State, after: State, user_id: Str) -> Bool {
   after.progress.all_changes(before.progress, (key, _, now) => {
     before.is_setter(user_id, key.0) and now?.owner == user_id
+  })
+}
+
+// Being told an insight isn't the same as showing it.
+fn answers_leave_ticks_alone(before: State, after: State) -> Bool {
+  answers_nobody = after.exchanges.all_changes(before.exchanges, (_, _, _) => false)
+  answers_nobody or after.progress.all_changes(before.progress, (key, _, _) => {
+    after.progress_at(key).ticked == before.progress_at(key).ticked
   })
 }
 
@@ -107,7 +123,22 @@ fn used_hints_stay_used(before: State, after: State) -> Bool {
   })
 }
 
+// Otherwise a nudge could be counted and never seen, and the solver would start with the clue.
+fn hints_are_used_by_being_sent(before: State, after: State) -> Bool {
+  after.progress.all_changes(before.progress, (key, _, _) => {
+    (used, sent) = (before.progress_at(key).used, new_answer(before, after, key.0, key.1)?.hint)
+    after.progress_at(key).used.all(hint => used.has(hint) or hint == sent)
+  })
+}
+
 // ## Reading rows
+
+// The exchange that this change adds to the end of a solver's history, if there is one.
+fn new_answer(before: State, after: State, puzzle_id: Str, solver_id: Str) -> Exchange? {
+  number = before.exchanges.count_under((puzzle_id, solver_id))
+  if before.exchanges.has((puzzle_id, solver_id, number)) { return none }
+  inside(try after.exchanges.get((puzzle_id, solver_id, number)))
+}
 
 fn State.is_setter(self, user_id: Str, puzzle_id: Str) -> Bool {
   @puzzles.get(puzzle_id) is some(saved) and saved.setter_id == user_id

@@ -138,5 +138,21 @@ pub State is saved_state.Stored {
 
     kept_used = tx.keeps_rule("a used hint stays used", used_hints_stay_used(before, after))
     proved require kept_used
+
+    kept_sent = tx.keeps_rule(
+      "a hint is only used up by being sent",
+      hints_are_used_by_being_sent(before, after),
+    )
+    proved require kept_sent
+
+    kept_unticked =
+      tx.keeps_rule("an answer changes no ticks", answers_leave_ticks_alone(before, after))
+    proved require kept_unticked
+
+    kept_waiting = tx.keeps_rule(
+      "a request stays open until it's withdrawn or answered",
+      requests_are_withdrawn_or_answered(before, after, tx.user_id),
+    )
+    proved require kept_waiting
   }
 }

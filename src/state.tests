@@ -173,3 +173,48 @@ test "a used hint stays used" {
   forgotten = Private("ann", Progress { ticked: [1] })
   expect broken_rule("ann", db => db.progress.put(("open", "bo"), forgotten)).contains("stays used")
 }
+
+fn set_progress(edit db: State, solver_id: Str, so_far: Progress) {
+  db.progress.put(("open", solver_id), Private("ann", so_far))
+}
+
+test "a hint is only used up by being sent" {
+  rule = "used up by being sent"
+  with_clue = Progress { ticked: [1], used: [hint(2, :nudge), hint(2, :clue)] }
+  expect broken_rule("ann", db => set_progress(edit db, "bo", with_clue)).contains(rule)
+
+  used_by_reply = broken_rule("ann", db => {
+    force_answer(edit db, none)
+    set_progress(edit db, "bo", with_clue)
+  })
+
+  used_by_another_hint = broken_rule("ann", db => {
+    force_answer(edit db, hint(3, :nudge))
+    set_progress(edit db, "bo", Progress { ..with_clue, used: with_clue.used + [hint(3, :nudge)] })
+  })
+
+  used_by_another_solver = broken_rule("ann", db => {
+    force_answer(edit db, hint(3, :nudge))
+    set_progress(edit db, "cy", Progress { used: [hint(3, :nudge)] })
+  })
+
+  expect used_by_reply.contains(rule)
+  expect used_by_another_hint.contains(rule) and used_by_another_solver.contains(rule)
+}
+
+test "neither a release nor a reply ticks an insight, or unticks one" {
+  (sent, solver_id) = (each(none, some(hint(2, :clue))), each("bo", "cy"))
+  ticked: List<Int> = each([1, 2], [3])
+  rule = broken_rule("ann", db => {
+    force_answer(edit db, sent)
+    so_far = Progress { ..db.progress_at(("open", solver_id)), ticked }
+    set_progress(edit db, solver_id, so_far)
+  })
+
+  expect rule.contains("changes no ticks")
+}
+
+test "a solver can withdraw their request, but the setter can't drop it unanswered" {
+  expect broken_rule("bo", db => db.requests.remove("bo")) == ""
+  expect broken_rule("ann", db => db.requests.remove("bo")).contains("withdrawn or answered")
+}
