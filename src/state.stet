@@ -1,11 +1,13 @@
 // What the server saves. Rows are held in memory, and each change is synced to a log on disk before
 // the reply is sent.
+part history_rules
 part rules
 
 import server/members
 import server/private_rows { Private }
 import server/saved_state { Tx }
 import server/store
+import ../share/strength { Strength }
 import ./insight_map { InsightMap }
 import ./progress { Hint, Progress }
 import ./puzzle { Puzzle }
@@ -154,5 +156,17 @@ pub State is saved_state.Stored {
       requests_are_withdrawn_or_answered(before, after, tx.user_id),
     )
     proved require kept_waiting
+
+    is_gradual = hints_arrive_in_order(before, after)
+    tx.guard_rule("nobody gets a hint twice, or before the weaker ones", is_gradual)
+
+    // That's proved too, from two facts that are true of a new server and that each change keeps.
+    if not tx.skips_proof {
+      proved require if before.has_sent_all_used() and before.has_used_all_sent() { is_gradual }
+      proved require if before.has_used_all_sent() { after.has_used_all_sent() }
+      proved require extends_history(before, after)
+      proof used_hints_stay_in_history(before, after)
+      proved require if before.has_sent_all_used() { after.has_sent_all_used() }
+    }
   }
 }

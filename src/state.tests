@@ -37,7 +37,10 @@ fn sample_state() -> State {
 
 // Returns the name of the rule that stops `user_id` from making this edit, or "" if none does.
 fn broken_rule(user_id: Str, role: Role = :member, make_edit: fn(edit State)) -> Text {
-  before = sample_state()
+  broken_rule_from(sample_state(), user_id, role, make_edit)
+}
+
+fn broken_rule_from(before: State, user_id: Str, role: Role, make_edit: fn(edit State)) -> Text {
   var after = copy before, tx = saved_state.fake_tx(user_id, Moment.epoch(), role.rank())
   make_edit(edit after)
   saved_state.run_rules(before, after, edit tx)
@@ -119,7 +122,7 @@ test "only the setter ticks an insight" {
 
 // Answers Bo, without any of the mutations' checks.
 fn force_answer(edit db: State, sent: Hint?, number: Int = 1) {
-  var so_far = bos_progress
+  var so_far = db.progress_at(("open", "bo"))
   if sent is some(released) { so_far.used.push(released) }
   db.progress.put(("open", "bo"), Private("ann", so_far))
   db.exchanges.put(("open", "bo", number), Private("bo", answered_with(sent)))
@@ -217,4 +220,19 @@ test "neither a release nor a reply ticks an insight, or unticks one" {
 test "a solver can withdraw their request, but the setter can't drop it unanswered" {
   expect broken_rule("bo", db => db.requests.remove("bo")) == ""
   expect broken_rule("ann", db => db.requests.remove("bo")).contains("withdrawn or answered")
+}
+
+// No change can make the record wrong, but an older release or a migration might. Bo has really had
+// just B's nudge.
+test "a wrong record of used hints doesn't get a hint repeated, or a weaker one skipped" {
+  (record, released) = each(
+    (Progress { ticked: [1] }, hint(2, :nudge)),
+    (Progress { ticked: [1], used: [hint(3, :nudge)] }, hint(3, :clue)),
+    (Progress { ticked: [1], used: [hint(2, :nudge), hint(2, :clue)] }, hint(2, :giveaway)),
+  )
+
+  var before = sample_state()
+  set_progress(edit before, "bo", record)
+  expect broken_rule_from(before, "ann", :member, db => force_answer(edit db, released))
+    .contains("before the weaker ones")
 }
