@@ -68,8 +68,14 @@ pub fn insights(db: State, user: User, puzzle_id: Str) -> InsightMap {
 
 // Everyone's attempt at the puzzle, with their id.
 pub fn attempts(db: State, user: User, puzzle_id: Str) -> List<(Text, Attempt)> {
+  claim if succeeds {
+    every id: Text {
+      db.attempts.has((puzzle_id, id)) == any found in result { found.0 == id }
+    }
+  }
+
   _ = own_puzzle(db, user, puzzle_id)
-  db.attempts.all().under(puzzle_id).map(row => (row.key().1, row.value()))
+  db.attempts.all().under(puzzle_id).to_list().map(((key, attempt)) => (key.1, attempt))
 }
 
 pub fn progress_of(db: State, user: User, puzzle_id: Str, solver_id: Str) -> Progress {

@@ -20,6 +20,17 @@ pub data Step { key insight_id: Int, title: Text, reach: Reach, hints_used: Int 
 // A hint that the setter could release.
 pub data Offer { key insight_id: Int, title: Text, strength: Strength, text: Text }
 
+spec fn Offer.hint(self) -> Hint { Hint { insight_id: @insight_id, strength: @strength } }
+
+// Whether it has the title and the words that the setter wrote for its hint.
+spec fn Offer.quotes(self, map: InsightMap) -> Bool {
+  any insight in map.insights {
+    insight.id == @insight_id
+      and insight.details.title == @title
+      and insight.details.hints.says(@strength, @text)
+  }
+}
+
 // `others` has the weakest unused hint of each other insight that's within reach.
 pub data SolverFile {
   name: Text,
@@ -30,7 +41,39 @@ pub data SolverFile {
   others: List<Offer>,
 }
 
+// Whether the user set this puzzle, and the solver has taken part in it. The stored rules only
+// ever give the two private rows to the setter, but a proof starts from any rows at all.
+spec fn is_their_file(db: State, user: User, puzzle_id: Text, solver_id: Text) -> Bool {
+  db.puzzles.row(puzzle_id)?.setter_id == user.id
+    and db.attempts.has((puzzle_id, solver_id))
+    and (db.insights.row(puzzle_id)?.owner else user.id) == user.id
+    and (db.progress.row((puzzle_id, solver_id))?.owner else user.id) == user.id
+}
+
 export query file(user: User, db: State, puzzle_id: Text, solver_id: Text) -> SolverFile {
+  spec saved = db.saved_insights(puzzle_id)
+  spec theirs = db.saved_progress(puzzle_id, solver_id)
+
+  claim succeeds == is_their_file(db, user, puzzle_id, solver_id)
+  claim if succeeds { result.steps == steps(saved, theirs) }
+  claim if succeeds { result.proposal?.hint() == theirs.proposal(saved) }
+
+  // Whatever is offered is fair for this solver, and has its own words.
+  claim if succeeds {
+    every offered: Offer {
+      if result.proposal == offered or result.others.has(offered) {
+        theirs.fair_hints(saved).has(offered.hint()) and offered.quotes(saved)
+      }
+    }
+  }
+
+  // Each fair hint is either the proposal or one of the others.
+  claim if succeeds {
+    every hint in theirs.fair_hints(saved) {
+      (result.proposal?.hint() == hint) != any other in result.others { other.hint() == hint }
+    }
+  }
+
   map = access.insights(db, user, puzzle_id)
   so_far = access.progress_of(db, user, puzzle_id, solver_id)
   proposal = so_far.proposal(map)
@@ -45,6 +88,13 @@ export query file(user: User, db: State, puzzle_id: Text, solver_id: Text) -> So
 }
 
 pub fn steps(map: InsightMap, so_far: Progress) -> List<Step> {
+  claim result.size == map.insights.size
+  claim every at, insight in map.insights {
+    result[at].insight_id == insight.id
+      and result[at].title == insight.details.title
+      and result[at].reach == so_far.reach(map, insight)
+  }
+
   map.insights.map(insight => Step {
     insight_id: insight.id,
     title: insight.details.title,
@@ -54,6 +104,8 @@ pub fn steps(map: InsightMap, so_far: Progress) -> List<Step> {
 }
 
 fn offer(map: InsightMap, hint: Hint) -> Offer {
+  claim if succeeds { result.hint() == hint and result.quotes(map) }
+
   Hint { insight_id, strength } = hint
   details = map.get(insight_id).details
   Offer { insight_id, title: details.title, strength, text: details.hints.text(strength) }

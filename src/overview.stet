@@ -17,6 +17,19 @@ pub data Solver {
 
 // Those who are waiting come first, beginning with whoever asked the earliest.
 export query solvers(user: User, db: State, puzzle_id: Text) -> List<Solver> {
+  claim if succeeds {
+    every id: Text {
+      db.attempts.has((puzzle_id, id)) == any solver in result { solver.id == id }
+    }
+  }
+
+  // Each solver is placed by their own ticks.
+  claim if succeeds {
+    every solver in result {
+      solver.steps == steps(db.saved_insights(puzzle_id), db.saved_progress(puzzle_id, solver.id))
+    }
+  }
+
   map = access.insights(db, user, puzzle_id)
   everyone = access.attempts(db, user, puzzle_id).map(((id, attempt)) => {
     so_far = access.progress_of(db, user, puzzle_id, id)

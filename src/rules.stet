@@ -148,6 +148,15 @@ fn State.progress_at(self, key: (Text, Text)) -> Progress {
   inside(@progress.get(key) else return Progress {})
 }
 
+// These let a claim say what's saved without going through access.stet. Code can't call them.
+pub spec fn State.saved_insights(self, puzzle_id: Text) -> InsightMap {
+  if @insights.row(puzzle_id) is some(stored) { inside(stored) } else { InsightMap() }
+}
+
+pub spec fn State.saved_progress(self, puzzle_id: Text, solver_id: Text) -> Progress {
+  @progress_at((puzzle_id, solver_id))
+}
+
 // The rules may look inside anyone's row, since they send nothing back.
 fn inside<T: Copy + Owned>(stored: Private<T>) -> T {
   stored.read(private_rows.read_as(stored.owner)) else never
