@@ -120,6 +120,21 @@ export mutation set_tick(
   solver_id: Text,
   is_ticked: Bool,
 ) {
+  claim if succeeds {
+    db.progress.differs_only_at(old db.progress, (puzzle_id, solver_id))
+  }
+
+  claim if succeeds {
+    every id: Int {
+      db.saved_progress(puzzle_id, solver_id).ticked.has(id)
+        == if id == insight_id {
+          is_ticked
+        } else {
+          (old db).saved_progress(puzzle_id, solver_id).ticked.has(id)
+        }
+    }
+  }
+
   var so_far = access.progress_of(db, user, puzzle_id, solver_id)
   insight = access.insights(db, user, puzzle_id).get(insight_id)
   so_far.set_tick(insight.id, is_ticked)

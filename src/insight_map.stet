@@ -74,8 +74,17 @@ fn InsightMap.position(self, id: Int) -> Size {
 
 pub fn InsightMap.get(self, id: Int) -> Insight { @insights[@position(id)] }
 
-// Returns the new insight's id.
+// Returns the new insight's id. Reordering is part of each edit, so each claims that it loses no
+// other insight or dependency.
 pub fn InsightMap.add(edit self, details: Details) -> Int {
+  claim if succeeds { result == @last_id and @last_id > old @last_id }
+  claim if succeeds {
+    every insight: Insight {
+      @insights.has(insight)
+        == ((old @insights).has(insight) or insight == Insight { id: result, details })
+    }
+  }
+
   if @insights.size >= max_insights {
     fail calls.invalid("A puzzle can have up to {max_insights} insights.")
   }
@@ -90,6 +99,14 @@ pub fn InsightMap.add(edit self, details: Details) -> Int {
 }
 
 pub fn InsightMap.change(edit self, id: Int, details: Details) {
+  claim @last_id == old @last_id
+  claim if succeeds {
+    every insight: Insight {
+      @insights.has(insight)
+        == if insight.id == id { insight.details == details } else { (old @insights).has(insight) }
+    }
+  }
+
   @check_needs(details.needs)
   var changed: List<Insight> = copy @insights
   changed[@position(id)].details = details
@@ -98,6 +115,13 @@ pub fn InsightMap.change(edit self, id: Int, details: Details) {
 
 // Dropping it from the others' needs instead would bring their hints within reach too early.
 pub fn InsightMap.remove(edit self, id: Int) {
+  claim @last_id == old @last_id
+  claim if succeeds {
+    every insight: Insight {
+      @insights.has(insight) == (insight.id != id and (old @insights).has(insight))
+    }
+  }
+
   if @insights.first_where(it => it.details.needs.has(id)) is some(later) {
     fail calls.invalid("“{later.details.title}” depends on this insight, so change that first.")
   }
@@ -107,6 +131,9 @@ pub fn InsightMap.remove(edit self, id: Int) {
 
 // Moves an insight to just above another, or to the end if `above` is none.
 pub fn InsightMap.move(edit self, id: Int, above: Int?) {
+  claim @last_id == old @last_id
+  claim every insight: Insight { @insights.has(insight) == (old @insights).has(insight) }
+
   var moved = @insights.filter(it => it.id != id)
   moved.insert(moved.find_where(it => it.id == above) else moved.size, @get(id))
   @insights = InOrder.of(moved)
@@ -123,8 +150,16 @@ fn InsightMap.check_needs(self, needs: [Int]) {
 
 // Keeps the setter's order, except that an insight waits until all that it needs have been placed.
 fn put_in_order(take unplaced: List<Insight>) -> InOrder {
+  claim if succeeds {
+    every insight: Insight { result.has(insight) == (old unplaced).has(insight) }
+  }
+
   var placed = List<Insight>()
   while not unplaced.is_empty() {
+    invariant every insight: Insight {
+      (placed.has(insight) or unplaced.has(insight)) == (old unplaced).has(insight)
+    }
+
     next = unplaced.find_where(it => can_follow(it, placed))
       else fail calls.invalid("That would go in a circle, so nobody could ever reach this insight.")
     placed.push(unplaced.remove(next))

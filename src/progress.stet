@@ -8,6 +8,12 @@ pub data Hint { insight_id: Int, strength: Strength }
 pub data Progress { ticked: List<Int> = [], used: List<Hint> = [] }
 
 pub fn Progress.set_tick(edit self, insight_id: Int, is_ticked: Bool) {
+  claim every id: Int {
+    @ticked.has(id) == if id == insight_id { is_ticked } else { (old @ticked).has(id) }
+  }
+
+  claim @used == old @used
+
   @ticked.retain(id => id != insight_id)
   if is_ticked { @ticked.push(insight_id) }
 }
