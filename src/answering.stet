@@ -150,6 +150,18 @@ export mutation release(
   seen: Seen<ShownRequest>,
   chosen: Seen<Offer>,
 ) {
+  spec puzzle_id = seen.value.puzzle_id
+  spec saved = (old db).saved_insights(puzzle_id)
+  spec is_offered = is_their_file(old db, user, puzzle_id, solver_id)
+    and (old db).saved_progress(puzzle_id, solver_id).fair_hints(saved).has(chosen.value.hint())
+    and chosen.value.quotes(saved)
+  claim succeeds == (may_answer(old db, user, solver_id, seen.value) and is_offered)
+  claim if succeeds {
+    db.answer_since(old db, puzzle_id, solver_id) is some(sent)
+      and sent.hint == chosen.value.hint()
+      and sent.text == chosen.value.text
+  }
+
   request = request_to_answer(db, user, solver_id, seen)
   map = access.insights(db, user, request.puzzle_id)
   var so_far = access.progress_of(db, user, request.puzzle_id, solver_id)
@@ -173,8 +185,21 @@ export mutation reply(
   seen: Seen<ShownRequest>,
   text: ReplyText,
 ) {
+  claim succeeds == may_answer(old db, user, solver_id, seen.value)
+  claim if succeeds {
+    db.answer_since(old db, seen.value.puzzle_id, solver_id) is some(sent)
+      and sent.hint is none
+      and sent.text == text
+  }
+
   request = request_to_answer(db, user, solver_id, seen)
   send_back(edit db, edit tx, solver_id, request, text, hint: none)
+}
+
+// Whether `asked` is that solver's open request, and is about the user's puzzle.
+spec fn may_answer(db: State, user: User, solver_id: Text, asked: ShownRequest) -> Bool {
+  db.puzzles.row(asked.puzzle_id)?.setter_id == user.id
+    and db.saved_request(solver_id)?.shown() == asked
 }
 
 fn request_to_answer(db: State, user: User, solver_id: Str, seen: Seen<ShownRequest>) -> Request {

@@ -29,6 +29,17 @@ export mutation ask(
   puzzle_id: Text,
   description: Description,
 ) {
+  spec may_ask = (old db).puzzles.row(puzzle_id) is some(found)
+    and found.stage == :open
+    and found.setter_id != user.id
+  claim succeeds == (may_ask and (old db).saved_request(user.id) is none)
+  claim if succeeds {
+    db.saved_request(user.id) == Request { puzzle_id, description, asked_at: tx.now }
+  }
+
+  // That's how the setter finds them.
+  claim if succeeds { db.attempts.has((puzzle_id, user.id)) }
+
   saved = access.puzzle_to_solve(db, user, puzzle_id)
   if saved.stage != :open {
     fail calls.invalid("This puzzle has closed, so it takes no new requests.")

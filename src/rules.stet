@@ -157,6 +157,18 @@ pub spec fn State.saved_progress(self, puzzle_id: Text, solver_id: Text) -> Prog
   @progress_at((puzzle_id, solver_id))
 }
 
+pub spec fn State.saved_request(self, solver_id: Text) -> Request? {
+  if @requests.row(solver_id) is some(stored) and stored.owner == solver_id {
+    inside(stored)
+  } else {
+    none
+  }
+}
+
+pub spec fn State.answer_since(self, before: State, puzzle_id: Text, solver_id: Text) -> Exchange? {
+  new_answer(before, self, puzzle_id, solver_id)
+}
+
 // The rules may look inside anyone's row, since they send nothing back.
 fn inside<T: Copy + Owned>(stored: Private<T>) -> T {
   stored.read(private_rows.read_as(stored.owner)) else never
