@@ -81,6 +81,24 @@ test "solving a puzzle withdraws a request about it, but not about another" {
   })
 }
 
+// This compares the whole body, so that nothing more can be sent without someone deciding to.
+test "a solver is sent a hint's strength and words, and nothing about its insight" {
+  play(() => {
+    bo = ann_and_bo()
+    bo.tick([1])
+    bo.release()
+    reply = bo.solver.post_call(Server.asking.thread(bo.puzzle_id))
+    body = reply.body
+      .replace(bo.puzzle_id, "ID")
+      .replace(reply.text_at("history.0.request.asked_at"), "TIME")
+      .replace(reply.text_at("history.0.answered_at"), "TIME")
+    expect body
+      == `{"history":[{`
+        + `"request":{"puzzle_id":"ID","description":"bo is stuck","asked_at":"TIME"},`
+        + `"strength":"nudge","text":"B nudge","answered_at":"TIME"}],"is_solved":false}`
+  })
+}
+
 // ## Through the page
 
 const ask_field = "What have you worked out so far?"

@@ -25,10 +25,18 @@ pub data ShownExchange {
 }
 
 pub fn Exchange.shown(self) -> ShownExchange {
+  claim result.text == @text and result.strength == @hint?.strength
+
   ShownExchange {
     request: @request.shown(),
     strength: @hint?.strength,
     text: @text,
     answered_at: @answered_at,
   }
+}
+
+// Whatever is added to ShownExchange, a hint has to look the same whichever insight it was for.
+pub proof fn shown_hides_the_insight(exchange: Exchange, hint: Hint, other_id: Int) {
+  claim Exchange { ..exchange, hint }.shown()
+    == Exchange { ..exchange, hint: Hint { ..hint, insight_id: other_id } }.shown()
 }
