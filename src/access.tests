@@ -5,6 +5,7 @@ import server/two_worlds
 import ./account { joined, signed_in }
 import ./insight_map { details }
 import ./main { play }
+import ./notifications
 import ./pair { Pair, ann_and_bo }
 import ./people { invited }
 import ./puzzle { Wording }
@@ -45,63 +46,54 @@ test "only staff can tell what a member's email address is" with scenarios {
   })
 }
 
-// An outsider would sign in with the scene's own passwords, and be sent a random token.
-const signing_in = "POST /_calls/account/sign_in"
-
 test "nobody can tell that someone else has a draft" with scenarios {
   set_time_limit(5m)
-  two_worlds.run(
-    play,
-    worlds => {
-      (ann, bo, admin) = (joined("ann"), joined("bo"), signed_in("admin"))
-      wording = Wording { title: "Secret", statement: "Next week's puzzle" }
-      _ = worlds.secretly(
-        owner: ann,
-        outsiders: [bo, admin],
-        () => ann.post_call(Server.puzzles.create(wording)),
-      )
-    },
-    except: [signing_in],
-  )
+  two_worlds.run(play, worlds => {
+    (ann, bo, admin) = (joined("ann"), joined("bo"), signed_in("admin"))
+
+    // Once any mutation has been saved, the store draws random bytes every ten seconds. If the
+    // secret were the first, only one world would draw them, and a sign-in that overlapped a draw
+    // would get a different token in each.
+    bo.send(Server.notifications.turn(false))
+
+    wording = Wording { title: "Secret", statement: "Next week's puzzle" }
+    _ = worlds.secretly(
+      owner: ann,
+      outsiders: [bo, admin],
+      () => ann.post_call(Server.puzzles.create(wording)),
+    )
+  })
 }
 
 test "a solver can't tell what the insights are, or which are ticked" with scenarios {
   set_time_limit(5m)
-  two_worlds.run(
-    play,
-    worlds => {
-      bo = ann_and_bo()
-      bo.release()
-      bo.ask()
-      _ = worlds.secretly(owner: bo.setter, outsiders: [bo.solver], () => {
-        bo.tick([1, 2])
-        bo.setter.post_call(Server.insights.add(bo.puzzle_id, details("Secret", [4])))
-      })
+  two_worlds.run(play, worlds => {
+    bo = ann_and_bo()
+    bo.release()
+    bo.ask()
+    _ = worlds.secretly(owner: bo.setter, outsiders: [bo.solver], () => {
+      bo.tick([1, 2])
+      bo.setter.post_call(Server.insights.add(bo.puzzle_id, details("Secret", [4])))
+    })
 
-      // These would work for the setter, but only in the world that has the secret.
-      _ = bo.solver.post_call(Server.insights.add(bo.puzzle_id, details("Probe", [5])))
-      _ = bo.solver.post_call(Server.insights.move(bo.puzzle_id, 5, none))
-      _ = bo.solver.post_call(Server.answering.set_tick(5, bo.puzzle_id, bo.solver_id, true))
-    },
-    except: [signing_in],
-  )
+    // These would work for the setter, but only in the world that has the secret.
+    _ = bo.solver.post_call(Server.insights.add(bo.puzzle_id, details("Probe", [5])))
+    _ = bo.solver.post_call(Server.insights.move(bo.puzzle_id, 5, none))
+    _ = bo.solver.post_call(Server.answering.set_tick(5, bo.puzzle_id, bo.solver_id, true))
+  })
 }
 
 test "nobody can tell that another solver has asked, or had a hint" with scenarios {
   set_time_limit(5m)
-  two_worlds.run(
-    play,
-    worlds => {
-      (bo, admin, (solver, solver_id)) = (ann_and_bo(), signed_in("admin"), invited("cy"))
-      cy = Pair { ..bo, solver, solver_id }
-      _ = worlds.secretly(owner: cy.solver, outsiders: [bo.solver, admin], () => {
-        cy.ask("Is it squares?")
-        cy.release()
-        cy.solver.post_call(Server.asking.ask(cy.puzzle_id, "Is it ten?"))
-      })
-    },
-    except: [signing_in],
-  )
+  two_worlds.run(play, worlds => {
+    (bo, admin, (solver, solver_id)) = (ann_and_bo(), signed_in("admin"), invited("cy"))
+    cy = Pair { ..bo, solver, solver_id }
+    _ = worlds.secretly(owner: cy.solver, outsiders: [bo.solver, admin], () => {
+      cy.ask("Is it squares?")
+      cy.release()
+      cy.solver.post_call(Server.asking.ask(cy.puzzle_id, "Is it ten?"))
+    })
+  })
 }
 
 // List what a lower role may use after `except`, so that a route that's added later is refused too.
