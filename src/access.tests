@@ -3,16 +3,19 @@ import server/access_test { Customer }
 import server/scenarios { TestClient, anonymous }
 import server/two_worlds
 import ./account { joined, signed_in }
-import ./insight_map { details }
+import ./insight_map { Insight, details, diamond }
 import ./main { play }
-import ./notifications
 import ./pair { Pair, ann_and_bo }
 import ./people { invited }
+import ./probes {
+  probe_answers, probe_as_solver, probe_insight, probe_open_puzzle, probe_puzzle, probe_request,
+}
 import ./puzzle { Wording }
+import ./puzzles { ShownPuzzle }
+import ./request { ShownRequest }
 import ./stages { as_seen, open_diamond }
 import ./puzzles
-import ./insights
-import ./answering
+import ./insights { draft_diamond }
 import ./asking { own_request }
 
 // This fails if a user can see or change what's another's, or use what's only for staff. It finds
@@ -36,32 +39,42 @@ test "each route keeps users apart" with scenarios {
 test "only staff can tell what a member's email address is" with scenarios {
   set_time_limit(5m)
   two_worlds.run(play, worlds => {
-    (admin, (bo, _)) = (signed_in("admin"), invited("bo"))
+    (admin, (bo, bo_id)) = (signed_in("admin"), invited("bo"))
+    puzzle_id = open_diamond(admin)
     _ = worlds.secretly_either(
       owner: admin,
       outsiders: [bo, anonymous()],
       () => admin.post_call(Server.people.invite("Ann", "ann@example.com", :member)),
       () => admin.post_call(Server.people.invite("Ann", "amy@example.com", :member)),
     )
+
+    probe_open_puzzle(bo, bo_id, puzzle_id, diamond().get(1))
   })
 }
 
 test "nobody can tell that someone else has a draft" with scenarios {
   set_time_limit(5m)
   two_worlds.run(play, worlds => {
-    (ann, bo, admin) = (joined("ann"), joined("bo"), signed_in("admin"))
+    (ann, (bo, bo_id), admin) = (joined("ann"), invited("bo"), signed_in("admin"))
 
     // Once any mutation has been saved, the store draws random bytes every ten seconds. If the
     // secret were the first, only one world would draw them, and a sign-in that overlapped a draw
     // would get a different token in each.
-    bo.send(Server.notifications.turn(false))
+    open_id = open_diamond(ann)
 
-    wording = Wording { title: "Secret", statement: "Next week's puzzle" }
-    _ = worlds.secretly(
-      owner: ann,
-      outsiders: [bo, admin],
-      () => ann.post_call(Server.puzzles.create(wording)),
-    )
+    secret = worlds.secretly(owner: ann, outsiders: [bo, admin], () => {
+      ann.post_call(Server.puzzles.one(draft_diamond(ann)))
+    })
+
+    draft = Server.puzzles.one("").result_in(secret.body) else panic("Ann can read her own draft")
+    asked = ShownRequest { puzzle_id: draft.id, description: "Help", asked_at: draft.set_at }
+    for outsider in [bo, admin] {
+      for is_mine in [true, false] { probe_puzzle(outsider, ShownPuzzle { ..draft, is_mine }) }
+      probe_insight(outsider, draft.id, diamond().get(4))
+      probe_as_solver(outsider, draft.id)
+      probe_answers(outsider, bo_id, asked, diamond().get(1))
+      probe_as_solver(outsider, open_id)
+    }
   })
 }
 
@@ -76,10 +89,9 @@ test "a solver can't tell what the insights are, or which are ticked" with scena
       bo.setter.post_call(Server.insights.add(bo.puzzle_id, details("Secret", [4])))
     })
 
-    // These would work for the setter, but only in the world that has the secret.
-    _ = bo.solver.post_call(Server.insights.add(bo.puzzle_id, details("Probe", [5])))
-    _ = bo.solver.post_call(Server.insights.move(bo.puzzle_id, 5, none))
-    _ = bo.solver.post_call(Server.answering.set_tick(5, bo.puzzle_id, bo.solver_id, true))
+    for guess in [diamond().get(3), Insight { id: 5, details: details("Secret", [4]) }] {
+      probe_open_puzzle(bo.solver, bo.solver_id, bo.puzzle_id, guess)
+    }
   })
 }
 
@@ -88,11 +100,19 @@ test "nobody can tell that another solver has asked, or had a hint" with scenari
   two_worlds.run(play, worlds => {
     (bo, admin, (solver, solver_id)) = (ann_and_bo(), signed_in("admin"), invited("cy"))
     cy = Pair { ..bo, solver, solver_id }
-    _ = worlds.secretly(owner: cy.solver, outsiders: [bo.solver, admin], () => {
+    secret = worlds.secretly(owner: cy.solver, outsiders: [bo.solver, admin], () => {
       cy.ask("Is it squares?")
       cy.release()
-      cy.solver.post_call(Server.asking.ask(cy.puzzle_id, "Is it ten?"))
+      cy.ask("Is it ten?")
+      cy.solver.post_call(Server.asking.waiting())
     })
+
+    some(some(asked)) = Server.asking.waiting().result_in(secret.body) else panic("Cy has asked")
+    for outsider in [copy bo.solver, admin] {
+      probe_request(outsider, asked)
+      probe_answers(outsider, cy.solver_id, asked, diamond().get(1))
+      probe_open_puzzle(outsider, bo.solver_id, bo.puzzle_id, diamond().get(1))
+    }
   })
 }
 
