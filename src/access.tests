@@ -1,9 +1,9 @@
 import calls { Edit, Seen }
 import server/access_test { Customer }
-import server/scenarios { TestClient, anonymous }
+import server/scenarios { Reply, TestClient, anonymous }
 import server/two_worlds
 import ./account { joined, signed_in }
-import ./insight_map { Insight, details, diamond }
+import ./insight_map { Details, Insight, details, diamond }
 import ./main { play }
 import ./pair { Pair, ann_and_bo }
 import ./people { invited }
@@ -95,12 +95,64 @@ test "a solver can't tell what the insights are, or which are ticked" with scena
   })
 }
 
-test "nobody can tell that another solver has asked, or had a hint" with scenarios {
+fn change_insight(pair: Pair, id: Int, changed: Details) -> Reply {
+  change = Edit.of(diamond().get(id).details, changed)
+  pair.setter.post_call(Server.insights.change(pair.puzzle_id, id, change))
+}
+
+// Bo has had B's nudge. B then gets another title and other hints, and moves below C, which it
+// comes to need. D stops needing it, and so could now be reached.
+test "nobody can tell an insight's title, its needs or its unreleased hints" with scenarios {
+  set_time_limit(5m)
+  two_worlds.run(play, worlds => {
+    (bo, admin) = (ann_and_bo(), signed_in("admin"))
+    bo.tick([1])
+    bo.release()
+    bo.ask()
+    _ = worlds.secretly(owner: bo.setter, outsiders: [bo.solver, admin], () => {
+      expect change_insight(bo, 2, details("Secret", [3])).status() == 200
+      change_insight(bo, 4, details("D", [1]))
+    })
+
+    for outsider in [copy bo.solver, admin] {
+      probe_open_puzzle(outsider, bo.solver_id, bo.puzzle_id, diamond().get(2))
+    }
+  })
+}
+
+// The first insight and the last have the same nudge, so its words don't tell them apart.
+test "a solver can't tell which insight their hint was for" with scenarios {
+  set_time_limit(5m)
+  two_worlds.run(play, worlds => {
+    bo = ann_and_bo()
+    var last = diamond().get(4).details
+    last.hints.nudge = "A nudge"
+    expect change_insight(bo, 4, last).status() == 200
+    _ = worlds.secretly_either(
+      owner: bo.setter,
+      outsiders: [bo.solver],
+      () => release_after_ticking(bo, is_ticked: false),
+      () => release_after_ticking(bo, is_ticked: true),
+    )
+
+    expect bo.received() == ["A nudge"]
+    probe_open_puzzle(bo.solver, bo.solver_id, bo.puzzle_id, diamond().get(1))
+  })
+}
+
+// It makes as many calls either way, since the solver is shown when they were answered.
+fn release_after_ticking(pair: Pair, is_ticked: Bool) -> Reply {
+  pair.tick([1, 2, 3], is_ticked)
+  pair.setter.post_call(pair.releasing())
+}
+
+test "nobody can tell that another solver has asked, had a hint or solved it" with scenarios {
   set_time_limit(5m)
   two_worlds.run(play, worlds => {
     (bo, admin, (solver, solver_id)) = (ann_and_bo(), signed_in("admin"), invited("cy"))
-    cy = Pair { ..bo, solver, solver_id }
+    (cy, di) = (Pair { ..bo, solver, solver_id }, joined("di"))
     secret = worlds.secretly(owner: cy.solver, outsiders: [bo.solver, admin], () => {
+      di.send(Server.asking.set_solved(cy.puzzle_id, true))
       cy.ask("Is it squares?")
       cy.release()
       cy.ask("Is it ten?")
