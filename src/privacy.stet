@@ -1,0 +1,76 @@
+// Proves that no query about puzzles gives away an insight or a tick. Nothing calls this code.
+import server/backend { User }
+import server/private_rows { Private }
+import ./answering
+import ./asking
+import ./home
+import ./insight_map { InsightMap }
+import ./insights
+import ./overview
+import ./progress { Progress }
+import ./puzzles
+import ./state { State }
+
+// Every query about puzzles, with its arguments. Add a case for each new one.
+pub type Query =
+  | news
+  | puzzle_list
+  | one_puzzle(id: Text)
+  | wording_to_edit(id: Text)
+  | waiting
+  | thread(id: Text)
+  | insight_list(id: Text)
+  | file(id: Text, solver_id: Text)
+  | solvers(id: Text)
+
+// Replacing a puzzle's insights, and any solver's ticks and used hints, changes neither a reply nor
+// a refusal for anyone but its setter.
+pub fn secrets_change_no_reply(
+  db: State,
+  user: User,
+  query: Query,
+  puzzle_id: Text,
+  solver_id: Text,
+  other_insights: Private<InsightMap>,
+  other_progress: Private<Progress>,
+) -> ProofOnly<Bool> fails nothing {
+  claim result
+
+  if has_set(db, user, puzzle_id) { return proof_only(true) }
+
+  // The overview of another puzzle, which the user did set, is left out. It reads ticks in a loop,
+  // which this proof can't follow, so `overview.solvers` has its own claim about whose they are.
+  if query is :solvers(id) and has_set(db, user, id) { return proof_only(true) }
+
+  var other = copy db
+  // allow(lost-edit): The copy is only there to be compared.
+  other.insights.put(puzzle_id, other_insights)
+  other.progress.put((puzzle_id, solver_id), other_progress)
+  match query {
+    :news => agree(db, other, it => home.news(user, it))
+    :puzzle_list => agree(db, other, it => puzzles.list(user, it))
+    :one_puzzle(id) => agree(db, other, it => puzzles.one(user, it, id))
+    :wording_to_edit(id) => agree(db, other, it => puzzles.wording_to_edit(user, it, id))
+    :waiting => agree(db, other, it => asking.waiting(user, it))
+    :thread(id) => agree(db, other, it => asking.thread(user, it, id))
+    :insight_list(id) => agree(db, other, it => insights.list(user, it, id))
+    :file(id, whose) => agree(db, other, it => answering.file(user, it, id, whose))
+    :solvers(id) => agree(db, other, it => overview.solvers(user, it, id))
+  }
+}
+
+// This doesn't ask access.stet, or a mistake there would change the rule along with the code.
+fn has_set(db: State, user: User, puzzle_id: Str) -> Bool {
+  db.puzzles.get(puzzle_id)?.setter_id == user.id
+}
+
+fn agree<T, E>(first: State, second: State, query: fn(State) -> T fails E) -> ProofOnly<Bool> {
+  (one, another) = (outcome(first, query), outcome(second, query))
+  proof_only(identical(one, another))
+}
+
+type Outcome<T, E> = replied(T) | refused(E)
+
+fn outcome<T, E>(db: State, query: fn(State) -> T fails E) -> Outcome<T, E> {
+  :replied(query(db) catch refusal { return :refused(refusal) })
+}
