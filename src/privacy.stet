@@ -43,6 +43,7 @@ pub fn secrets_change_no_reply(
   if query is :solvers(id) and has_set(db, user, id) { return proof_only(true) }
 
   var other = copy db
+
   // allow(lost-edit): The copy is only there to be compared.
   other.insights.put(puzzle_id, other_insights)
   other.progress.put((puzzle_id, solver_id), other_progress)
