@@ -13,26 +13,41 @@ Anyone can join, unless share/joining.stet says otherwise. Staff invite and disa
 ## What's proved
 Of the code that chooses a hint, for any insights and any ticks:
 - It never chooses one for an insight that's ticked, or for one with an unticked insight anywhere before it.
-- It never repeats a hint, or skips a weaker one for the same insight.
+- It never repeats a used hint, or skips a weaker one for the same insight.
 - It finds every insight that's within reach. If any of those has an unused hint, it proposes one, and none is weaker. Which one wins a tie is only tested.
 
+Of the server's queries and mutations:
+- A solver's file offers the setter that proposal and every other fair hint, and nothing else. They come from that solver's saved ticks and used hints, and each has the title and the words that the setter wrote for it.
+- The overview has everyone who has taken part, and places each by their own ticks.
+- A request, a release or a reply is accepted just when it's valid, and is saved as it was given.
+- A tick changes just that insight, for just that solver.
+- The code that adds, changes, moves or removes an insight leaves the others' wording and dependencies as they were. That the mutations save its result is only tested.
+
 Of every change that the server can make:
-- A released hint is one that this code allows for that solver, and stays used. Its words are the ones that the setter wrote for that insight and that strength. A written reply can say anything.
-- Nobody has two requests open. A request is answered at most once, by the setter, and the answer never changes.
+- A released hint is fair for that solver. Its words are the ones that the setter wrote for that insight and that strength. A written reply can say anything.
+- A hint counts as used just when it has been sent. No solver is sent a hint twice, a clue before its nudge, or a giveaway before both.
+- An answer changes nobody's ticks.
+- Nobody has two requests open. A request stays open until its solver withdraws it or the setter answers it. It's answered at most once, and the answer never changes.
 - Nobody asks in another's name, or about their own puzzle, or about one that isn't open.
 - Only its setter changes a puzzle, its insights or its ticks, except that staff may close it. Once opened, it's never deleted or made a draft.
 
-Of reading: insights, ticks, requests and answers are private rows. The only three functions that let a query or a mutation look inside one do so for its owner, or for the setter of the puzzle that was asked about. That each export passes them the real user, and sends on no more than it should, is only tested.
+Of secrets:
+- For anyone but its setter, a puzzle's insights, ticks and record of used hints make no difference to a reply or a refusal from the nine queries about puzzles, which src/privacy.stet lists. That leaves out the overview of another puzzle that they did set.
+- A released hint, in the form that a solver is shown, is the same whichever insight it was for, apart from its words. That they're sent it in no other form is only tested.
+- Insights, ticks, requests and answers are private rows. The only three functions that let a query or a mutation look inside one do so for its owner, or for the setter of the puzzle that was asked about.
+
+The proofs stop at the values that the exports take and return, and say nothing of a call that panics. They trust Stet's store, and sign-in to find the right user. The rules about changes don't cover rows that were saved by another release or a migration, though each is also checked on every change as it's made.
 
 ## What's only tested
-- That a solver can't detect a draft, an insight, a tick or another solver's request. Scenes are played with and without each secret, and the replies are compared. That misses a few of the mutations, which `stet test` names.
+- That a solver can't detect a draft, or another solver's request, hint or solving, and that no mutation gives away an insight or a tick. Scenes are played with and without each secret, outsiders try every query and mutation, and the replies are compared. How long a reply takes isn't compared.
 - That insights never go in a circle, and that people change only their own name and mail setting, apart from staff naming someone they invite. These are also checked on every change.
-- That fair calls succeed, and what happens with stale screens, races, lost replies, crashes and restarts.
-- The mail, the accounts and all of the page, including that it shows the chosen hint, and the diagram.
+- That the server agrees with a plain model over generated runs of requests, ticks, answers, edits and crashes, and that a new insight inherits nothing from a removed one.
+- That the other valid calls succeed, and what happens with stale screens, races, lost replies, crashes and restarts. Each race is run in only about ten orders.
+- The mail, the accounts and all of the page, including that it shows the offers that it's sent, and the diagram.
 
 ## Where things are
 - src/progress.stet chooses the hint, from the map in src/insight_map.stet.
-- src/state.stet has the tables and lists their rules, which are in src/rules.stet. src/access.stet says who may see and do what.
+- src/state.stet has the tables and lists their rules, which are in src/rules.stet and src/history_rules.stet. src/access.stet says who may see and do what.
 - src/routes.stet lists the files that the page calls, such as src/asking.stet for solvers and src/answering.stet for setters.
 - site/src/app.stet lists the screens.
 
