@@ -172,11 +172,10 @@ export mutation release(
 
   released = offer(map, hint)
   chosen.check_unchanged(released)
-  spec used_before = so_far.used
   so_far.used.push(hint)
-  prove every used in used_before { so_far.used.has(used) }  // for "a used hint stays used"
   db.progress.put((request.puzzle_id, solver_id), Private(user.id, so_far))
   send_back(edit db, edit tx, solver_id, request, released.text, hint)
+  proof state.release_keeps_the_record(old db, db, request.puzzle_id, solver_id, hint)
 }
 
 export mutation reply(

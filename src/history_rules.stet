@@ -63,21 +63,35 @@ pub proof fn a_new_server_matches_its_history() {
   claim State {}.has_sent_all_used() and State {}.has_used_all_sent()
 }
 
-// Each sent hint stays where it is, and each newly used one is at the end of its history.
-spec fn extends_history(before: State, after: State) -> Bool {
-  (every key: (Text, Text, Int) {
-    if before.hint_at(key) is some(hint) { after.hint_at(key) == hint }
-  })
-    and every pair: (Text, Text) {
-      every hint in after.progress_at(pair).used {
-        before.progress_at(pair).used.has(hint)
-          or after.hint_at((pair.0, pair.1, before.exchanges.count_under(pair))) == hint
-      }
-    }
-}
+// Only a release changes the record. Arguing that here, away from all that's known about fair
+// hints, keeps the proofs of the rules short and steady.
+pub proof fn release_keeps_the_record(
+  before: State,
+  after: State,
+  puzzle_id: Text,
+  solver_id: Text,
+  hint: Hint,
+) {
+  spec pair = (puzzle_id, solver_id)
+  spec key = (puzzle_id, solver_id, before.exchanges.count_under((puzzle_id, solver_id)))
 
-proof fn used_hints_stay_in_history(before: State, after: State) {
-  claim if before.has_sent_all_used() and extends_history(before, after) {
-    after.has_sent_all_used()
+  require after.progress.differs_only_at(before.progress, pair)
+  require after.progress_at(pair).used == before.progress_at(pair).used + [hint]
+  require after.exchanges.differs_only_at(before.exchanges, key)
+  require before.hint_at(key) is none and after.hint_at(key) == hint
+
+  claim every other: (Text, Text) {
+    every used in before.progress_at(other).used { after.progress_at(other).used.has(used) }
+  }
+
+  claim if before.has_used_all_sent() { after.has_used_all_sent() }
+  claim if before.has_sent_all_used() { after.has_sent_all_used() }
+
+  prove every other: (Text, Text, Int) {
+    other == key or after.hint_at(other) == before.hint_at(other)
+  }
+
+  prove every other: (Text, Text) {
+    other == pair or identical(after.progress_at(other), before.progress_at(other))
   }
 }

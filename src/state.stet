@@ -164,10 +164,6 @@ pub State is saved_state.Stored {
     if not tx.skips_proof {
       proved require if before.has_used_all_sent() and before.has_sent_all_used() { is_gradual }
       proved require if before.has_used_all_sent() { after.has_used_all_sent() }
-
-      // The second needs help, to find each used hint's place in the history.
-      proved require extends_history(before, after)
-      proof used_hints_stay_in_history(before, after)
       proved require if before.has_sent_all_used() { after.has_sent_all_used() }
     }
   }
