@@ -37,6 +37,16 @@ test "a screen that's out of date can't overwrite or remove an insight" {
   })
 }
 
+test "a screen that's out of date can't move an insight above one that has been removed" {
+  play(() => {
+    ann = joined("ann")
+    id = draft_diamond(ann)
+    ann.send(Server.insights.remove(id, Seen.of(diamond().get(4))))
+    expect ann.send(Server.insights.move(id, 2, 4)) fails e and e.kind is :invalid
+    expect ann.send(Server.insights.list(id)).map(it => it.id) == [1, 2, 3]
+  })
+}
+
 test "only its setter changes an open puzzle's insights, even with a right guess at them" {
   play(() => {
     (id, last) = (open_diamond(joined("ann")), diamond().get(4))
