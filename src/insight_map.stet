@@ -133,6 +133,10 @@ pub fn InsightMap.remove(edit self, id: Int) {
 pub fn InsightMap.move(edit self, id: Int, above: Int?) {
   claim @last_id == old @last_id
   claim every insight: Insight { @insights.has(insight) == (old @insights).has(insight) }
+  claim @insights.filter(it => it.id != id) == (old @insights).filter(it => it.id != id)
+  claim if succeeds {
+    any at in 0..@insights.size { @insights[at].id == id and @insights.get(at + 1)?.id == above }
+  }
 
   var moved = @insights.filter(it => it.id != id)
   moved.insert(moved.find_where(it => it.id == above) else moved.size, @get(id))
