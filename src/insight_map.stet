@@ -135,11 +135,20 @@ pub fn InsightMap.move(edit self, id: Int, above: Int?) {
   claim every insight: Insight { @insights.has(insight) == (old @insights).has(insight) }
   claim @insights.filter(it => it.id != id) == (old @insights).filter(it => it.id != id)
   claim if succeeds {
-    any at in 0..@insights.size { @insights[at].id == id and @insights.get(at + 1)?.id == above }
+    any at in 0..@insights.size {
+      @insights[at].id == id and @insights.get(at + 1)?.id == above
+    }
   }
 
   var moved = @insights.filter(it => it.id != id)
-  moved.insert(moved.find_where(it => it.id == above) else moved.size, @get(id))
+  place = if above is none {
+    moved.size
+  } else {
+    moved.find_where(it => it.id == above)
+      else fail calls.invalid("The list has changed, so that insight wasn't moved.")
+  }
+
+  moved.insert(place, @get(id))
   @insights = InOrder.of(moved)
     else fail calls.invalid("An insight has to stay below those that it depends on.")
 }

@@ -90,6 +90,7 @@ view InsightList(puzzle_id: Str, listed: [Insight]) {
 fn with_moves(listed: [Insight], moves: [(Int, Int?)]) -> List<Insight> {
   var rows: List<Insight> = copy listed
   for (id, above) in moves {
+    if above is not none and not rows.any(it => it.id == above) { continue }  // It will be refused.
     moved = rows.remove(rows.find_where(it => it.id == id) else continue)
     rows.insert(rows.find_where(it => it.id == above) else rows.size, moved)
   }
