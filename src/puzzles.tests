@@ -1,8 +1,10 @@
 import test_tabs { css, open_tab }
-import server/scenarios { anonymous, kill, start }
+import server/scenarios { anonymous, kill, start, wait }
 import ./account { join_by_form, joined, signed_in }
 import ./main { play }
-import ./stages { open_diamond }
+import ./example
+import ./stages
+import ./stages { as_seen, open_diamond }
 
 with scenarios
 
@@ -61,5 +63,25 @@ test "a draft is saved once, even if it's sent again after the server is killed"
     start([])
     expect same_call.send(Server.puzzles.create(lockers)) == id
     expect ann.send(Server.puzzles.list()).size == 1
+  })
+}
+
+test "a setter can begin 20 puzzles in a week and no more, whichever way they begin them" {
+  play(() => {
+    (ann, beginning) = (joined("ann"), each(Server.puzzles.create(lockers), Server.example.load()))
+    ann.send(Server.stages.close(as_seen(ann, open_diamond(ann))))
+    wait(24h)
+    for _ in 0..19 { _ = ann.send(beginning) }
+    expect ann.send(beginning) fails e and e.message.contains("20 puzzles in a week")
+    _ = joined("bo").send(beginning)
+
+    // The first is then a week old, which makes room for just one.
+    wait(144h - 1m)
+    expect ann.send(beginning) fails e and e.kind is :invalid
+    wait(1m)
+    draft = ann.send(beginning)
+    expect ann.send(beginning) fails e and e.kind is :invalid
+    ann.send(Server.stages.delete_draft(as_seen(ann, draft)))
+    _ = ann.send(beginning)
   })
 }
