@@ -24,6 +24,16 @@ fn puzzles_stay_public(before: State, after: State) -> Bool {
 
 fn is_public(row: Puzzle?) -> Bool { row is some(saved) and saved.stage != :draft }
 
+// Puzzles are added one at a time and aren't backdated, so each counts against the next.
+fn puzzles_are_within_allowance(before: State, after: State, time: Moment) -> Bool {
+  after.puzzles.size() <= before.puzzles.size() + 1
+    and after.puzzles.all_changes(before.puzzles, (_, was, now) => {
+      if was is not none { return true }
+      begun = now else return true
+      begun.set_at == time and before.recent_puzzles(begun.setter_id, time) < puzzles_a_week
+    })
+}
+
 fn only_setter_changes_insights(before: State, after: State, user_id: Str) -> Bool {
   after.insights.all_changes(before.insights, (id, _, now) => {
     stored = now else return before.is_setter(user_id, id)

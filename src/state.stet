@@ -8,6 +8,7 @@ import server/private_rows { Private }
 import server/saved_state { Tx }
 import server/store
 import ../share/strength { Strength }
+import ./allowance { is_in_past_week, puzzles_a_week }
 import ./insight_map { InsightMap }
 import ./progress { Hint, Progress }
 import ./puzzle { Puzzle }
@@ -25,8 +26,8 @@ pub data Attempt { is_solved: Bool = false }
 pub type State {
   // By user id. Show these to others, and not email addresses.
   pub names: store.Table<Text, UserName> = store.Table(),
-  pub muted: store.Table<Text, Bool> = store.Table(),      // has the ids of those who want no mail
-  pub puzzles: store.Table<Text, Puzzle> = store.Table(),  // by id
+  pub muted: store.Table<Text, Bool> = store.Table(),  // has the ids of those who want no mail
+  pub puzzles: store.Table<Text, Puzzle, store.InMemory, PuzzleIndexes> = store.Table(),  // by id
 
   // These belong to the puzzle's setter. The first is by puzzle, and the second by puzzle and
   // solver.
@@ -42,6 +43,18 @@ pub type State {
 }
 
 pub State is store.Tables
+
+pub data PuzzleIndexes { setter: store.Index<Text> }
+
+pub PuzzleIndexes is store.Indexes<Text, Puzzle> {
+  fn add_keys(edit self, _id: Text, saved: Puzzle) { @setter.add(saved.setter_id) }
+}
+
+// How many of a setter's puzzles were begun or first opened in the past week.
+pub fn State.recent_puzzles(self, setter_id: Str, now: Moment) -> Int {
+  theirs = @puzzles.all_with_key(it => it.setter, setter_id).values()
+  theirs.count(it => is_in_past_week(it.set_at, now))
+}
 
 pub const database = saved_state.Database<State>.new()
 
@@ -95,6 +108,12 @@ pub State is saved_state.Stored {
       puzzles_stay_public(before, after),
     )
     proved require kept_public
+
+    kept_few_puzzles = tx.keeps_rule(
+      "a setter begins only so many puzzles in a week",
+      puzzles_are_within_allowance(before, after, tx.now),
+    )
+    proved require kept_few_puzzles
 
     kept_insights = tx.keeps_rule(
       "only its setter changes a puzzle's insights",

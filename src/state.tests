@@ -85,6 +85,21 @@ test "a puzzle that has been opened stays on show" {
     .contains("stays on show")
 }
 
+test "a setter begins only so many puzzles in a week" {
+  (rule, draft) = ("only so many puzzles", puzzle_by("ann", :draft))
+  backdated = Puzzle { ..draft, set_at: Moment.epoch() - 168h }
+  expect broken_rule("ann", db => db.puzzles.put("new", backdated)).contains(rule)
+  expect broken_rule("ann", db => {
+    for id in ["one", "two"] { db.puzzles.put(id, draft) }
+  }).contains(rule)
+
+  var before = sample_state()
+  for number in 4..=19 { before.puzzles.put("{number}", draft) }
+  expect broken_rule_from(before, "ann", :member, db => db.puzzles.put("20", draft)) == ""
+  before.puzzles.put("20", draft)
+  expect broken_rule_from(before, "ann", :member, db => db.puzzles.put("21", draft)).contains(rule)
+}
+
 test "only its setter changes a puzzle's insights, and can't hand them to a solver" {
   rule = "only its setter changes a puzzle's insights"
   expect broken_rule("ann", db => db.insights.put("draft", Private("ann", diamond()))) == ""
