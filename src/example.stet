@@ -2,15 +2,15 @@
 import server/backend { Tx, User }
 import server/private_rows { Private }
 import ./insight_map { Details, Hints, InsightMap }
-import ./puzzle { Puzzle, Wording }
+import ./puzzle { Wording }
+import ./puzzles
 import ./state { State }
 
 // Saves the example as a draft of the user's own, and returns its id.
 export mutation load(user: User, edit db: State, edit tx: Tx) -> Text {
   var map = InsightMap()
   for details in insights { _ = map.add(details) }
-  id = tx.new_id()
-  db.puzzles.insert(id, Puzzle { setter_id: user.id, wording, set_at: tx.now })
+  id = puzzles.begin(user, edit db, edit tx, wording)
   db.insights.insert(id, Private(user.id, map))
   id
 }

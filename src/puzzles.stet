@@ -3,6 +3,7 @@ import calls { Edit }
 import server/backend { Tx, User }
 import ./access
 import ./account
+import ./allowance { puzzles_a_week }
 import ./puzzle { Puzzle, Stage, Wording }
 import ./state { State }
 
@@ -40,8 +41,18 @@ export query one(user: User, db: State, id: Text) -> ShownPuzzle {
   shown(db, user, id, access.visible_puzzle(db, user, id))
 }
 
-// Saves a draft, and returns its id.
 export mutation create(user: User, edit db: State, edit tx: Tx, wording: Wording) -> Text {
+  begin(user, edit db, edit tx, wording)
+}
+
+// Saves a draft, and returns its id.
+pub fn begin(user: User, edit db: State, edit tx: Tx, wording: Wording) -> Text {
+  if db.recent_puzzles(user.id, tx.now) >= puzzles_a_week {
+    fail calls.invalid(
+      "You can set {puzzles_a_week} puzzles in a week. Wait, or delete a new draft."
+    )
+  }
+
   id = tx.new_id()
   db.puzzles.insert(id, Puzzle { setter_id: user.id, wording, set_at: tx.now })
   id
