@@ -16,9 +16,22 @@ pub fn is_setter(user: User, saved: Puzzle) -> Bool { saved.setter_id == user.id
 
 fn may_see(user: User, saved: Puzzle) -> Bool { saved.stage != :draft or is_setter(user, saved) }
 
-// Every puzzle that the user may see, with its id.
+// Every puzzle that the user may see, with its id. It doesn't read other people's drafts, or the
+// time that it took would give them away.
 pub fn visible_puzzles(db: State, user: User) -> List<(Text, Puzzle)> {
-  db.puzzles.all().to_list().filter(((_, saved)) => may_see(user, saved))
+  claim every (id, saved) in result {
+    db.puzzles.row(id) == saved and (saved.stage != :draft or saved.setter_id == user.id)
+  }
+
+  claim every id: Text {
+    if db.puzzles.row(id) is some(saved) and (saved.stage != :draft or saved.setter_id == user.id) {
+      result.has((id, saved))
+    }
+  }
+
+  own = db.puzzles.all_with_key(it => it.setter, user.id).to_list()
+  db.puzzles.all_with_key(it => it.is_public, true).to_list()
+    + own.filter(((_, saved)) => saved.stage == :draft)
 }
 
 // Someone else's draft gets the same refusal as a puzzle that doesn't exist.

@@ -44,10 +44,13 @@ pub type State {
 
 pub State is store.Tables
 
-pub data PuzzleIndexes { setter: store.Index<Text> }
+pub data PuzzleIndexes { setter: store.Index<Text>, is_public: store.Index<Bool> }
 
 pub PuzzleIndexes is store.Indexes<Text, Puzzle> {
-  fn add_keys(edit self, _id: Text, saved: Puzzle) { @setter.add(saved.setter_id) }
+  fn add_keys(edit self, _id: Text, saved: Puzzle) {
+    @setter.add(saved.setter_id)
+    @is_public.add(saved.stage != :draft)
+  }
 }
 
 // How many of a setter's puzzles were begun or first opened in the past week.
