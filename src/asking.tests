@@ -1,6 +1,6 @@
 import tasks
 import test_tabs { css }
-import server/scenarios { TestClient, wait }
+import server/scenarios { TestClient, checkpoint, kill, start, wait }
 import ./account { joined }
 import ./main { play }
 import ./pair { ann_and_bo, stuck }
@@ -78,6 +78,38 @@ test "solving a puzzle withdraws a request about it, but not about another" {
     // Asking again, as from an old tab, shows that they haven't solved it after all.
     bo.ask()
     expect not bo.solver.send(Server.asking.thread(bo.puzzle_id)).is_solved
+  })
+}
+
+// That's room for all 90 hints of the largest puzzle, and 60 requests more.
+test "a solver can make 150 requests in a week and no more, however each one ends" {
+  set_time_limit(2m)
+  play(() => {
+    (since, bo) = (checkpoint(), ann_and_bo())
+    wait(24h)
+    for number in 1..=150 {
+      match number % 3 {
+        0 => bo.reply("Keep going")
+        1 => bo.solver.send(Server.asking.withdraw(Seen.of(own_request(bo.solver))))
+        else => bo.solver.send(Server.asking.set_solved(bo.puzzle_id, true))
+      }
+
+      if number < 150 { bo.ask() }
+    }
+
+    wait(1m)
+    expect since.outgoing_calls("MAIL ann@example.com").size == 1 + 150  // One let her join.
+    kill()
+    start([])
+    asking = Server.asking.ask(open_diamond(bo.setter), "Another puzzle")
+    expect bo.solver.send(asking) fails e and e.message.contains("150 requests in a week")
+    joined("cy").send(asking)
+
+    // The first is then a week old, which makes room for just one.
+    wait(144h)
+    bo.ask()
+    bo.reply("Keep going")
+    expect bo.ask() fails e and e.kind is :invalid
   })
 }
 
