@@ -3,4 +3,7 @@
 
 pub const puzzles_a_week = 20
 
+// Each one mails a setter. This is room for all 90 hints of the largest puzzle, and 60 more.
+pub const requests_a_week = 150
+
 pub fn is_in_past_week(at: Moment, now: Moment) -> Bool { now - at < 168h }

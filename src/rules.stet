@@ -78,6 +78,18 @@ fn open_requests_are_only_reworded(before: State, after: State) -> Bool {
   })
 }
 
+// Each new request is counted, and nothing else changes the count.
+fn requests_are_within_allowance(before: State, after: State, time: Moment) -> Bool {
+  after.requests.all_changes(before.requests, (solver_id, was, _) => {
+    if was is not none { return true }
+    earlier = before.recent_requests(solver_id, time)
+    earlier.size < requests_a_week and after.request_times.get(solver_id) == earlier + [time]
+  })
+    and after.request_times.all_changes(before.request_times, (solver_id, _, _) => {
+      after.requests.has(solver_id) and not before.requests.has(solver_id)
+    })
+}
+
 // ## Ticks and answers
 
 fn only_setter_ticks(before: State, after: State, user_id: Str) -> Bool {

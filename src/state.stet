@@ -8,7 +8,7 @@ import server/private_rows { Private }
 import server/saved_state { Tx }
 import server/store
 import ../share/strength { Strength }
-import ./allowance { is_in_past_week, puzzles_a_week }
+import ./allowance { is_in_past_week, puzzles_a_week, requests_a_week }
 import ./insight_map { InsightMap }
 import ./progress { Hint, Progress }
 import ./puzzle { Puzzle }
@@ -40,6 +40,9 @@ pub type State {
   // The answered ones, which do too. These are by puzzle, by solver, and then in order.
   pub exchanges: store.Table<(Text, Text, Int), Private<Exchange>> = store.Table(),
   pub attempts: store.Table<(Text, Text), Attempt> = store.Table(),  // by puzzle and solver
+
+  // When each solver asked, in the week up to their latest request.
+  pub request_times: store.Table<Text, List<Moment>> = store.Table(),
 }
 
 pub State is store.Tables
@@ -57,6 +60,11 @@ pub PuzzleIndexes is store.Indexes<Text, Puzzle> {
 pub fn State.recent_puzzles(self, setter_id: Str, now: Moment) -> Int {
   theirs = @puzzles.all_with_key(it => it.setter, setter_id).values()
   theirs.count(it => is_in_past_week(it.set_at, now))
+}
+
+pub fn State.recent_requests(self, solver_id: Str, now: Moment) -> List<Moment> {
+  times = @request_times.get(solver_id) else return []
+  times.filter(at => is_in_past_week(at, now))
 }
 
 pub const database = saved_state.Database<State>.new()
@@ -90,6 +98,7 @@ pub State is saved_state.Stored {
       requests: _,
       exchanges: _,
       attempts: _,
+      request_times: _,
     } = after
 
     is_staff = tx.role >= Role.staff.rank()
@@ -141,6 +150,12 @@ pub State is saved_state.Stored {
       open_requests_are_only_reworded(before, after),
     )
     proved require kept_one_request
+
+    kept_few_requests = tx.keeps_rule(
+      "a solver makes only so many requests in a week",
+      requests_are_within_allowance(before, after, tx.now),
+    )
+    proved require kept_few_requests
 
     kept_ticks = tx.keeps_rule(
       "only the setter ticks an insight",

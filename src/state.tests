@@ -107,9 +107,15 @@ test "only its setter changes a puzzle's insights, and can't hand them to a solv
     .contains(rule)
 }
 
+// Saves a request from Cy, without any of the mutation's checks.
+fn force_request(edit db: State) {
+  db.requests.put("cy", Private("cy", request_about("open")))
+  db.request_times.put("cy", db.recent_requests("cy", Moment.epoch()) + [Moment.epoch()])
+}
+
 test "nobody speaks for another solver" {
   (rule, from_cy) = ("another solver", Private("cy", request_about("open")))
-  expect broken_rule("cy", db => db.requests.put("cy", from_cy)) == ""
+  expect broken_rule("cy", force_request) == ""
   expect broken_rule(each("ann", "bo"), db => db.requests.put("cy", from_cy)).contains(rule)
   expect broken_rule("cy", db => db.requests.remove("bo")).contains(rule)
   expect broken_rule("cy", db => db.attempts.put(("open", "bo"), Attempt {})).contains(rule)
@@ -126,6 +132,18 @@ test "a second request doesn't replace an open one" {
   second = Private("bo", Request { ..request_about("open"), asked_at: Moment.epoch() + 1s })
   expect broken_rule("bo", db => db.requests.put("bo", reworded)) == ""
   expect broken_rule("bo", db => db.requests.put("bo", second)).contains("second request")
+}
+
+test "a solver makes only so many requests in a week" {
+  (rule, uncounted) = ("only so many requests", Private("cy", request_about("open")))
+  expect broken_rule("cy", db => db.requests.put("cy", uncounted)).contains(rule)
+
+  var before = sample_state()
+  before.request_times.put("cy", List.filled(149, Moment.epoch()))
+  expect broken_rule_from(before, "cy", :member, force_request) == ""
+  before.request_times.put("cy", List.filled(150, Moment.epoch()))
+  expect broken_rule_from(before, "cy", :member, force_request).contains(rule)
+  expect broken_rule_from(before, "cy", :member, db => db.request_times.remove("cy")).contains(rule)
 }
 
 test "only the setter ticks an insight" {
