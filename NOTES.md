@@ -5,7 +5,7 @@
 - **What if a solver leaps ahead?** Ticking an insight doesn't tick the ones before it, and "earlier insights" means all of them, however far back. So the hints go back to fill the gap.
 - **Which hint comes first when several insights are within reach?** The weakest of them all, and in a tie, the one that's higher in the setter's list. The setter may instead pick the weakest unused hint of another insight that's within reach.
 - **Do the insights become public when the week is over?** No. The setter can publish an answer when they close the puzzle.
-- **How much may one account add?** The spec sets no limit, but without one a member could stop the site for everyone. So nobody can begin a puzzle while they have 20 that were begun or first opened in the past week. The number is in src/allowance.stet.
+- **How much may one account add?** The spec sets no limit, but without one a member could stop the site for everyone. So nobody can begin a puzzle while they have 20 that were begun or first opened in the past week, or make more than 150 requests in a week, counting withdrawn ones. That still lets one solver mail a setter 150 times. The numbers are in src/allowance.stet.
 
 ## Rules that always hold
 Anyone with an account may set a puzzle. They're its *setter*, and everyone else is one of its *solvers*. Staff and admins look after accounts, and see no more of a puzzle than any other solver. A visitor sees only the sign-in form.

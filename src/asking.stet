@@ -3,6 +3,7 @@ import calls { Edit, Seen }
 import server/backend { Tx, User }
 import server/private_rows { Private }
 import ./access
+import ./allowance { requests_a_week }
 import ./notifications
 import ./request { Description, Request, ShownExchange, ShownRequest }
 import ./state { Attempt, State }
@@ -32,6 +33,7 @@ export mutation ask(
   spec may_ask = (old db).puzzles.row(puzzle_id) is some(found)
     and found.stage == :open
     and found.setter_id != user.id
+    and (old db).recent_requests(user.id, (old tx).now).size < requests_a_week
   claim succeeds == (may_ask and (old db).saved_request(user.id) is none)
   claim if succeeds {
     db.saved_request(user.id) == Request { puzzle_id, description, asked_at: tx.now }
@@ -49,6 +51,12 @@ export mutation ask(
     fail calls.invalid("You already have a request open. Wait for its answer, or withdraw it.")
   }
 
+  earlier = db.recent_requests(user.id, tx.now)
+  if earlier.size >= requests_a_week {
+    fail calls.invalid("You can make {requests_a_week} requests in a week, so this has to wait.")
+  }
+
+  db.request_times.put(user.id, earlier + [tx.now])
   request = Request { puzzle_id, description, asked_at: tx.now }
   db.requests.insert(user.id, Private(user.id, request))
   db.attempts.put((puzzle_id, user.id), Attempt {})
