@@ -110,6 +110,32 @@ test "a setter is told why an insight can't be changed or removed" with test_tab
   })
 }
 
+test "Escape doesn't throw away what's typed in a dialog without asking" with test_tabs {
+  play(() => {
+    ann = joined("ann")
+    tab = ann.open_tab("/desk/{open_diamond(ann)}?tab=insights")
+    (button, field) = each(
+      ("Add an insight", "Clue"),
+      ("Edit B", "Clue"),
+      ("Close the puzzle", "The answer (optional)"),
+    )
+
+    // With nothing to lose, it just closes the dialog.
+    tab.click(button)
+    tab.press("escape")
+    expect tab.count(css("dialog")) == 0
+
+    // A second Escape only dismisses the question.
+    tab.click(button)
+    tab.type(field, "Carefully chosen words")
+    for _ in 0..2 { tab.press("escape") }
+    expect tab.count(css("dialog")) == 1 and tab.value(field) == "Carefully chosen words"
+    tab.press("escape")
+    tab.click("Discard")
+    expect tab.count(css("dialog")) == 0
+  })
+}
+
 test "a setter moves an insight up the list" with test_tabs {
   play(() => {
     ann = joined("ann")
