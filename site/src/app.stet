@@ -2,9 +2,11 @@
 // import that file here.
 import calls { CallError }
 import site
+import widgets/dialog
 import ./layout { Layout }
 import ./account_screen
 import ./desk_screen
+import ./form_dialog
 import ./home_screen
 import ./people_screen
 import ./puzzle_screen
@@ -12,6 +14,10 @@ import ./reset_screens
 import ./solver_file_screen
 import ./welcome { Welcome }
 import ./wording_screens
+
+// Escape closes these at once, so a form's dialog has to be the one that asks first.
+claim never uses dialog.Dialog
+claim never uses dialog.AlertDialog except [form_dialog.FormDialog, dialog.ConfirmDialog]
 
 // The page's settings, which an ordinary app leaves as they are.
 const config = site.Config {}

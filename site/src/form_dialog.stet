@@ -1,0 +1,20 @@
+import form_state
+import widgets/dialog
+
+// A dialog around the form that has this id. Escape also closes a field's list of choices, so it's
+// easily pressed once too often, and this asks before any typing is lost.
+pub view FormDialog(form_id: Str, on.close, children: view(), ...dialog) {
+  fn leave() {
+    if not form_state.is_dirty(form_id)
+      or await dialog.confirm(
+        "Discard what you've typed?",
+        accept: "Discard",
+        decline: "Keep writing",
+        is_destructive: true,
+      ) {
+      await on.close()
+    }
+  }
+
+  <dialog.AlertDialog on.close={await leave()} ...>children()</dialog.AlertDialog>
+}
