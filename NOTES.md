@@ -45,4 +45,5 @@ Hints and requests:
 - A request that's waiting when its puzzle closes can still be answered or withdrawn.
 - Only its setter can reopen a puzzle, which takes down any published answer.
 - The setter is mailed about each request, and the solver about each answer, unless they've turned that off. The mail has a link, and none of what was said.
+- Escape asks before it closes a dialog that has been typed in. Cancel doesn't ask.
 - Anyone can copy the worked example, so its hints are no secret.

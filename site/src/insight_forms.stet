@@ -2,18 +2,19 @@
 import editing { Draft }
 import text_search
 import widgets/combobox
-import widgets/dialog
 import ../../share/strength { Strength }
 import ../../src/insight_map { Details, Insight }
 import ../../src/insights
+import ./form_dialog { FormDialog }
 import ./layout { Field }
 import ./strength_badge { StrengthBadge }
 
 pub view NewInsight(puzzle_id: Str, listed: [Insight], on.close) {
   var draft = Draft<Details>.blank()
 
-  <dialog.AlertDialog class="insight-dialog" aria-label="A new insight" on.close={on.close()}>
+  <FormDialog form_id="insight" class="insight-dialog" aria-label="A new insight" on.close={on.close()}>
     <form
+      id="insight"
       edits={edit @draft}
       key={puzzle_id}
       on.submit={
@@ -24,15 +25,16 @@ pub view NewInsight(puzzle_id: Str, listed: [Insight], on.close) {
       <h2>"A new insight"</h2>
       <InsightFields details={edit @draft} others={listed} on.cancel={on.close()}/>
     </form>
-  </dialog.AlertDialog>
+  </FormDialog>
 }
 
 pub view EditInsight(puzzle_id: Str, insight: Insight, listed: [Insight], on.close) {
   var draft = Draft.of(insight.details)
   live others = listed.filter(it => it.id != insight.id)
 
-  <dialog.AlertDialog class="insight-dialog" aria-label="Edit the insight" on.close={on.close()}>
+  <FormDialog form_id="insight" class="insight-dialog" aria-label="Edit the insight" on.close={on.close()}>
     <form
+      id="insight"
       edits={edit @draft}
       key={insight.id}
       on.submit={
@@ -43,7 +45,7 @@ pub view EditInsight(puzzle_id: Str, insight: Insight, listed: [Insight], on.clo
       <h2>"Edit the insight"</h2>
       <InsightFields details={edit @draft} others={@others} on.cancel={on.close()}/>
     </form>
-  </dialog.AlertDialog>
+  </FormDialog>
 }
 
 view InsightFields(edit details: Draft<Details>, others: [Insight], on.cancel) {

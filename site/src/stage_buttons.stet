@@ -5,6 +5,7 @@ import widgets/dialog
 import widgets/toasts
 import ../../src/puzzles { ShownPuzzle }
 import ../../src/stages
+import ./form_dialog { FormDialog }
 
 pub view StageButtons(shown: ShownPuzzle) {
   live decision = calls.deciding_on(shown)
@@ -40,8 +41,9 @@ pub view StageButtons(shown: ShownPuzzle) {
     <button on.click={await open()}>"Reopen"</button>
   }
   if @is_closing {
-    <dialog.AlertDialog aria-label="Close this puzzle?" on.close={@is_closing = false}>
+    <FormDialog form_id="closing" aria-label="Close this puzzle?" on.close={@is_closing = false}>
       <form
+        id="closing"
         on.submit={
           await Server.stages.close(@decision.seen, form)
           @is_closing = false
@@ -61,6 +63,6 @@ pub view StageButtons(shown: ShownPuzzle) {
           <button class="primary">"Close it"</button>
         </footer>
       </form>
-    </dialog.AlertDialog>
+    </FormDialog>
   }
 }
