@@ -233,6 +233,22 @@ test "the setter is stopped once if the request changes while they read" with te
   })
 }
 
+test "the setter is stopped too if it's withdrawn and asked afresh" with test_tabs {
+  play(() => {
+    bo = ann_and_bo()
+    tab = bo.open_file()
+    bo.solver.send(Server.asking.withdraw(bo.seen()))
+    wait(5s)
+    bo.ask("Got A")
+    wait(5s)
+    tab.click("Release this hint")
+    expect bo.received().is_empty() and tab.is_visible("Got A")
+    tab.click("A")
+    tab.click("Release this hint")
+    expect bo.received() == ["B nudge"]
+  })
+}
+
 test "a hint can't be released while a tick is still on its way" with test_tabs {
   play(() => {
     tab = ann_and_bo().open_file()
