@@ -233,19 +233,46 @@ test "the setter is stopped once if the request changes while they read" with te
   })
 }
 
-test "the setter is stopped too if it's withdrawn and asked afresh" with test_tabs {
+type Ending = withdrawn | solved | answered_elsewhere
+
+test "no answer goes to a request that took the place of the one that was read" with test_tabs {
+  set_time_limit(2m)
   play(() => {
     bo = ann_and_bo()
+    bo.tick([1])
     tab = bo.open_file()
-    bo.solver.send(Server.asking.withdraw(bo.seen()))
+    tab.click("Are they on another track? 1 more within reach")
+    match each(Ending.all) {
+      :withdrawn => bo.solver.send(Server.asking.withdraw(bo.seen()))
+      :solved => bo.solver.send(Server.asking.set_solved(bo.puzzle_id, true))
+      :answered_elsewhere => bo.reply("Keep going")
+    }
+
+    // The page may or may not see the gap between the two requests.
+    wait(each(0s, 5s))
+    bo.ask("Got B")
     wait(5s)
-    bo.ask("Got A")
+    button = each("Release this hint", "Release this instead: C", "Send the reply")
+    if not tab.is_visible(button) { tab.click("Are they on another track? 1 more within reach") }
+    tab.type("Or write a reply", "Try B")
+    tab.click(button)
+    expect bo.file().waiting?.description == "Got B" and tab.is_visible("Got B")
+
+    // They're only stopped once.
+    tab.click(button)
+    expect bo.file().waiting is none
+  })
+}
+
+test "the first request to arrive on an open file is answered with one press" with test_tabs {
+  play(() => {
+    bo = ann_and_bo()
+    bo.reply("Keep going")
+    tab = bo.open_file()
+    bo.ask()
     wait(5s)
     tab.click("Release this hint")
-    expect bo.received().is_empty() and tab.is_visible("Got A")
-    tab.click("A")
-    tab.click("Release this hint")
-    expect bo.received() == ["B nudge"]
+    expect bo.received() == ["Keep going", "A nudge"]
   })
 }
 
