@@ -39,7 +39,7 @@ Hints and requests:
 - Rewording a hint doesn't make it unused again.
 - Ticks carry over from one request to the next. The setter can change them at any time, for anyone who has asked about the puzzle or said that they've solved it.
 - A solver sees how strong a hint is, but not which insight it's for.
-- A solver can reword or withdraw an open request. Rewording keeps its place in the queue, and the setter has to see the new words before answering.
+- A solver can reword or withdraw an open request. Rewording keeps its place in the queue. If a request is reworded or replaced while the setter has it on screen, their next answer is stopped once, so that they read it.
 - "I've solved it" is taken on trust, and only the setter sees it. It withdraws any request about that puzzle, and asking again takes it back.
 - The diagram has everyone who has asked or has said that they've solved it. They're at each insight within their reach, or at the finish if they've solved it or shown every insight.
 - A request that's waiting when its puzzle closes can still be answered or withdrawn.

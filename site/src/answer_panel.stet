@@ -23,6 +23,7 @@ pub view AnswerPanel(solver_id: Str, asked: ShownRequest, file: SolverFile) {
     router.push("/desk/{asked.puzzle_id}")
   }
 
+  if file.waiting is none { return }
   if file.proposal is some(offer) {
     <div class="card stack sheet-of-paper proposal" aria-live="polite" aria-busy={@is_stale}>
       <OfferText offer={offer}/>

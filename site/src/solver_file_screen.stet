@@ -10,6 +10,15 @@ view SolverFileScreen(id: Text, solver_id: Text) at "/desk/{id}/solvers/{solver_
   live shown = await Server.puzzles.one(id)
   live file = await Server.answering.file(id, solver_id)
 
+  // The panel outlasts the request, so that it can stop an answer to one that takes its place.
+  var latest_request = @file.waiting
+
+  task remember_request {
+    restart on @file.waiting
+
+    if @file.waiting is some(asked) { @latest_request = asked }
+  }
+
   <title>"{@file.name} · {@shown.wording.title}"</title>
   <header>
     <hgroup><h1>{@file.name}</h1><p>{@shown.wording.title}</p></hgroup>
@@ -31,10 +40,11 @@ view SolverFileScreen(id: Text, solver_id: Text) at "/desk/{id}/solvers/{solver_
     </div>
     <div class="stack">
       <h2>"The gentlest hint"</h2>
-      if @file.waiting is some(asked) {
-        <AnswerPanel solver_id={solver_id} asked={asked} file={@file}/>
-      } else {
+      if @file.waiting is none {
         <p class="empty">"{@file.name} has no request open. You can send a hint when they ask."</p>
+      }
+      if (@file.waiting else @latest_request) is some(asked) {
+        <AnswerPanel solver_id={solver_id} asked={asked} file={@file}/>
       }
     </div>
   </div>
