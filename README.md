@@ -14,7 +14,7 @@ Anyone can join, unless share/joining.stet says otherwise. Staff invite and disa
 Of the code that chooses a hint, for any insights and any ticks:
 - It never chooses one for an insight that's ticked, or for one with an unticked insight anywhere before it.
 - It never repeats a used hint, or skips a weaker one for the same insight.
-- It finds every insight that's within reach. If any of those has an unused hint, it proposes one, and none is weaker. Which one wins a tie is only tested.
+- It finds every insight that's within reach. If any of those has an unused hint, it proposes one, and none is weaker. A tie goes to the insight that's higher in the setter's list.
 
 Of the server's queries and mutations:
 - A solver's file offers the setter that proposal and every other fair hint, and nothing else. They come from that solver's saved ticks and used hints, and each has the title and the words that the setter wrote for it.

@@ -74,6 +74,12 @@ fn InsightMap.position(self, id: Int) -> Size {
 
 pub fn InsightMap.get(self, id: Int) -> Insight { @insights[@position(id)] }
 
+pub spec fn InsightMap.is_above(self, id: Int, other_id: Int) -> Bool {
+  any at in 0..@insights.size {
+    @insights[at].id == other_id and any higher in 0..at { @insights[higher].id == id }
+  }
+}
+
 // Returns the new insight's id. Reordering is part of each edit, so each claims that it loses no
 // other insight or dependency.
 pub fn InsightMap.add(edit self, details: Details) -> Int {

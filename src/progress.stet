@@ -87,7 +87,19 @@ pub fn Progress.fair_hints(self, map: InsightMap) -> List<Hint> {
     if @can_reach(map, insight) and @weakest_unused(insight.id) is some(hint) { result.has(hint) }
   }
 
-  map.insights.filter(it => @can_reach(map, it)).filter_map(it => @weakest_unused(it.id))
+  // They're in the setter's order.
+  claim every later in 0..result.size {
+    every earlier in 0..later {
+      map.is_above(result[earlier].insight_id, result[later].insight_id)
+    }
+  }
+
+  reachable = map.insights.filter(it => @can_reach(map, it))
+  prove every later in 0..reachable.size {
+    every earlier in 0..later { map.is_above(reachable[earlier].id, reachable[later].id) }
+  }
+
+  reachable.filter_map(it => @weakest_unused(it.id))
 }
 
 // The hint that the app proposes. In a tie, it's for the insight that's higher in the list.
@@ -100,6 +112,14 @@ pub fn Progress.proposal(self, map: InsightMap) -> Hint? {
       if @can_reach(map, insight) and not @used.has(Hint { insight_id: insight.id, strength }) {
         result is some(hint) and Int(hint.strength) <= Int(strength)
       }
+    }
+  }
+
+  // Each fair hint that comes before it is stronger.
+  claim if result is some(hint) {
+    any at in 0..@fair_hints(map).size {
+      @fair_hints(map)[at] == hint
+        and every higher in 0..at { Int(hint.strength) < Int(@fair_hints(map)[higher].strength) }
     }
   }
 
