@@ -27,9 +27,11 @@ Hints and requests:
 - A hint is never proposed or released for an insight whose earlier insights the solver lacks.
 - Nobody gets the same hint twice, or a stronger hint before that insight's weaker ones.
 - A hint is only used up by being sent, so a reply uses up none.
-- An answer changes no ticks, even if it's an insight's strongest hint.
+- An answer changes no ticks, even if it's an insight's strongest hint. Nor does editing, closing or reopening the puzzle.
+- A new insight inherits no tick or used hint from one that was removed.
 - Nobody has more than one request open.
 - A request stays open until its solver withdraws it or the setter answers it.
+- Whoever has asked about a puzzle stays on its setter's desk.
 - A request is answered only once, and what was sent never changes.
 - A puzzle that has been opened is never deleted, and never becomes a draft again.
 

@@ -62,7 +62,7 @@ fn can_follow(insight: Insight, earlier: [Insight]) -> Bool {
 pub type InOrder = List<Insight> where is_in_order(it)
 
 // An id is never used again, so a tick for a removed insight can't count for a new one.
-pub type InsightMap { pub readonly insights: InOrder = [], last_id: Int = 0 }
+pub type InsightMap { pub readonly insights: InOrder = [], pub readonly last_id: Int = 0 }
 
 pub InsightMap is store.Row
 

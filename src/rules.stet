@@ -41,6 +41,24 @@ fn only_setter_changes_insights(before: State, after: State, user_id: Str) -> Bo
   })
 }
 
+// Ticks and used hints go by id, so a new insight with an old id would inherit them.
+fn insight_ids_stay_unique(before: State, after: State) -> Bool {
+  after.insights.all_changes(before.insights, (puzzle_id, was, now) => {
+    first = inside(was else return true)
+    second = inside(now else return not is_public(before.puzzles.get(puzzle_id)))
+    first.last_id <= second.last_id and second.insights.all(insight => {
+      first.last_id < insight.id <= second.last_id or first.insights.any(it => it.id == insight.id)
+    })
+  })
+}
+
+// A tick that was lost, as by a reopening, would bring back hints for what the solver already has.
+fn edits_leave_progress_alone(before: State, after: State) -> Bool {
+  edits_nothing = after.puzzles.all_changes(before.puzzles, (_, _, _) => false)
+    and after.insights.all_changes(before.insights, (_, _, _) => false)
+  edits_nothing or after.progress.all_changes(before.progress, (_, _, _) => false)
+}
+
 // ## Requests
 
 // A setter can only take a request away, and the next rule says when.
@@ -87,6 +105,15 @@ fn requests_are_within_allowance(before: State, after: State, time: Moment) -> B
   })
     and after.request_times.all_changes(before.request_times, (solver_id, _, _) => {
       after.requests.has(solver_id) and not before.requests.has(solver_id)
+    })
+}
+
+// The desk lists the attempts, so a request that had none would never be answered.
+fn askers_stay_in_sight(before: State, after: State) -> Bool {
+  after.attempts.all_changes(before.attempts, (_, _, now) => now is not none)
+    and after.requests.all_changes(before.requests, (solver_id, was, now) => {
+      if was is not none { return true }
+      after.attempts.has((inside(now else return true).puzzle_id, solver_id))
     })
 }
 

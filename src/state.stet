@@ -133,6 +133,16 @@ pub State is saved_state.Stored {
     )
     proved require kept_insights
 
+    kept_ids =
+      tx.keeps_rule("an insight's id is never used again", insight_ids_stay_unique(before, after))
+    proved require kept_ids
+
+    kept_progress = tx.keeps_rule(
+      "a change to a puzzle or its insights changes no ticks",
+      edits_leave_progress_alone(before, after),
+    )
+    proved require kept_progress
+
     kept_solvers = tx.keeps_rule(
       "nobody speaks for another solver",
       solvers_speak_for_themselves(before, after, tx.user_id),
@@ -156,6 +166,12 @@ pub State is saved_state.Stored {
       requests_are_within_allowance(before, after, tx.now),
     )
     proved require kept_few_requests
+
+    kept_in_sight = tx.keeps_rule(
+      "whoever has asked stays on the setter's desk",
+      askers_stay_in_sight(before, after),
+    )
+    proved require kept_in_sight
 
     kept_ticks = tx.keeps_rule(
       "only the setter ticks an insight",

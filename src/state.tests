@@ -1,6 +1,6 @@
 // These tests break each rule in `State.rules` on purpose. The mutations never do, so nothing else
 // would notice if a rule were weakened or removed.
-import ./insight_map { diamond }
+import ./insight_map { details, diamond }
 import ./progress { hint }
 import ./puzzle { Stage, Wording }
 
@@ -29,6 +29,7 @@ fn sample_state() -> State {
   var sample = State {}
   for stage in Stage.all { sample.puzzles.insert(stage.name, puzzle_by("ann", stage)) }
   sample.requests.insert("bo", Private("bo", request_about("open")))
+  sample.attempts.insert(("open", "bo"), Attempt {})
   sample.insights.insert("open", Private("ann", diamond()))
   sample.progress.insert(("open", "bo"), Private("ann", bos_progress))
   sample.exchanges.insert(("open", "bo", 0), Private("bo", answered_with(hint(2, :nudge))))
@@ -107,9 +108,40 @@ test "only its setter changes a puzzle's insights, and can't hand them to a solv
     .contains(rule)
 }
 
+test "an insight's id is never used again" {
+  (rule, with_d) = ("never used again", Private("ann", diamond()))
+  expect broken_rule("ann", db => db.insights.remove("open")).contains(rule)
+  expect broken_rule("ann", db => db.insights.put("open", Private("ann", InsightMap())))
+    .contains(rule)
+
+  var before = sample_state(), map = diamond()
+  map.remove(4)
+  before.insights.put("open", Private("ann", map))
+  expect broken_rule_from(before, "ann", :member, db => db.insights.put("open", with_d))
+    .contains(rule)
+  _ = map.add(details("D"))
+  with_new_d = Private("ann", map)
+  expect broken_rule_from(before, "ann", :member, db => db.insights.put("open", with_new_d)) == ""
+}
+
+test "a change to a puzzle or its insights changes no ticks" {
+  rule = broken_rule("ann", db => {
+    if each(true, false) {
+      db.puzzles.put("closed", puzzle_by("ann", :open))
+    } else {
+      db.insights.put("draft", Private("ann", diamond()))
+    }
+
+    set_progress(edit db, "bo", Progress { ..bos_progress, ticked: [] })
+  })
+
+  expect rule.contains("its insights changes no ticks")
+}
+
 // Saves a request from Cy, without any of the mutation's checks.
 fn force_request(edit db: State) {
   db.requests.put("cy", Private("cy", request_about("open")))
+  db.attempts.put(("open", "cy"), Attempt {})
   db.request_times.put("cy", db.recent_requests("cy", Moment.epoch()) + [Moment.epoch()])
 }
 
@@ -118,7 +150,7 @@ test "nobody speaks for another solver" {
   expect broken_rule("cy", force_request) == ""
   expect broken_rule(each("ann", "bo"), db => db.requests.put("cy", from_cy)).contains(rule)
   expect broken_rule("cy", db => db.requests.remove("bo")).contains(rule)
-  expect broken_rule("cy", db => db.attempts.put(("open", "bo"), Attempt {})).contains(rule)
+  expect broken_rule("cy", db => db.attempts.put(("closed", "bo"), Attempt {})).contains(rule)
 }
 
 test "a request is about someone else's open puzzle" {
@@ -144,6 +176,16 @@ test "a solver makes only so many requests in a week" {
   before.request_times.put("cy", List.filled(150, Moment.epoch()))
   expect broken_rule_from(before, "cy", :member, force_request).contains(rule)
   expect broken_rule_from(before, "cy", :member, db => db.request_times.remove("cy")).contains(rule)
+}
+
+test "whoever has asked stays on the setter's desk" {
+  unlisted = broken_rule("cy", db => {
+    force_request(edit db)
+    db.attempts.remove(("open", "cy"))
+  })
+
+  expect unlisted.contains("setter's desk")
+  expect broken_rule("bo", db => db.attempts.remove(("open", "bo"))).contains("setter's desk")
 }
 
 test "only the setter ticks an insight" {
