@@ -5,15 +5,12 @@ import widgets/dialog
 // easily pressed once too often, and this asks before any typing is lost.
 pub view FormDialog(form_id: Str, on.close, children: view(), ...dialog) {
   fn leave() {
-    if not form_state.is_dirty(form_id)
-      or await dialog.confirm(
-        "Discard what you've typed?",
-        accept: "Discard",
-        decline: "Keep writing",
-        is_destructive: true,
-      ) {
-      await on.close()
+    if form_state.is_dirty(form_id) {
+      question = "Discard what you've typed?"
+      if not await dialog.confirm(question, accept: "Discard", decline: "Keep writing") { return }
     }
+
+    await on.close()
   }
 
   <dialog.AlertDialog on.close={await leave()} ...>children()</dialog.AlertDialog>

@@ -12,7 +12,12 @@ import ./strength_badge { StrengthBadge }
 pub view NewInsight(puzzle_id: Str, listed: [Insight], on.close) {
   var draft = Draft<Details>.blank()
 
-  <FormDialog form_id="insight" class="insight-dialog" aria-label="A new insight" on.close={on.close()}>
+  <FormDialog
+    form_id="insight"
+    class="insight-dialog"
+    aria-label="A new insight"
+    on.close={on.close()}
+  >
     <form
       id="insight"
       edits={edit @draft}
@@ -32,7 +37,12 @@ pub view EditInsight(puzzle_id: Str, insight: Insight, listed: [Insight], on.clo
   var draft = Draft.of(insight.details)
   live others = listed.filter(it => it.id != insight.id)
 
-  <FormDialog form_id="insight" class="insight-dialog" aria-label="Edit the insight" on.close={on.close()}>
+  <FormDialog
+    form_id="insight"
+    class="insight-dialog"
+    aria-label="Edit the insight"
+    on.close={on.close()}
+  >
     <form
       id="insight"
       edits={edit @draft}
