@@ -80,6 +80,13 @@ pub spec fn InsightMap.is_above(self, id: Int, other_id: Int) -> Bool {
   }
 }
 
+// With no `next_id`, this says that the insight is the last.
+pub spec fn InsightMap.is_just_above(self, id: Int, next_id: Int?) -> Bool {
+  any at in 0..@insights.size {
+    @insights[at].id == id and @insights.get(at + 1)?.id == next_id
+  }
+}
+
 // Returns the new insight's id. Reordering is part of each edit, so each claims that it loses no
 // other insight or dependency.
 pub fn InsightMap.add(edit self, details: Details) -> Int {
@@ -140,11 +147,7 @@ pub fn InsightMap.move(edit self, id: Int, above: Int?) {
   claim @last_id == old @last_id
   claim every insight: Insight { @insights.has(insight) == (old @insights).has(insight) }
   claim @insights.filter(it => it.id != id) == (old @insights).filter(it => it.id != id)
-  claim if succeeds {
-    any at in 0..@insights.size {
-      @insights[at].id == id and @insights.get(at + 1)?.id == above
-    }
-  }
+  claim if succeeds { @is_just_above(id, above) }
 
   var moved = @insights.filter(it => it.id != id)
   place = if above is none {

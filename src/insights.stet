@@ -10,7 +10,20 @@ export query list(user: User, db: State, puzzle_id: Text) -> List<Insight> {
   access.insights(db, user, puzzle_id).insights
 }
 
+spec fn is_saved(db: State, puzzle_id: Text, insight: Insight) -> Bool {
+  db.saved_insights(puzzle_id).insights.has(insight)
+}
+
 export mutation add(user: User, edit db: State, puzzle_id: Text, details: Details) {
+  claim db.insights.differs_only_at(old db.insights, puzzle_id)
+  claim if succeeds {
+    every insight: Insight {
+      is_saved(db, puzzle_id, insight)
+        == (is_saved(old db, puzzle_id, insight)
+          or insight == Insight { id: db.saved_insights(puzzle_id).last_id, details })
+    }
+  }
+
   var map = access.insights(db, user, puzzle_id)
   _ = map.add(details)
   db.insights.put(puzzle_id, Private(user.id, map))
@@ -23,6 +36,18 @@ export mutation change(
   id: Int,
   details: Edit<Details>,
 ) -> Details {
+  claim db.insights.differs_only_at(old db.insights, puzzle_id)
+  claim if succeeds {
+    every insight: Insight {
+      is_saved(db, puzzle_id, insight)
+        == if insight.id == id {
+          insight.details == result
+        } else {
+          is_saved(old db, puzzle_id, insight)
+        }
+    }
+  }
+
   var map = access.insights(db, user, puzzle_id)
   typed = details.over(map.get(id).details)
   map.change(id, typed)
@@ -31,12 +56,28 @@ export mutation change(
 }
 
 export mutation move(user: User, edit db: State, puzzle_id: Text, id: Int, above: Int?) {
+  claim db.insights.differs_only_at(old db.insights, puzzle_id)
+  claim db.saved_insights(puzzle_id).last_id == (old db).saved_insights(puzzle_id).last_id
+  claim every insight: Insight {
+    is_saved(db, puzzle_id, insight) == is_saved(old db, puzzle_id, insight)
+  }
+
+  claim if succeeds { db.saved_insights(puzzle_id).is_just_above(id, above) }
+
   var map = access.insights(db, user, puzzle_id)
   map.move(id, above)
   db.insights.put(puzzle_id, Private(user.id, map))
 }
 
 export mutation remove(user: User, edit db: State, puzzle_id: Text, seen: Seen<Insight>) {
+  claim db.insights.differs_only_at(old db.insights, puzzle_id)
+  claim if succeeds {
+    every insight: Insight {
+      is_saved(db, puzzle_id, insight)
+        == (insight.id != seen.value.id and is_saved(old db, puzzle_id, insight))
+    }
+  }
+
   var map = access.insights(db, user, puzzle_id)
   seen.check_unchanged(map.get(seen.value.id))
   map.remove(seen.value.id)
