@@ -10,6 +10,8 @@ import ./state { Attempt, State }
 
 // The user's one open request, whichever puzzle it's about.
 export query waiting(user: User, db: State) -> ShownRequest? {
+  claim succeeds and result == db.saved_request(user.id)?.shown()
+
   access.open_request(db, user, user.id)?.shown()
 }
 
@@ -77,12 +79,21 @@ export mutation reword(
 }
 
 export mutation withdraw(user: User, edit db: State, seen: Seen<ShownRequest>) {
+  claim succeeds == ((old db).saved_request(user.id)?.shown() == seen.value)
+  claim if succeeds { db.saved_request(user.id) is none }
+
   seen.check_unchanged(still_open(db, user, seen.value.asked_at).shown())
   db.requests.remove(user.id)
 }
 
 // Someone who has solved it needs no hint, so this withdraws any request about it.
 export mutation set_solved(user: User, edit db: State, puzzle_id: Text, is_solved: Bool) {
+  spec asked = (old db).saved_request(user.id)
+  claim if succeeds {
+    db.saved_request(user.id)
+      == if is_solved and asked?.puzzle_id == puzzle_id { none } else { asked }
+  }
+
   _ = access.puzzle_to_solve(db, user, puzzle_id)
   if is_solved and access.request_about(db, user, puzzle_id, user.id) is not none {
     db.requests.remove(user.id)

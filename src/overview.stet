@@ -15,6 +15,11 @@ pub data Solver {
   steps: List<Step>,
 }
 
+spec fn waiting_on(db: State, puzzle_id: Text, solver_id: Text) -> ShownRequest? {
+  asked = try db.saved_request(solver_id)
+  if asked.puzzle_id == puzzle_id { asked.shown() } else { none }
+}
+
 // Those who are waiting come first, beginning with whoever asked the earliest.
 export query solvers(user: User, db: State, puzzle_id: Text) -> List<Solver> {
   claim if succeeds {
@@ -27,6 +32,14 @@ export query solvers(user: User, db: State, puzzle_id: Text) -> List<Solver> {
   claim if succeeds {
     every solver in result {
       solver.steps == steps(db.saved_insights(puzzle_id), db.saved_progress(puzzle_id, solver.id))
+    }
+  }
+
+  // The rest is theirs too, and about this puzzle.
+  claim if succeeds {
+    every solver in result {
+      solver.hints_used == db.saved_progress(puzzle_id, solver.id).used.size
+        and solver.waiting == waiting_on(db, puzzle_id, solver.id)
     }
   }
 
