@@ -5,7 +5,7 @@ import server/two_worlds
 import ./account { joined, signed_in }
 import ./insight_map { Details, Insight, details, diamond }
 import ./main { play }
-import ./pair { Pair, ann_and_bo }
+import ./pair { Pair, ann_and_bo, stuck }
 import ./people { invited }
 import ./probes {
   probe_answers, probe_as_solver, probe_insight, probe_open_puzzle, probe_puzzle, probe_request,
@@ -165,6 +165,29 @@ test "nobody can tell that another solver has asked, had a hint or solved it" wi
       probe_answers(outsider, cy.solver_id, asked, diamond().get(1))
       probe_open_puzzle(outsider, bo.solver_id, bo.puzzle_id, diamond().get(1))
     }
+  })
+}
+
+// People take turns at setting, so a solver may have a desk with the same colleagues on it.
+test "a setter's own desk tells them nothing of a puzzle that they're solving" with scenarios {
+  set_time_limit(5m)
+  two_worlds.run(play, worlds => {
+    bo = ann_and_bo()
+    at_bos = stuck("cy", bo.solver, open_diamond(bo.solver))
+    at_bos.release()
+    cy = Pair { ..at_bos, setter: bo.setter, puzzle_id: bo.puzzle_id }
+    _ = worlds.secretly(owner: bo.setter, outsiders: [bo.solver], () => {
+      cy.solver.send(Server.asking.set_solved(cy.puzzle_id, true))
+      cy.ask("Is it squares?")
+      cy.tick([1])
+      cy.release()
+      cy.ask("Is it ten?")
+      bo.tick([1, 2])
+      bo.setter.post_call(Server.insights.add(bo.puzzle_id, details("Secret", [4])))
+    })
+
+    _ = at_bos.file()
+    probe_open_puzzle(bo.solver, cy.solver_id, bo.puzzle_id, diamond().get(2))
   })
 }
 
