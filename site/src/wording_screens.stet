@@ -38,6 +38,7 @@ view NewPuzzle() at "/new" in Shell {
       <button class="primary">"Save the draft"</button>
     </footer>
   </form>
+  <p class="muted">"Anyone can copy the worked example, so its hints are no secret."</p>
 }
 
 view RewordPuzzle(id: Text) at "/puzzles/{id}/edit" in Shell {
