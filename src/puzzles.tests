@@ -1,3 +1,4 @@
+import tasks
 import test_tabs { css, open_tab }
 import server/scenarios { anonymous, kill, start, wait }
 import ./account { join_by_form, joined, signed_in }
@@ -83,5 +84,14 @@ test "a setter can begin 20 puzzles in a week and no more, whichever way they be
     expect ann.send(beginning) fails e and e.kind is :invalid
     ann.send(Server.stages.delete_draft(as_seen(ann, draft)))
     _ = ann.send(beginning)
+  })
+}
+
+test "of five puzzles that are begun at once, only those that there's room for are saved" {
+  play(() => {
+    (ann, beginning) = (joined("ann"), Server.puzzles.create(lockers))
+    for _ in 0..18 { _ = ann.send(beginning) }
+    replies = simulate(only: [], () => tasks.map_index(5, _ => ann.post_call(beginning)))
+    expect replies.map(it => it.status()).sorted() == [200, 200, 400, 400, 400]
   })
 }
