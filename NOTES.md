@@ -6,6 +6,12 @@
 - **Which hint comes first when several insights are within reach?** The weakest of them all, and in a tie, the one that's higher in the setter's list. The setter may instead pick the weakest unused hint of another insight that's within reach.
 - **Do the insights become public when the week is over?** No. The setter can publish an answer when they close the puzzle.
 - **How much may one account add?** The spec sets no limit, but without one a member could stop the site for everyone. So nobody can begin a puzzle while they have 20 that were begun or first opened in the past week, or make more than 150 requests in a week, counting withdrawn ones. That still lets one solver mail a setter 150 times. The numbers are in src/allowance.stet.
+- **Should anyone be able to join?** Today they can. Someone with many addresses gets those limits once for each, and staff can close a rude puzzle but can't take it down. The alternative is invitations only, in share/joining.stet.
+- **May two people have the same name?** Today they may, and nobody else is shown their addresses. So a member can pass as a colleague, to a setter or to solvers, though they can't read that colleague's hints. The alternative is to refuse a name that's taken.
+- **Is a reworded hint a new one?** No. So if the setter swaps a nudge that has been sent with its clue, that solver is offered the same words again, and never the new nudge. The alternative is to go by the words, and then mending a typo would repeat a hint.
+- **Should "I've solved it" ask first?** It doesn't. It withdraws an open request, and "I spoke too soon" brings back neither its words nor its place in the queue.
+- **What if a setter has left?** Their puzzle takes requests until staff close it. Nobody can answer those, and each holds its solver's one place until they withdraw it. The alternative is to close a setter's puzzles when they're disabled.
+- **Should the worked example be playable?** It can be opened as it is, though anyone can copy it and read its hints. The page says so where it offers the example.
 
 ## Rules that always hold
 Anyone with an account may set a puzzle. They're its *setter*, and everyone else is one of its *solvers*. Staff and admins look after accounts, and see no more of a puzzle than any other solver. A visitor sees only the sign-in form.
@@ -17,7 +23,7 @@ Who sees what:
 
 Who does what:
 - Only its setter changes a puzzle or its insights, though staff may close it.
-- Nobody asks, or says that they've solved a puzzle, in someone else's name.
+- Nobody asks, or says that they've solved a puzzle, for someone else's account.
 - Nobody asks about their own puzzle, or about one that isn't open.
 - Only its setter ticks insights, releases hints and writes replies.
 
@@ -38,7 +44,6 @@ Hints and requests:
 ## Other rules that a user would notice
 - A puzzle has up to 30 insights, and needs at least one from the time that it's opened. Several puzzles can be open at once.
 - The setter can change the wording and the insights at any time. An insight can't be removed while another depends on it, or be listed above one that it depends on.
-- Rewording a hint doesn't make it unused again.
 - Ticks carry over from one request to the next. The setter can change them at any time, for anyone who has asked about the puzzle or said that they've solved it.
 - A solver sees how strong a hint is, but not which insight it's for.
 - A solver can reword or withdraw an open request. Rewording keeps its place in the queue. If a request is reworded or replaced while the setter has it on screen, their next answer is stopped once, so that they read it.
@@ -48,4 +53,3 @@ Hints and requests:
 - Only its setter can reopen a puzzle, which takes down any published answer.
 - The setter is mailed about each request, and the solver about each answer, unless they've turned that off. The mail has a link, and none of what was said.
 - Escape asks before it closes a dialog that has been typed in. Cancel doesn't ask.
-- Anyone can copy the worked example, so its hints are no secret.

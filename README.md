@@ -18,21 +18,24 @@ Of the code that chooses a hint, for any insights and any ticks:
 
 Of the server's queries and mutations:
 - A solver's file offers the setter that proposal and every other fair hint, and nothing else. They come from that solver's saved ticks and used hints, and each has the title and the words that the setter wrote for it.
-- The overview has everyone who has taken part, and places each by their own ticks.
+- The overview has everyone who has taken part, and places each by their own ticks. It has each one's open request about that puzzle, and how many hints they've had. The order of the queue is only tested.
 - A request, a release or a reply is accepted just when it's valid, and is saved as it was given.
+- A solver is shown their open request, and can withdraw it. Saying that they've solved a puzzle ends only a request about that one.
 - A tick changes just that insight, for just that solver.
-- The code that adds, changes, moves or removes an insight leaves the others' wording and dependencies as they were. That the mutations save its result is only tested.
+- Adding, changing, moving or removing an insight is saved, and leaves the others' wording and dependencies as they were. A moved insight ends up where it was put.
 
 Of every change that the server can make:
 - A released hint is fair for that solver. Its words are the ones that the setter wrote for that insight and that strength. A written reply can say anything.
-- A hint counts as used just when it has been sent. No solver is sent a hint twice, a clue before its nudge, or a giveaway before both.
-- An answer changes nobody's ticks.
-- Nobody has two requests open. A request stays open until its solver withdraws it or the setter answers it. It's answered at most once, and the answer never changes.
-- Nobody asks in another's name, or about their own puzzle, or about one that isn't open.
+- A hint counts as used just when it has been sent. No solver is sent a hint twice, a clue before its nudge, or a giveaway before both. A hint goes by its insight and strength, so a setter who gives two hints the same words can send those twice.
+- Neither an answer nor a change to a puzzle or its insights changes anyone's ticks. A new insight in an opened puzzle never gets the id of a removed one.
+- Nobody has two requests open. Nobody but its solver can end a request without answering it, and whoever has asked stays in the overview. A request is answered at most once, and the answer never changes.
+- Nobody asks for another's account, or about their own puzzle, or about one that isn't open.
 - Only its setter changes a puzzle, its insights or its ticks, except that staff may close it. Once opened, it's never deleted or made a draft.
+- Nobody begins a puzzle or makes a request once they've reached that week's limit. Counting the past week's is only tested.
 
 Of secrets:
-- For anyone but its setter, a puzzle's insights, ticks and record of used hints make no difference to a reply or a refusal from the nine queries about puzzles, which src/privacy.stet lists. That leaves out the overview of another puzzle that they did set.
+- For anyone but its setter, a puzzle's insights, ticks and record of used hints make no difference to a reply or a refusal from the nine queries about puzzles, which src/privacy.stet lists. That leaves out the overview of another puzzle that they did set, which is only tested.
+- The puzzles that are read for someone's first screen are just the opened ones and their own drafts.
 - A released hint, in the form that a solver is shown, is the same whichever insight it was for, apart from its words. That they're sent it in no other form is only tested.
 - Insights, ticks, requests and answers are private rows. The only three functions that let a query or a mutation look inside one do so for its owner, or for the setter of the puzzle that was asked about.
 
@@ -41,13 +44,14 @@ The proofs stop at the values that the exports take and return, and say nothing 
 ## What's only tested
 - That a solver can't detect a draft, or another solver's request, hint or solving, and that no mutation gives away an insight or a tick. Scenes are played with and without each secret, outsiders try every query and mutation, and the replies are compared. How long a reply takes isn't compared.
 - That insights never go in a circle, and that people change only their own name and mail setting, apart from staff naming someone they invite. These are also checked on every change.
-- That the server agrees with a plain model over generated runs of requests, ticks, answers, edits and crashes, and that a new insight inherits nothing from a removed one.
+- That the server agrees with a plain model over generated runs of requests, ticks, answers, edits and crashes.
 - That the other valid calls succeed, and what happens with stale screens, races, lost replies, crashes and restarts. Each race is run in only about ten orders.
 - The mail, the accounts and all of the page, including that it shows the offers that it's sent, and the diagram.
 
 ## Where things are
 - src/progress.stet chooses the hint, from the map in src/insight_map.stet.
 - src/state.stet has the tables and lists their rules, which are in src/rules.stet and src/history_rules.stet. src/access.stet says who may see and do what.
+- src/allowance.stet has the limits on what one account adds in a week.
 - src/routes.stet lists the files that the page calls, such as src/asking.stet for solvers and src/answering.stet for setters.
 - site/src/app.stet lists the screens.
 
@@ -55,6 +59,8 @@ The page uses Stet's look, data_table, sortable, zoomable, icons, dialog, toasts
 
 ## Putting it online
 Stet's pages are experimental, and `stet doc KNOWN.pages` lists their known bugs.
+
+Each account's use is limited, but the number of accounts isn't. So if strangers can reach the site, set `anyone_may_join` to false in share/joining.stet.
 
 Run `stet accept` whenever the saved types change. For a hosting service, run `stet release --verify --target x86_64-linux-gnu` and then `stet deploy docker`, which adds a Dockerfile and out/backup. Ship everything in out/, and give it these settings. `stet doc DEPLOY BACKUPS` has the rest.
 - HOST=0.0.0.0 serves other machines, and PORT is 8080 by default. HOSTS lists the names that people call it by, separated by commas, such as notes.example.com or a router's nas.lan or nas.fritz.box. The server refuses any other, apart from an address or a local name such as localhost.
