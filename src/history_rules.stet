@@ -77,11 +77,16 @@ pub proof fn release_keeps_the_record(
 
   require after.progress.differs_only_at(before.progress, pair)
   require after.progress_at(pair).used == before.progress_at(pair).used + [hint]
+  require after.progress_at(pair).ticked == before.progress_at(pair).ticked
   require after.exchanges.differs_only_at(before.exchanges, key)
   require before.hint_at(key) is none and after.hint_at(key) == hint
 
   claim every other: (Text, Text) {
     every used in before.progress_at(other).used { after.progress_at(other).used.has(used) }
+  }
+
+  claim every other: (Text, Text) {
+    after.progress_at(other).ticked == before.progress_at(other).ticked
   }
 
   claim if before.has_used_all_sent() { after.has_used_all_sent() }

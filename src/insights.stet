@@ -16,6 +16,7 @@ spec fn is_saved(db: State, puzzle_id: Text, insight: Insight) -> Bool {
 
 export mutation add(user: User, edit db: State, puzzle_id: Text, details: Details) {
   claim db.insights.differs_only_at(old db.insights, puzzle_id)
+  claim fails or db.saved_insights(puzzle_id).last_id > (old db).saved_insights(puzzle_id).last_id
   claim if succeeds {
     every insight: Insight {
       is_saved(db, puzzle_id, insight)
@@ -37,6 +38,7 @@ export mutation change(
   details: Edit<Details>,
 ) -> Details {
   claim db.insights.differs_only_at(old db.insights, puzzle_id)
+  claim db.saved_insights(puzzle_id).last_id == (old db).saved_insights(puzzle_id).last_id
   claim if succeeds {
     every insight: Insight {
       is_saved(db, puzzle_id, insight)
@@ -71,6 +73,7 @@ export mutation move(user: User, edit db: State, puzzle_id: Text, id: Int, above
 
 export mutation remove(user: User, edit db: State, puzzle_id: Text, seen: Seen<Insight>) {
   claim db.insights.differs_only_at(old db.insights, puzzle_id)
+  claim db.saved_insights(puzzle_id).last_id == (old db).saved_insights(puzzle_id).last_id
   claim if succeeds {
     every insight: Insight {
       is_saved(db, puzzle_id, insight)

@@ -87,12 +87,7 @@ pub fn Progress.fair_hints(self, map: InsightMap) -> List<Hint> {
     if @can_reach(map, insight) and @weakest_unused(insight.id) is some(hint) { result.has(hint) }
   }
 
-  // They're in the setter's order.
-  claim every later in 0..result.size {
-    every earlier in 0..later {
-      map.is_above(result[earlier].insight_id, result[later].insight_id)
-    }
-  }
+  claim are_in_the_setters_order(map, result)
 
   reachable = map.insights.filter(it => @can_reach(map, it))
   prove every later in 0..reachable.size {
@@ -100,6 +95,16 @@ pub fn Progress.fair_hints(self, map: InsightMap) -> List<Hint> {
   }
 
   reachable.filter_map(it => @weakest_unused(it.id))
+}
+
+spec fn are_in_the_setters_order(map: InsightMap, hints: [Hint]) -> Bool {
+  opaque  // Otherwise this crowds the proofs about a release, which don't need it.
+
+  every later in 0..hints.size {
+    every earlier in 0..later {
+      map.is_above(hints[earlier].insight_id, hints[later].insight_id)
+    }
+  }
 }
 
 // The hint that the app proposes. In a tie, it's for the insight that's higher in the list.
