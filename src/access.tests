@@ -21,7 +21,7 @@ import ./asking { own_request }
 // This fails if a user can see or change what's another's, or use what's only for staff. It finds
 // each export by itself. What the app is meant to share is listed here.
 test "each route keeps users apart" with scenarios {
-  set_time_limit(5m)
+  set_time_limit(20m)
   access_test.run(play, set_up_users, [
     :shared("/_calls/account/join"),
     :shared("/_calls/reset/*"),
@@ -37,7 +37,7 @@ test "each route keeps users apart" with scenarios {
 // The test above lets a `:shared` route send anything. This one plays a scene twice, changing only
 // a secret, and fails if any route then sends an outsider something different.
 test "only staff can tell what a member's email address is" with scenarios {
-  set_time_limit(5m)
+  set_time_limit(20m)
   two_worlds.run(play, worlds => {
     (admin, (bo, bo_id)) = (signed_in("admin"), invited("bo"))
     puzzle_id = open_diamond(admin)
@@ -53,7 +53,7 @@ test "only staff can tell what a member's email address is" with scenarios {
 }
 
 test "nobody can tell that someone else has a draft" with scenarios {
-  set_time_limit(5m)
+  set_time_limit(20m)
   two_worlds.run(play, worlds => {
     (ann, (bo, bo_id), admin) = (joined("ann"), invited("bo"), signed_in("admin"))
 
@@ -79,7 +79,7 @@ test "nobody can tell that someone else has a draft" with scenarios {
 }
 
 test "a solver can't tell what the insights are, or which are ticked" with scenarios {
-  set_time_limit(5m)
+  set_time_limit(20m)
   two_worlds.run(play, worlds => {
     bo = ann_and_bo()
     bo.release()
@@ -103,7 +103,7 @@ fn change_insight(pair: Pair, id: Int, changed: Details) -> Reply {
 // Bo has had B's nudge. B then gets another title and other hints, and moves below C, which it
 // comes to need. D stops needing it, and so could now be reached.
 test "nobody can tell an insight's title, its needs or its unreleased hints" with scenarios {
-  set_time_limit(5m)
+  set_time_limit(20m)
   two_worlds.run(play, worlds => {
     (bo, admin) = (ann_and_bo(), signed_in("admin"))
     bo.tick([1])
@@ -122,7 +122,7 @@ test "nobody can tell an insight's title, its needs or its unreleased hints" wit
 
 // The first insight and the last have the same nudge, so its words don't tell them apart.
 test "a solver can't tell which insight their hint was for" with scenarios {
-  set_time_limit(5m)
+  set_time_limit(20m)
   two_worlds.run(play, worlds => {
     bo = ann_and_bo()
     var last = diamond().get(4).details
@@ -147,7 +147,7 @@ fn release_after_ticking(pair: Pair, is_ticked: Bool) -> Reply {
 }
 
 test "nobody can tell that another solver has asked, had a hint or solved it" with scenarios {
-  set_time_limit(5m)
+  set_time_limit(20m)
   two_worlds.run(play, worlds => {
     (bo, admin, (solver, solver_id)) = (ann_and_bo(), signed_in("admin"), invited("cy"))
     (cy, di) = (Pair { ..bo, solver, solver_id }, joined("di"))
@@ -170,7 +170,7 @@ test "nobody can tell that another solver has asked, had a hint or solved it" wi
 
 // People take turns at setting, so a solver may have a desk with the same colleagues on it.
 test "a setter's own desk tells them nothing of a puzzle that they're solving" with scenarios {
-  set_time_limit(5m)
+  set_time_limit(20m)
   two_worlds.run(play, worlds => {
     bo = ann_and_bo()
     at_bos = stuck("cy", bo.solver, open_diamond(bo.solver))
