@@ -7,7 +7,7 @@
 - **Do the insights become public when the week is over?** No. The setter can publish an answer when they close the puzzle.
 - **How much may one account add?** The spec sets no limit, but without one a member could stop the site for everyone. So nobody can begin a puzzle while they have 20 that were begun or first opened in the past week, or make more than 150 requests in a week, counting withdrawn ones. That still lets one solver mail a setter 150 times. The numbers are in src/allowance.stet.
 - **Should anyone be able to join?** Today they can. Someone with many addresses gets those limits once for each, and staff can close a rude puzzle but can't take it down. The alternative is invitations only, in share/joining.stet.
-- **May two people have the same name?** Today they may, and nobody else is shown their addresses. So a member can pass as a colleague, to a setter or to solvers, though they can't read that colleague's hints. The alternative is to refuse a name that's taken.
+- **May two people have the same name?** Today they may, and only staff see their addresses. So a member can pass as a colleague, to a setter or to solvers, though they can't read that colleague's hints. The alternative is to refuse a name that's taken.
 - **Is a reworded hint a new one?** No. So if the setter swaps a nudge that has been sent with its clue, that solver is offered the same words again, and never the new nudge. The alternative is to go by the words, and then mending a typo would repeat a hint.
 - **Should "I've solved it" ask first?** It doesn't. It withdraws an open request, and "I spoke too soon" brings back neither its words nor its place in the queue.
 - **What if a setter has left?** Their puzzle takes requests until staff close it. Nobody can answer those, and each holds its solver's one place until they withdraw it. The alternative is to close a setter's puzzles when they're disabled.
