@@ -131,6 +131,7 @@ test "Escape doesn't throw away what's typed in a dialog without asking" with te
     for _ in 0..2 { tab.press("escape") }
     expect tab.count(css("dialog")) == 1 and tab.value(field) == "Carefully chosen words"
     tab.press("escape")
+    expect tab.is_focused("Keep writing")
     tab.click("Discard")
     expect tab.count(css("dialog")) == 0
   })

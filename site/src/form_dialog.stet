@@ -6,8 +6,14 @@ import widgets/dialog
 pub view FormDialog(form_id: Str, on.close, children: view(), ...dialog) {
   fn leave() {
     if form_state.is_dirty(form_id) {
-      question = "Discard what you've typed?"
-      if not await dialog.confirm(question, accept: "Discard", decline: "Keep writing") { return }
+      is_sure = await dialog.confirm(
+        "Discard what you've typed?",
+        accept: "Discard",
+        decline: "Keep writing",
+        is_destructive: true,
+      )
+
+      if not is_sure { return }
     }
 
     await on.close()
