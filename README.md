@@ -8,7 +8,7 @@ A hint desk for a lunchroom puzzle group. A colleague sets a puzzle, and private
 
 Create an account with the code that `stet run` prints, and choose "Set a puzzle" and then "Start from a worked example". To be a solver too, join again in a private window.
 
-Anyone can join, unless share/joining.stet says otherwise. Staff invite and disable members. Admins give roles, and can demote or disable each other. NOTES.md has the rules, and the questions that the brief left open.
+Anyone can join, unless share/joining.stet says otherwise. Staff invite and disable members. Admins give roles, and can demote or disable each other. NOTES.md has the rules.
 
 ## What's proved
 Of the code that chooses a hint, for any insights and any ticks:
