@@ -1,6 +1,7 @@
-import test_tabs { css, role }
+import test_tabs { BrowserTab, css, role }
 import server/scenarios { TestClient, wait }
 import ./account { joined, signed_in }
+import ./example
 import ./insight_map { details, diamond }
 import ./main { play }
 import ./puzzles { lockers }
@@ -159,5 +160,71 @@ test "a move shows at once, and goes back if it's refused" with test_tabs {
     wait(10s)
     expect tab.texts(css(".insight h3")) == ["A", "B", "C", "D"]
     expect tab.screen().contains("An insight has to stay below those that it depends on.")
+  })
+}
+
+// ## When an insight is removed while a form is open
+
+fn remove_in_another_tab(setter: TestClient, puzzle_id: Str, title: Str) {
+  other = setter.open_tab("/desk/{puzzle_id}")
+  other.click("Remove {title}")
+  other.click("Remove")
+  other.close()
+  wait(5s)
+}
+
+fn choose_need(tab: BrowserTab, title: Str) {
+  tab.type("Depends on", title)
+  tab.click(role(:option, title))
+}
+
+fn type_words(tab: BrowserTab, words: Details) {
+  tab.type("What they have to realize", words.title)
+  tab.type("Nudge", words.hints.nudge)
+  tab.type("Clue", words.hints.clue)
+  tab.type("Giveaway", words.hints.giveaway)
+}
+
+fn needs_shown(tab: BrowserTab) -> List<Text> {
+  tab.texts(css("dialog .chip")).map(it => it.replace(" ×", ""))
+}
+
+fn saved_details(setter: TestClient, puzzle_id: Str) -> List<Details> {
+  setter.send(Server.insights.list(puzzle_id)).map(it => it.details)
+}
+
+test "a new insight is saved without a dependency that has been removed" with test_tabs {
+  play(() => {
+    ann = joined("ann")
+    id = ann.send(Server.example.load())
+    example = saved_details(ann, id)
+    tab = ann.open_tab("/desk/{id}")
+    tab.click("Add an insight")
+    for at in [2, 4] { choose_need(tab, example[at].title) }
+    type_words(tab, details("New"))
+    remove_in_another_tab(ann, id, example[4].title)
+    expect needs_shown(tab) == ["Divisors come in pairs"]
+    tab.click("Save")
+    expect tab.texts(css("dialog")) == []
+    expect saved_details(ann, id) == example[..4] + [details("New", [3])]
+  })
+}
+
+test "an edit is saved without a dependency that has been removed" with test_tabs {
+  play(() => {
+    ann = joined("ann")
+    id = ann.send(Server.example.load())
+    var expected = saved_details(ann, id)
+    ann.send(Server.insights.add(id, details("X")))
+    tab = ann.open_tab("/desk/{id}")
+    tab.click("Edit {expected[3].title}")
+    choose_need(tab, "X")
+    tab.type("Clue", "Try 49.")
+    remove_in_another_tab(ann, id, "X")
+    expect needs_shown(tab) == ["Divisors come in pairs"]
+    tab.click("Save")
+    expect tab.texts(css("dialog")) == []
+    expected[3].hints.clue = "Try 49."
+    expect saved_details(ann, id) == expected and expected[3].needs == [3]
   })
 }
