@@ -205,7 +205,7 @@ test "a new insight is saved without a dependency that has been removed" with te
     remove_in_another_tab(ann, id, example[4].title)
     expect needs_shown(tab) == ["Divisors come in pairs"]
     tab.click("Save")
-    expect tab.texts(css("dialog")) == []
+    expect tab.count(css("dialog")) == 0
     expect saved_details(ann, id) == example[..4] + [details("New", [3])]
   })
 }
@@ -223,8 +223,65 @@ test "an edit is saved without a dependency that has been removed" with test_tab
     remove_in_another_tab(ann, id, "X")
     expect needs_shown(tab) == ["Divisors come in pairs"]
     tab.click("Save")
-    expect tab.texts(css("dialog")) == []
+    expect tab.count(css("dialog")) == 0
     expected[3].hints.clue = "Try 49."
     expect saved_details(ann, id) == expected and expected[3].needs == [3]
+  })
+}
+
+// What happens to another insight while the form is open. One that's replaced is removed, and then
+// a new one is given its title.
+type Fate = left_alone | chosen | chosen_and_dropped | chosen_and_removed | chosen_and_replaced
+
+// If both are removed, no other insight is left, and the form has no such field.
+test "one Save stores what's typed, and just the dependencies that are shown" with test_tabs {
+  set_time_limit(3m)
+  play(() => {
+    ann = joined("ann")
+    id = ann.send(Server.puzzles.create(lockers))
+    for title in ["A", "B"] { ann.send(Server.insights.add(id, details(title))) }
+    is_editing = each(false, true)
+    if is_editing { ann.send(Server.insights.add(id, details("Old"))) }
+    tab = ann.open_tab("/desk/{id}")
+    tab.click(if is_editing { "Edit Old" } else { "Add an insight" })
+    type_words(tab, details("New"))
+
+    var kept = List<Insight>()
+    for other in ann.send(Server.insights.list(id))[..2] {
+      (fate, title) = (each(Fate.all), other.details.title)
+      if fate != :left_alone { choose_need(tab, title) }
+      if fate == :chosen { kept.push(other) }
+      if fate == :chosen_and_dropped { tab.click("Remove: {title}") }
+      if fate is :chosen_and_removed | :chosen_and_replaced {
+        ann.send(Server.insights.remove(id, Seen.of(other)))
+      }
+
+      if fate == :chosen_and_replaced { ann.send(Server.insights.add(id, other.details)) }
+    }
+
+    wait(5s)
+    expect needs_shown(tab) == kept.map(it => Text(it.details.title))
+    tab.click("Save")
+    expect tab.count(css("dialog")) == 0
+    expect saved_details(ann, id).has(details("New", kept.map(it => it.id)))
+  })
+}
+
+test "a Save that names a removed insight is refused, and the next one works" with test_tabs {
+  play(() => {
+    ann = joined("ann")
+    id = draft_diamond(ann)
+    tab = ann.open_tab("/desk/{id}")
+    tab.click(each("Add an insight", "Edit A"))
+    choose_need(tab, "D")
+    type_words(tab, details("New"))
+    tab.set_network(:late_request(5s))
+    tab.click("Save")
+    ann.send(Server.insights.remove(id, Seen.of(diamond().get(4))))
+    tab.set_network(:ok)
+    wait(10s)
+    expect tab.has_text(css("dialog"), "An insight that this depends on has been removed.")
+    tab.click("Save")
+    expect saved_details(ann, id).has(details("New"))
   })
 }
