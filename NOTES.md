@@ -19,6 +19,7 @@ Who does what:
 
 Hints and requests:
 - Every insight has three hints, and none depends on itself, however indirectly.
+- Saving an insight saves just the dependencies that its form shows. One that's removed while the form is open drops out, though the server refuses any call that names it.
 - A hint is never proposed or released for an insight that the solver already has.
 - A hint is never proposed or released for an insight whose earlier insights the solver lacks. That means all of them, however far back.
 - Nobody gets the same hint twice, or a stronger hint before that insight's weaker ones.

@@ -285,3 +285,27 @@ test "a Save that names a removed insight is refused, and the next one works" wi
     expect saved_details(ann, id).has(details("New"))
   })
 }
+
+// The server only removes an insight once nothing depends on it, so that takes two changes.
+test "an edit takes in another tab's change to the dependencies, and its removal" with test_tabs {
+  play(() => {
+    ann = joined("ann")
+    id = draft_diamond(ann)
+    tab = ann.open_tab("/desk/{id}")
+    tab.click("Edit D")
+    tab.type("Clue", "Better")
+    change = Edit.of(details("D", [2, 3]), details("D", [1, 2]))
+    var expected = ann.send(Server.insights.change(id, 4, change))
+    wait(each(0s, 5s))  // The page may get the two changes together or apart.
+    ann.send(Server.insights.remove(id, Seen.of(diamond().get(3))))
+    wait(5s)
+    expect needs_shown(tab) == ["A", "B"]
+
+    // As for any change to the insight that's being edited, the first press only points it out.
+    tab.click("Save")
+    expect tab.has_text(css("dialog"), "this has changed since you opened it")
+    tab.click("Save")
+    expected.hints.clue = "Better"
+    expect saved_details(ann, id).last() == expected
+  })
+}

@@ -23,6 +23,7 @@ pub view NewInsight(puzzle_id: Str, listed: [Insight], on.close) {
       edits={edit @draft}
       key={puzzle_id}
       on.submit={
+        drop_removed_needs(edit @draft, listed)
         await Server.insights.add(puzzle_id, form)
         on.close()
       }
@@ -48,6 +49,7 @@ pub view EditInsight(puzzle_id: Str, insight: Insight, listed: [Insight], on.clo
       edits={edit @draft}
       key={insight.id}
       on.submit={
+        drop_removed_needs(edit @draft, @others)
         await Server.insights.change(puzzle_id, insight.id, form)
         on.close()
       }
@@ -56,6 +58,12 @@ pub view EditInsight(puzzle_id: Str, insight: Insight, listed: [Insight], on.clo
       <InsightFields details={edit @draft} others={@others} on.cancel={on.close()}/>
     </form>
   </FormDialog>
+}
+
+// An insight that's removed in another tab leaves the field, but not the draft. Call this only at
+// Save, since any sooner it could overwrite that tab's own change to the dependencies.
+fn drop_removed_needs(edit details: Draft<Details>, others: [Insight]) {
+  details.needs.retain(need => others.any(it => it.id == need.value()))
 }
 
 view InsightFields(edit details: Draft<Details>, others: [Insight], on.cancel) {
