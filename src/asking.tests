@@ -3,7 +3,8 @@ import test_tabs { css }
 import server/scenarios { TestClient, checkpoint, kill, start, wait }
 import ./account { joined }
 import ./main { play }
-import ./pair { ann_and_bo, stuck }
+import ./example { open_example }
+import ./pair { ann_and_bo, ann_and_bo_on_example, stuck }
 import ./stages
 import ./stages { as_seen, open_diamond }
 import ./insights { draft_diamond }
@@ -189,5 +190,43 @@ test "a solver says that they've solved it, and takes that back" with test_tabs 
       and not tab.is_visible(ask_field)
     tab.click("I spoke too soon")
     expect tab.is_visible(ask_field)
+  })
+}
+
+test "a solver who is waiting is asked before solving withdraws their request" with test_tabs {
+  play(() => {
+    bo = ann_and_bo_on_example()
+    _ = stuck("cy", bo.setter, bo.puzzle_id)
+    asked = own_request(bo.solver)
+    tab = bo.solver.open_tab("/puzzles/{bo.puzzle_id}")
+    desk = bo.setter.open_tab("/desk/{bo.puzzle_id}")
+    for is_by_escape in [false, true] {
+      tab.click("I've solved it")
+      expect tab.is_visible("Withdraw your request?") and tab.is_focused("Keep waiting")
+      if is_by_escape { tab.press("escape") } else { tab.click("Keep waiting") }
+      wait(5s)
+      expect tab.count(css("dialog")) == 0 and own_request(bo.solver) == asked
+      expect tab.is_visible("bo is stuck") and tab.is_visible("Waiting for ann")
+      expect desk.texts(css(".request h3")) == ["bo", "cy"]
+      expect desk.texts(css("tbody tr")) == ["bo Waiting 0 of 5 0", "cy Waiting 0 of 5 0"]
+    }
+
+    tab.click("I've solved it")
+    tab.click("Withdraw it")
+    wait(5s)
+    expect tab.is_visible("You've solved it. Not a word at lunch!")
+    expect desk.texts(css(".request h3")) == ["cy"]
+    expect desk.texts(css("tbody tr")) == ["cy Waiting 0 of 5 0", "bo Solved 0 of 5 0"]
+  })
+}
+
+test "a solver who is waiting on another puzzle solves this one unasked" with test_tabs {
+  play(() => {
+    bo = ann_and_bo()
+    asked = own_request(bo.solver)
+    tab = bo.solver.open_tab("/puzzles/{open_example(bo.setter)}")
+    tab.click("I've solved it")
+    expect tab.count(css("dialog")) == 0 and own_request(bo.solver) == asked
+    expect tab.is_visible("You've solved it. Not a word at lunch!")
   })
 }

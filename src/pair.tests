@@ -4,6 +4,7 @@ import server/scenarios { TestClient }
 import ./account { joined }
 import ./answering { SolverFile }
 import ./asking
+import ./example { open_example }
 import ./people { invited }
 import ./request { ShownRequest }
 import ./stages { open_diamond }
@@ -22,6 +23,12 @@ pub fn stuck(name: Str, setter: TestClient, puzzle_id: Str) -> Pair {
 pub fn ann_and_bo() -> Pair {
   ann = joined("ann")
   stuck("bo", ann, open_diamond(ann))
+}
+
+// The same with the worked example.
+pub fn ann_and_bo_on_example() -> Pair {
+  ann = joined("ann")
+  stuck("bo", ann, open_example(ann))
 }
 
 pub fn Pair.file(self) -> SolverFile { @setter.send(Server.answering.file(@puzzle_id, @solver_id)) }
