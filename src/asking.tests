@@ -230,3 +230,28 @@ test "a solver who is waiting on another puzzle solves this one unasked" with te
     expect tab.is_visible("You've solved it. Not a word at lunch!")
   })
 }
+
+type Waiting = plainly | while_rewording | before_it_has_arrived
+
+// This finds the buttons on the screen, so it also tries any that are added later. Enter takes
+// whichever answer a question starts on.
+test "no slip on a solver's page gives up their request" with test_tabs {
+  set_time_limit(2m)
+  play(() => {
+    (id, bo) = (open_diamond(joined("ann")), joined("bo"))
+    tab = bo.open_tab("/puzzles/{id}")
+    how = each(Waiting.all)
+    if how == :before_it_has_arrived { tab.set_network(:late_request(5s)) }
+    tab.type(ask_field, "Nothing yet")
+    tab.click("Ask for a small hint")
+    if how == :while_rewording { tab.click("Add to it") }
+
+    pressable = css("main button:not([aria-busy=true] *)")
+    tab.click(each(tab.texts(pressable).filter(label => label != "Withdraw")))
+    if tab.count(css("dialog")) > 0 { tab.press(each("escape", "enter")) }
+    tab.set_network(:ok)
+    wait(15s)
+    expect bo.send(Server.asking.waiting())?.description == "Nothing yet"
+    expect not bo.send(Server.asking.thread(id)).is_solved
+  })
+}

@@ -3,6 +3,7 @@
 import calls { CallError }
 import site
 import widgets/dialog
+import ../../src/asking
 import ./layout { Layout }
 import ./account_screen
 import ./desk_screen
@@ -12,12 +13,17 @@ import ./people_screen
 import ./puzzle_screen
 import ./reset_screens
 import ./solver_file_screen
+import ./solver_panel
 import ./welcome { Welcome }
 import ./wording_screens
 
 // Escape closes these at once, so a form's dialog has to be the one that asks first.
 claim never uses dialog.Dialog
 claim never uses dialog.AlertDialog except [form_dialog.FormDialog, dialog.ConfirmDialog]
+
+// These give up a request, so they stay in the panel whose every button asking.tests presses.
+claim never uses asking.set_solved except [solver_panel.SolverPanel]
+claim never uses asking.withdraw except [solver_panel.SolverPanel]
 
 // The page's settings, which an ordinary app leaves as they are.
 const config = site.Config {}
