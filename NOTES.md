@@ -28,6 +28,7 @@ Hints and requests:
 - A new insight inherits no tick or used hint from one that was removed.
 - Nobody has more than one request open, across all the puzzles. Someone who is waiting on one has to withdraw that request to ask about another.
 - A request stays open until its solver withdraws it or the setter answers it.
+- A solver's page never gives up a request that it shows as waiting unless they choose to withdraw it.
 - Whoever has asked about a puzzle stays on its setter's desk.
 - A request is answered only once, and what was sent never changes.
 - A puzzle that has been opened is never deleted, and never becomes a draft again.
@@ -45,6 +46,7 @@ Hints and requests:
 - A solver sees how strong a hint is, but not which insight it's for.
 - A solver can reword or withdraw an open request. Rewording keeps its place in the queue. If a request is reworded or replaced while the setter has it on screen, their next answer is stopped once, so that they read it.
 - "I've solved it" is taken on trust, and only the setter sees it. It withdraws any request about that puzzle, and asking again takes it back.
+- If the page shows such a request, or is still sending one, that button first asks "Withdraw your request?". The question starts on "Keep waiting", which changes nothing, and nor does Escape.
 - The diagram has everyone who has asked or has said that they've solved it. They're at each insight within their reach, or at the finish if they've solved it or shown every insight.
 - A request that's waiting when its puzzle closes can still be answered or withdrawn.
 - The setter can publish an answer when they close a puzzle. Only they can reopen it, which takes that answer down.

@@ -2,12 +2,33 @@
 import calls
 import editing { Draft }
 import icons { Icon }
+import widgets/dialog
 import ../../src/asking { Thread }
 import ../../src/puzzles { ShownPuzzle }
 import ../../src/request { ShownRequest }
 import ./conversation { History, Question }
 
 pub view SolverPanel(shown: ShownPuzzle, thread: Thread, waiting: ShownRequest?) {
+  // A request that's still on its way counts, since it would arrive first and then be withdrawn.
+  live has_request =
+    waiting?.puzzle_id == shown.id or Server.asking.ask.pending_for(shown.id) is not none
+
+  fn mark_solved() {
+    if @has_request {
+      is_sure = await dialog.confirm(
+        "Withdraw your request?",
+        detail: "You'll lose what you wrote, and your place in the queue.",
+        accept: "Withdraw it",
+        decline: "Keep waiting",
+        is_destructive: true,
+      )
+
+      if not is_sure { return }
+    }
+
+    await Server.asking.set_solved(shown.id, true)
+  }
+
   <div class="stack">
     <div class="row">
       <hgroup style.flex="1">
@@ -15,7 +36,7 @@ pub view SolverPanel(shown: ShownPuzzle, thread: Thread, waiting: ShownRequest?)
         <p>"Only you and {shown.setter} can see these."</p>
       </hgroup>
       if not thread.is_solved {
-        <button class="end" on.click={await Server.asking.set_solved(shown.id, true)}>
+        <button class="end" on.click={await mark_solved()}>
           <Icon name={icons.check}/>"I've solved it"
         </button>
       }
