@@ -23,6 +23,7 @@ Hints and requests:
 - A hint is never proposed or released for an insight that the solver already has.
 - A hint is never proposed or released for an insight whose earlier insights the solver lacks. That means all of them, however far back.
 - Nobody gets the same hint twice, or a stronger hint before that insight's weaker ones.
+- Every hint is shown with its own strength.
 - A hint is only used up by being sent, so a reply uses up none.
 - An answer changes no ticks, even if it's an insight's strongest hint. Nor does editing, closing or reopening the puzzle.
 - A new insight inherits no tick or used hint from one that was removed.

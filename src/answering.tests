@@ -7,7 +7,7 @@ import ./asking
 import ./insight_map { details, diamond }
 import ./insights
 import ./main { play }
-import ./pair { Pair, ann_and_bo, stuck }
+import ./pair { Pair, ann_and_bo, ann_and_bo_on_example, stuck }
 import ./progress { hint }
 import ./stages { as_seen }
 
@@ -204,6 +204,39 @@ test "the setter picks the track that the solver is on" with test_tabs {
     tab.click("Are they on another track? 1 more within reach")
     tab.click("Release this instead: C")
     expect bo.received() == ["C nudge"]
+  })
+}
+
+test "each hint is marked with its own strength, as it's offered and once sent" with test_tabs {
+  set_time_limit(2m)
+  play(() => {
+    bo = ann_and_bo_on_example()
+    strengths: List<Text> = ["Nudge", "Nudge", "Clue", "Clue", "Giveaway", "Giveaway"]
+    for number, strength in strengths {
+      if number > 0 { bo.ask() }
+      tab = bo.open_file()
+      expect tab.texts(css(".proposal .badge")) == [strength]
+
+      // Two insights take turns, so the other track has the hint that will be proposed next.
+      if strengths.get(number + 1) is some(next) {
+        tab.click("Are they on another track? 1 more within reach")
+        expect tab.texts(css("details .badge")) == [next]
+      }
+
+      tab.click("Release this hint")
+      tab.close()
+    }
+
+    for tab in [bo.solver.open_tab("/puzzles/{bo.puzzle_id}"), bo.open_file()] {
+      expect tab.texts(css(".exchange .badge")) == strengths
+
+      // A badge's color and its dots say the same as its word.
+      for rank, word in ["Nudge", "Clue", "Giveaway"] {
+        badge = ".strength-{word.lower_ascii()}"
+        expect tab.texts(css(badge)) == [word, word]
+        expect tab.count(css("{badge} .filled")) == 2 * (rank + 1)
+      }
+    }
   })
 }
 

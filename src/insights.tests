@@ -91,6 +91,18 @@ test "a setter adds an insight that depends on two others" with test_tabs {
   })
 }
 
+test "each hint's field is marked with its own strength" with test_tabs {
+  play(() => {
+    ann = joined("ann")
+    tab = ann.open_tab("/desk/{draft_diamond(ann)}")
+    tab.click("Edit A")
+    for (label, words) in [("Nudge", "A nudge"), ("Clue", "A clue"), ("Giveaway", "A giveaway")] {
+      expect tab.value(label) == words
+      expect tab.texts(css("label:has([aria-label={label}]) .badge")) == [label]
+    }
+  })
+}
+
 test "a setter is told why an insight can't be changed or removed" with test_tabs {
   play(() => {
     ann = joined("ann")
