@@ -32,6 +32,7 @@ Hints and requests:
 - A solver's page never gives up a request that it shows as waiting unless they choose to withdraw it.
 - Whoever has asked about a puzzle stays on its setter's desk.
 - A request is answered only once, and what was sent never changes.
+- Every answer, whether it's a hint or a written reply, is mailed to a solver who has mail on.
 - A puzzle that has been opened is never deleted, and never becomes a draft again.
 
 ## Other rules that a user would notice

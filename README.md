@@ -20,6 +20,7 @@ Of the server's queries and mutations:
 - A solver's file offers the setter that proposal and every other fair hint, and nothing else. They come from that solver's saved ticks and used hints, and each has the title and the words that the setter wrote for it.
 - The overview has everyone who has taken part, and places each by their own ticks. It has each one's open request about that puzzle, and how many hints they've had. The order of the queue is only tested.
 - A request, a release or a reply is accepted just when it's valid, and is saved as it was given.
+- Each release and each reply asks for exactly one mail, to that solver and about that puzzle. Queuing and sending it are only tested.
 - A solver is shown their open request, and can withdraw it. Saying that they've solved a puzzle ends only a request about that one.
 - A tick changes just that insight, for just that solver.
 - Adding, changing, moving or removing an insight is saved, and leaves the others' wording and dependencies as they were. A moved insight ends up where it was put.

@@ -162,6 +162,8 @@ export mutation release(
       and sent.text == chosen.value.text
   }
 
+  claim if succeeds { was_notified_once(solver_id, puzzle_id) }
+
   request = request_to_answer(db, user, solver_id, seen)
   map = access.insights(db, user, request.puzzle_id)
   var so_far = access.progress_of(db, user, request.puzzle_id, solver_id)
@@ -193,6 +195,8 @@ export mutation reply(
       and sent.text == text
   }
 
+  claim if succeeds { was_notified_once(solver_id, seen.value.puzzle_id) }
+
   request = request_to_answer(db, user, solver_id, seen)
   send_back(edit db, edit tx, solver_id, request, text, hint: none)
 }
@@ -201,6 +205,12 @@ export mutation reply(
 spec fn may_answer(db: State, user: User, solver_id: Text, asked: ShownRequest) -> Bool {
   db.puzzles.row(asked.puzzle_id)?.setter_id == user.id
     and db.saved_request(solver_id)?.shown() == asked
+}
+
+// Whether this call queued just one mail, which tells that solver of an answer about that puzzle.
+spec fn was_notified_once(solver_id: Text, puzzle_id: Text) -> Bool {
+  notifications.notify.calls.size == 1
+    and notifications.notify(recipient_id: solver_id, puzzle_id: puzzle_id, event: :answered) called
 }
 
 fn request_to_answer(db: State, user: User, solver_id: Str, seen: Seen<ShownRequest>) -> Request {

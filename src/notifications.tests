@@ -2,7 +2,7 @@ import test_tabs
 import server/scenarios { Checkpoint, checkpoint, last_as_reply, wait }
 import ./account { signed_in }
 import ./main { play }
-import ./pair { ann_and_bo }
+import ./pair { ann_and_bo, ann_and_bo_on_example }
 import ./people
 
 with scenarios
@@ -29,6 +29,35 @@ test "the solver and the setter are each mailed a link, and nothing that was sai
     ending = "{bo.puzzle_id}\n\nYou can turn these emails off on your account's page.\n"
     expect mail_to("bo", since) == "https://app.example/puzzles/{ending}"
     expect mail_to("ann", since) == "https://app.example/desk/{ending}"
+  })
+}
+
+test "a written reply is mailed once too, as a link with none of its words" {
+  play(() => {
+    bo = ann_and_bo_on_example()
+    since = quiet_moment()
+    bo.reply("Keep going")
+    ending = "{bo.puzzle_id}\n\nYou can turn these emails off on your account's page.\n"
+    expect mail_to("bo", since) == "https://app.example/puzzles/{ending}"
+    whole = since.outgoing_calls("MAIL bo@example.com")[0].text
+    expect whole.contains("Subject: The setter has answered you\r\n")
+    expect not whole.contains("Keep going")
+  })
+}
+
+test "each answer gets a mail of its own, even if they come in quick succession" {
+  play(() => {
+    bo = ann_and_bo()
+    since = quiet_moment()
+    for _ in 0..3 {
+      bo.release()
+      bo.ask()
+      bo.reply("Keep going")
+      bo.ask()
+    }
+
+    wait(1m)
+    expect since.outgoing_calls("MAIL bo@example.com").size == 6
   })
 }
 
