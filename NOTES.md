@@ -55,3 +55,4 @@ Hints and requests:
 - Staff can close a puzzle, but can't take it down. If its setter has been disabled, it takes requests until they close it. Nobody can answer those, and each holds its solver's one place until they withdraw it.
 - The setter is mailed about each request, and the solver about each answer, unless they've turned that off. The mail has a link, and none of what was said.
 - Escape asks before it closes a dialog that has been typed in. Cancel doesn't ask.
+- For its first minute, the time of a request or an answer reads "just now".

@@ -56,7 +56,7 @@ The proofs stop at the values that the exports take and return, and say nothing 
 - src/routes.stet lists the files that the page calls, such as src/asking.stet for solvers and src/answering.stet for setters.
 - site/src/app.stet lists the screens.
 
-The page uses Stet's look, data_table, sortable, zoomable, icons, dialog, toasts, tabs, tooltips and MultiSelect. It leaves out tree_view, since an insight can depend on several others and a tree can't show that. It also leaves out panes, since its two columns have to stack on a phone, and menus and shortcuts, since no screen has more than a few actions.
+The page uses Stet's look, data_table, sortable, zoomable, icons, dialog, toasts, tabs, tooltips, MultiSelect and relative_time, though the last only once a time is a minute old, since it can't say "just now". It leaves out tree_view, since an insight can depend on several others and a tree can't show that. It also leaves out panes, since its two columns have to stack on a phone, and menus and shortcuts, since no screen has more than a few actions.
 
 ## Putting it online
 Stet's pages are experimental, and `stet doc KNOWN.pages` lists their known bugs.

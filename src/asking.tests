@@ -158,6 +158,23 @@ test "a solver sees their own questions and answers arrive, and nobody else's" w
   })
 }
 
+test "what has only just been said reads “just now”, for both people" with test_tabs {
+  play(() => {
+    bo = ann_and_bo_on_example()
+    tab = bo.solver.open_tab("/puzzles/{bo.puzzle_id}")
+    expect tab.texts(css(".said-by")) == ["You asked just now"]
+    desk = bo.setter.open_tab("/desk/{bo.puzzle_id}")
+    expect desk.texts(css(".request time")) == ["just now"]
+    desk.click("Answer bo")
+    expect desk.texts(css(".said-by")) == ["bo asked just now"]
+    desk.click("Release this hint")
+    wait(5s)
+    expect tab.texts(css(".said-by")) == ["You asked just now", "ann sent a hint just now Nudge"]
+    tab.visit("/")
+    expect tab.is_visible("ann answered you just now")
+  })
+}
+
 test "a solver who is waiting on another puzzle is led there, and can withdraw" with test_tabs {
   play(() => {
     bo = ann_and_bo()

@@ -39,3 +39,23 @@ test "a closed puzzle stays at the top for as long as a request is open" with te
     expect news_for(bo.setter).is_empty() and news_for(bo.solver).is_empty()
   })
 }
+
+test "an answer came “just now” for one minute, and so does the next" with test_tabs {
+  play(() => {
+    bo = ann_and_bo()
+    tab = bo.solver.open_tab("/")
+    for _ in 0..2 {
+      bo.release()
+      var readings = List<Text>()
+      for _ in 0..130 {
+        wait(1s)
+        readings.append(tab.texts(css(".card .status time")))
+      }
+
+      expect readings[..59].all(it => it == "just now")
+      expect readings[60..119].all(it => it == "1 minute ago")
+      expect not readings.has("now") and tab.is_visible("ann answered you 2 minutes ago")
+      bo.ask()
+    }
+  })
+}

@@ -3,12 +3,14 @@
 import calls { CallError }
 import site
 import widgets/dialog
+import widgets/relative_time
 import ../../src/asking
 import ./layout { Layout }
 import ./account_screen
 import ./desk_screen
 import ./form_dialog
 import ./home_screen
+import ./past_time
 import ./people_screen
 import ./puzzle_screen
 import ./reset_screens
@@ -24,6 +26,9 @@ claim never uses dialog.AlertDialog except [form_dialog.FormDialog, dialog.Confi
 // These give up a request, so they stay in the panel whose every button asking.tests presses.
 claim never uses asking.set_solved except [solver_panel.SolverPanel]
 claim never uses asking.withdraw except [solver_panel.SolverPanel]
+
+// This would say "now" where the page says "just now".
+claim never uses relative_time.RelativeTime except [past_time.PastTime]
 
 // The page's settings, which an ordinary app leaves as they are.
 const config = site.Config {}

@@ -1,6 +1,6 @@
 // Requests and their answers, drawn the same way for the solver and the setter.
-import widgets/relative_time { RelativeTime }
 import ../../src/request { ShownExchange, ShownRequest }
+import ./past_time { PastTime }
 import ./strength_badge { StrengthBadge }
 
 pub view History(exchanges: [ShownExchange], solver: Str, setter: Str) {
@@ -11,7 +11,7 @@ pub view History(exchanges: [ShownExchange], solver: Str, setter: Str) {
         <p class="row said-by">
           <span>
             if exchange.strength is none { "{setter} replied " } else { "{setter} sent a hint " }
-            <RelativeTime at={exchange.answered_at} is_past/>
+            <PastTime at={exchange.answered_at}/>
           </span>
           if exchange.strength is some(strength) { <StrengthBadge strength={strength}/> }
         </p>
@@ -23,7 +23,7 @@ pub view History(exchanges: [ShownExchange], solver: Str, setter: Str) {
 
 pub view Question(asked: ShownRequest, solver: Str) {
   <div class="bubble question">
-    <p class="said-by">"{solver} asked " <RelativeTime at={asked.asked_at} is_past/></p>
+    <p class="said-by">"{solver} asked " <PastTime at={asked.asked_at}/></p>
     <p class="written">{asked.description}</p>
   </div>
 }

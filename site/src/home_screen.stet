@@ -1,9 +1,9 @@
 // The first screen has the current puzzles, the user's drafts, and then the puzzles of past weeks.
-import widgets/relative_time { RelativeTime }
 import ../../src/home { News, PuzzleNews }
 import ../../src/puzzles { ShownPuzzle }
 import ./layout { Shell }
 import ./past_puzzles { PastPuzzles }
+import ./past_time { PastTime }
 import ./puzzle_parts { StageBadge, byline }
 
 view Home() at "/" in Shell {
@@ -64,7 +64,7 @@ view NewsLine(news: News, setter: Str) {
     </span>
     :awaiting_answer => <span class="status warning">"Waiting for {setter}"</span>
     :answered(when) => <span class="status primary">
-      <span>"{setter} answered you " <RelativeTime at={when} is_past/></span>
+      <span>"{setter} answered you " <PastTime at={when}/></span>
     </span>
     :solved => <span class="status success">"You've solved it"</span>
   }

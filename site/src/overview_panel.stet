@@ -1,9 +1,9 @@
 // Who is waiting for the setter, and where everyone has got to.
 import avatar { Avatar }
-import widgets/relative_time { RelativeTime }
 import ../../src/insight_map { Insight }
 import ../../src/overview { Solver }
 import ../../src/request { ShownRequest }
+import ./past_time { PastTime }
 import ./solver_table { SolverTable }
 import ./stuck_diagram { StuckDiagram }
 
@@ -37,7 +37,7 @@ view RequestCard(solver: Solver, asked: ShownRequest) {
     <div class="row">
       <Avatar name={solver.name}/>
       <h3>{solver.name}</h3>
-      <RelativeTime class="muted" at={asked.asked_at} is_past/>
+      <span class="muted"><PastTime at={asked.asked_at}/></span>
       <a
         class="button end"
         aria-label="Answer {solver.name}"
