@@ -56,3 +56,4 @@ Hints and requests:
 - The setter is mailed about each request, and the solver about each answer, unless they've turned that off. The mail has a link, and none of what was said.
 - Escape asks before it closes a dialog that has been typed in. Cancel doesn't ask.
 - For its first minute, the time of a request or an answer reads "just now".
+- "Everyone so far" shows all four figures for each solver without scrolling sideways. On a phone, each solver is a card.

@@ -1,11 +1,13 @@
+import calls { Edit }
 import test_tabs { BrowserTab, css }
 import server/scenarios { wait }
+import ./account
 import ./account { joined, signed_in }
 import ./asking
 import ./insight_map { details }
 import ./insights
 import ./main { play }
-import ./pair { Pair, ann_and_bo, stuck }
+import ./pair { Pair, ann_and_bo, ann_and_bo_on_example, stuck }
 import ./stages { open_diamond }
 
 with scenarios
@@ -67,6 +69,26 @@ test "the table has each solver's status, insights and hints" with test_tabs {
       "ed, Thinking, 3 of 4, 0",
       "flo, Thinking, 4 of 4, 0",
     ]
+  })
+}
+
+// At 900 pixels the desk has two columns, each of which is hardly wider than a phone.
+test "all four figures are in view at any width, even beside the longest name" with test_tabs {
+  set_time_limit(2m)
+  play(() => {
+    bo = ann_and_bo_on_example()
+    bo.release()
+    name = each("bo", "W".repeat(100))
+    _ = bo.solver.send(Server.account.rename(Edit.of("bo", name)))
+    tab = open_desk(bo)
+    for width in [390, 700, 900, 1280] {
+      tab.resize(width, 800)
+      expect tab.texts(css("tbody tr")) == ["{name} Thinking 0 of 5 1"]
+      expect not tab.overflows_horizontally(css("html, :has(> table)"))
+      for cell in tab.bounding_boxes(css("tbody td")) {
+        expect cell.x >= 0.0 and cell.x + cell.width <= F64(width)
+      }
+    }
   })
 }
 

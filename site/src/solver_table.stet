@@ -26,15 +26,17 @@ table status(is_waiting: Bool, is_solved: Bool) -> Str {
 
 pub view SolverTable(puzzle_id: Str, solvers: [Solver]) {
   live rows = solvers.map(solver => SolverRow(solver))
+
+  // With these widths, all four fit in the narrowest column of the desk. A phone gets cards.
   live columns = [
     data_table.column("name", "Solver"),
-    data_table.column("status", "Status"),
-    data_table.column("found", "Insights", numeric: true),
-    data_table.column("hints", "Hints", numeric: true),
+    data_table.column("status", "Status", width: 88),
+    data_table.column("found", "Insights", width: 96, numeric: true),
+    data_table.column("hints", "Hints", width: 80, numeric: true),
   ]
   live table = data_table.table(@rows, row => row.id, @columns, is_paged: false)
 
-  <data_table.Table table={@table} label="Solvers" cards={false}>
+  <data_table.Table table={@table} label="Solvers">
     view cell(row, field) {
       match field {
         "name" => <a class="row-link" href="/desk/{puzzle_id}/solvers/{row.id}">{row.name}</a>
