@@ -20,7 +20,7 @@ Of the server's queries and mutations:
 - A solver's file offers the setter that proposal and every other fair hint, and nothing else. They come from that solver's saved ticks and used hints, and each has the title and the words that the setter wrote for it.
 - The overview has everyone who has taken part, and places each by their own ticks. It has each one's open request about that puzzle, and how many hints they've had. The order of the queue is only tested.
 - A request, a release or a reply is accepted just when it's valid, and is saved as it was given.
-- Each release and each reply asks for exactly one mail, to that solver and about that puzzle. Queuing and sending it are only tested.
+- Each release or reply that is accepted asks for exactly one mail, to that solver and about that puzzle. Queuing and sending it are only tested.
 - A solver is shown their open request, and can withdraw it. Saying that they've solved a puzzle ends only a request about that one.
 - A tick changes just that insight, for just that solver.
 - Adding, changing, moving or removing an insight is saved, and leaves the others' wording and dependencies as they were. A moved insight ends up where it was put.
@@ -47,7 +47,7 @@ The proofs stop at the values that the exports take and return, and say nothing 
 - That insights never go in a circle, and that people change only their own name and mail setting, apart from staff naming someone they invite. These are also checked on every change.
 - That the server agrees with a plain model over generated runs of requests, ticks, answers, edits and crashes.
 - That the other valid calls succeed, and what happens with stale screens, races, lost replies, crashes and restarts. Each race is run in only about ten orders.
-- The mail, the accounts and all of the page, including that it shows the offers that it's sent, and the diagram.
+- The mail, the accounts and all of the page, including the diagram, that it shows the offers that it's sent, that it marks each hint with its own strength, that it saves just the dependencies that it shows, and that it asks before "I've solved it" withdraws a request.
 
 ## Where things are
 - src/progress.stet chooses the hint, from the map in src/insight_map.stet.
