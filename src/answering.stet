@@ -5,6 +5,7 @@ import server/private_rows { Private }
 import ../share/strength { Strength }
 import ./access
 import ./account
+import ./asking { shown_exchange }
 import ./insight_map { InsightMap }
 import ./notifications
 import ./progress { Hint, Progress, Reach }
@@ -79,7 +80,7 @@ export query file(user: User, db: State, puzzle_id: Text, solver_id: Text) -> So
   proposal = so_far.proposal(map)
   SolverFile {
     name: account.name_of(db, solver_id),
-    history: access.history(db, user, puzzle_id, solver_id).map(it => it.shown()),
+    history: access.history(db, user, puzzle_id, solver_id).map(it => shown_exchange(db, it)),
     waiting: access.request_about(db, user, puzzle_id, solver_id)?.shown(),
     steps: steps(map, so_far),
     proposal: proposal.map(hint => offer(map, hint)),
@@ -160,6 +161,7 @@ export mutation release(
     db.answer_since(old db, puzzle_id, solver_id) is some(sent)
       and sent.hint == chosen.value.hint()
       and sent.text == chosen.value.text
+      and sent.answerer_id == user.id
   }
 
   claim if succeeds { was_notified_once(solver_id, puzzle_id) }
@@ -176,7 +178,7 @@ export mutation release(
   chosen.check_unchanged(released)
   so_far.used.push(hint)
   db.progress.put((request.puzzle_id, solver_id), Private(user.id, so_far))
-  send_back(edit db, edit tx, solver_id, request, released.text, hint)
+  send_back(user, edit db, edit tx, solver_id, request, released.text, hint)
   proof state.release_keeps_the_record(old db, db, request.puzzle_id, solver_id, hint)
 }
 
@@ -193,12 +195,13 @@ export mutation reply(
     db.answer_since(old db, seen.value.puzzle_id, solver_id) is some(sent)
       and sent.hint is none
       and sent.text == text
+      and sent.answerer_id == user.id
   }
 
   claim if succeeds { was_notified_once(solver_id, seen.value.puzzle_id) }
 
   request = request_to_answer(db, user, solver_id, seen)
-  send_back(edit db, edit tx, solver_id, request, text, hint: none)
+  send_back(user, edit db, edit tx, solver_id, request, text, hint: none)
 }
 
 // Whether `asked` is that solver's open request, and is about the user's puzzle.
@@ -222,6 +225,7 @@ fn request_to_answer(db: State, user: User, solver_id: Str, seen: Seen<ShownRequ
 }
 
 fn send_back(
+  user: User,
   edit db: State,
   edit tx: Tx,
   solver_id: Str,
@@ -230,7 +234,7 @@ fn send_back(
   hint: Hint?,
 ) {
   puzzle_id = request.puzzle_id
-  exchange = Exchange { request, hint, text, answered_at: tx.now }
+  exchange = Exchange { request, hint, text, answered_at: tx.now, answerer_id: user.id }
   number = db.exchanges.count_under((puzzle_id, solver_id))
   db.exchanges.insert((puzzle_id, solver_id, number), Private(solver_id, exchange))
   db.requests.remove(solver_id)

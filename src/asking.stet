@@ -3,9 +3,10 @@ import calls { Edit, Seen }
 import server/backend { Tx, User }
 import server/private_rows { Private }
 import ./access
+import ./account
 import ./allowance { requests_a_week }
 import ./notifications
-import ./request { Description, Request, ShownExchange, ShownRequest }
+import ./request { Description, Exchange, Request, ShownExchange, ShownRequest }
 import ./state { Attempt, State }
 
 // The user's one open request, whichever puzzle it's about.
@@ -20,9 +21,16 @@ pub data Thread { history: List<ShownExchange>, is_solved: Bool }
 
 export query thread(user: User, db: State, puzzle_id: Text) -> Thread {
   Thread {
-    history: access.history(db, user, puzzle_id, user.id).map(it => it.shown()),
+    history: access.history(db, user, puzzle_id, user.id).map(it => shown_exchange(db, it)),
     is_solved: access.has_solved(db, user, puzzle_id),
   }
+}
+
+// An answer goes by its sender's current name.
+pub fn shown_exchange(db: State, exchange: Exchange) -> ShownExchange {
+  answerer_id = exchange.answerer_id
+    else (db.puzzles.get(exchange.request.puzzle_id) else panic("an opened puzzle stays")).setter_id
+  exchange.shown(account.name_of(db, answerer_id))
 }
 
 export mutation ask(

@@ -5,6 +5,8 @@ import ./account { joined }
 import ./main { play }
 import ./example { open_example }
 import ./pair { ann_and_bo, ann_and_bo_on_example, stuck }
+import ./puzzle { Puzzle }
+import ./puzzles { lockers }
 import ./stages
 import ./stages { as_seen, open_diamond }
 import ./insights { draft_diamond }
@@ -128,8 +130,20 @@ test "a solver is sent a hint's strength and words, and nothing about its insigh
     expect body
       == `{"history":[{`
         + `"request":{"puzzle_id":"ID","description":"bo is stuck","asked_at":"TIME"},`
-        + `"strength":"nudge","text":"B nudge","answered_at":"TIME"}],"is_solved":false}`
+        + `"strength":"nudge","text":"B nudge","answered_at":"TIME","answerer":"ann"}],`
+        + `"is_solved":false}`
   })
+}
+
+test "an answer that was saved with no sender is the setter's" {
+  (time, answerer_id) = (Moment.epoch(), each(none, some("2")))
+  var db = State {}
+  db.names.put("1", "ann")
+  db.names.put("2", "di")
+  db.puzzles.put("lockers", Puzzle { setter_id: "1", wording: lockers, set_at: time, stage: :open })
+  request = Request { puzzle_id: "lockers", description: "Help", asked_at: time }
+  saved = Exchange { request, hint: none, text: "Keep going", answered_at: time, answerer_id }
+  expect shown_exchange(db, saved).answerer == if answerer_id is none { "ann" } else { "di" }
 }
 
 // ## Through the page

@@ -1,10 +1,16 @@
 // What's going on for the user, across all the puzzles.
 import server/backend { User }
 import ./access
+import ./asking { shown_exchange }
 import ./puzzle { Puzzle }
 import ./state { State }
 
-pub type News = requests_to_answer(Int) | awaiting_answer | answered(Moment) | solved
+pub type News =
+  | requests_to_answer(Int)
+  | awaiting_answer
+  | answered(answerer: Text, at: Moment)
+  | solved
+
 pub data PuzzleNews { puzzle_id: Text, news: News }
 
 // A puzzle that has no news is left out.
@@ -25,5 +31,6 @@ fn news_of(db: State, user: User, puzzle_id: Str, saved: Puzzle) -> News? {
 
   if access.request_about(db, user, puzzle_id, user.id) is not none { return :awaiting_answer }
   if access.has_solved(db, user, puzzle_id) { return :solved }
-  :answered(try access.history(db, user, puzzle_id, user.id).last()?.answered_at)
+  latest = shown_exchange(db, try access.history(db, user, puzzle_id, user.id).last())
+  :answered(latest.answerer, latest.answered_at)
 }

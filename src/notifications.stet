@@ -59,6 +59,6 @@ fn send(mailer: Mailer, site_url: Href, job: jobs.Job<Notice>) {
 fn subject_and_link(site_url: Href, notice: Notice) -> (Text, Href) {
   match notice.event {
     :asked => ("Someone would like a small hint", "{site_url}/desk/{notice.puzzle_id}")
-    :answered => ("The setter has answered you", "{site_url}/puzzles/{notice.puzzle_id}")
+    :answered => ("Your request has been answered", "{site_url}/puzzles/{notice.puzzle_id}")
   }
 }

@@ -40,7 +40,7 @@ test "a written reply is mailed once too, as a link with none of its words" {
     ending = "{bo.puzzle_id}\n\nYou can turn these emails off on your account's page.\n"
     expect mail_to("bo", since) == "https://app.example/puzzles/{ending}"
     whole = since.outgoing_calls("MAIL bo@example.com")[0].text
-    expect whole.contains("Subject: The setter has answered you\r\n")
+    expect whole.contains("Subject: Your request has been answered\r\n")
     expect not whole.contains("Keep going")
   })
 }

@@ -149,6 +149,12 @@ fn setter_answers_once(before: State, after: State, user_id: Str) -> Bool {
   })
 }
 
+fn answers_name_their_sender(before: State, after: State, user_id: Str) -> Bool {
+  after.exchanges.all_changes(before.exchanges, (_, _, now) => {
+    inside(now else return true).answerer_id == user_id
+  })
+}
+
 fn released_hints_are_fair(before: State, after: State) -> Bool {
   after.exchanges.all_changes(before.exchanges, (key, _, now) => {
     (puzzle_id, solver_id, _) = key

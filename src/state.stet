@@ -185,6 +185,12 @@ pub State is saved_state.Stored {
     )
     proved require kept_answers
 
+    kept_sender = tx.keeps_rule(
+      "an answer names whoever sent it",
+      answers_name_their_sender(before, after, tx.user_id),
+    )
+    proved require kept_sender
+
     kept_fair = tx.keeps_rule(
       "a released hint is fair, and counts as used",
       released_hints_are_fair(before, after),

@@ -18,7 +18,8 @@ fn text_of(sent: Hint) -> Text { "{Char(u8(64 + sent.insight_id))} {sent.strengt
 
 fn answered_with(sent: Hint?) -> Exchange {
   text = sent.map(text_of) else "Keep going"
-  Exchange { request: request_about("open"), hint: sent, text, answered_at: Moment.epoch() }
+  request = request_about("open")
+  Exchange { request, hint: sent, text, answered_at: Moment.epoch(), answerer_id: "ann" }
 }
 
 const bos_progress = Progress { ticked: [1], used: [hint(2, :nudge)] }
@@ -220,6 +221,16 @@ test "the setter answers a request once, and for good" {
   })
 
   expect answered_twice.contains(rule) and left_open.contains(rule)
+}
+
+test "an answer names whoever sent it" {
+  misnamed = Exchange { ..answered_with(none), answerer_id: each(none, some("bo")) }
+  rule = broken_rule("ann", db => {
+    force_answer(edit db, none)
+    db.exchanges.put(("open", "bo", 1), Private("bo", misnamed))
+  })
+
+  expect rule.contains("names whoever sent it")
 }
 
 test "a released hint is fair, and counts as used" {

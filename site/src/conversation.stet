@@ -1,16 +1,17 @@
-// Requests and their answers, drawn the same way for the solver and the setter.
+// Requests and their answers, drawn the same way for the solver and the desk.
 import ../../src/request { ShownExchange, ShownRequest }
 import ./past_time { PastTime }
 import ./strength_badge { StrengthBadge }
 
-pub view History(exchanges: [ShownExchange], solver: Str, setter: Str) {
+pub view History(exchanges: [ShownExchange], solver: Str) {
   for i, exchange in exchanges key i {
     <div class="exchange">
       <Question asked={exchange.request} solver={solver}/>
       <div class="bubble answer">
         <p class="row said-by">
           <span>
-            if exchange.strength is none { "{setter} replied " } else { "{setter} sent a hint " }
+            "{exchange.answerer} "
+            if exchange.strength is none { "replied " } else { "sent a hint " }
             <PastTime at={exchange.answered_at}/>
           </span>
           if exchange.strength is some(strength) { <StrengthBadge strength={strength}/> }

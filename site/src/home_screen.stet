@@ -63,8 +63,8 @@ view NewsLine(news: News, setter: Str) {
       "{count.with_noun("person is", "people are")} waiting for you"
     </span>
     :awaiting_answer => <span class="status warning">"Waiting for {setter}"</span>
-    :answered(when) => <span class="status primary">
-      <span>"{setter} answered you " <PastTime at={when}/></span>
+    :answered(answerer, when) => <span class="status primary">
+      <span>"{answerer} answered you " <PastTime at={when}/></span>
     </span>
     :solved => <span class="status success">"You've solved it"</span>
   }

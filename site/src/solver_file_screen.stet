@@ -52,7 +52,7 @@ view SolverFileScreen(id: Text, solver_id: Text) at "/desk/{id}/solvers/{solver_
     <section>
       <h2>"So far"</h2>
       <div class="stack long-form">
-        <History exchanges={@file.history} solver={@file.name} setter="You"/>
+        <History exchanges={@file.history} solver={@file.name}/>
       </div>
     </section>
   }

@@ -42,7 +42,7 @@ pub view SolverPanel(shown: ShownPuzzle, thread: Thread, waiting: ShownRequest?)
       }
     </div>
     <div role="log" aria-label="Your hints" style.display="contents">
-      <History exchanges={thread.history} solver="You" setter={shown.setter}/>
+      <History exchanges={thread.history} solver="You"/>
     </div>
     if waiting is some(asked) and asked.puzzle_id == shown.id {
       <OpenRequest key={asked.asked_at.ms()} asked={asked} setter={shown.setter}/>
