@@ -32,10 +32,25 @@ spec fn Offer.quotes(self, map: InsightMap) -> Bool {
   }
 }
 
+// An answered request, as the desk sees it. `insight_title` is the current title of the insight
+// that its hint was for. It's none for a written reply, or if that insight has been removed.
+pub data FiledExchange { shown: ShownExchange, insight_title: Text? }
+
+fn insight_title(map: InsightMap, sent: Hint?) -> Text? {
+  claim every insight in map.insights {
+    if sent?.insight_id == insight.id { result == Text(insight.details.title) }
+  }
+
+  claim (result is none) == every insight in map.insights { sent?.insight_id != insight.id }
+
+  hint = try sent
+  Text(try map.insights.first_where(it => it.id == hint.insight_id)?.details.title)
+}
+
 // `others` has the weakest unused hint of each other insight that's within reach.
 pub data SolverFile {
   name: Text,
-  history: List<ShownExchange>,
+  history: List<FiledExchange>,
   waiting: ShownRequest?,
   steps: List<Step>,
   proposal: Offer?,
@@ -80,7 +95,10 @@ export query file(user: User, db: State, puzzle_id: Text, solver_id: Text) -> So
   proposal = so_far.proposal(map)
   SolverFile {
     name: account.name_of(db, solver_id),
-    history: access.history(db, user, puzzle_id, solver_id).map(it => shown_exchange(db, it)),
+    history: access.history(db, user, puzzle_id, solver_id).map(it => FiledExchange {
+      shown: shown_exchange(db, it),
+      insight_title: insight_title(map, it.hint),
+    }),
     waiting: access.request_about(db, user, puzzle_id, solver_id)?.shown(),
     steps: steps(map, so_far),
     proposal: proposal.map(hint => offer(map, hint)),

@@ -240,6 +240,40 @@ test "each hint is marked with its own strength, as it's offered and once sent" 
   })
 }
 
+test "a file says what each hint was for, by that insight's current title" with test_tabs {
+  play(() => {
+    bo = ann_and_bo()
+    bo.reply("Keep going")
+    bo.ask()
+    bo.tick([1])
+    bo.release()
+    bo.ask()
+    bo.tick([2, 3])
+    bo.release()
+
+    tab = bo.open_file()
+    expect tab.texts(css(".toward")) == ["toward “B”", "toward “D”"]
+
+    // A new insight takes the removed one's title, but not its hint.
+    change = Edit.of(details("B", [1]), details("Renamed", [1]))
+    _ = bo.setter.send(Server.insights.change(bo.puzzle_id, 2, change))
+    bo.setter.send(Server.insights.remove(bo.puzzle_id, Seen.of(diamond().get(4))))
+    bo.setter.send(Server.insights.add(bo.puzzle_id, details("D")))
+    wait(5s)
+    expect tab.texts(css(".answer")) == [
+      "ann replied just now Keep going",
+      "ann sent a hint just now Nudge toward “Renamed” B nudge",
+      "ann sent a hint just now Nudge toward a removed insight D nudge",
+    ]
+
+    expect bo.solver.open_tab("/puzzles/{bo.puzzle_id}").texts(css(".answer")) == [
+      "ann replied just now Keep going",
+      "ann sent a hint just now Nudge B nudge",
+      "ann sent a hint just now Nudge D nudge",
+    ]
+  })
+}
+
 test "a solver who has every insight gets a reply" with test_tabs {
   play(() => {
     bo = ann_and_bo()

@@ -7,3 +7,4 @@
 .ticked { background: var(--success-soft) }
 .title { flex: 1; min-width: 0; overflow-wrap: anywhere }
 small { display: block; color: var(--muted-foreground) }
+.toward { margin: 0; font-size: 0.85rem; overflow-wrap: anywhere }

@@ -1,9 +1,9 @@
 // Where the setter reads one solver's request, ticks what it shows, and answers it.
 import icons { Icon }
-import ../../src/answering { Step }
+import ../../src/answering { FiledExchange, Step }
 import ../../src/puzzles
 import ./answer_panel { AnswerPanel }
-import ./conversation { History, Question }
+import ./conversation { Answered, Question }
 import ./layout { Shell }
 
 view SolverFileScreen(id: Text, solver_id: Text) at "/desk/{id}/solvers/{solver_id}" in Shell {
@@ -52,10 +52,21 @@ view SolverFileScreen(id: Text, solver_id: Text) at "/desk/{id}/solvers/{solver_
     <section>
       <h2>"So far"</h2>
       <div class="stack long-form">
-        <History exchanges={@file.history} solver={@file.name}/>
+        for i, filed in @file.history key i { <FiledAnswer filed={filed} solver={@file.name}/> }
       </div>
     </section>
   }
+}
+
+// Saying what each hint was for lets one person follow on from another.
+view FiledAnswer(filed: FiledExchange, solver: Str) {
+  <Answered exchange={filed.shown} solver={solver}>
+    if filed.insight_title is some(title) {
+      <p class="muted toward">"toward “{title}”"</p>
+    } else if filed.shown.strength is not none {
+      <p class="muted toward">"toward a removed insight"</p>
+    }
+  </Answered>
 }
 
 view StepBox(puzzle_id: Str, solver_id: Str, step: Step) {

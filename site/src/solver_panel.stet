@@ -6,7 +6,7 @@ import widgets/dialog
 import ../../src/asking { Thread }
 import ../../src/puzzles { ShownPuzzle }
 import ../../src/request { ShownRequest }
-import ./conversation { History, Question }
+import ./conversation { Answered, Question }
 
 pub view SolverPanel(shown: ShownPuzzle, thread: Thread, waiting: ShownRequest?) {
   // A request that's still on its way counts, since it would arrive first and then be withdrawn.
@@ -42,7 +42,7 @@ pub view SolverPanel(shown: ShownPuzzle, thread: Thread, waiting: ShownRequest?)
       }
     </div>
     <div role="log" aria-label="Your hints" style.display="contents">
-      <History exchanges={thread.history} solver="You"/>
+      for i, exchange in thread.history key i { <Answered exchange={exchange} solver="You"/> }
     </div>
     if waiting is some(asked) and asked.puzzle_id == shown.id {
       <OpenRequest key={asked.asked_at.ms()} asked={asked} setter={shown.setter}/>
