@@ -9,6 +9,7 @@ import ./puzzle { Puzzle }
 import ./request { Exchange, Request }
 import ./roles { Role }
 import ./state { Attempt, State }
+import ./volunteer { HelpOffer, Standing }
 
 // ## Puzzles
 
@@ -101,6 +102,19 @@ pub fn progress_of(db: State, user: User, puzzle_id: Str, solver_id: Str) -> Pro
   read_own(user, stored)
 }
 
+// The offers to help that are waiting, each with its maker's id.
+pub fn waiting_offers(db: State, user: User, puzzle_id: Str) -> List<(Text, HelpOffer)> {
+  _ = own_puzzle(db, user, puzzle_id)
+  rows = db.help_offers.all().under(puzzle_id).to_list()
+  rows.filter(((_, made)) => not made.is_declined).map(((key, made)) => (key.1, made))
+}
+
+pub fn waiting_offer(db: State, user: User, puzzle_id: Str, solver_id: Str) -> HelpOffer? {
+  _ = own_puzzle(db, user, puzzle_id)
+  made = try db.help_offers.get((puzzle_id, solver_id))
+  if made.is_declined { none } else { made }
+}
+
 // ## What a solver and their setter both see
 
 pub fn request_about(db: State, user: User, puzzle_id: Str, solver_id: Str) -> Request? {
@@ -115,6 +129,11 @@ pub fn history(db: State, user: User, puzzle_id: Str, solver_id: Str) -> List<Ex
 
 pub fn has_solved(db: State, user: User, puzzle_id: Str) -> Bool {
   db.attempts.get((puzzle_id, user.id))?.is_solved else false
+}
+
+pub fn standing(db: State, user: User, puzzle_id: Str) -> Standing {
+  made = db.help_offers.get((puzzle_id, user.id)) else return :not_helping
+  if made.is_declined { :declined } else { :offered }
 }
 
 // ## Looking inside a private row

@@ -30,6 +30,7 @@ test "each route keeps users apart" with scenarios {
     :shared_reply("/_calls/puzzles/list"),
     :shared("/_calls/puzzles/one"),
     :shared_input("/_calls/asking/*", "puzzle_id"),
+    :shared_input("/_calls/helping/offer", "puzzle_id"),
     :grants_access("/_calls/stages/open"),
   ])
 }

@@ -3,7 +3,8 @@
 
 pub const puzzles_a_week = 20
 
-// Each one mails a setter. This is room for all 90 hints of the largest puzzle, and 60 more.
+// Each one mails a setter, as does an offer to help, so those count too. This is room for all 90
+// hints of the largest puzzle, and 60 more.
 pub const requests_a_week = 150
 
 pub fn is_in_past_week(at: Moment, now: Moment) -> Bool { now - at < 168h }

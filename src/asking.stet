@@ -8,6 +8,7 @@ import ./allowance { requests_a_week }
 import ./notifications
 import ./request { Description, Exchange, Request, ShownExchange, ShownRequest }
 import ./state { Attempt, State }
+import ./volunteer { Standing }
 
 // The user's one open request, whichever puzzle it's about.
 export query waiting(user: User, db: State) -> ShownRequest? {
@@ -17,12 +18,13 @@ export query waiting(user: User, db: State) -> ShownRequest? {
 }
 
 // How the user is getting on with one puzzle. Their answered requests are in order.
-pub data Thread { history: List<ShownExchange>, is_solved: Bool }
+pub data Thread { history: List<ShownExchange>, is_solved: Bool, standing: Standing }
 
 export query thread(user: User, db: State, puzzle_id: Text) -> Thread {
   Thread {
     history: access.history(db, user, puzzle_id, user.id).map(it => shown_exchange(db, it)),
     is_solved: access.has_solved(db, user, puzzle_id),
+    standing: access.standing(db, user, puzzle_id),
   }
 }
 
@@ -61,16 +63,22 @@ export mutation ask(
     fail calls.invalid("You already have a request open. Wait for its answer, or withdraw it.")
   }
 
-  earlier = db.recent_requests(user.id, tx.now)
-  if earlier.size >= requests_a_week {
-    fail calls.invalid("You can make {requests_a_week} requests in a week, so this has to wait.")
-  }
-
-  db.request_times.put(user.id, earlier + [tx.now])
+  mark_unsolved(user, edit db, puzzle_id)
+  count_toward_allowance(user, edit db, tx.now)
   request = Request { puzzle_id, description, asked_at: tx.now }
   db.requests.insert(user.id, Private(user.id, request))
-  db.attempts.put((puzzle_id, user.id), Attempt {})
   notifications.notify(edit tx, saved.setter_id, puzzle_id, :asked)
+}
+
+pub fn count_toward_allowance(user: User, edit db: State, now: Moment) {
+  earlier = db.recent_requests(user.id, now)
+  if earlier.size >= requests_a_week {
+    fail calls.invalid(
+      "You can make {requests_a_week} requests in a week, counting offers to help, so this has to wait."
+    )
+  }
+
+  db.request_times.put(user.id, earlier + [now])
 }
 
 // The request keeps its place in the queue.
@@ -103,11 +111,18 @@ export mutation set_solved(user: User, edit db: State, puzzle_id: Text, is_solve
   }
 
   _ = access.puzzle_to_solve(db, user, puzzle_id)
-  if is_solved and access.request_about(db, user, puzzle_id, user.id) is not none {
-    db.requests.remove(user.id)
+  if not is_solved { return mark_unsolved(user, edit db, puzzle_id) }
+  if access.request_about(db, user, puzzle_id, user.id) is not none { db.requests.remove(user.id) }
+  db.attempts.put((puzzle_id, user.id), Attempt { is_solved })
+}
+
+// Only someone who has solved it can help, so this takes back an offer that's waiting.
+fn mark_unsolved(user: User, edit db: State, puzzle_id: Str) {
+  if access.standing(db, user, puzzle_id) == :offered {
+    db.help_offers.remove((puzzle_id, user.id))
   }
 
-  db.attempts.put((puzzle_id, user.id), Attempt { is_solved })
+  db.attempts.put((puzzle_id, user.id), Attempt {})
 }
 
 // The time tells the request that was on their screen from one that they've made since.

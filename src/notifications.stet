@@ -1,5 +1,5 @@
-// Mail that tells a setter of a request, and a solver of its answer. It has a link, and none of
-// what was said, so that an inbox can't spoil a puzzle.
+// Mail that tells the desk of a request or an offer to help, and a solver of an answer. It has a
+// link, and none of what was said, so that an inbox can't spoil a puzzle.
 import error
 import json { Json }
 import smtp
@@ -15,7 +15,7 @@ export mutation turn(user: User, edit db: State, on: Bool) {
   if on { db.muted.remove(user.id) } else { db.muted.put(user.id, true) }
 }
 
-pub type Event = asked | answered
+pub type Event = asked | answered | offered
 
 data Notice { recipient_id: Text, puzzle_id: Text, event: Event }
 
@@ -59,6 +59,7 @@ fn send(mailer: Mailer, site_url: Href, job: jobs.Job<Notice>) {
 fn subject_and_link(site_url: Href, notice: Notice) -> (Text, Href) {
   match notice.event {
     :asked => ("Someone would like a small hint", "{site_url}/desk/{notice.puzzle_id}")
+    :offered => ("Someone has offered to help", "{site_url}/desk/{notice.puzzle_id}")
     :answered => ("Your request has been answered", "{site_url}/puzzles/{notice.puzzle_id}")
   }
 }

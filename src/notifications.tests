@@ -8,14 +8,14 @@ import ./people
 with scenarios
 
 // The one mail that they've been sent since the checkpoint, or "" if there's none.
-fn mail_to(name: Str, since: Checkpoint) -> Text {
+pub fn mail_to(name: Str, since: Checkpoint) -> Text {
   wait(1m)
   sent = since.outgoing_calls("MAIL {name}@example.com")
   expect sent.size <= 1
   if sent.is_empty() { "" } else { last_as_reply(sent).body }
 }
 
-fn quiet_moment() -> Checkpoint {
+pub fn quiet_moment() -> Checkpoint {
   wait(1m)
   checkpoint()
 }

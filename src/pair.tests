@@ -5,9 +5,11 @@ import ./account { joined }
 import ./answering { SolverFile }
 import ./asking
 import ./example { open_example }
+import ./helping { Volunteer, Volunteers }
 import ./people { invited }
 import ./request { ShownRequest }
 import ./stages { open_diamond }
+import ./volunteer { Standing }
 
 // A solver of a puzzle, and the calls that pass between them and its setter.
 pub data Pair { setter: TestClient, puzzle_id: Text, solver: TestClient, solver_id: Text }
@@ -62,3 +64,23 @@ pub fn Pair.reply(self, text: Str) {
 pub fn Pair.received(self) -> List<Text> {
   @solver.send(Server.asking.thread(@puzzle_id)).history.map(it => it.text)
 }
+
+// ## Helping
+
+// Adds someone who says that they've solved the same puzzle.
+pub fn Pair.with_finisher(self, name: Str) -> Pair {
+  (solver, solver_id) = invited(name)
+  solver.send(Server.asking.set_solved(@puzzle_id, true))
+  Pair { ..self, solver, solver_id }
+}
+
+pub fn Pair.offer(self) { @solver.send(Server.helping.offer(@puzzle_id)) }
+
+pub fn Pair.volunteers(self) -> Volunteers { @setter.send(Server.helping.volunteers(@puzzle_id)) }
+
+// The solver's offer, as the setter is shown it.
+pub fn Pair.seen_offer(self) -> Seen<Volunteer> {
+  Seen.of(@volunteers().offers.first_where(it => it.id == @solver_id) else panic("none is waiting"))
+}
+
+pub fn Pair.standing(self) -> Standing { @solver.send(Server.asking.thread(@puzzle_id)).standing }

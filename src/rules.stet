@@ -96,16 +96,26 @@ fn open_requests_are_only_reworded(before: State, after: State) -> Bool {
   })
 }
 
-// Each new request is counted, and nothing else changes the count.
+// Each new request or offer to help is counted, and nothing else changes the count.
 fn requests_are_within_allowance(before: State, after: State, time: Moment) -> Bool {
   after.requests.all_changes(before.requests, (solver_id, was, _) => {
-    if was is not none { return true }
-    earlier = before.recent_requests(solver_id, time)
-    earlier.size < requests_a_week and after.request_times.get(solver_id) == earlier + [time]
+    was is not none or is_counted(before, after, solver_id, time)
   })
-    and after.request_times.all_changes(before.request_times, (solver_id, _, _) => {
-      after.requests.has(solver_id) and not before.requests.has(solver_id)
+    and after.help_offers.all_changes(before.help_offers, (key, was, now) => {
+      not is_new_offer(was, now) or is_counted(before, after, key.1, time)
     })
+    and after.request_times.all_changes(before.request_times, (solver_id, _, _) => {
+      offers_nothing = after.help_offers.all_changes(before.help_offers, (key, was, now) => {
+        key.1 != solver_id or not is_new_offer(was, now)
+      })
+
+      (after.requests.has(solver_id) and not before.requests.has(solver_id)) or not offers_nothing
+    })
+}
+
+fn is_counted(before: State, after: State, solver_id: Str, time: Moment) -> Bool {
+  earlier = before.recent_requests(solver_id, time)
+  earlier.size < requests_a_week and after.request_times.get(solver_id) == earlier + [time]
 }
 
 // The desk lists the attempts, so a request that had none would never be answered.

@@ -1,5 +1,6 @@
 // What the server saves. Rows are held in memory, and each change is synced to a log on disk before
 // the reply is sent.
+part helper_rules
 part history_rules
 part rules
 
@@ -14,6 +15,7 @@ import ./progress { Hint, Progress }
 import ./puzzle { Puzzle }
 import ./request { Exchange, Request }
 import ./roles { Role }
+import ./volunteer { HelpOffer }
 
 // A form shows the message that follows each `where`.
 pub type UserName = Text
@@ -41,8 +43,11 @@ pub type State {
   pub exchanges: store.Table<(Text, Text, Int), Private<Exchange>> = store.Table(),
   pub attempts: store.Table<(Text, Text), Attempt> = store.Table(),  // by puzzle and solver
 
-  // When each solver asked, in the week up to their latest request.
+  // When each solver asked or offered to help, in the week up to the latest of those.
   pub request_times: store.Table<Text, List<Moment>> = store.Table(),
+
+  // The offers that are waiting or were declined, by puzzle and solver.
+  pub help_offers: store.Table<(Text, Text), HelpOffer> = store.Table(),
 }
 
 pub State is store.Tables
@@ -99,6 +104,7 @@ pub State is saved_state.Stored {
       exchanges: _,
       attempts: _,
       request_times: _,
+      help_offers: _,
     } = after
 
     is_staff = tx.role >= Role.staff.rank()
@@ -172,6 +178,22 @@ pub State is saved_state.Stored {
       askers_stay_in_sight(before, after),
     )
     proved require kept_in_sight
+
+    kept_offers = tx.keeps_rule(
+      "an offer is made by its own solver, and answered by the setter",
+      offers_change_in_the_right_hands(before, after, tx.user_id),
+    )
+    proved require kept_offers
+
+    kept_offers_open = tx.keeps_rule(
+      "an offer is about someone else's open puzzle",
+      offers_are_for_open_puzzles(before, after),
+    )
+    proved require kept_offers_open
+
+    kept_solved =
+      tx.keeps_rule("a volunteer has solved the puzzle", volunteers_have_solved_it(before, after))
+    proved require kept_solved
 
     kept_ticks = tx.keeps_rule(
       "only the setter ticks an insight",

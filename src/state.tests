@@ -322,3 +322,63 @@ test "a wrong record of used hints doesn't get a hint repeated, or a weaker one 
   expect broken_rule_from(before, "ann", :member, db => force_answer(edit db, released))
     .contains("before the weaker ones")
 }
+
+// ## Offers to help
+
+const dis_offer = HelpOffer { address: "di@example.com", offered_at: Moment.epoch() }
+
+// Saves an offer from someone who has solved the puzzle, without any of the mutation's checks.
+fn force_offer(edit db: State, puzzle_id: Str = "open", who: Str = "di") {
+  db.attempts.put((puzzle_id, who), Attempt { is_solved: true })
+  db.help_offers.put((puzzle_id, who), dis_offer)
+  db.request_times.put(who, db.recent_requests(who, Moment.epoch()) + [Moment.epoch()])
+}
+
+fn with_offer() -> State {
+  var sample = sample_state()
+  force_offer(edit sample)
+  sample
+}
+
+test "an offer is made by its own solver, and answered by the setter" {
+  rule = "made by its own solver"
+  key: (Text, Text) = ("open", "di")
+  declined = HelpOffer { ..dis_offer, is_declined: true }
+  var before = with_offer()
+  expect broken_rule_from(before, "di", :member, db => db.help_offers.remove(key)) == ""
+  expect broken_rule_from(before, "ann", :member, db => db.help_offers.put(key, declined)) == ""
+  expect broken_rule_from(before, each("ann", "bo"), :admin, db => db.help_offers.remove(key))
+    .contains(rule)
+  expect broken_rule_from(before, "bo", :admin, db => db.help_offers.put(key, declined))
+    .contains(rule)
+
+  before.help_offers.remove(key)
+  expect broken_rule_from(before, "ann", :member, db => force_offer(edit db)).contains(rule)
+}
+
+test "an offer is about someone else's open puzzle" {
+  expect broken_rule("di", db => force_offer(edit db)) == ""
+  (who, puzzle_id) = each(("ann", "open"), ("di", "draft"), ("di", "closed"), ("di", "missing"))
+  expect broken_rule(who, db => force_offer(edit db, puzzle_id, who)).contains("an offer is about")
+}
+
+test "an offer counts toward the week's requests" {
+  uncounted = broken_rule("di", db => {
+    force_offer(edit db)
+    db.request_times.remove("di")
+  })
+
+  var before = sample_state()
+  before.request_times.put("di", List.filled(150, Moment.epoch()))
+  too_many = broken_rule_from(before, "di", :member, db => force_offer(edit db))
+  expect uncounted.contains("only so many requests") and too_many.contains("only so many requests")
+}
+
+test "whoever has an offer waiting has solved the puzzle" {
+  rule = broken_rule_from(each(sample_state(), with_offer()), "di", :member, db => {
+    if not db.has_offered("open", "di") { force_offer(edit db) }
+    db.attempts.put(("open", "di"), Attempt {})
+  })
+
+  expect rule.contains("has solved the puzzle")
+}

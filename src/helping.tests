@@ -1,0 +1,106 @@
+import test_tabs
+import server/scenarios { TestClient, wait }
+import ./account { joined, signed_in }
+import ./asking { own_request }
+import ./main { play }
+import ./notifications { mail_to, quiet_moment }
+import ./pair { Pair, ann_and_bo, ann_and_bo_on_example }
+import ./people { invited }
+import ./stages
+import ./stages { as_seen, open_diamond }
+import ./volunteer { Standing }
+
+with scenarios
+
+test "only someone who has solved an open puzzle can offer, and only once at a time" {
+  play(() => {
+    bo = ann_and_bo()
+    (di, ed) = (bo.with_finisher("di"), bo.with_finisher("ed"))
+    expect bo.offer() fails e and e.message == "You can offer to help once you've solved it."
+    expect bo.setter.send(Server.helping.offer(bo.puzzle_id)) fails e and e.kind is :forbidden
+    di.offer()
+    expect di.offer() fails e and e.message == "You've already offered to help."
+    bo.setter.send(Server.stages.close(as_seen(bo.setter, bo.puzzle_id)))
+    expect ed.offer() fails e and e.message.contains("has closed")
+    expect bo.volunteers().offers.map(it => it.name) == ["di"]
+  })
+}
+
+test "the setter is mailed a link, and is shown each offer's address, from the oldest" {
+  play(() => {
+    bo = ann_and_bo()
+    (di, namesake) = (bo.with_finisher("di"), bo.with_finisher("ed"))
+    _ = namesake.solver.send(Server.account.rename(calls.Edit.of("ed", "di")))
+    since = quiet_moment()
+    namesake.offer()
+    expect mail_to("ann", since).starts_with("https://app.example/desk/{bo.puzzle_id}\n")
+    di.offer()
+    expect bo.volunteers().offers.map(it => "{it.name} {it.address}")
+      == ["di ed@example.com", "di di@example.com"]
+  })
+}
+
+type Retreat = takes_it_back | spoke_too_soon | asks
+
+test "an offer is taken back by saying so, by having spoken too soon, or by asking" {
+  play(() => {
+    di = ann_and_bo().with_finisher("di")
+    di.offer()
+    seen = di.seen_offer()
+
+    // None of this takes it back.
+    other_id = open_diamond(di.setter)
+    di.solver.send(Server.asking.set_solved(di.puzzle_id, true))
+    di.solver.send(Server.asking.ask(other_id, "Stuck on this one"))
+    di.solver.send(Server.asking.withdraw(Seen.of(own_request(di.solver))))
+    expect di.standing() == :offered
+
+    match each(Retreat.all) {
+      :takes_it_back => di.solver.send(Server.helping.take_back(di.puzzle_id))
+      :spoke_too_soon => di.solver.send(Server.asking.set_solved(di.puzzle_id, false))
+      :asks => di.ask()
+    }
+
+    expect di.standing() == :not_helping and di.volunteers().offers.is_empty()
+    expect di.setter.send(Server.helping.decline(seen)) fails e and e.message == no_longer_waiting
+  })
+}
+
+test "only the setter declines an offer, and a late press doesn't decline the next" {
+  play(() => {
+    bo = ann_and_bo()
+    di = bo.with_finisher("di")
+    di.offer()
+    declining = Server.helping.decline(di.seen_offer())
+    for other in [copy bo.solver, copy di.solver, signed_in("admin")] {
+      expect other.send(declining) fails e and e.kind is :forbidden
+      expect other.send(Server.helping.volunteers(bo.puzzle_id)) fails e and e.kind is :forbidden
+    }
+
+    di.setter.send(declining)
+    expect di.standing() == :declined and di.volunteers().offers.is_empty()
+    wait(1s)
+    di.offer()
+    expect di.setter.send(declining) fails e and e.code == "changed_elsewhere"
+    expect di.standing() == :offered
+  })
+}
+
+test "offers and requests share the 150 a week" {
+  set_time_limit(2m)
+  play(() => {
+    di = ann_and_bo().with_finisher("di")
+    asking = Server.asking.ask(open_diamond(di.setter), "Stuck on this one")
+    di.solver.send(asking)
+    for _ in 0..149 {
+      di.offer()
+      di.solver.send(Server.helping.take_back(di.puzzle_id))
+    }
+
+    di.solver.send(Server.asking.withdraw(Seen.of(own_request(di.solver))))
+    expect di.offer() fails e and e.message.contains("150 requests in a week")
+    expect di.solver.send(asking) fails e and e.message.contains("150 requests in a week")
+    wait(168h)
+    di.offer()
+  })
+}
