@@ -9,7 +9,7 @@ import ./puzzle { Puzzle }
 import ./request { Exchange, Request }
 import ./roles { Role }
 import ./state { Attempt, State }
-import ./volunteer { HelpOffer, Standing }
+import ./volunteer { HelpOffer, Helper, Standing }
 
 // ## Puzzles
 
@@ -73,6 +73,24 @@ pub fn puzzle_to_close(db: State, user: User, id: Str, with_solution: Bool) -> P
   if may_close(user, saved) and not with_solution { saved } else { own_puzzle(db, user, id) }
 }
 
+// ## Helpers
+
+pub fn is_helper(db: State, user: User, puzzle_id: Str) -> Bool {
+  db.helpers.get((puzzle_id, user.id)) is some(saved) and not saved.has_stopped
+}
+
+// Whether they are, or have ever been, one of its helpers.
+pub fn has_helped(db: State, user: User, puzzle_id: Str) -> Bool {
+  db.helpers.has((puzzle_id, user.id))
+}
+
+// Everyone may know who is helping now.
+pub fn helper_ids(db: State, puzzle_id: Str) -> List<Text> {
+  claim every id: Text { result.has(id) == db.is_helper(puzzle_id, id) }
+
+  db.helpers.all_with_key(it => it.helping_with, puzzle_id).keys().map(key => key.1)
+}
+
 // ## What only the setter sees
 
 pub fn insights(db: State, user: User, puzzle_id: Str) -> InsightMap {
@@ -115,6 +133,18 @@ pub fn waiting_offer(db: State, user: User, puzzle_id: Str, solver_id: Str) -> H
   if made.is_declined { none } else { made }
 }
 
+pub fn current_helpers(db: State, user: User, puzzle_id: Str) -> List<(Text, Helper)> {
+  _ = own_puzzle(db, user, puzzle_id)
+  rows = db.helpers.all_with_key(it => it.helping_with, puzzle_id).to_list()
+  rows.map(((key, saved)) => (key.1, saved))
+}
+
+pub fn current_helper(db: State, user: User, puzzle_id: Str, solver_id: Str) -> Helper? {
+  _ = own_puzzle(db, user, puzzle_id)
+  saved = try db.helpers.get((puzzle_id, solver_id))
+  if saved.has_stopped { none } else { saved }
+}
+
 // ## What a solver and their setter both see
 
 pub fn request_about(db: State, user: User, puzzle_id: Str, solver_id: Str) -> Request? {
@@ -132,6 +162,7 @@ pub fn has_solved(db: State, user: User, puzzle_id: Str) -> Bool {
 }
 
 pub fn standing(db: State, user: User, puzzle_id: Str) -> Standing {
+  if is_helper(db, user, puzzle_id) { return :helping }
   made = db.help_offers.get((puzzle_id, user.id)) else return :not_helping
   if made.is_declined { :declined } else { :offered }
 }

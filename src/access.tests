@@ -17,6 +17,7 @@ import ./stages { as_seen, open_diamond }
 import ./puzzles
 import ./insights { draft_diamond }
 import ./asking { own_request }
+import ./helping
 
 // This fails if a user can see or change what's another's, or use what's only for staff. It finds
 // each export by itself. What the app is meant to share is listed here.
@@ -30,6 +31,7 @@ test "each route keeps users apart" with scenarios {
     :shared_reply("/_calls/puzzles/list"),
     :shared("/_calls/puzzles/one"),
     :shared_input("/_calls/asking/*", "puzzle_id"),
+    :shared("/_calls/helping/names"),
     :shared_input("/_calls/helping/offer", "puzzle_id"),
     :grants_access("/_calls/stages/open"),
   ])
@@ -238,6 +240,7 @@ fn use_hint_desk(pair: Pair, name: Str) {
   pair.ask("{name} is stuck again")
   pair.reply("{name} is getting warm")
   pair.ask("{name} is still stuck")
+  take_on_a_helper(Pair { ..pair, puzzle_id: open_diamond(user) })
   user.send(Server.stages.close(as_seen(user, open_diamond(user))))
 
   // The two then change places.
@@ -247,4 +250,21 @@ fn use_hint_desk(pair: Pair, name: Str) {
   user.send(Server.asking.ask(other_id, "{name} wonders"))
   asked = own_request(user)
   _ = user.send(Server.asking.reword(asked.asked_at, Edit.of(asked.description, "{name} sighs")))
+}
+
+// The solver goes through every change that there is, and ends with an offer waiting.
+fn take_on_a_helper(pair: Pair) {
+  for is_solved in [false, true] {
+    pair.solver.send(Server.asking.set_solved(pair.puzzle_id, is_solved))
+  }
+
+  pair.offer()
+  pair.setter.send(Server.helping.decline(pair.seen_offer()))
+  pair.offer()
+  pair.accept()
+  pair.step_down()
+  pair.offer()
+  pair.accept()
+  pair.remove()
+  pair.offer()
 }

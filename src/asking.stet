@@ -18,13 +18,19 @@ export query waiting(user: User, db: State) -> ShownRequest? {
 }
 
 // How the user is getting on with one puzzle. Their answered requests are in order.
-pub data Thread { history: List<ShownExchange>, is_solved: Bool, standing: Standing }
+pub data Thread {
+  history: List<ShownExchange>,
+  is_solved: Bool,
+  standing: Standing,
+  has_helped: Bool,
+}
 
 export query thread(user: User, db: State, puzzle_id: Text) -> Thread {
   Thread {
     history: access.history(db, user, puzzle_id, user.id).map(it => shown_exchange(db, it)),
     is_solved: access.has_solved(db, user, puzzle_id),
     standing: access.standing(db, user, puzzle_id),
+    has_helped: access.has_helped(db, user, puzzle_id),
   }
 }
 
@@ -45,6 +51,7 @@ export mutation ask(
   spec may_ask = (old db).puzzles.row(puzzle_id) is some(found)
     and found.stage == :open
     and found.setter_id != user.id
+    and not (old db).helpers.has((puzzle_id, user.id))
     and (old db).recent_requests(user.id, (old tx).now).size < requests_a_week
   claim succeeds == (may_ask and (old db).saved_request(user.id) is none)
   claim if succeeds {
@@ -118,6 +125,10 @@ export mutation set_solved(user: User, edit db: State, puzzle_id: Text, is_solve
 
 // Only someone who has solved it can help, so this takes back an offer that's waiting.
 fn mark_unsolved(user: User, edit db: State, puzzle_id: Str) {
+  if access.has_helped(db, user, puzzle_id) {
+    fail calls.invalid("You've seen this puzzle's hints as a helper, so it stays solved for you.")
+  }
+
   if access.standing(db, user, puzzle_id) == :offered {
     db.help_offers.remove((puzzle_id, user.id))
   }

@@ -131,7 +131,7 @@ test "a solver is sent a hint's strength and words, and nothing about its insigh
       == `{"history":[{`
         + `"request":{"puzzle_id":"ID","description":"bo is stuck","asked_at":"TIME"},`
         + `"strength":"nudge","text":"B nudge","answered_at":"TIME","answerer":"ann"}],`
-        + `"is_solved":false,"standing":"not_helping"}`
+        + `"is_solved":false,"standing":"not_helping","has_helped":false}`
   })
 }
 

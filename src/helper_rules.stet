@@ -1,4 +1,4 @@
-// The rules about offers to help. A `key` is a puzzle and whoever offered.
+// The rules about offers to help, and helpers. A `key` is a puzzle and whoever offered.
 part of state
 
 fn is_waiting(row: HelpOffer?) -> Bool { row is some(made) and not made.is_declined }
@@ -7,7 +7,8 @@ fn is_new_offer(was: HelpOffer?, now: HelpOffer?) -> Bool { is_waiting(now) and 
 
 fn offers_change_in_the_right_hands(before: State, after: State, user_id: Str) -> Bool {
   after.help_offers.all_changes(before.help_offers, (key, was, now) => {
-    if is_waiting(now) or now is none { return key.1 == user_id }
+    if is_waiting(now) { return key.1 == user_id }
+    if now is none { return key.1 == user_id or is_taken_on(before, after, key) }
     made = was else return false
     before.is_setter(user_id, key.0) and now == HelpOffer { ..made, is_declined: true }
   })
@@ -24,8 +25,64 @@ fn volunteers_have_solved_it(before: State, after: State) -> Bool {
     not is_new_offer(was, now) or after.has_solved(key)
   })
     and after.attempts.all_changes(before.attempts, (key, _, _) => {
-      after.has_solved(key) or not after.has_offered(key.0, key.1)
+      after.has_solved(key) or not (after.has_offered(key.0, key.1) or after.helpers.has(key))
     })
+}
+
+// ## Helpers
+
+fn is_taken_on(before: State, after: State, key: (Text, Text)) -> Bool {
+  after.is_helper(key.0, key.1) and after.helpers.get(key) != before.helpers.get(key)
+}
+
+// The offer is used up, or the setter could bring back someone who had stepped down.
+fn helpers_offered_and_were_accepted(before: State, after: State, user_id: Str) -> Bool {
+  after.helpers.all_changes(before.helpers, (key, _, _) => {
+    if not is_taken_on(before, after, key) { return true }
+    before.has_offered(key.0, key.1)
+      and not after.help_offers.has(key)
+      and before.is_setter(user_id, key.0)
+      and before.is_open(key.0)
+  })
+}
+
+fn helpers_stop_and_stay_on_record(before: State, after: State, user_id: Str) -> Bool {
+  after.helpers.all_changes(before.helpers, (key, was, now) => {
+    if after.is_helper(key.0, key.1) { return true }
+    saved = was else return false
+    now == Helper { ..saved, has_stopped: true }
+      and (key.1 == user_id or before.is_setter(user_id, key.0))
+  })
+}
+
+fn helpers_are_few(before: State, after: State) -> Bool {
+  after.helpers.all_changes(before.helpers, (key, _, _) => {
+    not after.is_helper(key.0, key.1) or after.helper_count(key.0) <= max_helpers
+  })
+}
+
+// ## Nobody who has seen the hints asks for one
+
+fn helpers_have_no_request(before: State, after: State) -> Bool {
+  after.helpers.all_changes(before.helpers, (key, _, _) => not after.is_asking(key))
+    and after.requests.all_changes(before.requests, (solver_id, _, now) => {
+      not after.helpers.has((inside(now else return true).puzzle_id, solver_id))
+    })
+}
+
+// Whoever has helped, or is offering to, has solved it, and whoever has solved it isn't asking.
+spec fn State.keeps_helping_and_asking_apart(self) -> Bool {
+  every key: (Text, Text) {
+    if @has_solved(key) {
+      not @is_asking(key)
+    } else {
+      not @helpers.has(key) and not @has_offered(key.0, key.1)
+    }
+  }
+}
+
+pub proof fn a_new_server_keeps_helping_and_asking_apart() {
+  claim State {}.keeps_helping_and_asking_apart()
 }
 
 // ## Reading rows
@@ -34,7 +91,15 @@ fn State.is_open(self, puzzle_id: Str) -> Bool { @puzzles.get(puzzle_id)?.stage 
 
 fn State.has_solved(self, key: (Text, Text)) -> Bool { @attempts.get(key)?.is_solved == true }
 
-// Whether they have an offer that's waiting. It's for the rules and the claims.
+fn State.is_asking(self, key: (Text, Text)) -> Bool {
+  inside(@requests.get(key.1) else return false).puzzle_id == key.0
+}
+
+// These two are for the rules and the claims. Other code asks access.stet.
+pub fn State.is_helper(self, puzzle_id: Str, member_id: Str) -> Bool {
+  @helpers.get((puzzle_id, member_id))?.has_stopped == false
+}
+
 pub fn State.has_offered(self, puzzle_id: Str, member_id: Str) -> Bool {
   is_waiting(@help_offers.get((puzzle_id, member_id)))
 }

@@ -1,4 +1,4 @@
-// Offering to help at a puzzle's desk, and the setter's answer to that.
+// Offering to help at a puzzle's desk, being taken on, and stopping.
 import calls { Seen }
 import server/backend { Tx, User }
 import ./access
@@ -7,9 +7,14 @@ import ./allowance { requests_a_week }
 import ./asking { count_toward_allowance }
 import ./notifications
 import ./state { State }
-import ./volunteer { HelpOffer }
+import ./volunteer { HelpOffer, Helper, max_helpers }
 
 const no_longer_waiting = "That offer is no longer waiting."
+
+// Everyone is told who is helping now.
+export query names(_: User, db: State, puzzle_id: Text) -> List<Text> {
+  access.helper_ids(db, puzzle_id).map(id => account.name_of(db, id)).sorted()
+}
 
 // ## For whoever has solved it
 
@@ -19,7 +24,8 @@ export mutation offer(user: User, edit db: State, edit tx: Tx, puzzle_id: Text) 
     and found.setter_id != user.id
     and (old db).attempts.row((puzzle_id, user.id))?.is_solved == true
     and (old db).recent_requests(user.id, (old tx).now).size < requests_a_week
-  spec is_new = not (old db).has_offered(puzzle_id, user.id)
+  spec is_new =
+    not (old db).has_offered(puzzle_id, user.id) and not (old db).is_helper(puzzle_id, user.id)
   claim succeeds == (may_offer and is_new)
   claim if succeeds { db.has_offered(puzzle_id, user.id) }
   claim identical(db.requests, old db.requests)
@@ -33,7 +39,7 @@ export mutation offer(user: User, edit db: State, edit tx: Tx, puzzle_id: Text) 
     fail calls.invalid("You can offer to help once you've solved it.")
   }
 
-  if access.standing(db, user, puzzle_id) == :offered {
+  if access.standing(db, user, puzzle_id) is :offered | :helping {
     fail calls.invalid("You've already offered to help.")
   }
 
@@ -44,11 +50,27 @@ export mutation offer(user: User, edit db: State, edit tx: Tx, puzzle_id: Text) 
 }
 
 export mutation take_back(user: User, edit db: State, puzzle_id: Text) {
-  claim succeeds == (old db).has_offered(puzzle_id, user.id)
-  claim not db.has_offered(puzzle_id, user.id)
+  claim succeeds
+    == ((old db).has_offered(puzzle_id, user.id) and not (old db).is_helper(puzzle_id, user.id))
+  claim if succeeds { not db.has_offered(puzzle_id, user.id) }
 
   if access.standing(db, user, puzzle_id) != :offered { fail calls.invalid(no_longer_waiting) }
   db.help_offers.remove((puzzle_id, user.id))
+}
+
+export mutation step_down(user: User, edit db: State, puzzle_id: Text) {
+  claim succeeds == (old db).is_helper(puzzle_id, user.id)
+  claim not db.is_helper(puzzle_id, user.id)
+
+  if not access.is_helper(db, user, puzzle_id) {
+    fail calls.invalid("You aren't helping with this puzzle.")
+  }
+
+  stop(edit db, puzzle_id, user.id)
+}
+
+fn stop(edit db: State, puzzle_id: Str, id: Str) {
+  _ = db.helpers.update((puzzle_id, id), saved => { saved.has_stopped = true })
 }
 
 // ## For the setter
@@ -61,15 +83,48 @@ fn shown_offer(db: State, puzzle_id: Str, id: Str, made: HelpOffer) -> Volunteer
   Volunteer { id, puzzle_id, name, address: made.address, since: made.offered_at }
 }
 
-// The offers that are waiting, beginning with the oldest.
-pub data Volunteers { offers: List<Volunteer> }
+fn shown_helper(db: State, puzzle_id: Str, id: Str, saved: Helper) -> Volunteer {
+  name = account.name_of(db, id)
+  Volunteer { id, puzzle_id, name, address: saved.address, since: saved.accepted_at }
+}
+
+// The offers that are waiting and the current helpers, each beginning with the earliest.
+pub data Volunteers { offers: List<Volunteer>, helpers: List<Volunteer> }
 
 export query volunteers(user: User, db: State, puzzle_id: Text) -> Volunteers {
   claim succeeds == (db.puzzles.row(puzzle_id)?.setter_id == user.id)
 
   offers = access.waiting_offers(db, user, puzzle_id)
     .map(((id, made)) => shown_offer(db, puzzle_id, id, made))
-  Volunteers { offers: offers.sorted_by(it => it.since) }
+  helpers = access.current_helpers(db, user, puzzle_id)
+    .map(((id, saved)) => shown_helper(db, puzzle_id, id, saved))
+  Volunteers {
+    offers: offers.sorted_by(it => it.since),
+    helpers: helpers.sorted_by(it => it.since),
+  }
+}
+
+export mutation accept(user: User, edit db: State, edit tx: Tx, seen: Seen<Volunteer>) {
+  spec has_room = (old db).puzzles.row(seen.value.puzzle_id)?.stage == :open
+    and (old db).helper_count(seen.value.puzzle_id) < 5
+  claim succeeds == (may_decide(old db, user, seen.value) and has_room)
+  claim if succeeds { db.is_helper(seen.value.puzzle_id, seen.value.id) }
+  claim identical(db.requests, old db.requests)
+
+  (puzzle_id, id) = (seen.value.puzzle_id, seen.value.id)
+  made = offer_to_decide(db, user, seen)
+  if access.own_puzzle(db, user, puzzle_id).stage != :open {
+    fail calls.invalid("This puzzle has closed, so it takes no new helpers.")
+  }
+
+  if db.helper_count(puzzle_id) >= max_helpers {
+    fail calls.invalid(
+      "A puzzle can have {max_helpers} helpers at once, so this offer has to wait."
+    )
+  }
+
+  db.help_offers.remove((puzzle_id, id))
+  db.helpers.put((puzzle_id, id), Helper { address: made.address, accepted_at: tx.now })
 }
 
 export mutation decline(user: User, edit db: State, seen: Seen<Volunteer>) {
@@ -95,4 +150,21 @@ fn offer_to_decide(db: State, user: User, seen: Seen<Volunteer>) -> HelpOffer {
   made = access.waiting_offer(db, user, puzzle_id, id) else fail calls.invalid(no_longer_waiting)
   seen.check_unchanged(shown_offer(db, puzzle_id, id, made))
   made
+}
+
+export mutation remove(user: User, edit db: State, seen: Seen<Volunteer>) {
+  spec shown = seen.value
+  spec may_remove = (old db).puzzles.row(shown.puzzle_id)?.setter_id == user.id
+    and (old db).helpers.row((shown.puzzle_id, shown.id))
+      == Helper { address: shown.address, accepted_at: shown.since }
+    and shown.name == account.name_of(old db, shown.id)
+  claim succeeds == may_remove
+  claim if succeeds { not db.is_helper(shown.puzzle_id, shown.id) }
+  claim db.helpers.differs_only_at(old db.helpers, (shown.puzzle_id, shown.id))
+
+  (puzzle_id, id) = (seen.value.puzzle_id, seen.value.id)
+  saved = access.current_helper(db, user, puzzle_id, id)
+    else fail calls.invalid("They've already stopped helping.")
+  seen.check_unchanged(shown_helper(db, puzzle_id, id, saved))
+  stop(edit db, puzzle_id, id)
 }

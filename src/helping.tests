@@ -1,5 +1,5 @@
-import test_tabs
-import server/scenarios { TestClient, wait }
+import tasks
+import server/scenarios { kill, start, wait }
 import ./account { joined, signed_in }
 import ./asking { own_request }
 import ./main { play }
@@ -62,7 +62,9 @@ test "an offer is taken back by saying so, by having spoken too soon, or by aski
     }
 
     expect di.standing() == :not_helping and di.volunteers().offers.is_empty()
-    expect di.setter.send(Server.helping.decline(seen)) fails e and e.message == no_longer_waiting
+    for deciding in [Server.helping.accept(seen), Server.helping.decline(seen)] {
+      expect di.setter.send(deciding) fails e and e.message == no_longer_waiting
+    }
   })
 }
 
@@ -102,5 +104,96 @@ test "offers and requests share the 150 a week" {
     expect di.solver.send(asking) fails e and e.message.contains("150 requests in a week")
     wait(168h)
     di.offer()
+  })
+}
+
+// ## Being accepted, and stopping
+
+test "only the setter accepts or removes someone" {
+  play(() => {
+    bo = ann_and_bo()
+    (di, ed, cy) = (bo.with_helper("di"), bo.with_helper("ed"), bo.with_finisher("cy"))
+    cy.offer()
+    for other in [copy bo.solver, copy cy.solver, copy di.solver, signed_in("admin")] {
+      expect other.send(Server.helping.accept(cy.seen_offer())) fails e and e.kind is :forbidden
+      expect other.send(Server.helping.decline(cy.seen_offer())) fails e and e.kind is :forbidden
+      expect other.send(Server.helping.remove(ed.seen_helper())) fails e and e.kind is :forbidden
+    }
+
+    expect bo.helper_names() == ["di", "ed"] and cy.standing() == :offered
+  })
+}
+
+test "while a puzzle is closed its helpers carry on, and an offer waits" {
+  play(() => {
+    bo = ann_and_bo()
+    (di, cy) = (bo.with_helper("di"), bo.with_finisher("cy"))
+    cy.offer()
+    bo.setter.send(Server.stages.close(as_seen(bo.setter, bo.puzzle_id)))
+    expect cy.accept() fails e and e.message.contains("has closed")
+    expect di.standing() == :helping and cy.standing() == :offered
+    bo.setter.send(Server.stages.open(as_seen(bo.setter, bo.puzzle_id)))
+    cy.accept()
+    expect bo.helper_names() == ["cy", "di"]
+  })
+}
+
+test "whoever has helped stays solved, and only comes back by offering again" {
+  play(() => {
+    di = ann_and_bo().with_finisher("di")
+    di.offer()
+    accepting = Server.helping.accept(di.seen_offer())
+    di.setter.send(accepting)
+    removing = Server.helping.remove(di.seen_helper())
+    expect di.offer() fails e and e.kind is :invalid
+    expect di.ask() fails e and e.message.contains("stays solved")
+    if each(true, false) { di.remove() } else { di.step_down() }
+    kill()
+    start([])
+    expect di.setter.send(accepting) fails e and e.message == no_longer_waiting
+    expect di.standing() == :not_helping and di.helper_names().is_empty()
+
+    // Neither a new offer nor its refusal makes the server forget.
+    di.offer()
+    di.setter.send(Server.helping.decline(di.seen_offer()))
+    for undoing in [
+      Server.asking.ask(di.puzzle_id, "Help"),
+      Server.asking.set_solved(di.puzzle_id, false),
+    ] {
+      expect di.solver.send(undoing) fails e and e.message.contains("stays solved")
+    }
+
+    di.offer()
+    di.accept()
+    expect di.setter.send(removing) fails e and e.code == "changed_elsewhere"
+    expect di.helper_names() == ["di"]
+  })
+}
+
+test "when an acceptance races its solver's request, exactly one wins" {
+  play(() => {
+    di = ann_and_bo().with_finisher("di")
+    di.offer()
+    racers = [
+      (copy di.setter, Server.helping.accept(di.seen_offer())),
+      (copy di.solver, Server.asking.ask(di.puzzle_id, "Help")),
+    ]
+    replies = simulate(only: [], () => tasks.map_index(2, i => racers[i].0.post_call(racers[i].1)))
+    expect replies.map(it => it.status()).sorted() == [200, 400]
+    expect (di.standing() == :helping) == (replies[0].status() == 200)
+    expect (di.solver.send(Server.asking.waiting()) is none) == (replies[0].status() == 200)
+  })
+}
+
+test "of three offers that are accepted at once, only those that there's room for are taken" {
+  set_time_limit(2m)
+  play(() => {
+    bo = ann_and_bo()
+    for name in ["cy", "di", "ed"] { _ = bo.with_helper(name) }
+    for name in ["flo", "gus", "hal"] { bo.with_finisher(name).offer() }
+    accepting = bo.volunteers().offers.map(it => Server.helping.accept(Seen.of(it)))
+    replies = simulate(only: [], () => tasks.map_index(3, i => bo.setter.post_call(accepting[i])))
+    expect replies.map(it => it.status()).sorted() == [200, 200, 400]
+    expect bo.helper_names().size == 5 and bo.volunteers().offers.size == 1
   })
 }

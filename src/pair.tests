@@ -84,3 +84,23 @@ pub fn Pair.seen_offer(self) -> Seen<Volunteer> {
 }
 
 pub fn Pair.standing(self) -> Standing { @solver.send(Server.asking.thread(@puzzle_id)).standing }
+
+pub fn Pair.accept(self) { @setter.send(Server.helping.accept(@seen_offer())) }
+
+// Adds someone who solves the same puzzle, offers to help, and is accepted.
+pub fn Pair.with_helper(self, name: Str) -> Pair {
+  added = @with_finisher(name)
+  added.offer()
+  added.accept()
+  added
+}
+
+pub fn Pair.seen_helper(self) -> Seen<Volunteer> {
+  Seen.of(@volunteers().helpers.first_where(it => it.id == @solver_id) else panic("not helping"))
+}
+
+pub fn Pair.remove(self) { @setter.send(Server.helping.remove(@seen_helper())) }
+
+pub fn Pair.step_down(self) { @solver.send(Server.helping.step_down(@puzzle_id)) }
+
+pub fn Pair.helper_names(self) -> List<Text> { @solver.send(Server.helping.names(@puzzle_id)) }

@@ -15,7 +15,7 @@ import ./progress { Hint, Progress }
 import ./puzzle { Puzzle }
 import ./request { Exchange, Request }
 import ./roles { Role }
-import ./volunteer { HelpOffer }
+import ./volunteer { HelpOffer, Helper, max_helpers }
 
 // A form shows the message that follows each `where`.
 pub type UserName = Text
@@ -46,8 +46,10 @@ pub type State {
   // When each solver asked or offered to help, in the week up to the latest of those.
   pub request_times: store.Table<Text, List<Moment>> = store.Table(),
 
-  // The offers that are waiting or were declined, by puzzle and solver.
+  // The offers that are waiting or were declined, and everyone who has ever been accepted. Both are
+  // by puzzle and solver.
   pub help_offers: store.Table<(Text, Text), HelpOffer> = store.Table(),
+  pub helpers: store.Table<(Text, Text), Helper, store.InMemory, HelperIndexes> = store.Table(),
 }
 
 pub State is store.Tables
@@ -59,6 +61,18 @@ pub PuzzleIndexes is store.Indexes<Text, Puzzle> {
     @setter.add(saved.setter_id)
     @is_public.add(saved.stage != :draft)
   }
+}
+
+pub data HelperIndexes { helping_with: store.Index<Text> }
+
+pub HelperIndexes is store.Indexes<(Text, Text), Helper> {
+  fn add_keys(edit self, key: (Text, Text), saved: Helper) {
+    if not saved.has_stopped { @helping_with.add(key.0) }
+  }
+}
+
+pub fn State.helper_count(self, puzzle_id: Str) -> Int {
+  @helpers.count_by(it => it.helping_with, puzzle_id)
 }
 
 // How many of a setter's puzzles were begun or first opened in the past week.
@@ -105,6 +119,7 @@ pub State is saved_state.Stored {
       attempts: _,
       request_times: _,
       help_offers: _,
+      helpers: _,
     } = after
 
     is_staff = tx.role >= Role.staff.rank()
@@ -195,6 +210,22 @@ pub State is saved_state.Stored {
       tx.keeps_rule("a volunteer has solved the puzzle", volunteers_have_solved_it(before, after))
     proved require kept_solved
 
+    kept_accepted = tx.keeps_rule(
+      "a helper has offered and been accepted",
+      helpers_offered_and_were_accepted(before, after, tx.user_id),
+    )
+    proved require kept_accepted
+
+    kept_on_record = tx.keeps_rule(
+      "a helper steps down or is removed by the setter, and stays on record",
+      helpers_stop_and_stay_on_record(before, after, tx.user_id),
+    )
+    proved require kept_on_record
+
+    kept_few_helpers =
+      tx.keeps_rule("a puzzle has only so many helpers", helpers_are_few(before, after))
+    proved require kept_few_helpers
+
     kept_ticks = tx.keeps_rule(
       "only the setter ticks an insight",
       only_setter_ticks(before, after, tx.user_id),
@@ -241,11 +272,18 @@ pub State is saved_state.Stored {
     is_gradual = hints_arrive_in_order(before, after)
     tx.guard_rule("nobody gets a hint twice, or before the weaker ones", is_gradual)
 
-    // That's proved too, from two facts that are true of a new server and that each change keeps.
+    no_helper_asks = helpers_have_no_request(before, after)
+    tx.guard_rule("nobody who has helped with a puzzle has a request about it", no_helper_asks)
+
+    // Those are proved too, from facts that are true of a new server and that each change keeps.
     if not tx.skips_proof {
       proved require if before.has_used_all_sent() and before.has_sent_all_used() { is_gradual }
       proved require if before.has_used_all_sent() { after.has_used_all_sent() }
       proved require if before.has_sent_all_used() { after.has_sent_all_used() }
+      proved require if before.keeps_helping_and_asking_apart() { no_helper_asks }
+      proved require if before.keeps_helping_and_asking_apart() {
+        after.keeps_helping_and_asking_apart()
+      }
     }
   }
 }

@@ -382,3 +382,89 @@ test "whoever has an offer waiting has solved the puzzle" {
 
   expect rule.contains("has solved the puzzle")
 }
+
+// ## Helpers
+
+const dis_row = Helper { address: "di@example.com", accepted_at: Moment.epoch() }
+
+fn force_accept(edit db: State) {
+  db.help_offers.remove(("open", "di"))
+  db.helpers.put(("open", "di"), dis_row)
+}
+
+fn with_helper(has_stopped: Bool = false) -> State {
+  var sample = with_offer()
+  sample.help_offers.remove(("open", "di"))
+  sample.helpers.put(("open", "di"), Helper { ..dis_row, has_stopped })
+  sample
+}
+
+test "a helper has offered and been accepted" {
+  rule = "offered and been accepted"
+  expect broken_rule_from(with_offer(), "ann", :member, force_accept) == ""
+  expect broken_rule_from(with_offer(), each("di", "bo"), :admin, force_accept).contains(rule)
+  expect broken_rule_from(
+    with_offer(),
+    "ann",
+    :member,
+    db => db.helpers.put(("open", "di"), dis_row),
+  ).contains(rule)
+
+  var declined = with_offer(), closed = with_offer()
+  declined.help_offers.put(("open", "di"), HelpOffer { ..dis_offer, is_declined: true })
+  closed.puzzles.put("open", puzzle_by("ann", :closed))
+  for before in [sample_state(), with_helper(has_stopped: true), declined, closed] {
+    expect broken_rule_from(before, "ann", :member, force_accept).contains(rule)
+  }
+}
+
+test "a helper steps down or is removed by the setter, and stays on record" {
+  (rule, stopped) = ("stays on record", Helper { ..dis_row, has_stopped: true })
+  for who in ["ann", "di"] {
+    expect broken_rule_from(
+      with_helper(),
+      who,
+      :member,
+      db => db.helpers.put(("open", "di"), stopped),
+    ) == ""
+    expect broken_rule_from(with_helper(), who, :member, db => db.helpers.remove(("open", "di")))
+      .contains(rule)
+  }
+
+  expect broken_rule_from(
+    with_helper(),
+    "bo",
+    :admin,
+    db => db.helpers.put(("open", "di"), stopped),
+  ).contains(rule)
+  expect broken_rule("ann", db => db.helpers.put(("open", "di"), stopped)).contains(rule)
+}
+
+test "a puzzle has at most five helpers at once" {
+  var before = with_offer()
+  before.helpers.put(("closed", "0"), dis_row)
+  before.helpers.put(("open", "0"), Helper { ..dis_row, has_stopped: true })
+  for number in 1..=4 { before.helpers.put(("open", "{number}"), dis_row) }
+  expect broken_rule_from(before, "ann", :member, force_accept) == ""
+  before.helpers.put(("open", "5"), dis_row)
+  expect broken_rule_from(before, "ann", :member, force_accept).contains("only so many helpers")
+}
+
+test "whoever has helped stays solved" {
+  before = with_helper(has_stopped: each(true, false))
+  expect broken_rule_from(before, "di", :member, db => db.attempts.put(("open", "di"), Attempt {}))
+    .contains("has solved the puzzle")
+}
+
+test "nobody who has helped with a puzzle has a request about it" {
+  (rule, asked) = ("has a request about it", Private("di", request_about("open")))
+  asks_later = broken_rule_from(with_helper(has_stopped: each(true, false)), "di", :member, db => {
+    db.requests.put("di", asked)
+    db.request_times.put("di", [Moment.epoch(), Moment.epoch()])
+  })
+
+  var asking = with_offer()
+  asking.requests.put("di", asked)
+  expect asks_later.contains(rule)
+    and broken_rule_from(asking, "ann", :member, force_accept).contains(rule)
+}
