@@ -91,11 +91,27 @@ pub fn helper_ids(db: State, puzzle_id: Str) -> List<Text> {
   db.helpers.all_with_key(it => it.helping_with, puzzle_id).keys().map(key => key.1)
 }
 
-// ## What only the setter sees
+// ## What the setter and the current helpers see
+
+pub fn desk_puzzle(db: State, user: User, id: Str) -> Puzzle {
+  claim if succeeds { db.is_at_desk(user.id, id) }
+
+  saved = visible_puzzle(db, user, id)
+  if not is_at_desk(db, user, id, saved) {
+    fail calls.forbidden("That's only for this puzzle's setter and its helpers.")
+  }
+
+  saved
+}
+
+pub fn is_at_desk(db: State, user: User, id: Str, saved: Puzzle) -> Bool {
+  is_setter(user, saved) or (saved.stage != :draft and is_helper(db, user, id))
+}
 
 pub fn insights(db: State, user: User, puzzle_id: Str) -> InsightMap {
-  _ = own_puzzle(db, user, puzzle_id)
-  if db.insights.get(puzzle_id) is some(stored) { read_own(user, stored) } else { InsightMap() }
+  _ = desk_puzzle(db, user, puzzle_id)
+  stored = db.insights.get(puzzle_id) else return InsightMap()
+  read_at_desk(db, user, puzzle_id, stored)
 }
 
 // Everyone's attempt at the puzzle, with their id.
@@ -106,18 +122,25 @@ pub fn attempts(db: State, user: User, puzzle_id: Str) -> List<(Text, Attempt)> 
     }
   }
 
-  _ = own_puzzle(db, user, puzzle_id)
+  _ = desk_puzzle(db, user, puzzle_id)
   db.attempts.all().under(puzzle_id).to_list().map(((key, attempt)) => (key.1, attempt))
 }
 
 pub fn progress_of(db: State, user: User, puzzle_id: Str, solver_id: Str) -> Progress {
-  _ = own_puzzle(db, user, puzzle_id)
+  _ = desk_puzzle(db, user, puzzle_id)
   if not db.attempts.has((puzzle_id, solver_id)) {
     fail calls.not_found("That person hasn't asked about this puzzle.")
   }
 
   stored = db.progress.get((puzzle_id, solver_id)) else return Progress {}
-  read_own(user, stored)
+  read_at_desk(db, user, puzzle_id, stored)
+}
+
+// ## What only the setter sees or changes
+
+pub fn insights_to_edit(db: State, user: User, puzzle_id: Str) -> InsightMap {
+  _ = own_puzzle(db, user, puzzle_id)
+  insights(db, user, puzzle_id)
 }
 
 // The offers to help that are waiting, each with its maker's id.
@@ -145,7 +168,7 @@ pub fn current_helper(db: State, user: User, puzzle_id: Str, solver_id: Str) -> 
   if saved.has_stopped { none } else { saved }
 }
 
-// ## What a solver and their setter both see
+// ## What a solver and the desk both see
 
 pub fn request_about(db: State, user: User, puzzle_id: Str, solver_id: Str) -> Request? {
   found = try open_request(db, user, solver_id)
@@ -170,16 +193,18 @@ pub fn standing(db: State, user: User, puzzle_id: Str) -> Standing {
 // ## Looking inside a private row
 // main.stet claims that no query or mutation has any other way to.
 
-pub fn read_own<T: Copy + Owned>(user: User, stored: Private<T>) -> T {
-  claim succeeds == (stored.owner == user.id)
+// A puzzle's insights and ticks belong to its setter, who shares them with its helpers.
+pub fn read_at_desk<T: Copy + Owned>(db: State, user: User, puzzle_id: Str, stored: Private<T>) -> T {
+  claim succeeds == (db.is_at_desk(user.id, puzzle_id) and db.puzzles.row(puzzle_id)?.setter_id == stored.owner)
 
-  stored.read(private_rows.read_as(user.id)) else fail calls.not_found()
+  setter_id = desk_puzzle(db, user, puzzle_id).setter_id
+  stored.read(private_rows.read_as(setter_id)) else fail calls.not_found()
 }
 
 // A solver's open request. It's none if they have none, or if the user may not see it.
 pub fn open_request(db: State, user: User, solver_id: Str) -> Request? {
   claim if result is some(request) {
-    solver_id == user.id or db.puzzles.row(request.puzzle_id)?.setter_id == user.id
+    solver_id == user.id or db.is_at_desk(user.id, request.puzzle_id)
   }
 
   stored = try db.requests.get(solver_id)
@@ -189,7 +214,7 @@ pub fn open_request(db: State, user: User, solver_id: Str) -> Request? {
 
 pub fn read_exchange(db: State, user: User, stored: Private<Exchange>) -> Exchange? {
   claim if result is some(exchange) {
-    stored.owner == user.id or db.puzzles.row(exchange.request.puzzle_id)?.setter_id == user.id
+    stored.owner == user.id or db.is_at_desk(user.id, exchange.request.puzzle_id)
   }
 
   found = try stored.read(private_rows.read_as(stored.owner))
@@ -198,5 +223,5 @@ pub fn read_exchange(db: State, user: User, stored: Private<Exchange>) -> Exchan
 
 fn is_party_to(db: State, user: User, solver_id: Str, request: Request) -> Bool {
   solver_id == user.id
-    or (db.puzzles.get(request.puzzle_id) is some(saved) and is_setter(user, saved))
+    or (db.puzzles.get(request.puzzle_id) is some(saved) and is_at_desk(db, user, request.puzzle_id, saved))
 }

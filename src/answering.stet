@@ -1,4 +1,4 @@
-// The setter's dealings with one solver.
+// The desk's dealings with one solver. The setter and each current helper may do all of this.
 import calls { Seen }
 import server/backend { Tx, User }
 import server/private_rows { Private }
@@ -18,7 +18,7 @@ pub type ReplyText = Text
 // One insight, for one solver.
 pub data Step { key insight_id: Int, title: Text, reach: Reach, hints_used: Int }
 
-// A hint that the setter could release.
+// A hint that could be released.
 pub data Offer { key insight_id: Int, title: Text, strength: Strength, text: Text }
 
 spec fn Offer.hint(self) -> Hint { Hint { insight_id: @insight_id, strength: @strength } }
@@ -57,13 +57,14 @@ pub data SolverFile {
   others: List<Offer>,
 }
 
-// Whether the user set this puzzle, and the solver has taken part in it. The stored rules only
-// ever give the two private rows to the setter, but a proof starts from any rows at all.
+// Whether the user is at this puzzle's desk, and the solver has taken part in it. The stored rules
+// only ever give the two private rows to the setter, but a proof starts from any rows at all.
 spec fn is_their_file(db: State, user: User, puzzle_id: Text, solver_id: Text) -> Bool {
-  db.puzzles.row(puzzle_id)?.setter_id == user.id
+  db.is_at_desk(user.id, puzzle_id)
     and db.attempts.has((puzzle_id, solver_id))
-    and (db.insights.row(puzzle_id)?.owner else user.id) == user.id
-    and (db.progress.row((puzzle_id, solver_id))?.owner else user.id) == user.id
+    and db.puzzles.row(puzzle_id) is some(saved)
+    and (db.insights.row(puzzle_id)?.owner else saved.setter_id) == saved.setter_id
+    and (db.progress.row((puzzle_id, solver_id))?.owner else saved.setter_id) == saved.setter_id
 }
 
 export query file(user: User, db: State, puzzle_id: Text, solver_id: Text) -> SolverFile {
@@ -157,10 +158,16 @@ export mutation set_tick(
   var so_far = access.progress_of(db, user, puzzle_id, solver_id)
   insight = access.insights(db, user, puzzle_id).get(insight_id)
   so_far.set_tick(insight.id, is_ticked)
-  db.progress.put((puzzle_id, solver_id), Private(user.id, so_far))
+  save_progress(user, edit db, puzzle_id, solver_id, so_far)
 }
 
-// The setter may release the proposal, or any of the others that `file` offers.
+// A solver has one set of ticks and used hints, which is the setter's whoever changes it.
+fn save_progress(user: User, edit db: State, puzzle_id: Str, solver_id: Str, so_far: Progress) {
+  setter_id = access.desk_puzzle(db, user, puzzle_id).setter_id
+  db.progress.put((puzzle_id, solver_id), Private(setter_id, so_far))
+}
+
+// They may release the proposal, or any of the others that `file` offers.
 export mutation release(
   user: User,
   edit db: State,
@@ -195,7 +202,7 @@ export mutation release(
   released = offer(map, hint)
   chosen.check_unchanged(released)
   so_far.used.push(hint)
-  db.progress.put((request.puzzle_id, solver_id), Private(user.id, so_far))
+  save_progress(user, edit db, request.puzzle_id, solver_id, so_far)
   send_back(user, edit db, edit tx, solver_id, request, released.text, hint)
   proof state.release_keeps_the_record(old db, db, request.puzzle_id, solver_id, hint)
 }
@@ -222,10 +229,9 @@ export mutation reply(
   send_back(user, edit db, edit tx, solver_id, request, text, hint: none)
 }
 
-// Whether `asked` is that solver's open request, and is about the user's puzzle.
+// Whether `asked` is that solver's open request, and the user is at its puzzle's desk.
 spec fn may_answer(db: State, user: User, solver_id: Text, asked: ShownRequest) -> Bool {
-  db.puzzles.row(asked.puzzle_id)?.setter_id == user.id
-    and db.saved_request(solver_id)?.shown() == asked
+  db.is_at_desk(user.id, asked.puzzle_id) and db.saved_request(solver_id)?.shown() == asked
 }
 
 // Whether this call queued just one mail, which tells that solver of an answer about that puzzle.
@@ -234,11 +240,19 @@ spec fn was_notified_once(solver_id: Text, puzzle_id: Text) -> Bool {
     and notifications.notify(recipient_id: solver_id, puzzle_id: puzzle_id, event: :answered) called
 }
 
+const no_longer_waiting = "That request is no longer waiting, so your answer wasn't sent."
+
 fn request_to_answer(db: State, user: User, solver_id: Str, seen: Seen<ShownRequest>) -> Request {
-  _ = access.own_puzzle(db, user, seen.value.puzzle_id)
+  _ = access.desk_puzzle(db, user, seen.value.puzzle_id)
   request = access.request_about(db, user, seen.value.puzzle_id, solver_id)
-    else fail calls.invalid("That request has already been answered or withdrawn.")
-  seen.check_unchanged(request.shown(), "They've changed their request, so please read it again.")
+    else fail calls.invalid("{no_longer_waiting} It has already been answered or withdrawn.")
+  message = if request.asked_at == seen.value.asked_at {
+    "They've changed their request, so please read it again."
+  } else {
+    "{no_longer_waiting} They've asked again, so please read that."
+  }
+
+  seen.check_unchanged(request.shown(), message)
   request
 }
 

@@ -9,7 +9,9 @@ import ./insights
 import ./main { play }
 import ./pair { Pair, ann_and_bo, ann_and_bo_on_example, stuck }
 import ./progress { hint }
-import ./stages { as_seen }
+import ./stages { as_seen, open_diamond }
+import ./helping
+import ./overview
 
 with scenarios
 
@@ -27,7 +29,7 @@ test "the proposal follows one solver's ticks, and nobody else's" {
   })
 }
 
-test "only the setter sees the insights or a solver's file, or ticks anything" {
+test "neither a solver nor an admin sees the insights or a solver's file, or ticks anything" {
   play(() => {
     Pair { puzzle_id, solver, solver_id, .. } = ann_and_bo()
     for other in [copy solver, signed_in("admin")] {
@@ -106,7 +108,18 @@ test "a late second press doesn't answer the solver's next request" {
     replying = Server.answering.reply(bo.solver_id, bo.seen(), "Keep going")
     bo.setter.send(replying)
     bo.ask("bo is stuck")
-    expect bo.setter.send(replying) fails e and e.message.contains("read it again")
+    expect bo.setter.send(replying) fails e
+      and e.message.contains("no longer waiting")
+      and e.message.contains("They've asked again")
+  })
+}
+
+test "an answer to a request that has been reworded isn't sent" {
+  play(() => {
+    bo = ann_and_bo()
+    (releasing, asked) = (bo.releasing(), bo.seen().value)
+    _ = bo.solver.send(Server.asking.reword(asked.asked_at, Edit.of(asked.description, "Got A")))
+    expect bo.setter.send(releasing) fails e and e.message.contains("read it again")
   })
 }
 
@@ -166,6 +179,78 @@ test "a request that was waiting when the puzzle closed can still be answered" {
     bo.setter.send(Server.stages.close(as_seen(bo.setter, bo.puzzle_id)))
     bo.release()
     expect bo.received() == ["A nudge"]
+  })
+}
+
+// ## With helpers
+
+test "a helper sees the same file, and shares its ticks and used hints with the setter" {
+  play(() => {
+    bo = ann_and_bo()
+    bo.release()
+    bo.ask()
+    via_di = bo.answered_by(bo.with_helper("di"))
+    expect via_di.file() == bo.file() and via_di.file().history.size == 1
+    expect via_di.setter.send(Server.insights.list(bo.puzzle_id)) == diamond().insights
+    via_di.release()
+    bo.ask()
+    via_di.tick([1])
+    bo.release()
+    bo.ask()
+    via_di.reply("Keep going")
+    expect bo.file().history.map(it => "{it.shown.answerer}: {it.shown.text}")
+      == ["ann: A nudge", "di: A clue", "ann: B nudge", "di: Keep going"]
+  })
+}
+
+type Outsider = offering | declined | removed | stepped_down | helping_elsewhere
+
+test "nobody but a current helper of that puzzle joins the setter at the desk" {
+  play(() => {
+    bo = ann_and_bo()
+    how = each(Outsider.all)
+    elsewhere = Pair { ..bo, puzzle_id: open_diamond(bo.setter) }
+    di = if how == :helping_elsewhere {
+      elsewhere.with_finisher("di")
+    } else {
+      bo.with_finisher("di")
+    }
+
+    di.offer()
+    if how is :removed | :stepped_down | :helping_elsewhere { di.accept() }
+    if how == :declined { di.setter.send(Server.helping.decline(di.seen_offer())) }
+    if how == :removed { di.remove() }
+    if how == :stepped_down { di.step_down() }
+
+    via_di = bo.answered_by(di)
+    expect via_di.file() fails e and e.kind is :forbidden
+    expect via_di.tick([1]) fails e and e.kind is :forbidden
+    expect di.solver.send(Server.insights.list(bo.puzzle_id)) fails e and e.kind is :forbidden
+    expect di.solver.send(Server.overview.solvers(bo.puzzle_id)) fails e and e.kind is :forbidden
+    for answering in [bo.releasing(), Server.answering.reply(bo.solver_id, bo.seen(), "Ten")] {
+      expect di.solver.send(answering) fails e and e.kind is :forbidden
+    }
+  })
+}
+
+test "when the setter and two helpers answer at once, exactly one answer stands" {
+  play(() => {
+    bo = ann_and_bo()
+    racers = [
+      (copy bo.setter, bo.releasing()),
+      (copy bo.with_helper("di").solver, bo.releasing()),
+      (
+        copy bo.with_helper("ed").solver,
+        Server.answering.reply(bo.solver_id, bo.seen(), "Keep going"),
+      ),
+    ]
+    replies = simulate(only: [], () => tasks.map_index(3, i => racers[i].0.post_call(racers[i].1)))
+    expect replies.map(it => it.status()).sorted() == [200, 400, 400]
+    expect replies.count(it => it.contains("no longer waiting")) == 2
+    outcomes = [("ann: A nudge", 1), ("di: A nudge", 1), ("ed: Keep going", 0)]
+    (answer, hints_used) = outcomes[replies.find_where(it => it.status() == 200) else never]
+    expect bo.file().history.map(it => "{it.shown.answerer}: {it.shown.text}") == [answer]
+    expect bo.file().steps[0].hints_used == hints_used
   })
 }
 

@@ -95,7 +95,12 @@ fn State.is_asking(self, key: (Text, Text)) -> Bool {
   inside(@requests.get(key.1) else return false).puzzle_id == key.0
 }
 
-// These two are for the rules and the claims. Other code asks access.stet.
+// These three are for the rules and the claims. Other code asks access.stet.
+pub fn State.is_at_desk(self, member_id: Str, puzzle_id: Str) -> Bool {
+  @is_setter(member_id, puzzle_id)
+    or (@is_helper(puzzle_id, member_id) and is_public(@puzzles.get(puzzle_id)))
+}
+
 pub fn State.is_helper(self, puzzle_id: Str, member_id: Str) -> Bool {
   @helpers.get((puzzle_id, member_id))?.has_stopped == false
 }

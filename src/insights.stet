@@ -1,4 +1,4 @@
-// The setter's private list of a puzzle's insights.
+// A puzzle's private list of insights, which its helpers may read and only its setter changes.
 import calls { Edit, Seen }
 import server/backend { User }
 import server/private_rows { Private }
@@ -25,7 +25,7 @@ export mutation add(user: User, edit db: State, puzzle_id: Text, details: Detail
     }
   }
 
-  var map = access.insights(db, user, puzzle_id)
+  var map = access.insights_to_edit(db, user, puzzle_id)
   _ = map.add(details)
   db.insights.put(puzzle_id, Private(user.id, map))
 }
@@ -50,7 +50,7 @@ export mutation change(
     }
   }
 
-  var map = access.insights(db, user, puzzle_id)
+  var map = access.insights_to_edit(db, user, puzzle_id)
   typed = details.over(map.get(id).details)
   map.change(id, typed)
   db.insights.put(puzzle_id, Private(user.id, map))
@@ -66,7 +66,7 @@ export mutation move(user: User, edit db: State, puzzle_id: Text, id: Int, above
 
   claim if succeeds { db.saved_insights(puzzle_id).is_just_above(id, above) }
 
-  var map = access.insights(db, user, puzzle_id)
+  var map = access.insights_to_edit(db, user, puzzle_id)
   map.move(id, above)
   db.insights.put(puzzle_id, Private(user.id, map))
 }
@@ -81,7 +81,7 @@ export mutation remove(user: User, edit db: State, puzzle_id: Text, seen: Seen<I
     }
   }
 
-  var map = access.insights(db, user, puzzle_id)
+  var map = access.insights_to_edit(db, user, puzzle_id)
   seen.check_unchanged(map.get(seen.value.id))
   map.remove(seen.value.id)
   if map.insights.is_empty() and access.own_puzzle(db, user, puzzle_id).stage != :draft {

@@ -4,6 +4,7 @@ import ./account { joined, signed_in }
 import ./example
 import ./insight_map { details, diamond }
 import ./main { play }
+import ./pair { ann_and_bo }
 import ./puzzles { lockers }
 import ./stages { open_diamond }
 
@@ -50,9 +51,10 @@ test "a screen that's out of date can't move an insight above one that has been 
 
 test "only its setter changes an open puzzle's insights, even with a right guess at them" {
   play(() => {
-    (id, last) = (open_diamond(joined("ann")), diamond().get(4))
+    bo = ann_and_bo()
+    (id, last) = (bo.puzzle_id, diamond().get(4))
     change = Edit.of(last.details, details("E"))
-    for other in [joined("bo"), signed_in("admin")] {
+    for other in [copy bo.solver, copy bo.with_helper("di").solver, signed_in("admin")] {
       expect other.send(Server.insights.add(id, details("E"))) fails e and e.kind is :forbidden
       expect other.send(Server.insights.change(id, 4, change)) fails e and e.kind is :forbidden
       expect other.send(Server.insights.move(id, 3, 2)) fails e and e.kind is :forbidden

@@ -20,7 +20,7 @@ import ./state { database }
 
 // Only these can look inside a private row.
 claim never uses private_rows.read_as except [
-  access.read_own,
+  access.read_at_desk,
   access.open_request,
   access.read_exchange,
   state.State.rules,

@@ -138,7 +138,7 @@ test "anyone else who opens the desk is turned away" with test_tabs {
   play(() => {
     bo = ann_and_bo()
     expect bo.solver.open_tab("/desk/{bo.puzzle_id}")
-      .is_visible("That's only for this puzzle's setter.")
+      .is_visible("That's only for this puzzle's setter and its helpers.")
     for other in [copy bo.solver, signed_in("admin")] {
       expect other.send(Server.overview.solvers(bo.puzzle_id)) fails e and e.kind is :forbidden
     }

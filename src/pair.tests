@@ -104,3 +104,6 @@ pub fn Pair.remove(self) { @setter.send(Server.helping.remove(@seen_helper())) }
 pub fn Pair.step_down(self) { @solver.send(Server.helping.step_down(@puzzle_id)) }
 
 pub fn Pair.helper_names(self) -> List<Text> { @solver.send(Server.helping.names(@puzzle_id)) }
+
+// The same solver, with a helper in the setter's seat.
+pub fn Pair.answered_by(self, helper: Pair) -> Pair { Pair { ..self, setter: helper.solver } }

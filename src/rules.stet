@@ -61,13 +61,13 @@ fn edits_leave_progress_alone(before: State, after: State) -> Bool {
 
 // ## Requests
 
-// A setter can only take a request away, and the next rule says when.
+// The desk can only take a request away, and the next rule says when.
 fn solvers_speak_for_themselves(before: State, after: State, user_id: Str) -> Bool {
   after.attempts.all_changes(before.attempts, (key, _, _) => key.1 == user_id)
     and after.requests.all_changes(before.requests, (solver_id, was, now) => {
       if now is some(stored) { return user_id == solver_id and stored.owner == solver_id }
       user_id == solver_id
-        or (was is some(removed) and before.is_setter(user_id, inside(removed).puzzle_id))
+        or (was is some(removed) and before.is_at_desk(user_id, inside(removed).puzzle_id))
     })
 }
 
@@ -129,9 +129,11 @@ fn askers_stay_in_sight(before: State, after: State) -> Bool {
 
 // ## Ticks and answers
 
-fn only_setter_ticks(before: State, after: State, user_id: Str) -> Bool {
+fn only_the_desk_ticks(before: State, after: State, user_id: Str) -> Bool {
   after.progress.all_changes(before.progress, (key, _, now) => {
-    before.is_setter(user_id, key.0) and now?.owner == user_id
+    before.is_at_desk(user_id, key.0)
+      and now is some(stored)
+      and before.is_setter(stored.owner, key.0)
   })
 }
 
@@ -144,13 +146,13 @@ fn answers_leave_ticks_alone(before: State, after: State) -> Bool {
 }
 
 // An exchange can only be added, as the next of its solver's, in place of their open request.
-fn setter_answers_once(before: State, after: State, user_id: Str) -> Bool {
+fn the_desk_answers_once(before: State, after: State, user_id: Str) -> Bool {
   after.exchanges.all_changes(before.exchanges, (key, was, now) => {
     (puzzle_id, solver_id, number) = key
     stored = now else return false
     asked = inside(before.requests.get(solver_id) else return false)
     was is none
-      and before.is_setter(user_id, puzzle_id)
+      and before.is_at_desk(user_id, puzzle_id)
       and asked.puzzle_id == puzzle_id
       and inside(stored).request == asked
       and stored.owner == solver_id

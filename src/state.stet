@@ -227,14 +227,14 @@ pub State is saved_state.Stored {
     proved require kept_few_helpers
 
     kept_ticks = tx.keeps_rule(
-      "only the setter ticks an insight",
-      only_setter_ticks(before, after, tx.user_id),
+      "only the setter or a helper ticks an insight",
+      only_the_desk_ticks(before, after, tx.user_id),
     )
     proved require kept_ticks
 
     kept_answers = tx.keeps_rule(
-      "the setter answers a request once, and for good",
-      setter_answers_once(before, after, tx.user_id),
+      "the setter or a helper answers a request once, and for good",
+      the_desk_answers_once(before, after, tx.user_id),
     )
     proved require kept_answers
 

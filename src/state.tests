@@ -189,11 +189,11 @@ test "whoever has asked stays on the setter's desk" {
   expect broken_rule("bo", db => db.attempts.remove(("open", "bo"))).contains("setter's desk")
 }
 
-test "only the setter ticks an insight" {
+test "a solver can't tick an insight" {
   ticks = Progress { ..bos_progress, ticked: [1, 2] }
   expect broken_rule("ann", db => db.progress.put(("open", "bo"), Private("ann", ticks))) == ""
   forged = Private(each("ann", "bo"), ticks)
-  expect broken_rule("bo", db => db.progress.put(("open", "bo"), forged)).contains("setter ticks")
+  expect broken_rule("bo", db => db.progress.put(("open", "bo"), forged)).contains("helper ticks")
 }
 
 // Answers Bo, without any of the mutations' checks.
@@ -467,4 +467,34 @@ test "nobody who has helped with a puzzle has a request about it" {
   asking.requests.put("di", asked)
   expect asks_later.contains(rule)
     and broken_rule_from(asking, "ann", :member, force_accept).contains(rule)
+}
+
+test "only a current helper ticks for the setter, and can't take the ticks for their own" {
+  ticks = Progress { ..bos_progress, ticked: [1, 2] }
+  expect broken_rule_from(with_helper(), "di", :member, db => set_progress(edit db, "bo", ticks))
+    == ""
+  outsider = each(with_offer(), with_helper(has_stopped: true))
+  by_outsider = broken_rule_from(outsider, "di", :member, db => set_progress(edit db, "bo", ticks))
+  taken = broken_rule_from(with_helper(), "di", :member, db => {
+    db.progress.put(("open", "bo"), Private("di", ticks))
+  })
+
+  expect by_outsider.contains("helper ticks") and taken.contains("helper ticks")
+}
+
+fn force_dis_reply(edit db: State) {
+  db.exchanges.put(("open", "bo", 1), Private("bo", Exchange {
+    ..answered_with(none),
+    answerer_id: "di",
+  }))
+
+  db.requests.remove("bo")
+}
+
+test "only a current helper answers for the setter, and can't drop a request unanswered" {
+  expect broken_rule_from(with_helper(), "di", :member, force_dis_reply) == ""
+  outsider = each(with_offer(), with_helper(has_stopped: true))
+  expect broken_rule_from(outsider, "di", :member, force_dis_reply).contains("another solver")
+  expect broken_rule_from(with_helper(), "di", :member, db => db.requests.remove("bo"))
+    .contains("withdrawn or answered")
 }
