@@ -58,7 +58,7 @@ export mutation ask(
     db.saved_request(user.id) == Request { puzzle_id, description, asked_at: tx.now }
   }
 
-  // That's how the setter finds them.
+  // That's how the desk finds them.
   claim if succeeds { db.attempts.has((puzzle_id, user.id)) }
 
   saved = access.puzzle_to_solve(db, user, puzzle_id)
@@ -75,6 +75,9 @@ export mutation ask(
   request = Request { puzzle_id, description, asked_at: tx.now }
   db.requests.insert(user.id, Private(user.id, request))
   notifications.notify(edit tx, saved.setter_id, puzzle_id, :asked)
+  for helper_id in access.helper_ids(db, puzzle_id) {
+    notifications.notify(edit tx, helper_id, puzzle_id, :asked)
+  }
 }
 
 pub fn count_toward_allowance(user: User, edit db: State, now: Moment) {

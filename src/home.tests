@@ -40,6 +40,17 @@ test "a closed puzzle stays at the top for as long as a request is open" with te
   })
 }
 
+test "it stays at the top for its helpers too" with test_tabs {
+  play(() => {
+    bo = ann_and_bo()
+    di = bo.with_helper("di")
+    bo.setter.send(Server.stages.close(as_seen(bo.setter, bo.puzzle_id)))
+    expect news_for(di.solver) == ["1 person is waiting for you"]
+    bo.answered_by(di).release()
+    expect news_for(di.solver).is_empty()
+  })
+}
+
 test "an answer came “just now” for one minute, and so does the next" with test_tabs {
   play(() => {
     bo = ann_and_bo()
@@ -57,5 +68,28 @@ test "an answer came “just now” for one minute, and so does the next" with t
       expect not readings.has("now") and tab.is_visible("ann answered you 2 minutes ago")
       bo.ask()
     }
+  })
+}
+
+test "a helper's first screen counts the requests, and leads to the desk" with test_tabs {
+  play(() => {
+    bo = ann_and_bo()
+    (di, cy) = (bo.with_helper("di"), stuck("cy", bo.setter, bo.puzzle_id))
+    expect news_for(di.solver) == ["2 people are waiting for you"]
+    expect news_for(bo.solver) == ["Waiting for an answer"]
+    for waiting in [copy bo, copy cy] {
+      tab = di.solver.open_tab("/")
+      waiting.answered_by(di).release()
+      wait(5s)
+      expect tab.attribute("Go to your desk", "href") == "/desk/{bo.puzzle_id}"
+    }
+
+    expect news_for(di.solver) == ["You're helping"]
+    expect news_for(cy.solver) == ["di answered you just now"]
+    di.step_down()
+    bo.ask()
+    expect news_for(di.solver) == ["You've solved it"]
+      and news_for(bo.solver) == ["Waiting for ann"]
+    expect di.solver.open_tab("/").is_visible("Go to the hint desk")
   })
 }

@@ -2,8 +2,9 @@ import test_tabs
 import server/scenarios { Checkpoint, checkpoint, last_as_reply, wait }
 import ./account { signed_in }
 import ./main { play }
-import ./pair { ann_and_bo, ann_and_bo_on_example }
+import ./pair { Pair, ann_and_bo, ann_and_bo_on_example }
 import ./people
+import ./stages { open_diamond }
 
 with scenarios
 
@@ -71,5 +72,25 @@ test "no mail goes to someone who has turned it off, or who has left" with test_
     signed_in("admin").send(Server.people.set_disabled(bo.solver_id, true))
     bo.release()
     expect mail_to("ann", since) == "" and mail_to("bo", since) == ""
+  })
+}
+
+test "each current helper is mailed about a request, unless their mail is off" {
+  set_time_limit(2m)
+  play(() => {
+    bo = ann_and_bo()
+    bo.release()
+    [_, _, muted, removed] = ["cy", "di", "ed", "flo"].map(name => bo.with_helper(name)) else never
+    muted.solver.send(Server.notifications.turn(false))
+    removed.remove()
+    bo.with_finisher("gus").offer()
+    _ = Pair { ..bo, puzzle_id: open_diamond(bo.setter) }.with_helper("hal")
+    since = quiet_moment()
+    bo.ask()
+    for name in ["ann", "cy", "di"] {
+      expect mail_to(name, since).starts_with("https://app.example/desk/{bo.puzzle_id}\n")
+    }
+
+    for name in ["bo", "ed", "flo", "gus", "hal"] { expect mail_to(name, since) == "" }
   })
 }

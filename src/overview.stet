@@ -1,4 +1,4 @@
-// Where everyone has got to, for the setter.
+// Where everyone has got to, for the setter and the helpers.
 import server/backend { User }
 import ./access
 import ./account
@@ -11,6 +11,7 @@ pub data Solver {
   name: Text,
   waiting: ShownRequest?,
   is_solved: Bool,
+  is_helping: Bool,
   hints_used: Int,
   steps: List<Step>,
 }
@@ -40,10 +41,12 @@ export query solvers(user: User, db: State, puzzle_id: Text) -> List<Solver> {
     every solver in result {
       solver.hints_used == db.saved_progress(puzzle_id, solver.id).used.size
         and solver.waiting == waiting_on(db, puzzle_id, solver.id)
+        and solver.is_helping == db.is_helper(puzzle_id, solver.id)
     }
   }
 
   map = access.insights(db, user, puzzle_id)
+  helper_ids = access.helper_ids(db, puzzle_id)
   everyone = access.attempts(db, user, puzzle_id).map(((id, attempt)) => {
     so_far = access.progress_of(db, user, puzzle_id, id)
     Solver {
@@ -51,6 +54,7 @@ export query solvers(user: User, db: State, puzzle_id: Text) -> List<Solver> {
       name: account.name_of(db, id),
       waiting: access.request_about(db, user, puzzle_id, id)?.shown(),
       is_solved: attempt.is_solved,
+      is_helping: helper_ids.has(id),
       hints_used: so_far.used.size,
       steps: steps(map, so_far),
     }

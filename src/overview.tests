@@ -9,6 +9,7 @@ import ./insights
 import ./main { play }
 import ./pair { Pair, ann_and_bo, ann_and_bo_on_example, stuck }
 import ./stages { open_diamond }
+import ./people
 
 with scenarios
 
@@ -142,5 +143,33 @@ test "anyone else who opens the desk is turned away" with test_tabs {
     for other in [copy bo.solver, signed_in("admin")] {
       expect other.send(Server.overview.solvers(bo.puzzle_id)) fails e and e.kind is :forbidden
     }
+  })
+}
+
+test "a helper has the setter's view of the desk, and none of their controls" with test_tabs {
+  set_time_limit(2m)
+  play(() => {
+    bo = busy_lunchroom()
+    (hal, former) = (bo.with_helper("hal"), bo.with_helper("ivy"))
+    former.remove()
+
+    // Staff may close any puzzle, but not from a desk that they only help at.
+    signed_in("admin").send(Server.people.set_role(hal.solver_id, :staff))
+    (setters, helpers) = (open_desk(bo), signed_in("hal").open_tab("/desk/{bo.puzzle_id}"))
+    for part in [".request", "tbody tr", ".box"] {
+      expect helpers.texts(css(part)) == setters.texts(css(part))
+    }
+
+    expect helpers.texts(css("tbody tr"))[5..] == ["hal Helping 0 of 4 0", "ivy Solved 0 of 4 0"]
+    expect helpers.texts(css(".finish .name")) == ["di", "flo", "hal", "ivy"]
+    expect setters.is_visible("Close the puzzle") and not helpers.is_visible("Close the puzzle")
+
+    for tab in [copy setters, copy helpers] { tab.click("Insights and hints") }
+    for part in [".insight h3", ".needs", ".insight dl", ".box"] {
+      expect helpers.texts(css(part)) == setters.texts(css(part))
+    }
+
+    expect helpers.count(css(".insight")) == 4
+    expect helpers.count(css("[role=tabpanel] button:not(.diagram *)")) == 0
   })
 }

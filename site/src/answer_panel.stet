@@ -13,7 +13,7 @@ pub view AnswerPanel(solver_id: Str, asked: ShownRequest, file: SolverFile) {
   live is_stale = not Server.answering.set_tick.pending.is_empty()
 
   fn release(offer: Offer) {
-    // allow(unchecked-edit): The offers are meant to change with each of the setter's ticks.
+    // allow(unchecked-edit): The offers are meant to change with each tick.
     await Server.answering.release(solver_id, @decision.seen, calls.Seen.of(offer))
     back_to_desk("Hint sent to {file.name}.")
   }

@@ -1,4 +1,4 @@
-// The setter's side of a puzzle.
+// A puzzle's desk, for its setter and its helpers.
 import widgets/tabs
 import ../../src/insights
 import ../../src/overview
@@ -24,10 +24,10 @@ view DeskScreen(id: Text, edit tab: Tab = :solvers) at "/desk/{id}" in Shell {
   <title>"{@title_prefix}{@shown.wording.title}"</title>
   <PuzzleHeader shown={@shown}>
     <a class="button ghost" href="/puzzles/{id}">"Read the puzzle"</a>
-    <StageButtons shown={@shown}/>
+    if @shown.is_mine { <StageButtons shown={@shown}/> }
   </PuzzleHeader>
   if @shown.stage == :draft {
-    <Insights puzzle_id={id} listed={@listed}/>
+    <Insights shown={@shown} listed={@listed}/>
   } else {
     <tabs.Tabs
       id="desk"
@@ -41,7 +41,7 @@ view DeskScreen(id: Text, edit tab: Tab = :solvers) at "/desk/{id}" in Shell {
     <tabs.Panel id="desk">
       match @tab {
         :solvers => <Overview puzzle_id={id} listed={@listed} solvers={@solvers}/>
-        :insights => <Insights puzzle_id={id} listed={@listed}/>
+        :insights => <Insights shown={@shown} listed={@listed}/>
       }
     </tabs.Panel>
   }

@@ -4,7 +4,7 @@ import ../../src/puzzles { ShownPuzzle }
 import ./layout { Shell }
 import ./past_puzzles { PastPuzzles }
 import ./past_time { PastTime }
-import ./puzzle_parts { StageBadge, byline }
+import ./puzzle_parts { StageBadge, byline, waiting_for }
 
 view Home() at "/" in Shell {
   live listed = await Server.puzzles.list()
@@ -36,7 +36,7 @@ fn news_of(shown: ShownPuzzle, news: [PuzzleNews]) -> News? {
 
 // A request that outlasts its puzzle would otherwise be forgotten.
 fn is_current(shown: ShownPuzzle, news: [PuzzleNews]) -> Bool {
-  shown.stage == :open or news_of(shown, news) is some(:requests_to_answer(_) | :awaiting_answer)
+  shown.stage == :open or news_of(shown, news) is some(:requests_to_answer(_) | :awaiting_answer(_))
 }
 
 view PuzzleCard(shown: ShownPuzzle, news: News?) {
@@ -47,7 +47,7 @@ view PuzzleCard(shown: ShownPuzzle, news: News?) {
     </hgroup>
     <p class="statement written">{shown.wording.statement}</p>
     <div class="row actions">
-      if shown.is_mine {
+      if shown.is_mine or news is some(:requests_to_answer(_) | :helping) {
         <a class="button primary" href="/desk/{shown.id}">"Go to your desk"</a>
       } else {
         <a class="button primary" href="/puzzles/{shown.id}">"Go to the hint desk"</a>
@@ -62,7 +62,8 @@ view NewsLine(news: News, setter: Str) {
     :requests_to_answer(count) => <span class="status warning">
       "{count.with_noun("person is", "people are")} waiting for you"
     </span>
-    :awaiting_answer => <span class="status warning">"Waiting for {setter}"</span>
+    :helping => <span class="status success">"You're helping"</span>
+    :awaiting_answer(has_helpers) => <span class="status warning">{waiting_for(setter, has_helpers)}</span>
     :answered(answerer, when) => <span class="status primary">
       <span>"{answerer} answered you " <PastTime at={when}/></span>
     </span>

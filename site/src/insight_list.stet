@@ -1,4 +1,4 @@
-// The setter's list of insights, with their hints.
+// The list of insights, with their hints. Helpers can only read it.
 import calls
 import icons { Icon }
 import locale
@@ -7,12 +7,15 @@ import widgets/dialog
 import ../../share/strength { Strength }
 import ../../src/insight_map { Insight }
 import ../../src/insights
+import ../../src/puzzles { ShownPuzzle }
 import ./diagram { BoxTitle, Diagram, title_height }
 import ./diagram_layout { Node }
 import ./insight_forms { EditInsight, NewInsight }
 import ./strength_badge { StrengthBadge }
 
-pub view Insights(puzzle_id: Str, listed: [Insight]) {
+const tie_break = "Of two equally gentle hints, the higher goes first."
+
+pub view Insights(shown: ShownPuzzle, listed: [Insight]) {
   live nodes = listed.map(it => Node {
     id: it.id,
     needs: it.details.needs,
@@ -20,7 +23,11 @@ pub view Insights(puzzle_id: Str, listed: [Insight]) {
   })
 
   <div class="side-by-side">
-    <InsightList puzzle_id={puzzle_id} listed={listed}/>
+    if shown.is_mine {
+      <InsightList puzzle_id={shown.id} listed={listed}/>
+    } else {
+      <InsightsToRead setter={shown.setter} listed={listed}/>
+    }
     if not listed.is_empty() {
       <div class="in-view">
         <Diagram nodes={@nodes} label="How the insights depend on each other">
@@ -34,6 +41,15 @@ pub view Insights(puzzle_id: Str, listed: [Insight]) {
   </div>
 }
 
+view InsightsToRead(setter: Str, listed: [Insight]) {
+  <div class="stack">
+    <p class="muted">"Only {setter} and anyone helping can see these. {tie_break}"</p>
+    for insight in listed {
+      <div class="card"><InsightText insight={insight} listed={listed}/></div>
+    }
+  </div>
+}
+
 view InsightList(puzzle_id: Str, listed: [Insight]) {
   var is_adding = false
   var editing_id: Int? = none
@@ -42,11 +58,11 @@ view InsightList(puzzle_id: Str, listed: [Insight]) {
   <div class="stack">
     if listed.is_empty() {
       <p class="empty">
-        "What does someone have to realize to solve this? List each “aha”, beginning with the earliest. Only you will see them."
+        "What does someone have to realize to solve this? List each “aha”, beginning with the earliest. Only you and anyone helping will see them."
       </p>
     } else {
       <p class="muted">
-        "Only you can see these. Of two equally gentle hints, the higher goes first."
+        "Only you and anyone helping can see these. {tie_break}"
       </p>
       <Sortable
         class="insights"
@@ -114,17 +130,24 @@ view InsightRow(puzzle_id: Str, insight: Insight, listed: [Insight], on.edit) {
     }
   }
 
-  <div class="insight">
-    <div>
-      <h3>{@title}</h3>
-      <p class="muted needs">{describe_needs(insight, listed)}</p>
-    </div>
+  <InsightText insight={insight} listed={listed}>
     <button class="ghost icon" aria-label="Edit {@title}" on.click={on.edit()}>
       <Icon name={icons.pencil}/>
     </button>
     <button class="ghost icon" aria-label="Remove {@title}" on.click={await remove()}>
       <Icon name={icons.trash_2}/>
     </button>
+  </InsightText>
+}
+
+// Its children are the buttons.
+view InsightText(insight: Insight, listed: [Insight], children: view() = view() {}) {
+  <div class="insight">
+    <div>
+      <h3>{insight.details.title}</h3>
+      <p class="muted needs">{describe_needs(insight, listed)}</p>
+    </div>
+    children()
     <dl>
       <HintRow strength={:nudge} text={insight.details.hints.nudge}/>
       <HintRow strength={:clue} text={insight.details.hints.clue}/>

@@ -1,4 +1,4 @@
-// Who is waiting for the setter, and where everyone has got to.
+// Who is waiting for an answer, and where everyone has got to.
 import avatar { Avatar }
 import ../../src/insight_map { Insight }
 import ../../src/overview { Solver }

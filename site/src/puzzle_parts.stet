@@ -17,6 +17,10 @@ pub fn byline(shown: ShownPuzzle) -> Text {
   "Set by {setter} on {locale.moment_date(shown.set_at)}"
 }
 
+pub fn waiting_for(setter: Str, has_helpers: Bool) -> Text {
+  if has_helpers { "Waiting for an answer" } else { "Waiting for {setter}" }
+}
+
 // The top of a puzzle's screen. Its children are the buttons.
 pub view PuzzleHeader(shown: ShownPuzzle, children: view()) {
   <header>

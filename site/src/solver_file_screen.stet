@@ -1,4 +1,4 @@
-// Where the setter reads one solver's request, ticks what it shows, and answers it.
+// Where the setter or a helper reads one solver's request, ticks what it shows, and answers it.
 import icons { Icon }
 import ../../src/answering { FiledExchange, Step }
 import ../../src/puzzles

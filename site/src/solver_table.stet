@@ -11,17 +11,18 @@ fn SolverRow.new(solver: Solver) -> SolverRow {
   SolverRow {
     id: solver.id,
     name: solver.name,
-    status: status(is_waiting: solver.waiting is not none, is_solved: solver.is_solved),
+    status: status(is_waiting: solver.waiting is not none, is_helping: solver.is_helping, is_solved: solver.is_solved),
     found: solver.steps.count(step => step.reach == :found),
     total: solver.steps.size,
     hints: solver.hints_used,
   }
 }
 
-table status(is_waiting: Bool, is_solved: Bool) -> Str {
-  true  | _     => "Waiting"
-  false | true  => "Solved"
-  false | false => "Thinking"
+table status(is_waiting: Bool, is_helping: Bool, is_solved: Bool) -> Str {
+  true  | _ | _     => "Waiting"
+  false | true | _  => "Helping"
+  false | false | true  => "Solved"
+  false | false | false => "Thinking"
 }
 
 pub view SolverTable(puzzle_id: Str, solvers: [Solver]) {
