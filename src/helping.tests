@@ -1,4 +1,5 @@
 import tasks
+import test_tabs { css }
 import server/scenarios { kill, start, wait }
 import ./account { joined, signed_in }
 import ./asking { own_request }
@@ -195,5 +196,92 @@ test "of three offers that are accepted at once, only those that there's room fo
     replies = simulate(only: [], () => tasks.map_index(3, i => bo.setter.post_call(accepting[i])))
     expect replies.map(it => it.status()).sorted() == [200, 200, 400]
     expect bo.helper_names().size == 5 and bo.volunteers().offers.size == 1
+  })
+}
+
+// ## Through the page
+
+test "a solver is warned before offering, and can take the offer back" with test_tabs {
+  play(() => {
+    bo = ann_and_bo()
+    tab = bo.solver.open_tab("/puzzles/{bo.puzzle_id}")
+    expect tab.is_visible("Only you, ann and anyone helping can see these.")
+    expect tab.count(css(".helping")) == 0 and not tab.is_visible("Offer to help")
+    tab.click("I've solved it")
+    tab.click("Withdraw it")
+    tab.click("Offer to help")
+    for warning in ["ann will see your email address", "named to its solvers", "never ask about"] {
+      expect tab.has_text(css("dialog"), warning)
+    }
+
+    tab.click("Cancel")
+    expect bo.standing() == :not_helping
+    tab.click("Offer to help")
+    tab.click("Send my offer")
+    expect tab.is_visible("You've offered to help, and it's up to ann now.")
+    wait(1s)
+    tab.click("Take back my offer")
+    expect bo.standing() == :not_helping and tab.is_visible("Offer to help")
+
+    bo.setter.send(Server.stages.close(as_seen(bo.setter, bo.puzzle_id)))
+    wait(5s)
+    expect tab.count(css(".help-offer")) == 0
+  })
+}
+
+test "the setter tells namesakes apart by address, to accept, decline or remove one"
+    with test_tabs {
+  play(() => {
+    bo = ann_and_bo()
+    [cy, di, ed] = ["cy", "di", "ed"].map(name => bo.with_finisher(name)) else never
+    for (namesake, name) in [(copy cy, "cy"), (copy ed, "ed")] {
+      _ = namesake.solver.send(Server.account.rename(calls.Edit.of(name, "di")))
+    }
+
+    for volunteer in [copy cy, copy di, copy ed] { volunteer.offer() }
+    desk = bo.setter.open_tab("/desk/{bo.puzzle_id}")
+    expect desk.texts(css(".offers .who"))
+      == ["di cy@example.com", "di di@example.com", "di ed@example.com"]
+    for button in ["Accept ed@example.com", "Decline di@example.com", "Accept cy@example.com"] {
+      desk.click(button)
+      wait(1s)
+    }
+
+    expect desk.count(css(".offers")) == 0
+    expect desk.texts(css(".helpers .who")) == ["di ed@example.com", "di cy@example.com"]
+    desk.click("Remove cy@example.com")
+    desk.click("Remove")
+    expect [cy.standing(), di.standing(), ed.standing()] == [:not_helping, :declined, :helping]
+  })
+}
+
+test "a closed puzzle's offer can be declined, and has no button to accept it" with test_tabs {
+  play(() => {
+    di = ann_and_bo().with_finisher("di")
+    di.offer()
+    di.setter.send(Server.stages.close(as_seen(di.setter, di.puzzle_id)))
+    desk = di.setter.open_tab("/desk/{di.puzzle_id}")
+    expect desk.texts(css(".offers button")) == ["Decline"]
+    desk.click("Decline di@example.com")
+    expect di.solver.open_tab("/puzzles/{di.puzzle_id}").texts(css(".help-offer"))
+      == ["ann declined your offer to help."]
+  })
+}
+
+test "a helper steps down from the desk or the puzzle, and stays solved" with test_tabs {
+  play(() => {
+    bo = ann_and_bo()
+    (di, _) = (bo.with_helper("di"), bo.with_helper("cy"))
+    (tab, bos) =
+      (di.solver.open_tab("/puzzles/{bo.puzzle_id}"), bo.solver.open_tab("/puzzles/{bo.puzzle_id}"))
+    expect bos.texts(css(".helping")) == ["Helping: cy and di"]
+    expect not tab.is_visible("I spoke too soon")
+    if each(true, false) { tab.click("Go to your desk") }
+    tab.click("Step down")
+    tab.click("Stop helping")
+    wait(5s)
+    expect tab.address() == "/puzzles/{bo.puzzle_id}" and tab.is_visible("Offer to help")
+    expect not tab.is_visible("I spoke too soon") and not tab.screen().contains("That's only for")
+    expect bos.texts(css(".helping")) == ["Helping: cy"]
   })
 }

@@ -3,6 +3,7 @@ import widgets/tabs
 import ../../src/insights
 import ../../src/overview
 import ../../src/puzzles
+import ./help_offer { StepDownButton }
 import ./insight_list { Insights }
 import ./layout { Shell }
 import ./overview_panel { Overview }
@@ -24,7 +25,7 @@ view DeskScreen(id: Text, edit tab: Tab = :solvers) at "/desk/{id}" in Shell {
   <title>"{@title_prefix}{@shown.wording.title}"</title>
   <PuzzleHeader shown={@shown}>
     <a class="button ghost" href="/puzzles/{id}">"Read the puzzle"</a>
-    if @shown.is_mine { <StageButtons shown={@shown}/> }
+    if @shown.is_mine { <StageButtons shown={@shown}/> } else { <StepDownButton puzzle_id={id}/> }
   </PuzzleHeader>
   if @shown.stage == :draft {
     <Insights shown={@shown} listed={@listed}/>
@@ -40,7 +41,7 @@ view DeskScreen(id: Text, edit tab: Tab = :solvers) at "/desk/{id}" in Shell {
     </tabs.Tabs>
     <tabs.Panel id="desk">
       match @tab {
-        :solvers => <Overview puzzle_id={id} listed={@listed} solvers={@solvers}/>
+        :solvers => <Overview shown={@shown} listed={@listed} solvers={@solvers}/>
         :insights => <Insights shown={@shown} listed={@listed}/>
       }
     </tabs.Panel>

@@ -2,12 +2,14 @@
 import avatar { Avatar }
 import ../../src/insight_map { Insight }
 import ../../src/overview { Solver }
+import ../../src/puzzles { ShownPuzzle }
 import ../../src/request { ShownRequest }
 import ./past_time { PastTime }
 import ./solver_table { SolverTable }
 import ./stuck_diagram { StuckDiagram }
+import ./volunteer_list { VolunteerList }
 
-pub view Overview(puzzle_id: Str, listed: [Insight], solvers: [Solver]) {
+pub view Overview(shown: ShownPuzzle, listed: [Insight], solvers: [Solver]) {
   <div class="side-by-side">
     <div class="stack">
       <h2>"Waiting for you"</h2>
@@ -17,14 +19,15 @@ pub view Overview(puzzle_id: Str, listed: [Insight], solvers: [Solver]) {
       for solver in solvers {
         if solver.waiting is some(asked) { <RequestCard solver={solver} asked={asked}/> }
       }
+      if shown.is_mine { <VolunteerList shown={shown}/> }
       if not solvers.is_empty() {
         <h2 style.margin-top="1rem">"Everyone so far"</h2>
-        <SolverTable puzzle_id={puzzle_id} solvers={solvers}/>
+        <SolverTable puzzle_id={shown.id} solvers={solvers}/>
       }
     </div>
     <div class="stack">
       <h2>"Where everyone is stuck"</h2>
-      <StuckDiagram puzzle_id={puzzle_id} listed={listed} solvers={solvers}/>
+      <StuckDiagram puzzle_id={shown.id} listed={listed} solvers={solvers}/>
       <p class="muted">
         "Each solver is at every insight that's within their reach. A raised hand means that they're waiting for you."
       </p>

@@ -1,5 +1,6 @@
 // One puzzle, as its solvers see it.
 import ../../src/asking
+import ../../src/helping
 import ../../src/puzzles { ShownPuzzle }
 import ./layout { Shell }
 import ./puzzle_parts { PuzzleHeader }
@@ -10,6 +11,7 @@ view PuzzleScreen(id: Text) at "/puzzles/{id}" in Shell {
   live shown = await Server.puzzles.one(id)
   live thread = await Server.asking.thread(id)
   live waiting = await Server.asking.waiting()
+  live helpers = await Server.helping.names(id)
 
   <title>{@shown.wording.title}</title>
   <PuzzleHeader shown={@shown}>
@@ -23,7 +25,7 @@ view PuzzleScreen(id: Text) at "/puzzles/{id}" in Shell {
   <div class="side-by-side">
     <Statement shown={@shown}/>
     if not @shown.is_mine {
-      <SolverPanel shown={@shown} thread={@thread} waiting={@waiting}/>
+      <SolverPanel shown={@shown} thread={@thread} waiting={@waiting} helpers={@helpers}/>
     }
   </div>
 }

@@ -2,13 +2,16 @@
 import calls
 import editing { Draft }
 import icons { Icon }
+import locale
 import widgets/dialog
 import ../../src/asking { Thread }
 import ../../src/puzzles { ShownPuzzle }
 import ../../src/request { ShownRequest }
 import ./conversation { Answered, Question }
+import ./help_offer { HelpOffer }
+import ./puzzle_parts { waiting_for }
 
-pub view SolverPanel(shown: ShownPuzzle, thread: Thread, waiting: ShownRequest?) {
+pub view SolverPanel(shown: ShownPuzzle, thread: Thread, waiting: ShownRequest?, helpers: [Text]) {
   // A request that's still on its way counts, since it would arrive first and then be withdrawn.
   live has_request =
     waiting?.puzzle_id == shown.id or Server.asking.ask.pending_for(shown.id) is not none
@@ -33,7 +36,8 @@ pub view SolverPanel(shown: ShownPuzzle, thread: Thread, waiting: ShownRequest?)
     <div class="row">
       <hgroup style.flex="1">
         <h2>"Your hints"</h2>
-        <p>"Only you and {shown.setter} can see these."</p>
+        <p>"Only you, {shown.setter} and anyone helping can see these."</p>
+        if not helpers.is_empty() { <p class="written helping">"Helping: {locale.list(helpers)}"</p> }
       </hgroup>
       if not thread.is_solved {
         <button class="end" on.click={await mark_solved()}>
@@ -45,15 +49,18 @@ pub view SolverPanel(shown: ShownPuzzle, thread: Thread, waiting: ShownRequest?)
       for i, exchange in thread.history key i { <Answered exchange={exchange} solver="You"/> }
     </div>
     if waiting is some(asked) and asked.puzzle_id == shown.id {
-      <OpenRequest key={asked.asked_at.ms()} asked={asked} setter={shown.setter}/>
+      <OpenRequest key={asked.asked_at.ms()} asked={asked} status={waiting_for(shown.setter, not helpers.is_empty())}/>
     } else if thread.is_solved {
       <p class="alert success">
         <Icon name={icons.party_popper}/>
         <span>"You've solved it. Not a word at lunch!"</span>
-        <button class="link end" on.click={await Server.asking.set_solved(shown.id, false)}>
-          "I spoke too soon"
-        </button>
+        if not thread.has_helped {
+          <button class="link end" on.click={await Server.asking.set_solved(shown.id, false)}>
+            "I spoke too soon"
+          </button>
+        }
       </p>
+      <HelpOffer shown={shown} standing={thread.standing}/>
     } else if shown.stage == :closed {
       <p class="muted">"This puzzle has closed, so it takes no new requests."</p>
     } else if waiting is some(elsewhere) {
@@ -92,7 +99,7 @@ view AskForm(puzzle_id: Str) {
   </form>
 }
 
-view OpenRequest(asked: ShownRequest, setter: Str) {
+view OpenRequest(asked: ShownRequest, status: Str) {
   live decision = calls.deciding_on(asked)
   var is_editing = false
 
@@ -101,7 +108,7 @@ view OpenRequest(asked: ShownRequest, setter: Str) {
   } else {
     <Question asked={asked} solver="You"/>
     <div class="row">
-      <span class="status warning">"Waiting for {setter}"</span>
+      <span class="status warning">{status}</span>
       <button class="small end" on.click={@is_editing = true}>"Add to it"</button>
       <button class="small ghost" on.click={await Server.asking.withdraw(@decision.seen)}>
         "Withdraw"
