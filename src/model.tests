@@ -5,18 +5,20 @@ import server/scenarios { kill, start }
 import ./account { joined }
 import ./answering { Offer }
 import ./asking
+import ./helping
 import ./insight_map { Insight, details }
 import ./insights
 import ./main { play }
 import ./pair { Pair }
 import ./people { invited }
 import ./stages { open_diamond }
+import ./volunteer { Standing }
 
 // Ann has set two puzzles. Bo tries both, and Cy the first.
-table Seat  | solver: Int | puzzle: Int {
-  bo_first  | 0           | 0
-  bo_second | 0           | 1
-  cy_first  | 1           | 0
+table Seat  | solver: Int | puzzle: Int | solver_name: Str {
+  bo_first  | 0           | 0           | "bo"
+  bo_second | 0           | 1           | "bo"
+  cy_first  | 1           | 0           | "cy"
 }
 
 // Each u8 picks one of the offers or the insights that there are at the time.
@@ -30,6 +32,11 @@ type Action =
   | add_insight_after(u8)
   | remove_last_insight
   | crash
+  | speak_too_soon
+  | offer_help(Outcome)
+  | stop_helping(is_removed: Bool)
+
+type Outcome = left_waiting | taken_back | declined | accepted
 
 type Lunchtime = List<(Seat, Action)> where it.size <= 24
 
@@ -43,6 +50,10 @@ data Record {
   is_waiting: Bool = false,
   ticked: Set<Text> = Set(),
   received: List<Text> = [],
+  answerers: List<Text> = [],
+  is_solved: Bool = false,
+  standing: Standing = :not_helping,
+  has_helped: Bool = false,
 }
 
 const diamond_ideas: List<Idea> = [
@@ -73,10 +84,18 @@ fn Record.offers(self, ideas: [Idea]) -> List<Text> {
   found.map(it => it.1).sorted_by(words => words != weakest)
 }
 
+fn Record.unsolve(edit self) {
+  (@has_begun, @is_solved) = (true, false)
+  if @standing == :offered { @standing = :not_helping }
+}
+
 // ## Taking a step in both
 
+// `at_desk` is the same solver with whoever ticks and answers this time, who is called `answerer`.
 fn take_step(
   pair: Pair,
+  at_desk: Pair,
+  answerer: Str,
   seat: Seat,
   action: Action,
   new_title: Str,
@@ -89,36 +108,39 @@ fn take_step(
   // The actions that end a request ask first, or few would find one.
   if action is :ask | :release(_) | :reply | :withdraw {
     asking = Server.asking.ask(pair.puzzle_id, "Stuck")
-    expect pair.solver.post_call(asking).status() == if is_busy { 400 } else { 200 }
-    if not is_busy { (record.has_begun, record.is_waiting) = (true, true) }
+    may_ask = not is_busy and not record.has_helped
+    expect pair.solver.post_call(asking).status() == if may_ask { 200 } else { 400 }
+    if may_ask {
+      record.unsolve()
+      record.is_waiting = true
+    }
   }
 
   match action {
     :ask => {}
     :release(pick) => if record.is_waiting and not record.offers(ideas).is_empty() {
-      offers = offers_for(pair)
+      offers = offers_for(at_desk)
       chosen = offers[Int(pick) % offers.size]
-      pair.setter.send(Server.answering.release(pair.solver_id, pair.seen(), Seen.of(chosen)))
+      at_desk.setter.send(Server.answering.release(pair.solver_id, pair.seen(), Seen.of(chosen)))
       record.received.push(chosen.text)
+      record.answerers.push(answerer)
       record.is_waiting = false
     }
     :reply => if record.is_waiting {
-      pair.reply("Keep going")
+      at_desk.reply("Keep going")
       record.received.push("Keep going")
+      record.answerers.push(answerer)
       record.is_waiting = false
     }
     :withdraw => if record.is_waiting {
       pair.solver.send(Server.asking.withdraw(pair.seen()))
       record.is_waiting = false
     }
-    :solve => {
-      pair.solver.send(Server.asking.set_solved(pair.puzzle_id, true))
-      (record.has_begun, record.is_waiting) = (true, false)
-    }
+    :solve => solve(pair, edit record)
     :toggle_tick(pick) => if record.has_begun {
       at = Int(pick) % ideas.size
       is_ticked = not record.ticked.has(ideas[at].title)
-      pair.tick([listed(pair)[at].id], is_ticked)
+      at_desk.tick([listed(pair)[at].id], is_ticked)
       if is_ticked {
         record.ticked.add(ideas[at].title)
       } else {
@@ -139,6 +161,48 @@ fn take_step(
     :crash => {
       kill()
       start([])
+    }
+    :speak_too_soon => {
+      reply = pair.solver.post_call(Server.asking.set_solved(pair.puzzle_id, false))
+      expect reply.status() == if record.has_helped { 400 } else { 200 }
+      if not record.has_helped { record.unsolve() }
+    }
+    :offer_help(outcome) => offer_help(pair, outcome, edit record)
+    :stop_helping(is_removed) => if record.standing == :helping {
+      if is_removed { pair.remove() } else { pair.step_down() }
+      record.standing = :not_helping
+    }
+  }
+}
+
+fn solve(pair: Pair, edit record: Record) {
+  pair.solver.send(Server.asking.set_solved(pair.puzzle_id, true))
+  (record.has_begun, record.is_waiting, record.is_solved) = (true, false, true)
+}
+
+fn offer_help(pair: Pair, outcome: Outcome, edit record: Record) {
+  if not record.is_solved {
+    expect pair.offer() fails e and e.kind is :invalid
+    solve(pair, edit record)
+  }
+
+  is_new = record.standing is :not_helping | :declined
+  reply = pair.solver.post_call(Server.helping.offer(pair.puzzle_id))
+  expect reply.status() == if is_new { 200 } else { 400 }
+  if record.standing == :helping { return }
+  match outcome {
+    :left_waiting => record.standing = :offered
+    :taken_back => {
+      pair.solver.send(Server.helping.take_back(pair.puzzle_id))
+      record.standing = :not_helping
+    }
+    :declined => {
+      pair.setter.send(Server.helping.decline(pair.seen_offer()))
+      record.standing = :declined
+    }
+    :accepted => {
+      pair.accept()
+      (record.standing, record.has_helped) = (:helping, true)
     }
   }
 }
@@ -161,8 +225,16 @@ fn compare_over(lunchtime: [(Seat, Action)]) {
 
     var records = Seat.all.map(_ => Record {}), ideas = List.filled(2, diamond_ideas)
     for number, (seat, action) in lunchtime {
+      // A helper, if there is one, takes two turns in three at the desk.
+      helper = Seat.all.first_where(it => {
+        number % 3 != 0 and it.puzzle == seat.puzzle and records[Int(it)].standing == :helping
+      })
+
+      own = pairs[Int(seat)]
       take_step(
-        pairs[Int(seat)],
+        own,
+        helper.map(it => own.answered_by(pairs[Int(it)])) else own,
+        helper?.solver_name else "ann",
         seat,
         action,
         "New {number}",
@@ -171,7 +243,12 @@ fn compare_over(lunchtime: [(Seat, Action)]) {
       )
       for shown in Seat.all {
         (pair, record) = (pairs[Int(shown)], records[Int(shown)])
-        expect pair.received() == record.received
+        thread = pair.solver.send(Server.asking.thread(pair.puzzle_id))
+        expect thread.history.map(it => it.text) == record.received
+        expect thread.history.map(it => it.answerer) == record.answerers
+        expect thread.is_solved == record.is_solved and thread.standing == record.standing
+        desk = pair.solver.post_call(Server.insights.list(pair.puzzle_id))
+        expect desk.status() == if record.standing == :helping { 200 } else { 403 }
         if not record.has_begun { continue }
         expect (pair.file().waiting is not none) == record.is_waiting
         expect offers_for(pair).map(it => it.text) == record.offers(ideas[shown.puzzle])
@@ -191,4 +268,16 @@ test "a new insight inherits neither the tick nor the hints of a removed one" wi
     :remove_last_insight, :crash, :add_insight_after(0), :release(0),
   ]
   compare_over(actions.map(action => (Seat.bo_first, action)))
+}
+
+test "two solvers take turns at helping, and one of them stops and comes back" with scenarios {
+  compare_over([
+    (:cy_first, :offer_help(:left_waiting)), (:cy_first, :ask), (:cy_first, :offer_help(:declined)),
+    (:cy_first, :offer_help(:accepted)), (:bo_first, :release(0)), (:bo_first, :toggle_tick(0)),
+    (:bo_first, :release(1)), (:bo_first, :reply), (:cy_first, :stop_helping(false)),
+    (:cy_first, :crash), (:cy_first, :speak_too_soon), (:cy_first, :ask), (:bo_second, :ask),
+    (:bo_first, :offer_help(:accepted)), (:cy_first, :toggle_tick(1)), (:bo_second, :release(0)),
+    (:cy_first, :offer_help(:taken_back)), (:cy_first, :offer_help(:accepted)),
+    (:bo_first, :stop_helping(true)),
+  ])
 }
