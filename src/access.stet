@@ -194,8 +194,14 @@ pub fn standing(db: State, user: User, puzzle_id: Str) -> Standing {
 // main.stet claims that no query or mutation has any other way to.
 
 // A puzzle's insights and ticks belong to its setter, who shares them with its helpers.
-pub fn read_at_desk<T: Copy + Owned>(db: State, user: User, puzzle_id: Str, stored: Private<T>) -> T {
-  claim succeeds == (db.is_at_desk(user.id, puzzle_id) and db.puzzles.row(puzzle_id)?.setter_id == stored.owner)
+pub fn read_at_desk<T: Copy + Owned>(
+  db: State,
+  user: User,
+  puzzle_id: Str,
+  stored: Private<T>,
+) -> T {
+  claim succeeds
+    == (db.is_at_desk(user.id, puzzle_id) and db.puzzles.row(puzzle_id)?.setter_id == stored.owner)
 
   setter_id = desk_puzzle(db, user, puzzle_id).setter_id
   stored.read(private_rows.read_as(setter_id)) else fail calls.not_found()
@@ -223,5 +229,6 @@ pub fn read_exchange(db: State, user: User, stored: Private<Exchange>) -> Exchan
 
 fn is_party_to(db: State, user: User, solver_id: Str, request: Request) -> Bool {
   solver_id == user.id
-    or (db.puzzles.get(request.puzzle_id) is some(saved) and is_at_desk(db, user, request.puzzle_id, saved))
+    or (db.puzzles.get(request.puzzle_id) is some(saved)
+      and is_at_desk(db, user, request.puzzle_id, saved))
 }

@@ -9,6 +9,7 @@ import ./pair { Pair, ann_and_bo, stuck }
 import ./people { invited }
 import ./probes {
   probe_answers, probe_as_solver, probe_insight, probe_open_puzzle, probe_puzzle, probe_request,
+  probe_volunteer, volunteer_guess,
 }
 import ./puzzle { Wording }
 import ./puzzles { ShownPuzzle }
@@ -18,6 +19,7 @@ import ./puzzles
 import ./insights { draft_diamond }
 import ./asking { own_request }
 import ./helping
+import ./helping { Volunteer }
 
 // This fails if a user can see or change what's another's, or use what's only for staff. It finds
 // each export by itself. What the app is meant to share is listed here.
@@ -74,6 +76,7 @@ test "nobody can tell that someone else has a draft" with scenarios {
     for outsider in [bo, admin] {
       for is_mine in [true, false] { probe_puzzle(outsider, ShownPuzzle { ..draft, is_mine }) }
       probe_insight(outsider, draft.id, diamond().get(4))
+      probe_volunteer(outsider, volunteer_guess(draft.id, bo_id))
       probe_as_solver(outsider, draft.id)
       probe_answers(outsider, bo_id, asked, diamond().get(1))
       probe_as_solver(outsider, open_id)
@@ -191,6 +194,87 @@ test "a setter's own desk tells them nothing of a puzzle that they're solving" w
 
     _ = at_bos.file()
     probe_open_puzzle(bo.solver, cy.solver_id, bo.puzzle_id, diamond().get(2))
+  })
+}
+
+test "nobody but the setter can tell that someone has offered, not even a helper" with scenarios {
+  set_time_limit(20m)
+  two_worlds.run(play, worlds => {
+    bo = ann_and_bo()
+    (di, cy, ed) = (bo.with_helper("di"), bo.with_finisher("cy"), bo.with_finisher("ed"))
+    secret = worlds.secretly(owner: bo.setter, outsiders: [bo.solver, di.solver], () => {
+      for volunteer in [copy cy, copy ed] { volunteer.offer() }
+      bo.setter.send(Server.helping.decline(ed.seen_offer()))
+      bo.setter.post_call(Server.helping.volunteers(bo.puzzle_id))
+    })
+
+    shown = Server.helping.volunteers("").result_in(secret.body) else panic("Ann may see them")
+    probe_beside_helper(bo, di, shown.offers[0])
+  })
+}
+
+// The other probes go to a second puzzle, since Di would step down in them, and can't ask here.
+fn probe_beside_helper(bo: Pair, di: Pair, guess: Volunteer) {
+  bo.reply("Keep going")
+  other_id = open_diamond(bo.setter)
+  for outsider in [copy di.solver, copy bo.solver] {
+    probe_volunteer(outsider, guess)
+    probe_open_puzzle(outsider, bo.solver_id, other_id, diamond().get(1))
+  }
+}
+
+test "neither a solver nor another helper can tell a helper's address" with scenarios {
+  set_time_limit(20m)
+  two_worlds.run(play, worlds => {
+    bo = ann_and_bo()
+    di = bo.with_helper("di")
+    _ = worlds.secretly_either(
+      owner: bo.setter,
+      outsiders: [bo.solver, di.solver],
+      () => add_helper_called_cy(bo, "cy"),
+      () => add_helper_called_cy(bo, "cj"),
+    )
+
+    probe_beside_helper(bo, di, Volunteer {
+      ..bo.volunteers().helpers[1],
+      address: "cy@example.com",
+    })
+  })
+}
+
+// Cy chooses a password, or the outsiders could sign in with the one that everyone here is given.
+fn add_helper_called_cy(pair: Pair, mailbox: Str) -> Reply {
+  cy = pair.with_helper(mailbox).solver
+  _ = cy.send(Server.account.rename(Edit.of(mailbox, "Cy")))
+  cy.post_call(Server.account.change_password("a-password", "known-only-to-cy"))
+}
+
+test "a former helper, or another puzzle's, can tell nothing more of the desk" with scenarios {
+  set_time_limit(20m)
+  two_worlds.run(play, worlds => {
+    bo = ann_and_bo()
+    di = bo.with_helper("di")
+    di.remove()
+    elsewhere = Pair { ..bo, puzzle_id: open_diamond(bo.setter) }
+    elsewhere.solver.send(Server.asking.set_solved(elsewhere.puzzle_id, true))
+    ed = elsewhere.with_helper("ed")
+    secret = worlds.secretly(owner: bo.setter, outsiders: [di.solver, ed.solver], () => {
+      bo.release()
+      bo.tick([1])
+      bo.setter.send(Server.insights.add(bo.puzzle_id, details("Secret", [4])))
+      bo.ask("Is it ten?")
+      bo.solver.post_call(Server.asking.waiting())
+    })
+
+    some(some(asked)) = Server.asking.waiting().result_in(secret.body) else panic("Bo has asked")
+    _ = elsewhere.answered_by(ed).file()
+    third_id = open_diamond(bo.setter)
+    for outsider in [copy di.solver, copy ed.solver] {
+      probe_open_puzzle(outsider, bo.solver_id, third_id, diamond().get(2))
+      probe_answers(outsider, bo.solver_id, asked, diamond().get(2))
+      probe_insight(outsider, bo.puzzle_id, Insight { id: 5, details: details("Secret", [4]) })
+      _ = outsider.post_call(Server.account.change_password("a-wrong-one", "another-password"))
+    }
   })
 }
 

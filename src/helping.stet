@@ -63,7 +63,7 @@ export mutation step_down(user: User, edit db: State, puzzle_id: Text) {
   claim not db.is_helper(puzzle_id, user.id)
 
   if not access.is_helper(db, user, puzzle_id) {
-    fail calls.invalid("You aren't helping with this puzzle.")
+    fail calls.forbidden("You aren't helping with this puzzle.")
   }
 
   stop(edit db, puzzle_id, user.id)

@@ -1,8 +1,9 @@
-// Proves that no query about puzzles gives away an insight or a tick. Nothing calls this code.
+// Proves that no query about puzzles gives away an insight, a tick or an offer to help. Nothing calls this code.
 import server/backend { User }
 import server/private_rows { Private }
 import ./answering
 import ./asking
+import ./helping
 import ./home
 import ./insight_map { InsightMap }
 import ./insights
@@ -10,6 +11,7 @@ import ./overview
 import ./progress { Progress }
 import ./puzzles
 import ./state { State }
+import ./volunteer { HelpOffer }
 
 // Every query about puzzles, with its arguments. Add a case for each new one.
 pub type Query =
@@ -22,9 +24,11 @@ pub type Query =
   | insight_list(id: Text)
   | file(id: Text, solver_id: Text)
   | solvers(id: Text)
+  | helper_names(id: Text)
+  | volunteers(id: Text)
 
 // Replacing a puzzle's insights, and any solver's ticks and used hints, changes neither a reply nor
-// a refusal for anyone but its setter.
+// a refusal for anyone but its setter and its current helpers.
 pub fn secrets_change_no_reply(
   db: State,
   user: User,
@@ -36,17 +40,41 @@ pub fn secrets_change_no_reply(
 ) -> ProofOnly<Bool> fails nothing {
   claim result
 
-  if has_set(db, user, puzzle_id) { return proof_only(true) }
+  if has_desk(db, user, puzzle_id) { return proof_only(true) }
 
-  // The overview of another puzzle, which the user did set, is left out. It reads ticks in a loop,
+  // The overview of another puzzle, whose desk the user does have, is left out. It reads ticks in a loop,
   // which this proof can't follow, so `overview.solvers` has its own claim about whose they are.
-  if query is :solvers(id) and has_set(db, user, id) { return proof_only(true) }
+  if query is :solvers(id) and has_desk(db, user, id) { return proof_only(true) }
 
   var other = copy db
 
   // allow(lost-edit): The copy is only there to be compared.
   other.insights.put(puzzle_id, other_insights)
   other.progress.put((puzzle_id, solver_id), other_progress)
+  same_reply(db, other, user, query)
+}
+
+// Nor does someone else's offer to help, for anyone but the setter. That includes the helpers.
+pub fn offers_change_no_reply(
+  db: State,
+  user: User,
+  query: Query,
+  puzzle_id: Text,
+  solver_id: Text,
+  other_offer: HelpOffer,
+) -> ProofOnly<Bool> fails nothing {
+  claim result
+
+  if has_set(db, user, puzzle_id) or solver_id == user.id { return proof_only(true) }
+
+  var other = copy db
+
+  // allow(lost-edit): The copy is only there to be compared.
+  other.help_offers.put((puzzle_id, solver_id), other_offer)
+  same_reply(db, other, user, query)
+}
+
+fn same_reply(db: State, other: State, user: User, query: Query) -> ProofOnly<Bool> {
   match query {
     :news => agree(db, other, it => home.news(user, it))
     :puzzle_list => agree(db, other, it => puzzles.list(user, it))
@@ -57,12 +85,18 @@ pub fn secrets_change_no_reply(
     :insight_list(id) => agree(db, other, it => insights.list(user, it, id))
     :file(id, whose) => agree(db, other, it => answering.file(user, it, id, whose))
     :solvers(id) => agree(db, other, it => overview.solvers(user, it, id))
+    :helper_names(id) => agree(db, other, it => helping.names(user, it, id))
+    :volunteers(id) => agree(db, other, it => helping.volunteers(user, it, id))
   }
 }
 
-// This doesn't ask access.stet, or a mistake there would change the rule along with the code.
+// These don't ask access.stet, or a mistake there would change the rule along with the code.
 fn has_set(db: State, user: User, puzzle_id: Str) -> Bool {
   db.puzzles.get(puzzle_id)?.setter_id == user.id
+}
+
+fn has_desk(db: State, user: User, puzzle_id: Str) -> Bool {
+  has_set(db, user, puzzle_id) or db.helpers.get((puzzle_id, user.id))?.has_stopped == false
 }
 
 fn agree<T, E>(first: State, second: State, query: fn(State) -> T fails E) -> ProofOnly<Bool> {

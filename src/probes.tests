@@ -7,6 +7,8 @@ import ./answering
 import ./answering { Offer }
 import ./asking
 import ./asking { own_request }
+import ./helping
+import ./helping { Volunteer }
 import ./insight_map { Insight, details }
 import ./insights
 import ./puzzles
@@ -58,9 +60,23 @@ pub fn probe_request(outsider: TestClient, asked: ShownRequest) {
   _ = outsider.post_call(Server.asking.withdraw(Seen.of(reworded)))
 }
 
+// Tries to decide on an offer or a helper, which may be someone else.
+pub fn probe_volunteer(outsider: TestClient, guess: Volunteer) {
+  _ = outsider.post_call(Server.helping.accept(Seen.of(guess)))
+  _ = outsider.post_call(Server.helping.decline(Seen.of(guess)))
+  _ = outsider.post_call(Server.helping.remove(Seen.of(guess)))
+}
+
+pub fn volunteer_guess(puzzle_id: Str, id: Str) -> Volunteer {
+  Volunteer { id, puzzle_id, name: "bo", address: "bo@example.com", since: Moment.epoch() }
+}
+
 // Does all that a solver may, and leaves a request open if the puzzle takes one.
 pub fn probe_as_solver(outsider: TestClient, puzzle_id: Str) {
   _ = outsider.post_call(Server.asking.set_solved(puzzle_id, true))
+  _ = outsider.post_call(Server.helping.offer(puzzle_id))
+  _ = outsider.post_call(Server.helping.take_back(puzzle_id))
+  _ = outsider.post_call(Server.helping.step_down(puzzle_id))
   _ = outsider.post_call(Server.asking.ask(puzzle_id, "Still stuck"))
   if outsider.send(Server.asking.waiting()) is some(asked) { probe_request(outsider, asked) }
   _ = outsider.post_call(Server.asking.ask(puzzle_id, "Still stuck"))
@@ -70,6 +86,7 @@ pub fn probe_as_solver(outsider: TestClient, puzzle_id: Str) {
 pub fn probe_open_puzzle(outsider: TestClient, solver_id: Str, puzzle_id: Str, guess: Insight) {
   probe_puzzle(outsider, outsider.send(Server.puzzles.one(puzzle_id)))
   probe_insight(outsider, puzzle_id, guess)
+  probe_volunteer(outsider, volunteer_guess(puzzle_id, solver_id))
   probe_as_solver(outsider, puzzle_id)
   probe_answers(outsider, solver_id, own_request(outsider), guess)
 }
