@@ -145,9 +145,19 @@ pub fn insights_to_edit(db: State, user: User, puzzle_id: Str) -> InsightMap {
 
 // The offers to help that are waiting, each with its maker's id.
 pub fn waiting_offers(db: State, user: User, puzzle_id: Str) -> List<(Text, HelpOffer)> {
+  claim if succeeds {
+    every id: Text {
+      db.has_offered(puzzle_id, id) == any found in result { found.0 == id }
+    }
+  }
+
   _ = own_puzzle(db, user, puzzle_id)
   rows = db.help_offers.all().under(puzzle_id).to_list()
-  rows.filter(((_, made)) => not made.is_declined).map(((key, made)) => (key.1, made))
+  prove every id: Text {
+    if db.help_offers.row((puzzle_id, id)) is some(made) { rows.has(((Text(puzzle_id), id), made)) }
+  }
+
+  rows.filter_map(((key, made)) => if made.is_declined { none } else { some((key.1, made)) })
 }
 
 pub fn waiting_offer(db: State, user: User, puzzle_id: Str, solver_id: Str) -> HelpOffer? {
@@ -157,6 +167,12 @@ pub fn waiting_offer(db: State, user: User, puzzle_id: Str, solver_id: Str) -> H
 }
 
 pub fn current_helpers(db: State, user: User, puzzle_id: Str) -> List<(Text, Helper)> {
+  claim if succeeds {
+    every id: Text {
+      db.is_helper(puzzle_id, id) == any found in result { found.0 == id }
+    }
+  }
+
   _ = own_puzzle(db, user, puzzle_id)
   rows = db.helpers.all_with_key(it => it.helping_with, puzzle_id).to_list()
   rows.map(((key, saved)) => (key.1, saved))

@@ -204,6 +204,11 @@ export mutation release(
   so_far.used.push(hint)
   save_progress(user, edit db, request.puzzle_id, solver_id, so_far)
   send_back(user, edit db, edit tx, solver_id, request, released.text, hint)
+  prove db.exchanges.differs_only_at(
+    old db.exchanges,
+    (puzzle_id, solver_id, (old db).exchanges.count_under((puzzle_id, solver_id))),
+  )
+  prove db.answer_since(old db, puzzle_id, solver_id)?.request == request
   proof state.release_keeps_the_record(old db, db, request.puzzle_id, solver_id, hint)
 }
 
@@ -243,6 +248,10 @@ spec fn was_notified_once(solver_id: Text, puzzle_id: Text) -> Bool {
 const no_longer_waiting = "That request is no longer waiting, so your answer wasn't sent."
 
 fn request_to_answer(db: State, user: User, solver_id: Str, seen: Seen<ShownRequest>) -> Request {
+  claim if succeeds {
+    db.saved_request(solver_id) == result and db.is_at_desk(user.id, result.puzzle_id)
+  }
+
   _ = access.desk_puzzle(db, user, seen.value.puzzle_id)
   request = access.request_about(db, user, seen.value.puzzle_id, solver_id)
     else fail calls.invalid("{no_longer_waiting} It has already been answered or withdrawn.")
@@ -265,6 +274,11 @@ fn send_back(
   text: Str,
   hint: Hint?,
 ) {
+  spec key =
+    (request.puzzle_id, solver_id, (old db).exchanges.count_under((request.puzzle_id, solver_id)))
+  claim db.exchanges.differs_only_at(old db.exchanges, key) and not (old db).exchanges.has(key)
+  claim db.answer_since(old db, request.puzzle_id, solver_id)?.request == request
+
   puzzle_id = request.puzzle_id
   exchange = Exchange { request, hint, text, answered_at: tx.now, answerer_id: user.id }
   number = db.exchanges.count_under((puzzle_id, solver_id))

@@ -61,6 +61,17 @@ export mutation ask(
   // That's how the desk finds them.
   claim if succeeds { db.attempts.has((puzzle_id, user.id)) }
 
+  // The setter and each current helper are told of it, and nobody else is.
+  claim before notifications.notify(_, recipient_id, about, event) {
+    (old db).is_at_desk(recipient_id, puzzle_id) and about == puzzle_id and event == :asked
+  }
+
+  claim if succeeds {
+    every id: Text {
+      if (old db).is_at_desk(id, puzzle_id) { notifications.notify(recipient_id: id) called }
+    }
+  }
+
   saved = access.puzzle_to_solve(db, user, puzzle_id)
   if saved.stage != :open {
     fail calls.invalid("This puzzle has closed, so it takes no new requests.")

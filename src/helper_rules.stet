@@ -8,7 +8,11 @@ fn is_new_offer(was: HelpOffer?, now: HelpOffer?) -> Bool { is_waiting(now) and 
 fn offers_change_in_the_right_hands(before: State, after: State, user_id: Str) -> Bool {
   after.help_offers.all_changes(before.help_offers, (key, was, now) => {
     if is_waiting(now) { return key.1 == user_id }
-    if now is none { return key.1 == user_id or is_taken_on(before, after, key) }
+    if now is none {
+      return key.1 == user_id
+        or (before.is_setter(user_id, key.0) and after.is_helper(key.0, key.1))
+    }
+
     made = was else return false
     before.is_setter(user_id, key.0) and now == HelpOffer { ..made, is_declined: true }
   })
@@ -31,14 +35,10 @@ fn volunteers_have_solved_it(before: State, after: State) -> Bool {
 
 // ## Helpers
 
-fn is_taken_on(before: State, after: State, key: (Text, Text)) -> Bool {
-  after.is_helper(key.0, key.1) and after.helpers.get(key) != before.helpers.get(key)
-}
-
 // The offer is used up, or the setter could bring back someone who had stepped down.
 fn helpers_offered_and_were_accepted(before: State, after: State, user_id: Str) -> Bool {
   after.helpers.all_changes(before.helpers, (key, _, _) => {
-    if not is_taken_on(before, after, key) { return true }
+    if not after.is_helper(key.0, key.1) { return true }
     before.has_offered(key.0, key.1)
       and not after.help_offers.has(key)
       and before.is_setter(user_id, key.0)
@@ -92,7 +92,9 @@ fn State.is_open(self, puzzle_id: Str) -> Bool { @puzzles.get(puzzle_id)?.stage 
 fn State.has_solved(self, key: (Text, Text)) -> Bool { @attempts.get(key)?.is_solved == true }
 
 fn State.is_asking(self, key: (Text, Text)) -> Bool {
-  inside(@requests.get(key.1) else return false).puzzle_id == key.0
+  @requests.get(key.1) is some(stored)
+    and stored.owner == key.1
+    and inside(stored).puzzle_id == key.0
 }
 
 // These three are for the rules and the claims. Other code asks access.stet.

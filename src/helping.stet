@@ -93,7 +93,20 @@ pub data Volunteers { offers: List<Volunteer>, helpers: List<Volunteer> }
 
 export query volunteers(user: User, db: State, puzzle_id: Text) -> Volunteers {
   claim succeeds == (db.puzzles.row(puzzle_id)?.setter_id == user.id)
+  claim if succeeds {
+    every id: Text {
+      db.has_offered(puzzle_id, id) == any shown in result.offers { shown.id == id }
+    }
+  }
 
+  claim if succeeds {
+    every id: Text {
+      db.is_helper(puzzle_id, id) == any shown in result.helpers { shown.id == id }
+    }
+  }
+
+  // Refusing first lets privacy.stet prove that a refusal gives no offer away.
+  _ = access.own_puzzle(db, user, puzzle_id)
   offers = access.waiting_offers(db, user, puzzle_id)
     .map(((id, made)) => shown_offer(db, puzzle_id, id, made))
   helpers = access.current_helpers(db, user, puzzle_id)

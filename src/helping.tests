@@ -6,10 +6,8 @@ import ./asking { own_request }
 import ./main { play }
 import ./notifications { mail_to, quiet_moment }
 import ./pair { Pair, ann_and_bo, ann_and_bo_on_example }
-import ./people { invited }
 import ./stages
 import ./stages { as_seen, open_diamond }
-import ./volunteer { Standing }
 
 with scenarios
 

@@ -1,4 +1,5 @@
-// Proves that no query about puzzles gives away an insight, a tick or an offer to help. Nothing calls this code.
+// Proves that no query about puzzles gives away an insight, a tick or an offer to help. Nothing
+// calls this code.
 import server/backend { User }
 import server/private_rows { Private }
 import ./answering
@@ -42,8 +43,9 @@ pub fn secrets_change_no_reply(
 
   if has_desk(db, user, puzzle_id) { return proof_only(true) }
 
-  // The overview of another puzzle, whose desk the user does have, is left out. It reads ticks in a loop,
-  // which this proof can't follow, so `overview.solvers` has its own claim about whose they are.
+  // The overview of another puzzle, whose desk the user does have, is left out. It reads ticks in a
+  // loop, which this proof can't follow, so `overview.solvers` has its own claim about whose they
+  // are.
   if query is :solvers(id) and has_desk(db, user, id) { return proof_only(true) }
 
   var other = copy db
@@ -66,6 +68,11 @@ pub fn offers_change_no_reply(
   claim result
 
   if has_set(db, user, puzzle_id) or solver_id == user.id { return proof_only(true) }
+
+  // Two lists are left out, since this proof can't follow their loops: the overview of a desk that
+  // the user has, and the offers for another puzzle that they set.
+  if query is :solvers(id) and has_desk(db, user, id) { return proof_only(true) }
+  if query is :volunteers(id) and has_set(db, user, id) { return proof_only(true) }
 
   var other = copy db
 

@@ -44,7 +44,12 @@ pub fn Exchange.shown(self, answerer: Str) -> ShownExchange {
 }
 
 // Whatever is added to ShownExchange, a hint has to look the same whichever insight it was for.
-pub proof fn shown_hides_the_insight(exchange: Exchange, hint: Hint, other_id: Int, answerer: Text) {
+pub proof fn shown_hides_the_insight(
+  exchange: Exchange,
+  hint: Hint,
+  other_id: Int,
+  answerer: Text,
+) {
   claim Exchange { ..exchange, hint }.shown(answerer)
     == Exchange { ..exchange, hint: Hint { ..hint, insight_id: other_id } }.shown(answerer)
 }

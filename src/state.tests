@@ -402,7 +402,9 @@ fn with_helper(has_stopped: Bool = false) -> State {
 test "a helper has offered and been accepted" {
   rule = "offered and been accepted"
   expect broken_rule_from(with_offer(), "ann", :member, force_accept) == ""
-  expect broken_rule_from(with_offer(), each("di", "bo"), :admin, force_accept).contains(rule)
+  expect broken_rule_from(with_offer(), "di", :admin, force_accept).contains(rule)
+  expect broken_rule_from(with_offer(), "bo", :admin, force_accept)
+    .contains("answered by the setter")
   expect broken_rule_from(
     with_offer(),
     "ann",

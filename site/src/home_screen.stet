@@ -63,7 +63,9 @@ view NewsLine(news: News, setter: Str) {
       "{count.with_noun("person is", "people are")} waiting for you"
     </span>
     :helping => <span class="status success">"You're helping"</span>
-    :awaiting_answer(has_helpers) => <span class="status warning">{waiting_for(setter, has_helpers)}</span>
+    :awaiting_answer(has_helpers) => <span class="status warning">
+      {waiting_for(setter, has_helpers)}
+    </span>
     :answered(answerer, when) => <span class="status primary">
       <span>"{answerer} answered you " <PastTime at={when}/></span>
     </span>

@@ -61,9 +61,7 @@ view InsightList(puzzle_id: Str, listed: [Insight]) {
         "What does someone have to realize to solve this? List each “aha”, beginning with the earliest. Only you and anyone helping will see them."
       </p>
     } else {
-      <p class="muted">
-        "Only you and anyone helping can see these. {tie_break}"
-      </p>
+      <p class="muted">"Only you and anyone helping can see these. {tie_break}"</p>
       <Sortable
         class="insights"
         items={with_moves(listed, @moves)}

@@ -37,7 +37,9 @@ pub view SolverPanel(shown: ShownPuzzle, thread: Thread, waiting: ShownRequest?,
       <hgroup style.flex="1">
         <h2>"Your hints"</h2>
         <p>"Only you, {shown.setter} and anyone helping can see these."</p>
-        if not helpers.is_empty() { <p class="written helping">"Helping: {locale.list(helpers)}"</p> }
+        if not helpers.is_empty() {
+          <p class="written helping">"Helping: {locale.list(helpers)}"</p>
+        }
       </hgroup>
       if not thread.is_solved {
         <button class="end" on.click={await mark_solved()}>
@@ -49,7 +51,11 @@ pub view SolverPanel(shown: ShownPuzzle, thread: Thread, waiting: ShownRequest?,
       for i, exchange in thread.history key i { <Answered exchange={exchange} solver="You"/> }
     </div>
     if waiting is some(asked) and asked.puzzle_id == shown.id {
-      <OpenRequest key={asked.asked_at.ms()} asked={asked} status={waiting_for(shown.setter, not helpers.is_empty())}/>
+      <OpenRequest
+        key={asked.asked_at.ms()}
+        asked={asked}
+        status={waiting_for(shown.setter, not helpers.is_empty())}
+      />
     } else if thread.is_solved {
       <p class="alert success">
         <Icon name={icons.party_popper}/>

@@ -11,7 +11,11 @@ fn SolverRow.new(solver: Solver) -> SolverRow {
   SolverRow {
     id: solver.id,
     name: solver.name,
-    status: status(is_waiting: solver.waiting is not none, is_helping: solver.is_helping, is_solved: solver.is_solved),
+    status: status(
+      is_waiting: solver.waiting is not none,
+      is_helping: solver.is_helping,
+      is_solved: solver.is_solved,
+    ),
     found: solver.steps.count(step => step.reach == :found),
     total: solver.steps.size,
     hints: solver.hints_used,
@@ -19,8 +23,8 @@ fn SolverRow.new(solver: Solver) -> SolverRow {
 }
 
 table status(is_waiting: Bool, is_helping: Bool, is_solved: Bool) -> Str {
-  true  | _ | _     => "Waiting"
-  false | true | _  => "Helping"
+  true  | _     | _     => "Waiting"
+  false | true  | _     => "Helping"
   false | false | true  => "Solved"
   false | false | false => "Thinking"
 }

@@ -9,6 +9,7 @@ pub view VolunteerList(shown: ShownPuzzle) {
   live volunteers = Server.helping.volunteers(shown.id)
 
   found = @volunteers else return
+
   if not found.offers.is_empty() {
     <h2>"Offers to help"</h2>
     <p class="muted">
@@ -19,7 +20,9 @@ pub view VolunteerList(shown: ShownPuzzle) {
       }
     </p>
     <div class="stack offers">
-      for offer in found.offers { <OfferRow offer={offer} may_accept={shown.stage == :open}/> }
+      for offer in found.offers {
+        <OfferRow offer={offer} may_accept={shown.stage == :open}/>
+      }
     </div>
   }
   if not found.helpers.is_empty() {
@@ -35,11 +38,18 @@ view OfferRow(offer: Volunteer, may_accept: Bool) {
 
   <VolunteerRow volunteer={offer}>
     if may_accept {
-      <button aria-label="Accept {offer.address}" on.click={await Server.helping.accept(@decision.seen)}>
+      <button
+        aria-label="Accept {offer.address}"
+        on.click={await Server.helping.accept(@decision.seen)}
+      >
         "Accept"
       </button>
     }
-    <button class="ghost" aria-label="Decline {offer.address}" on.click={await Server.helping.decline(@decision.seen)}>
+    <button
+      class="ghost"
+      aria-label="Decline {offer.address}"
+      on.click={await Server.helping.decline(@decision.seen)}
+    >
       "Decline"
     </button>
   </VolunteerRow>
@@ -60,7 +70,9 @@ view HelperRow(volunteer: Volunteer) {
   }
 
   <VolunteerRow volunteer={volunteer}>
-    <button class="ghost" aria-label="Remove {volunteer.address}" on.click={await remove()}>"Remove"</button>
+    <button class="ghost" aria-label="Remove {volunteer.address}" on.click={await remove()}>
+      "Remove"
+    </button>
   </VolunteerRow>
 }
 
@@ -68,7 +80,9 @@ view HelperRow(volunteer: Volunteer) {
 view VolunteerRow(volunteer: Volunteer, children: view()) {
   <div class="card row">
     <Avatar name={volunteer.name}/>
-    <div class="who"><strong>{volunteer.name}</strong><small class="muted">{volunteer.address}</small></div>
+    <div class="who">
+      <strong>{volunteer.name}</strong><small class="muted">{volunteer.address}</small>
+    </div>
     <div class="row end">children()</div>
   </div>
 }
