@@ -1,7 +1,9 @@
 #!/usr/bin/env python3
 """Plays the largest puzzle through the built server: 30 insights, each of which needs all the
-earlier ones, with every text at its limit. One solver is given all 90 hints."""
+earlier ones, with every text at its limit. One solver is given all 90 hints, by the setter and five
+helpers in turn."""
 import http.cookiejar
+import itertools
 import json
 import os
 import re
@@ -40,6 +42,9 @@ def longest(start, limit):
     return start.ljust(limit, "🧩")
 
 
+HELPER_NAMES = [longest(f"Helper {number}", 100) for number in range(5)]
+
+
 def set_puzzle(setter):
     wording = {"title": longest("", 80), "statement": longest("", 5000)}
     puzzle_id = setter("puzzles/create", wording=wording)
@@ -51,30 +56,52 @@ def set_puzzle(setter):
     return puzzle_id
 
 
-def play(setter, solver):
+def take_on(setter, helpers, puzzle_id):
+    for helper in helpers:
+        helper("asking/set_solved", puzzle_id=puzzle_id, is_solved=True)
+        helper("helping/offer", puzzle_id=puzzle_id)
+    for offer in setter("helping/volunteers", puzzle_id=puzzle_id)["offers"]:
+        setter("helping/accept", seen=offer)
+
+
+def play(setter, solver, helpers):
     puzzle_id = set_puzzle(setter)
+    take_on(setter, helpers, puzzle_id)
+    assert solver("helping/names", puzzle_id=puzzle_id) == HELPER_NAMES
+    turns = itertools.cycle([setter] + helpers)
     for number in range(1, 31):
         for _ in STRENGTHS:
+            answerer = next(turns)
             solver("asking/ask", puzzle_id=puzzle_id, description=longest("", 2000))
-            solver_id = setter("overview/solvers", puzzle_id=puzzle_id)[0]["id"]
+            solver_id = answerer("overview/solvers", puzzle_id=puzzle_id)[0]["id"]
             pair = {"puzzle_id": puzzle_id, "solver_id": solver_id}
-            file = setter("answering/file", **pair)
+            file = answerer("answering/file", **pair)
             answer = {"seen": file["waiting"], "chosen": file["proposal"]}
-            setter("answering/release", solver_id=solver_id, **answer)
-        setter("answering/set_tick", insight_id=number, is_ticked=True, **pair)
+            answerer("answering/release", solver_id=solver_id, **answer)
+        answerer("answering/set_tick", insight_id=number, is_ticked=True, **pair)
 
-    received = [it["text"] for it in solver("asking/thread", puzzle_id=puzzle_id)["history"]]
+    history = solver("asking/thread", puzzle_id=puzzle_id)["history"]
+    assert [it["answerer"] for it in history] == (["Admin"] + HELPER_NAMES) * 15
+    received = [it["text"] for it in history]
     assert received == [longest(f"{n} {s}", 500) for n in range(1, 31) for s in STRENGTHS]
 
 
-def sign_in_both(log):
+def join(port, log, name, email):
+    member = client(port)
+    account = {"name": name, "email": email, "password": PASSWORD}
+    member("account/join", **account)
+    code = logged(log, rf"(?s){re.escape(email)}.*?(\w{{4}}-\w{{4}}-\w{{4}})")
+    member("account/join", code=code, **account)
+    return member
+
+
+def sign_in_everyone(log):
     port = logged(log, r"ready (\d+)\n")
-    setter, solver = client(port), client(port)
+    setter = client(port)
     setter("account/sign_in", email="ann@example.com", password=PASSWORD)
-    bo = {"name": "Bo", "email": "bo@example.com", "password": PASSWORD}
-    solver("account/join", **bo)
-    solver("account/join", code=logged(log, r"(?s)Your code to join.*?(\w{4}-\w{4}-\w{4})"), **bo)
-    return setter, solver
+    solver = join(port, log, "Bo", "bo@example.com")
+    helpers = [join(port, log, name, f"h{at}@example.com") for at, name in enumerate(HELPER_NAMES)]
+    return setter, solver, helpers
 
 
 with tempfile.TemporaryDirectory() as folder, open(f"{folder}/log", "w") as output:
@@ -87,7 +114,7 @@ with tempfile.TemporaryDirectory() as folder, open(f"{folder}/log", "w") as outp
     program = os.environ["PROGRAM"]
     server = subprocess.Popen([program], env=os.environ | settings, stdout=output, stderr=output)
     try:
-        play(*sign_in_both(output.name))
+        play(*sign_in_everyone(output.name))
     finally:
         server.terminate()
         server.wait()
