@@ -20,6 +20,7 @@ import ./insights { draft_diamond }
 import ./asking { own_request }
 import ./helping
 import ./helping { Volunteer }
+import ./overview
 
 // This fails if a user can see or change what's another's, or use what's only for staff. It finds
 // each export by itself. What the app is meant to share is listed here.
@@ -202,6 +203,7 @@ test "nobody but the setter can tell that someone has offered, not even a helper
   two_worlds.run(play, worlds => {
     bo = ann_and_bo()
     (di, cy, ed) = (bo.with_helper("di"), bo.with_finisher("cy"), bo.with_finisher("ed"))
+    bos_own_id = open_diamond(bo.solver)
     secret = worlds.secretly(owner: bo.setter, outsiders: [bo.solver, di.solver], () => {
       for volunteer in [copy cy, copy ed] { volunteer.offer() }
       bo.setter.send(Server.helping.decline(ed.seen_offer()))
@@ -209,6 +211,8 @@ test "nobody but the setter can tell that someone has offered, not even a helper
     })
 
     shown = Server.helping.volunteers("").result_in(secret.body) else panic("Ann may see them")
+    _ = bo.solver.send(Server.helping.volunteers(bos_own_id))
+    _ = di.solver.send(Server.overview.solvers(bo.puzzle_id))
     probe_beside_helper(bo, di, shown.offers[0])
   })
 }
