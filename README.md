@@ -1,6 +1,6 @@
 # Just One Small Hint
 
-A hint desk for a lunchroom puzzle group. A colleague sets a puzzle, and privately lists its insights, which depend on which, and three hints for each. A solver who is stuck says what they've worked out. The setter ticks the insights that this shows, and the app proposes the gentlest hint that gives away no later step. The setter releases it or writes a reply, and sees a diagram of where everyone is stuck.
+A hint desk for a lunchroom puzzle group. A colleague sets a puzzle, and privately lists its insights, which depend on which, and three hints for each. A solver who is stuck says what they've worked out. The setter ticks the insights that this shows, and the app proposes the gentlest hint that gives away no later step. The setter releases it or writes a reply, and sees a diagram of where everyone is stuck. Someone who has solved it can offer to help, and once the setter accepts, they can tick and answer at the same desk.
 
     stet run --watch    # serves it at http://127.0.0.1:8081, and needs Node 22.15 or later
     stet test           # runs the tests, some of which need Chromium
@@ -17,9 +17,11 @@ Of the code that chooses a hint, for any insights and any ticks:
 - It finds every insight that's within reach. If any of those has an unused hint, it proposes one, and none is weaker. A tie goes to the insight that's higher in the setter's list.
 
 Of the server's queries and mutations:
-- A solver's file offers the setter that proposal and every other fair hint, and nothing else. They come from that solver's saved ticks and used hints, and each has the title and the words that the setter wrote for it.
-- The overview has everyone who has taken part, and places each by their own ticks. It has each one's open request about that puzzle, and how many hints they've had. The order of the queue is only tested.
+- A solver's file is shown just to the setter and the current helpers. It offers that proposal and every other fair hint, and nothing else. They come from that solver's saved ticks and used hints, and each has the title and the words that the setter wrote for it.
+- The overview has everyone who has taken part, and places each by their own ticks. It has each one's open request about that puzzle, how many hints they've had, and whether they're helping. The order of the queue is only tested.
 - A request, a release or a reply is accepted just when it's valid, and is saved as it was given.
+- A request that is accepted asks for mail to the setter and each current helper, and to nobody else. That each gets only one is only tested.
+- Making, taking back, accepting or declining an offer to help succeeds just when it's valid, and so does removing a helper or stepping down. The setter's list has just the waiting offers and the current helpers.
 - Each release or reply that is accepted asks for exactly one mail, to that solver and about that puzzle. Queuing and sending it are only tested.
 - A solver is shown their open request, and can withdraw it. Saying that they've solved a puzzle ends only a request about that one.
 - A tick changes just that insight, for just that solver.
@@ -31,32 +33,36 @@ Of every change that the server can make:
 - Neither an answer nor a change to a puzzle or its insights changes anyone's ticks. A new insight in an opened puzzle never gets the id of a removed one.
 - Nobody has two requests open. Nobody but its solver can end a request without answering it, and whoever has asked stays in the overview. A request is answered at most once, and the answer never changes.
 - Nobody asks for another's account, or about their own puzzle, or about one that isn't open.
-- Only its setter changes a puzzle, its insights or its ticks, except that staff may close it. Once opened, it's never deleted or made a draft.
-- Nobody begins a puzzle or makes a request once they've reached that week's limit. Counting the past week's is only tested.
+- Only its setter changes a puzzle or its insights, except that staff may close it. Once opened, it's never deleted or made a draft.
+- Only a puzzle's setter and its current helpers tick or answer, and each answer is saved with its sender. Showing that person's name is only tested.
+- Nobody becomes a helper without having solved the puzzle, offered and been accepted by its setter, and neither the offer nor the acceptance can come while it's closed. Only the setter declines an offer or removes someone else. No puzzle has more than five helpers at once.
+- Nobody who is or has been a puzzle's helper has a request open about it, or stops being solved.
+- Nobody begins a puzzle, makes a request or offers to help once they've reached that week's limit. Counting the past week's is only tested.
 
 Of secrets:
-- For anyone but its setter, a puzzle's insights, ticks and record of used hints make no difference to a reply or a refusal from the nine queries about puzzles, which src/privacy.stet lists. That leaves out the overview of another puzzle that they did set, which is only tested.
+- For anyone but its setter and its current helpers, a puzzle's insights, ticks and record of used hints make no difference to a reply or a refusal from the eleven queries about puzzles, which src/privacy.stet lists. That leaves out the overview of another puzzle whose desk they do have, which is only tested.
+- For anyone but the setter, someone else's offer to help makes no difference to those queries either. That leaves out the overview of a desk that they have, and the offers for another puzzle that they set, which are only tested.
 - The puzzles that are read for someone's first screen are just the opened ones and their own drafts.
 - A released hint, in the form that a solver is shown, is the same whichever insight it was for, apart from its words. That they're sent it in no other form is only tested.
-- Insights, ticks, requests and answers are private rows. The only three functions that let a query or a mutation look inside one do so for its owner, or for the setter of the puzzle that was asked about.
+- Insights, ticks, requests and answers are private rows. The only three functions that let a query or a mutation look inside one do so for its owner, or for that puzzle's setter and its current helpers.
 
 The proofs stop at the values that the exports take and return, and say nothing of a call that panics. They trust Stet's store, and sign-in to find the right user. The rules about changes don't cover rows that were saved by another release or a migration, though each is also checked on every change as it's made.
 
 ## What's only tested
-- That a solver can't detect a draft, or another solver's request, hint or solving, and that no mutation gives away an insight or a tick. Scenes are played with and without each secret, outsiders try every query and mutation, and the replies are compared. How long a reply takes isn't compared.
+- That a solver can't detect a draft, or another solver's request, hint or solving, that only the setter sees a helper's address, and that no mutation gives away an insight or a tick. Scenes are played with and without each secret, outsiders try every query and mutation, and the replies are compared. How long a reply takes isn't compared.
 - That insights never go in a circle, and that people change only their own name and mail setting, apart from staff naming someone they invite. These are also checked on every change.
-- That the server agrees with a plain model over generated runs of requests, ticks, answers, edits and crashes.
+- That the server agrees with a plain model over generated runs of requests, ticks, answers, edits, offers to help and crashes.
 - That the other valid calls succeed, and what happens with stale screens, races, lost replies, crashes and restarts. Each race is run in only about ten orders.
-- The mail, the accounts and all of the page, including the diagram, that it shows the offers that it's sent, that it marks each hint with its own strength, that it saves just the dependencies that it shows, and that it asks before "I've solved it" withdraws a request.
+- The mail, the accounts and all of the page, including the diagram, that it shows the hints that it's sent and the insight that each was for, that a helper's desk has none of the setter's controls, that it marks each hint with its own strength, that it saves just the dependencies that it shows, and that it asks before "I've solved it" withdraws a request.
 
 ## Where things are
 - src/progress.stet chooses the hint, from the map in src/insight_map.stet.
-- src/state.stet has the tables and lists their rules, which are in src/rules.stet and src/history_rules.stet. src/access.stet says who may see and do what.
+- src/state.stet has the tables and lists their rules, which are in src/rules.stet, src/history_rules.stet and src/helper_rules.stet. src/access.stet says who may see and do what.
 - src/allowance.stet has the limits on what one account adds in a week.
-- src/routes.stet lists the files that the page calls, such as src/asking.stet for solvers and src/answering.stet for setters.
+- src/routes.stet lists the files that the page calls, such as src/asking.stet for solvers, src/answering.stet for the desk, and src/helping.stet for taking on helpers.
 - site/src/app.stet lists the screens.
 
-The page uses Stet's look, data_table, sortable, zoomable, icons, dialog, toasts, tabs, tooltips, MultiSelect and relative_time, though the last only once a time is a minute old, since it can't say "just now". It leaves out tree_view, since an insight can depend on several others and a tree can't show that. It also leaves out panes, since its two columns have to stack on a phone, and menus and shortcuts, since no screen has more than a few actions.
+The page uses Stet's look, data_table, sortable, zoomable, icons, dialog, toasts, tabs, tooltips, MultiSelect and relative_time, though the last only once a time is a minute old, since it can't say "just now". It leaves out tree_view, since an insight can depend on several others and a tree can't show that. The offers to help and the helpers are short lists of cards, like the queue, and not data tables, since they have no columns to sort. It also leaves out panes, since its two columns have to stack on a phone, and menus and shortcuts, since no screen has more than a few actions.
 
 ## Putting it online
 Stet's pages are experimental, and `stet doc KNOWN.pages` lists their known bugs.
