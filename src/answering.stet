@@ -277,7 +277,12 @@ fn send_back(
   spec key =
     (request.puzzle_id, solver_id, (old db).exchanges.count_under((request.puzzle_id, solver_id)))
   claim db.exchanges.differs_only_at(old db.exchanges, key) and not (old db).exchanges.has(key)
-  claim db.answer_since(old db, request.puzzle_id, solver_id)?.request == request
+  claim db.saved_hint(key) == hint
+  claim db.answer_since(old db, request.puzzle_id, solver_id) is some(sent)
+    and sent.request == request
+    and sent.hint == hint
+    and sent.text == text
+    and sent.answerer_id == user.id
 
   puzzle_id = request.puzzle_id
   exchange = Exchange { request, hint, text, answered_at: tx.now, answerer_id: user.id }

@@ -41,6 +41,8 @@ fn State.hint_at(self, key: (Text, Text, Int)) -> Hint? { inside(try @exchanges.
 
 // ## The record matches the history
 
+pub spec fn State.saved_hint(self, key: (Text, Text, Int)) -> Hint? { @hint_at(key) }
+
 spec fn State.is_in_history(self, pair: (Text, Text), hint: Hint) -> Bool {
   any key: (Text, Text, Int) {
     key.0 == pair.0 and key.1 == pair.1 and @hint_at(key) == hint
