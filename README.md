@@ -52,7 +52,7 @@ The proofs stop at the values that the exports take and return, and say nothing 
 - That a solver can't detect a draft, or another solver's request, hint or solving, that only the setter sees a helper's address, and that no mutation gives away an insight or a tick. Scenes are played with and without each secret, outsiders try every query and mutation, and the replies are compared. How long a reply takes isn't compared.
 - That insights never go in a circle, and that people change only their own name and mail setting, apart from staff naming someone they invite. These are also checked on every change.
 - That the server agrees with a plain model over generated runs of requests, ticks, answers, edits, offers to help and crashes.
-- That the other valid calls succeed, and what happens with stale screens, races, lost replies, crashes and restarts. Each race is run in only about ten orders.
+- That the other valid calls succeed, and what happens with stale screens, races, lost replies, crashes and restarts. Each race is run in only about five to ten orders.
 - The mail, the accounts and all of the page, including the diagram, that it shows the hints that it's sent and the insight that each was for, that a helper's desk has none of the setter's controls, that it marks each hint with its own strength, that it saves just the dependencies that it shows, and that it asks before "I've solved it" withdraws a request.
 
 ## Where things are
