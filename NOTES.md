@@ -1,8 +1,7 @@
 # Notes
 
 ## Open questions
-- Should a helper whose account is disabled stop helping? For now they can't sign in and get no mail, but they're still named, and hold one of the five places until the setter removes them. A disabled person's offer can still be accepted too.
-- Should the setter still see someone's address once they've been accepted? For now they do, for as long as that person helps, or they couldn't tell which of two namesakes to remove.
+- Should "Release to everyone waiting" reach someone whom the hint doesn't fit? The ticket says everyone, but the rules below forbid a hint for an insight that they have or can't reach yet, one that they've had, and one that skips a weaker hint. For now those rules win: such a person isn't on the list, is named under it, and keeps waiting.
 
 ## Rules that always hold
 Anyone with an account may set a puzzle. They're its *setter*, and everyone else is one of its *solvers*. A solver whose offer to help the setter has accepted is a *helper*, until they step down or are removed. Staff and admins look after accounts, and see no more of a puzzle than any other solver. A visitor sees only the sign-in form.
@@ -11,6 +10,7 @@ Who sees what:
 - Only its setter sees a draft.
 - Only its setter and its current helpers see a puzzle's desk: its insights, its unreleased hints, the ticks, every request about it, and where everyone is stuck. Closing the puzzle makes none of that public.
 - Any other solver sees their own requests and what was sent back, and nothing of anyone else's.
+- A solver can't tell, from their page or their mail, that anyone else was sent the same hint.
 - Only the setter and whoever made it see an offer to help. Only staff see people's addresses, except that a setter sees those of the people who offer or help.
 
 Who does what:
@@ -40,6 +40,7 @@ Hints and requests, whoever answers:
 - A request stays open until its solver withdraws it or it's answered.
 - A solver's page never gives up a request that it shows as waiting unless they choose to withdraw it.
 - Whoever has asked about a puzzle stays on its setter's desk.
+- "Release to everyone waiting" never answers a request that its sender wasn't shown, just as it was written.
 - A request is answered only once, and what was sent never changes.
 - Every answer names whoever sent it. Those that were saved before there were helpers are the setter's.
 - Every answer, whether it's a hint or a written reply, is mailed to a solver who has mail on.
@@ -59,6 +60,10 @@ Hints and requests, whoever answers:
 - An answer goes by its sender's current name, even on that person's own screen.
 - A solver can reword or withdraw an open request. Rewording keeps its place in the queue. If a request is reworded or replaced while someone at the desk has it on screen, their next answer is stopped once, so that they read it.
 - When two people answer one request, the first answer stands. The second person is told that it's no longer waiting, and nothing of theirs is sent or used up.
+- "Release to everyone waiting" is beside the proposed hint, and no other, whenever someone else is waiting about that puzzle, open or closed. It first shows the hint and who will get it, in the queue's order, with what each wrote. That's everyone waiting whom it's fair for, even if their own file proposes another.
+- That list stays as it is until "Send it" or "Cancel". Cancel and Escape change nothing. Each person gets an ordinary answer to their own request, with the usual mail.
+- Someone is left out if their request no longer waits as it was listed, or the hint has stopped being fair for them. The rest still get it, and whoever wasn't listed keeps waiting. Nothing is sent if the hint has been reworded, or its insight renamed or removed.
+- The sender then returns to the desk, and reads how many people got it, or that nothing was sent.
 - "I've solved it" is taken on trust, and only shows on the desk. It withdraws any request about that puzzle, and asking again takes it back.
 - If the page shows such a request, or is still sending one, that button first asks "Withdraw your request?". The question starts on "Keep waiting", which changes nothing, and nor does Escape.
 - The diagram has everyone who has asked or has said that they've solved it. They're at each insight within their reach, or at the finish if they've solved it or shown every insight.
@@ -71,9 +76,10 @@ Hints and requests, whoever answers:
 - A declined person's page says so. They may offer again, and so may someone who has stopped helping.
 - Accepting a sixth helper is refused, and that offer keeps waiting. An offer also keeps waiting while its puzzle is closed, when it can still be declined or taken back.
 - Helpers carry on if the puzzle is closed or its setter is disabled.
+- A helper who is disabled is still named, and keeps their place until they're removed. A disabled person's offer can still be accepted.
 - A helper's first screen counts the requests that are waiting, and leads to the desk. That has no controls for the puzzle, its insights or other helpers. A helper who is staff closes a puzzle from its own page, as other staff do.
 - The table gives a helper's status as "Helping", and the diagram has them at the finish.
-- A solver's page says "Only you, ann and anyone helping can see these", and names the current helpers under that. While there are any, "Waiting for ann" reads "Waiting for an answer", there and on the first screen.
+- A solver's page says "Only you, ann and anyone helping can see these", and names the current helpers under that, as in "Helpers: di". While there are any, "Waiting for ann" reads "Waiting for an answer", there and on the first screen.
 - The setter can remove a helper, and a helper can step down, at any time. Both ask first. The helper loses the desk at once, even in an open tab, and their ticks and answers stay.
 - Escape asks before it closes a dialog that has been typed in. Cancel doesn't ask.
 - For its first minute, the time of a request or an answer reads "just now".
