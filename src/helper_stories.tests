@@ -62,7 +62,7 @@ test "Di offers, is accepted, and hears of Bo's request" {
     expect dis.count(css(".insight")) == 5 and dis.count(css(".insight dd")) == 15
     expect dis.is_visible(nudge_for_1)
     bos = bo.page()
-    expect bos.is_visible("Helping: di")
+    expect bos.is_visible("Helpers: di")
 
     before_request = quiet_moment()
     bos.type("What have you worked out so far?", "Nothing yet")
@@ -227,7 +227,7 @@ test "Cy waits for one of five helpers to step down" {
     wait(5s)
     anns.click("Accept cy@example.com")
     expect anns.texts(css(".helpers strong")) == ["ed", "flo", "gus", "hal", "cy"]
-    expect bo.page().is_visible("Helping: cy, ed, flo, gus, and hal")
+    expect bo.page().is_visible("Helpers: cy, ed, flo, gus, and hal")
   })
 }
 

@@ -272,7 +272,7 @@ test "a helper steps down from the desk or the puzzle, and stays solved" with te
     (di, _) = (bo.with_helper("di"), bo.with_helper("cy"))
     (tab, bos) =
       (di.solver.open_tab("/puzzles/{bo.puzzle_id}"), bo.solver.open_tab("/puzzles/{bo.puzzle_id}"))
-    expect bos.texts(css(".helping")) == ["Helping: cy and di"]
+    expect bos.texts(css(".helping")) == ["Helpers: cy and di"]
     expect not tab.is_visible("I spoke too soon")
     if each(true, false) { tab.click("Go to your desk") }
     tab.click("Step down")
@@ -280,6 +280,6 @@ test "a helper steps down from the desk or the puzzle, and stays solved" with te
     wait(5s)
     expect tab.address() == "/puzzles/{bo.puzzle_id}" and tab.is_visible("Offer to help")
     expect not tab.is_visible("I spoke too soon") and not tab.screen().contains("That's only for")
-    expect bos.texts(css(".helping")) == ["Helping: cy"]
+    expect bos.texts(css(".helping")) == ["Helpers: cy"]
   })
 }

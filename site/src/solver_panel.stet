@@ -38,7 +38,7 @@ pub view SolverPanel(shown: ShownPuzzle, thread: Thread, waiting: ShownRequest?,
         <h2>"Your hints"</h2>
         <p>"Only you, {shown.setter} and anyone helping can see these."</p>
         if not helpers.is_empty() {
-          <p class="written helping">"Helping: {locale.list(helpers)}"</p>
+          <p class="written helping">"Helpers: {locale.list(helpers)}"</p>
         }
       </hgroup>
       if not thread.is_solved {
