@@ -325,6 +325,8 @@ fn use_hint_desk(pair: Pair, name: Str) {
   pair.ask("{name} is stuck")
   pair.tick([1])
   pair.release()
+  pair.ask("{name} is stuck like everyone")
+  _ = pair.release_to_everyone()
   pair.ask("{name} is stuck again")
   pair.reply("{name} is getting warm")
   pair.ask("{name} is still stuck")

@@ -21,10 +21,10 @@ pub data Step { key insight_id: Int, title: Text, reach: Reach, hints_used: Int 
 // A hint that could be released.
 pub data Offer { key insight_id: Int, title: Text, strength: Strength, text: Text }
 
-spec fn Offer.hint(self) -> Hint { Hint { insight_id: @insight_id, strength: @strength } }
+pub fn Offer.hint(self) -> Hint { Hint { insight_id: @insight_id, strength: @strength } }
 
 // Whether it has the title and the words that the setter wrote for its hint.
-spec fn Offer.quotes(self, map: InsightMap) -> Bool {
+pub spec fn Offer.quotes(self, map: InsightMap) -> Bool {
   any insight in map.insights {
     insight.id == @insight_id
       and insight.details.title == @title
@@ -123,7 +123,7 @@ pub fn steps(map: InsightMap, so_far: Progress) -> List<Step> {
   })
 }
 
-fn offer(map: InsightMap, hint: Hint) -> Offer {
+pub fn offer(map: InsightMap, hint: Hint) -> Offer {
   claim if succeeds { result.hint() == hint and result.quotes(map) }
 
   Hint { insight_id, strength } = hint
@@ -194,7 +194,7 @@ export mutation release(
   request = request_to_answer(db, user, solver_id, seen)
   map = access.insights(db, user, request.puzzle_id)
   var so_far = access.progress_of(db, user, request.puzzle_id, solver_id)
-  hint = Hint { insight_id: chosen.value.insight_id, strength: chosen.value.strength }
+  hint = chosen.value.hint()
   if not so_far.fair_hints(map).has(hint) {
     fail calls.invalid("That hint doesn't fit what's ticked now, so it wasn't sent.")
   }

@@ -5,6 +5,7 @@ import ./account { joined }
 import ./answering { SolverFile }
 import ./asking
 import ./example { open_example }
+import ./group_hint { Audience }
 import ./helping { Volunteer, Volunteers }
 import ./people { invited }
 import ./request { ShownRequest }
@@ -64,6 +65,25 @@ pub fn Pair.reply(self, text: Str) {
 pub fn Pair.received(self) -> List<Text> {
   @solver.send(Server.asking.thread(@puzzle_id)).history.map(it => it.text)
 }
+
+// ## Everyone who is waiting
+
+// Adds another solver of the same puzzle, who asks for help.
+pub fn Pair.with_asker(self, name: Str) -> Pair { stuck(name, @setter, @puzzle_id) }
+
+// Who would get the hint that's proposed for this solver.
+pub fn Pair.audience(self) -> Audience {
+  proposal = @file().proposal else panic("nothing is proposed")
+  @setter.send(Server.group_hint.audience(@puzzle_id, proposal))
+}
+
+// The call that "Send it" would make, if the list were opened now from this solver's file.
+pub fn Pair.releasing_to_everyone(self) -> ExportCall<Int> {
+  proposal = @file().proposal else panic("nothing is proposed")
+  Server.group_hint.release(@puzzle_id, @audience().recipients, Seen.of(proposal))
+}
+
+pub fn Pair.release_to_everyone(self) -> Int { @setter.send(@releasing_to_everyone()) }
 
 // ## Helping
 

@@ -7,6 +7,8 @@ import ./answering
 import ./answering { Offer }
 import ./asking
 import ./asking { own_request }
+import ./group_hint
+import ./group_hint { Waiter }
 import ./helping
 import ./helping { Volunteer }
 import ./insight_map { Insight, details }
@@ -46,6 +48,9 @@ pub fn probe_answers(outsider: TestClient, solver_id: Str, asked: ShownRequest, 
     }
 
     _ = outsider.post_call(Server.answering.release(solver_id, Seen.of(asked), Seen.of(offer)))
+    listed = [Waiter { id: solver_id, name: "bo", asked }]
+    _ = outsider.post_call(Server.group_hint.audience(asked.puzzle_id, offer))
+    _ = outsider.post_call(Server.group_hint.release(asked.puzzle_id, listed, Seen.of(offer)))
   }
 
   _ = outsider.post_call(Server.answering.reply(solver_id, Seen.of(asked), "Ten"))

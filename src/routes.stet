@@ -6,6 +6,7 @@ import ./account_mail
 import ./answering
 import ./asking
 import ./example
+import ./group_hint
 import ./helping
 import ./home
 import ./insights
@@ -30,6 +31,7 @@ pub fn add(edit router: backend.Router) {
   answering.add_routes(edit router)
   asking.add_routes(edit router)
   example.add_routes(edit router)
+  group_hint.add_routes(edit router)
   helping.add_routes(edit router)
   home.add_routes(edit router)
   insights.add_routes(edit router)
