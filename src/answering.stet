@@ -55,6 +55,7 @@ pub data SolverFile {
   steps: List<Step>,
   proposal: Offer?,
   others: List<Offer>,
+  is_anyone_else_waiting: Bool,
 }
 
 // Whether the user is at this puzzle's desk, and the solver has taken part in it. The stored rules
@@ -104,6 +105,9 @@ export query file(user: User, db: State, puzzle_id: Text, solver_id: Text) -> So
     steps: steps(map, so_far),
     proposal: proposal.map(hint => offer(map, hint)),
     others: so_far.fair_hints(map).filter(hint => hint != proposal).map(hint => offer(map, hint)),
+    is_anyone_else_waiting: access.attempts(db, user, puzzle_id).any(((id, _)) => {
+      id != solver_id and access.request_about(db, user, puzzle_id, id) is not none
+    }),
   }
 }
 

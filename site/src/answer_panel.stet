@@ -3,7 +3,9 @@ import calls
 import router
 import widgets/toasts
 import ../../src/answering { Offer, SolverFile }
+import ../../src/group_hint { Audience }
 import ../../src/request { ShownRequest }
+import ./group_hint_dialog { GroupHintDialog }
 import ./strength_badge { StrengthBadge }
 
 pub view AnswerPanel(solver_id: Str, asked: ShownRequest, file: SolverFile) {
@@ -11,6 +13,13 @@ pub view AnswerPanel(solver_id: Str, asked: ShownRequest, file: SolverFile) {
 
   // Until a tick has been saved, the offers are still the ones from before it.
   live is_stale = not Server.answering.set_tick.pending.is_empty()
+
+  // This is a copy, so that the list stays as it was shown, even if this request ends.
+  var listed: (Offer, Audience)? = none
+
+  fn list_everyone(offer: Offer) {
+    @listed = (offer, await Server.group_hint.audience(asked.puzzle_id, offer))
+  }
 
   fn release(offer: Offer) {
     // allow(unchecked-edit): The offers are meant to change with each tick.
@@ -23,14 +32,27 @@ pub view AnswerPanel(solver_id: Str, asked: ShownRequest, file: SolverFile) {
     router.push("/desk/{asked.puzzle_id}")
   }
 
+  if @listed is some((offer, audience)) {
+    <GroupHintDialog
+      puzzle_id={asked.puzzle_id}
+      offer={offer}
+      audience={audience}
+      on.close={@listed = none}
+    />
+  }
   if file.waiting is none { return }
   if file.proposal is some(offer) {
     <div class="card stack sheet-of-paper proposal" aria-live="polite" aria-busy={@is_stale}>
       <OfferText offer={offer}/>
-      <div>
+      <div class="row">
         <button class="primary" disabled={@is_stale} on.click={await release(offer)}>
           "Release this hint"
         </button>
+        if file.is_anyone_else_waiting {
+          <button disabled={@is_stale} on.click={await list_everyone(offer)}>
+            "Release to everyone waiting"
+          </button>
+        }
       </div>
     </div>
   } else if file.steps.all(step => step.reach == :found) {
@@ -74,7 +96,7 @@ pub view AnswerPanel(solver_id: Str, asked: ShownRequest, file: SolverFile) {
   </form>
 }
 
-view OfferText(offer: Offer) {
+pub view OfferText(offer: Offer) {
   <p class="row muted">
     <StrengthBadge strength={offer.strength}/><span>"toward “{offer.title}”"</span>
   </p>

@@ -1,0 +1,55 @@
+// Shows a hint and who will get it, and sends it to them all.
+import calls
+import locale
+import router
+import widgets/toasts
+import ../../src/answering { Offer }
+import ../../src/group_hint { Audience }
+import ./answer_panel { OfferText }
+import ./conversation { Question }
+import ./form_dialog { FormDialog }
+
+pub view GroupHintDialog(puzzle_id: Str, offer: Offer, audience: Audience, on.close) {
+  // Once it's on its way, it's too late to cancel.
+  live is_sending = not Server.group_hint.release.pending.is_empty()
+
+  fn send() {
+    // allow(unchecked-edit): The offer is a copy, which no refresh changes.
+    chosen = calls.Seen.of(offer)
+    count = await Server.group_hint.release(puzzle_id, audience.recipients, chosen) catch e {
+      if e.kind != :invalid { fail e }
+      return back_to_desk(e.message, :warning)
+    }
+
+    back_to_desk("Hint sent to {count.with_noun("person", "people")}.", :success)
+  }
+
+  fn back_to_desk(message: Str, kind: toasts.Kind) {
+    toasts.show(message, kind: kind)
+    router.push("/desk/{puzzle_id}")
+  }
+
+  <FormDialog
+    form_id="group-hint"
+    aria-label="Send this hint?"
+    on.close={if not @is_sending { on.close() }}
+  >
+    <form id="group-hint" on.submit={await send()}>
+      <h2 tabindex="-1" autofocus>"Send this hint?"</h2>
+      <div class="stack"><OfferText offer={offer}/></div>
+      <h3>"Who will get it"</h3>
+      if audience.recipients.is_empty() { <p class="empty">"Nobody is waiting for this hint."</p> }
+      for waiter in audience.recipients { <Question asked={waiter.asked} solver={waiter.name}/> }
+      if not audience.left_out.is_empty() {
+        names = locale.list(audience.left_out.map(it => it.name))
+        <p class="alert warning written">
+          "{names} will keep waiting, since this hint doesn't fit what they've shown or been sent."
+        </p>
+      }
+      <footer>
+        <button type="button" disabled={@is_sending} on.click={on.close()}>"Cancel"</button>
+        <button class="primary">"Send it"</button>
+      </footer>
+    </form>
+  </FormDialog>
+}
