@@ -175,6 +175,24 @@ test "nobody can tell that another solver has asked, had a hint or solved it" wi
   })
 }
 
+test "a solver can't tell that their hint went to anyone else" with scenarios {
+  set_time_limit(20m)
+  two_worlds.run(play, worlds => {
+    cy = ann_and_bo().with_asker("cy")
+    _ = cy.with_asker("di")
+    (to_everyone, to_cy) = (cy.releasing_to_everyone(), cy.releasing())
+    _ = worlds.secretly_either(
+      owner: cy.setter,
+      outsiders: [cy.solver],
+      () => cy.setter.post_call(to_everyone),
+      () => cy.setter.post_call(to_cy),
+    )
+
+    expect cy.received() == ["A nudge"]
+    probe_open_puzzle(cy.solver, cy.solver_id, cy.puzzle_id, diamond().get(1))
+  })
+}
+
 // People take turns at setting, so a solver may have a desk with the same colleagues on it.
 test "a setter's own desk tells them nothing of a puzzle that they're solving" with scenarios {
   set_time_limit(20m)

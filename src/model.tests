@@ -25,6 +25,7 @@ table Seat  | solver: Int | puzzle: Int | solver_name: Str {
 type Action =
   | ask
   | release(u8)
+  | release_to_everyone
   | reply
   | withdraw
   | solve
@@ -84,6 +85,12 @@ fn Record.offers(self, ideas: [Idea]) -> List<Text> {
   found.map(it => it.1).sorted_by(words => words != weakest)
 }
 
+fn Record.answer(edit self, text: Str, answerer: Str) {
+  @received.push(text)
+  @answerers.push(answerer)
+  @is_waiting = false
+}
+
 fn Record.unsolve(edit self) {
   (@has_begun, @is_solved) = (true, false)
   if @standing == :offered { @standing = :not_helping }
@@ -106,7 +113,7 @@ fn take_step(
   edit record = records[Int(seat)]
 
   // The actions that end a request ask first, or few would find one.
-  if action is :ask | :release(_) | :reply | :withdraw {
+  if action is :ask | :release(_) | :release_to_everyone | :reply | :withdraw {
     asking = Server.asking.ask(pair.puzzle_id, "Stuck")
     may_ask = not is_busy and not record.has_helped
     expect pair.solver.post_call(asking).status() == if may_ask { 200 } else { 400 }
@@ -122,15 +129,14 @@ fn take_step(
       offers = offers_for(at_desk)
       chosen = offers[Int(pick) % offers.size]
       at_desk.setter.send(Server.answering.release(pair.solver_id, pair.seen(), Seen.of(chosen)))
-      record.received.push(chosen.text)
-      record.answerers.push(answerer)
-      record.is_waiting = false
+      record.answer(chosen.text, answerer)
+    }
+    :release_to_everyone => if record.is_waiting and not record.offers(ideas).is_empty() {
+      release_to_everyone(at_desk, answerer, seat, edit records, ideas)
     }
     :reply => if record.is_waiting {
       at_desk.reply("Keep going")
-      record.received.push("Keep going")
-      record.answerers.push(answerer)
-      record.is_waiting = false
+      record.answer("Keep going", answerer)
     }
     :withdraw => if record.is_waiting {
       pair.solver.send(Server.asking.withdraw(pair.seen()))
@@ -173,6 +179,24 @@ fn take_step(
       record.standing = :not_helping
     }
   }
+}
+
+// The proposal goes to each person who is waiting about that puzzle, if it's one of their offers.
+fn release_to_everyone(
+  at_desk: Pair,
+  answerer: Str,
+  seat: Seat,
+  edit records: List<Record>,
+  ideas: [Idea],
+) {
+  words = copy records[Int(seat)].offers(ideas)[0]
+  waiting = Seat.all.filter(it => it.puzzle == seat.puzzle and records[Int(it)].is_waiting)
+  due = waiting.filter(it => records[Int(it)].offers(ideas).has(words))
+  expect at_desk.file().is_anyone_else_waiting == (waiting.size > 1)
+  expect at_desk.audience().recipients.map(it => it.name).sorted()
+    == due.map(it => Text(it.solver_name))
+  expect at_desk.release_to_everyone() == due.size
+  for other in due { records[Int(other)].answer(words, answerer) }
 }
 
 fn solve(pair: Pair, edit record: Record) {
@@ -279,5 +303,15 @@ test "two solvers take turns at helping, and one of them stops and comes back" w
     (:bo_first, :offer_help(:accepted)), (:cy_first, :toggle_tick(1)), (:bo_second, :release(0)),
     (:cy_first, :offer_help(:taken_back)), (:cy_first, :offer_help(:accepted)),
     (:bo_first, :stop_helping(true)),
+  ])
+}
+
+test "two solvers share some hints, drift apart, and come level again" with scenarios {
+  compare_over([
+    (:cy_first, :ask), (:bo_first, :release_to_everyone), (:cy_first, :toggle_tick(0)),
+    (:cy_first, :ask), (:bo_first, :release_to_everyone), (:bo_first, :toggle_tick(0)),
+    (:bo_first, :toggle_tick(1)), (:bo_first, :crash), (:bo_first, :release_to_everyone),
+    (:bo_second, :ask), (:cy_first, :release_to_everyone), (:bo_second, :release_to_everyone),
+    (:bo_first, :ask), (:cy_first, :release_to_everyone), (:cy_first, :release_to_everyone),
   ])
 }

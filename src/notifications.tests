@@ -46,6 +46,25 @@ test "a written reply is mailed once too, as a link with none of its words" {
   })
 }
 
+// The one mail that Bo gets for an answer, without the two headers that differ in every mail.
+fn mail_for(answer: fn()) -> List<Text> {
+  since = quiet_moment()
+  answer()
+  expect mail_to("bo", since) != ""
+  lines = since.outgoing_calls("MAIL bo@example.com")[0].text.lines().map(it => Text(it))
+  lines.filter(it => not it.starts_with("Date: ") and not it.starts_with("Message-ID: "))
+}
+
+test "the mail for a hint that went to everyone is the same as for one that didn't" {
+  play(() => {
+    bo = ann_and_bo_on_example()
+    _ = bo.with_asker("cy")
+    shared = mail_for(() => { expect bo.release_to_everyone() == 2 })
+    bo.ask()
+    expect shared == mail_for(() => bo.release())
+  })
+}
+
 test "each answer gets a mail of its own, even if they come in quick succession" {
   play(() => {
     bo = ann_and_bo()
