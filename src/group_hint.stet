@@ -36,12 +36,8 @@ export mutation release(
   listed: List<Waiter>,
   chosen: Seen<Offer>,
 ) -> Int {
-  map = access.insights(db, user, puzzle_id)
-  current = answering.offer(map, chosen.value.hint()) catch _ {
-    fail calls.invalid("That insight has been removed, so nothing was sent.")
-  }
-
-  chosen.check_unchanged(current, "That hint has been changed, so nothing was sent.")
+  current = answering.offer(access.insights(db, user, puzzle_id), chosen.value.hint())
+  chosen.check_unchanged(current, "That hint has been changed.")
 
   var sent = 0
   for waiter in listed {
@@ -53,7 +49,7 @@ export mutation release(
   }
 
   if sent == 0 {
-    fail calls.invalid("Nobody on the list is still waiting for that hint, so nothing was sent.")
+    fail calls.invalid("Nobody on the list is still waiting for that hint.")
   }
 
   sent

@@ -135,7 +135,7 @@ test "nothing is sent if the hint has been reworded, or its insight renamed or r
       bo.setter.send(Server.insights.remove(bo.puzzle_id, Seen.of(last)))
     }
 
-    expect bo.setter.send(releasing) fails e and e.message.contains("nothing was sent")
+    expect bo.setter.send(releasing) fails e and e.kind is :invalid
     expect both.all(it => it.is_waiting() and it.received().is_empty())
   })
 }

@@ -170,7 +170,8 @@ test "Di replies to everyone while Ann has the list open" {
     wait(5s)
     expect listed(tab) == ["bo is stuck", "cy is stuck"]
     tab.click("Send it")
-    expect tab.screen().contains("nothing was sent") and tab.address() == "/desk/{bo.puzzle_id}"
+    expect tab.is_visible("Nothing was sent. Nobody on the list is still waiting for that hint.")
+    expect tab.address() == "/desk/{bo.puzzle_id}"
     expect rows(tab) == ["bo Thinking 0 of 5 0", "cy Thinking 0 of 5 0", "di Helping 0 of 5 0"]
     expect bo.received() == ["Keep going"] and cy.received() == ["Keep going"]
     expect mail_count("bo", since) == 1 and mail_count("cy", since) == 1
@@ -210,7 +211,7 @@ test "the hint is reworded while Ann has the list open" {
     wait(5s)
     expect tab.texts(css("dialog .statement")) == [nudge_for_1]
     tab.click("Send it")
-    expect tab.is_visible("That hint has been changed, so nothing was sent.")
+    expect tab.is_visible("Nothing was sent. That hint has been changed.")
     expect rows(tab) == ["bo Waiting 0 of 5 0", "cy Waiting 0 of 5 0"]
   })
 }

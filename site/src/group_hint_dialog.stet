@@ -18,7 +18,7 @@ pub view GroupHintDialog(puzzle_id: Str, offer: Offer, audience: Audience, on.cl
     chosen = calls.Seen.of(offer)
     count = await Server.group_hint.release(puzzle_id, audience.recipients, chosen) catch e {
       if e.kind != :invalid { fail e }
-      return back_to_desk(e.message, :warning)
+      return back_to_desk("Nothing was sent. {e.message}", :warning)
     }
 
     back_to_desk("Hint sent to {count.with_noun("person", "people")}.", :success)
