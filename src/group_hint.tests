@@ -2,6 +2,7 @@ import calls { Edit }
 import tasks
 import server/scenarios
 import ./account { signed_in }
+import ./answering { SolverFile }
 import ./asking
 import ./insight_map { Details, diamond }
 import ./insights
@@ -74,7 +75,8 @@ test "nobody is listed for a hint that isn't fair for them, or gets it by a dire
     chosen = Seen.of(bo.file().proposal else never)
     expect bo.setter.send(Server.group_hint.release(bo.puzzle_id, left_out + recipients, chosen))
       == 1
-    expect cy.file() == before and not bo.is_waiting()
+    expect cy.file() == SolverFile { ..before, is_anyone_else_waiting: false }
+      and not bo.is_waiting()
   })
 }
 
@@ -117,7 +119,8 @@ test "whoever's request or ticks have changed is left out, even if it was their 
 
     (file, waiting) = (bo.file(), bo.solver.send(Server.asking.waiting()))
     expect bo.setter.send(releasing) == 1 and cy.received() == ["A nudge"]
-    expect bo.file() == file and bo.solver.send(Server.asking.waiting()) == waiting
+    expect bo.file() == SolverFile { ..file, is_anyone_else_waiting: false }
+    expect bo.solver.send(Server.asking.waiting()) == waiting
   })
 }
 
