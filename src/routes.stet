@@ -31,7 +31,6 @@ pub fn add(edit router: backend.Router) {
   answering.add_routes(edit router)
   asking.add_routes(edit router)
   example.add_routes(edit router)
-  group_hint.add_routes(edit router)
   helping.add_routes(edit router)
   home.add_routes(edit router)
   insights.add_routes(edit router)
@@ -41,6 +40,10 @@ pub fn add(edit router: backend.Router) {
   puzzles.add_routes(edit router)
   reset.add_routes(edit router)
   stages.add_routes(edit router)
+
+  // The page sends back every request that it listed, and each may take 8 KB.
+  router.with(http.Options { max_body: 20_000_000 }, group => group_hint.add_routes(edit group))
+
   backend.add_sign_out(edit router, database)
   router.background(() => account_mail.send_codes(database))
   router.background(() => account_mail.send_links(database))

@@ -1,7 +1,7 @@
 #!/usr/bin/env python3
 """Plays the largest puzzle through the built server: 30 insights, each of which needs all the
 earlier ones, with every text at its limit. One solver is given all 90 hints, by the setter and five
-helpers in turn."""
+helpers in turn. Then a crowd is sent one hint."""
 import http.cookiejar
 import itertools
 import json
@@ -14,14 +14,15 @@ import urllib.request
 
 STRENGTHS = ["nudge", "clue", "giveaway"]
 PASSWORD = "a-long-password"
+CROWD = 250  # Their requests come to more than the usual limit on a call's size.
 
 
 def logged(log, pattern):
-    for _ in range(300):
+    for _ in range(3000):
         with open(log) as lines:
             if found := re.search(pattern, lines.read()):
                 return found[1]
-        time.sleep(0.1)
+        time.sleep(0.01)
     raise TimeoutError(f"the server never logged {pattern}")
 
 
@@ -31,7 +32,7 @@ def client(port):
 
     def call(export, **arguments):
         address = f"http://127.0.0.1:{port}/_calls/{export}"
-        body = json.dumps(arguments).encode()
+        body = json.dumps(arguments, ensure_ascii=False).encode()  # as a browser would
         request = urllib.request.Request(address, body, {"content-type": "application/json"})
         return json.load(opener.open(request, timeout=30))
 
@@ -86,6 +87,21 @@ def play(setter, solver, helpers):
     assert received == [longest(f"{n} {s}", 500) for n in range(1, 31) for s in STRENGTHS]
 
 
+def play_crowd(setter, crowd):
+    puzzle_id = set_puzzle(setter)
+    for number, solver in enumerate(crowd):
+        solver("asking/ask", puzzle_id=puzzle_id, description=longest(f"{number}", 2000))
+    first_id = setter("overview/solvers", puzzle_id=puzzle_id)[0]["id"]
+    chosen = setter("answering/file", puzzle_id=puzzle_id, solver_id=first_id)["proposal"]
+    listed = setter("group_hint/audience", puzzle_id=puzzle_id, chosen=chosen)["recipients"]
+    sent = setter("group_hint/release", puzzle_id=puzzle_id, listed=listed, chosen=chosen)
+    assert sent == len(crowd)
+    for number, solver in enumerate(crowd):
+        [answer] = solver("asking/thread", puzzle_id=puzzle_id)["history"]
+        assert answer["request"]["description"] == longest(f"{number}", 2000)
+        assert answer["text"] == longest("1 nudge", 500)
+
+
 def join(port, log, name, email):
     member = client(port)
     account = {"name": name, "email": email, "password": PASSWORD}
@@ -101,7 +117,8 @@ def sign_in_everyone(log):
     setter("account/sign_in", email="ann@example.com", password=PASSWORD)
     solver = join(port, log, "Bo", "bo@example.com")
     helpers = [join(port, log, name, f"h{at}@example.com") for at, name in enumerate(HELPER_NAMES)]
-    return setter, solver, helpers
+    crowd = [join(port, log, longest("", 100), f"c{at}@example.com") for at in range(CROWD)]
+    return setter, solver, helpers, crowd
 
 
 with tempfile.TemporaryDirectory() as folder, open(f"{folder}/log", "w") as output:
@@ -114,7 +131,9 @@ with tempfile.TemporaryDirectory() as folder, open(f"{folder}/log", "w") as outp
     program = os.environ["PROGRAM"]
     server = subprocess.Popen([program], env=os.environ | settings, stdout=output, stderr=output)
     try:
-        play(*sign_in_everyone(output.name))
+        setter, solver, helpers, crowd = sign_in_everyone(output.name)
+        play(setter, solver, helpers)
+        play_crowd(setter, crowd)
     finally:
         server.terminate()
         server.wait()
