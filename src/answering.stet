@@ -10,7 +10,7 @@ import ./insight_map { InsightMap }
 import ./notifications
 import ./progress { Hint, Progress, Reach }
 import ./request { Exchange, Request, ShownExchange, ShownRequest }
-import ./state { State }
+import ./state { Release, State }
 
 pub type ReplyText = Text
   where not it.is_blank() and it.char_count() <= 2_000, "Write a reply of up to 2,000 characters."
@@ -22,6 +22,10 @@ pub data Step { key insight_id: Int, title: Text, reach: Reach, hints_used: Int 
 pub data Offer { key insight_id: Int, title: Text, strength: Strength, text: Text }
 
 pub fn Offer.hint(self) -> Hint { Hint { insight_id: @insight_id, strength: @strength } }
+
+pub spec fn Offer.release(self, puzzle_id: Text, sender: User) -> Release {
+  Release { puzzle_id, hint: @hint(), text: @text, sender_id: sender.id }
+}
 
 // Whether it has the title and the words that the setter wrote for its hint.
 pub spec fn Offer.quotes(self, map: InsightMap) -> Bool {
@@ -60,7 +64,7 @@ pub data SolverFile {
 
 // Whether the user is at this puzzle's desk, and the solver has taken part in it. The stored rules
 // only ever give the two private rows to the setter, but a proof starts from any rows at all.
-spec fn is_their_file(db: State, user: User, puzzle_id: Text, solver_id: Text) -> Bool {
+pub spec fn is_their_file(db: State, user: User, puzzle_id: Text, solver_id: Text) -> Bool {
   db.is_at_desk(user.id, puzzle_id)
     and db.attempts.has((puzzle_id, solver_id))
     and db.puzzles.row(puzzle_id) is some(saved)
@@ -105,10 +109,15 @@ export query file(user: User, db: State, puzzle_id: Text, solver_id: Text) -> So
     steps: steps(map, so_far),
     proposal: proposal.map(hint => offer(map, hint)),
     others: so_far.fair_hints(map).filter(hint => hint != proposal).map(hint => offer(map, hint)),
-    is_anyone_else_waiting: access.attempts(db, user, puzzle_id).any(((id, _)) => {
-      id != solver_id and access.request_about(db, user, puzzle_id, id) is not none
-    }),
+    is_anyone_else_waiting: is_anyone_else_waiting(db, user, puzzle_id, solver_id),
   }
+}
+
+fn is_anyone_else_waiting(db: State, user: User, puzzle_id: Str, solver_id: Str) -> Bool {
+  claim succeeds == db.is_at_desk(user.id, puzzle_id)
+
+  access.attempts(db, user, puzzle_id)
+    .any(((id, _)) => id != solver_id and access.request_about(db, user, puzzle_id, id) is not none)
 }
 
 pub fn steps(map: InsightMap, so_far: Progress) -> List<Step> {
@@ -194,6 +203,9 @@ export mutation release(
   }
 
   claim if succeeds { was_notified_once(solver_id, puzzle_id) }
+  claim if succeeds {
+    db.differs_only_for(old db, chosen.value.release(puzzle_id, user), solver_id)
+  }
 
   request = request_to_answer(db, user, solver_id, seen)
   map = access.insights(db, user, request.puzzle_id)
@@ -207,6 +219,7 @@ export mutation release(
   chosen.check_unchanged(released)
   so_far.used.push(hint)
   save_progress(user, edit db, request.puzzle_id, solver_id, so_far)
+  prove db.progress.differs_only_at(old db.progress, (puzzle_id, solver_id))
   send_back(user, edit db, edit tx, solver_id, request, released.text, hint)
   prove db.exchanges.differs_only_at(
     old db.exchanges,
@@ -281,6 +294,7 @@ fn send_back(
   spec key =
     (request.puzzle_id, solver_id, (old db).exchanges.count_under((request.puzzle_id, solver_id)))
   claim db.exchanges.differs_only_at(old db.exchanges, key) and not (old db).exchanges.has(key)
+  claim db.requests.differs_only_at(old db.requests, solver_id)
   claim db.saved_hint(key) == hint
   claim db.answer_since(old db, request.puzzle_id, solver_id) is some(sent)
     and sent.request == request

@@ -3,21 +3,54 @@ import calls { Seen }
 import server/backend { Tx, User }
 import ./access
 import ./answering { Offer }
+import ./notifications
 import ./overview
 import ./request { ShownRequest }
-import ./state { State }
+import ./state { Release, State }
 
 pub data Waiter { key id: Text, name: Text, asked: ShownRequest }
 
 // Everyone who is waiting, in the queue's order. The hint isn't fair for those who are `left_out`.
 pub data Audience { recipients: List<Waiter>, left_out: List<Waiter> }
 
+// Whether that's their open request, word for word, and the hint is fair for them.
+spec fn is_due(db: State, release: Release, waiter: Waiter) -> Bool {
+  puzzle_id = release.puzzle_id
+  db.saved_request(waiter.id)?.shown() == waiter.asked
+    and waiter.asked.puzzle_id == puzzle_id
+    and db.saved_progress(puzzle_id, waiter.id)
+      .fair_hints(db.saved_insights(puzzle_id))
+      .has(release.hint)
+}
+
 export query audience(user: User, db: State, puzzle_id: Text, chosen: Offer) -> Audience {
+  spec released = chosen.release(puzzle_id, user)
+  claim if succeeds { db.is_at_desk(user.id, puzzle_id) }
+  claim if succeeds {
+    every waiter in result.recipients { is_due(db, released, waiter) }
+  }
+
+  claim if succeeds {
+    every due: Waiter {
+      if db.attempts.has((puzzle_id, due.id)) and is_due(db, released, due) {
+        any waiter in result.recipients { waiter.id == due.id }
+      }
+    }
+  }
+
   queue = overview.solvers(user, db, puzzle_id)
     .filter_map(it => it.waiting.map(asked => Waiter { id: it.id, name: it.name, asked }))
+  judged = queue.map(waiter => (waiter, is_fair_for(db, user, puzzle_id, waiter.id, chosen)))
+  prove every due: Waiter {
+    if db.attempts.has((puzzle_id, due.id)) and is_due(db, released, due) {
+      (any waiter in queue { waiter.id == due.id })
+        and any (waiter, is_fair) in judged { waiter.id == due.id and is_fair }
+    }
+  }
+
   Audience {
-    recipients: queue.filter(it => is_fair_for(db, user, puzzle_id, it.id, chosen)),
-    left_out: queue.filter(it => not is_fair_for(db, user, puzzle_id, it.id, chosen)),
+    recipients: judged.filter(((_, is_fair)) => is_fair).map(it => it.0),
+    left_out: judged.filter(((_, is_fair)) => not is_fair).map(it => it.0),
   }
 }
 
@@ -26,8 +59,8 @@ fn is_fair_for(db: State, user: User, puzzle_id: Str, solver_id: Str, chosen: Of
   so_far.fair_hints(access.insights(db, user, puzzle_id)).has(chosen.hint())
 }
 
-// `listed` has the recipients that the sender was shown. This returns how many of them got the
-// hint.
+// `listed` has the recipients that the sender was shown. This returns how many of them got it. Each
+// gets an ordinary release, so nothing that's saved or mailed says that there were others.
 export mutation release(
   user: User,
   edit db: State,
@@ -36,14 +69,75 @@ export mutation release(
   listed: List<Waiter>,
   chosen: Seen<Offer>,
 ) -> Int {
+  spec released = chosen.value.release(puzzle_id, user)
+  spec is_valid = (old db).is_at_desk(user.id, puzzle_id)
+    and chosen.value.quotes((old db).saved_insights(puzzle_id))
+    and any waiter in listed { is_due(old db, released, waiter) }
+  claim if succeeds { is_valid }
+  claim if is_valid
+      and every waiter in listed { answering.is_their_file(old db, user, puzzle_id, waiter.id) } {
+    succeeds
+  }
+
+  claim if succeeds { db.differs_only_by(old db, released) }
+  claim if succeeds and (old db).has_sent_all_used() { db.has_sent_all_used() }
+
+  // It answers just those on the list who are still due it, and counts them.
+  claim if succeeds {
+    every id: Text {
+      db.has_ended_request(old db, id)
+        == any waiter in listed { waiter.id == id and is_due(old db, released, waiter) }
+    }
+  }
+
+  claim if succeeds { result == (old db).requests.size() - db.requests.size() }
+
+  // Nobody gets an answer to words that the sender wasn't shown.
+  claim if succeeds {
+    every id: Text {
+      if db.has_ended_request(old db, id) {
+        any waiter in listed {
+          waiter.id == id and (old db).saved_request(id)?.description == waiter.asked.description
+        }
+      }
+    }
+  }
+
+  // Each of them is mailed, and there are no more mails than that.
+  claim if succeeds { notifications.notify.calls.size == result }
+  claim if succeeds {
+    every id: Text {
+      if db.has_ended_request(old db, id) {
+        notifications.notify(recipient_id: id, puzzle_id: puzzle_id, event: :answered) called
+      }
+    }
+  }
+
   current = answering.offer(access.insights(db, user, puzzle_id), chosen.value.hint())
   chosen.check_unchanged(current, "That hint has been changed.")
 
   var sent = 0
-  for waiter in listed {
+  for done, waiter in listed {
+    invariant db.differs_only_by(old db, released)
+    invariant every id: Text {
+      db.has_ended_request(old db, id)
+        == any earlier in listed[..done] { earlier.id == id and is_due(old db, released, earlier) }
+    }
+
+    invariant sent == (old db).requests.size() - db.requests.size()
+    invariant if sent == 0 { identical(db, old db) } else { is_valid }
+    invariant sent == notifications.notify.calls.size
+    invariant every id: Text {
+      if db.has_ended_request(old db, id) {
+        notifications.notify(recipient_id: id, puzzle_id: puzzle_id, event: :answered) called
+      }
+    }
+
     if access.request_about(db, user, puzzle_id, waiter.id)?.shown() == waiter.asked
         and is_fair_for(db, user, puzzle_id, waiter.id, current) {
+      spec before = db
       answering.release(user, edit db, edit tx, waiter.id, Seen.of(waiter.asked), chosen)
+      proof state.release_reaches_one_more(old db, before, db, released, waiter.id)
       sent += 1
     }
   }
@@ -52,5 +146,6 @@ export mutation release(
     fail calls.invalid("Nobody on the list is still waiting for that hint.")
   }
 
+  proof state.group_release_keeps_the_record(old db, db, released)
   sent
 }

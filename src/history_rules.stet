@@ -49,7 +49,7 @@ spec fn State.is_in_history(self, pair: (Text, Text), hint: Hint) -> Bool {
   }
 }
 
-spec fn State.has_sent_all_used(self) -> Bool {
+pub spec fn State.has_sent_all_used(self) -> Bool {
   every pair: (Text, Text) {
     every hint in @progress_at(pair).used { @is_in_history(pair, hint) }
   }

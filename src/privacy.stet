@@ -3,7 +3,9 @@
 import server/backend { User }
 import server/private_rows { Private }
 import ./answering
+import ./answering { Offer }
 import ./asking
+import ./group_hint
 import ./helping
 import ./home
 import ./insight_map { InsightMap }
@@ -25,6 +27,7 @@ pub type Query =
   | insight_list(id: Text)
   | file(id: Text, solver_id: Text)
   | solvers(id: Text)
+  | audience(id: Text, chosen: Offer)
   | helper_names(id: Text)
   | volunteers(id: Text)
 
@@ -45,8 +48,8 @@ pub fn secrets_change_no_reply(
 
   // The overview of another puzzle, whose desk the user does have, is left out. It reads ticks in a
   // loop, which this proof can't follow, so `overview.solvers` has its own claim about whose they
-  // are.
-  if query is :solvers(id) and has_desk(db, user, id) { return proof_only(true) }
+  // are. `group_hint.audience` is made from that overview, so the same goes for it.
+  if query is :solvers(id) | :audience(id, _) and has_desk(db, user, id) { return proof_only(true) }
 
   var other = copy db
 
@@ -69,9 +72,9 @@ pub fn offers_change_no_reply(
 
   if has_set(db, user, puzzle_id) or solver_id == user.id { return proof_only(true) }
 
-  // Two lists are left out, since this proof can't follow their loops: the overview of a desk that
-  // the user has, and the offers for another puzzle that they set.
-  if query is :solvers(id) and has_desk(db, user, id) { return proof_only(true) }
+  // Three lists are left out, since this proof can't follow their loops: the overview of a desk
+  // that the user has, a hint's audience there, and the offers for another puzzle that they set.
+  if query is :solvers(id) | :audience(id, _) and has_desk(db, user, id) { return proof_only(true) }
   if query is :volunteers(id) and has_set(db, user, id) { return proof_only(true) }
 
   var other = copy db
@@ -92,6 +95,7 @@ fn same_reply(db: State, other: State, user: User, query: Query) -> ProofOnly<Bo
     :insight_list(id) => agree(db, other, it => insights.list(user, it, id))
     :file(id, whose) => agree(db, other, it => answering.file(user, it, id, whose))
     :solvers(id) => agree(db, other, it => overview.solvers(user, it, id))
+    :audience(id, chosen) => agree(db, other, it => group_hint.audience(user, it, id, chosen))
     :helper_names(id) => agree(db, other, it => helping.names(user, it, id))
     :volunteers(id) => agree(db, other, it => helping.volunteers(user, it, id))
   }
