@@ -63,6 +63,7 @@ Hints and requests, whoever answers:
 - "Release to everyone waiting" is beside the proposed hint, and no other, whenever someone else is waiting about that puzzle, open or closed. It first shows the hint and who will get it, in the queue's order, with what each wrote. That's everyone waiting whom it's fair for, even if their own file proposes another.
 - That list stays as it is until "Send it" or "Cancel". Cancel and Escape change nothing. Each person gets an ordinary answer to their own request, with the usual mail.
 - Someone is left out if their request no longer waits as it was listed, or the hint has stopped being fair for them. The rest still get it, and whoever wasn't listed keeps waiting. Nothing is sent if the hint has been reworded, or its insight renamed or removed.
+- A list of over 20 MB, which is some 2,300 of the longest requests, is too large to send.
 - The sender then returns to the desk, and reads how many people got it, or that nothing was sent.
 - "I've solved it" is taken on trust, and only shows on the desk. It withdraws any request about that puzzle, and asking again takes it back.
 - If the page shows such a request, or is still sending one, that button first asks "Withdraw your request?". The question starts on "Keep waiting", which changes nothing, and nor does Escape.

@@ -1,6 +1,6 @@
 # Just One Small Hint
 
-A hint desk for a lunchroom puzzle group. A colleague sets a puzzle, and privately lists its insights, which depend on which, and three hints for each. A solver who is stuck says what they've worked out. The setter ticks the insights that this shows, and the app proposes the gentlest hint that gives away no later step. The setter releases it or writes a reply, and sees a diagram of where everyone is stuck. Someone who has solved it can offer to help, and once the setter accepts, they can tick and answer at the same desk.
+A hint desk for a lunchroom puzzle group. A colleague sets a puzzle, and privately lists its insights, which depend on which, and three hints for each. A solver who is stuck says what they've worked out. The setter ticks the insights that this shows, and the app proposes the gentlest hint that gives away no later step. The setter releases it or writes a reply, and sees a diagram of where everyone is stuck. They can also release that hint to everyone waiting whom it fits. Someone who has solved it can offer to help, and once the setter accepts, they can tick and answer at the same desk.
 
     stet run --watch    # serves it at http://127.0.0.1:8081, and needs Node 22.15 or later
     stet test           # runs the tests, some of which need Chromium
@@ -23,6 +23,8 @@ Of the server's queries and mutations:
 - A request that is accepted asks for mail to the setter and each current helper, and to nobody else. That each gets only one is only tested.
 - Making, taking back, accepting or declining an offer to help succeeds just when it's valid, and so does removing a helper or stepping down. The setter's list has just the waiting offers and the current helpers.
 - Each release or reply that is accepted asks for exactly one mail, to that solver and about that puzzle. Queuing and sending it are only tested.
+- "Release to everyone waiting" lists just the people who are waiting about that puzzle and for whom the hint is fair, each with their request as it stands. Their order and names, who is said to be left out, and when the button is there are only tested.
+- Sending to a list answers just those on it whose request is still open, word for word, and for whom the hint is still fair. Each gets that hint from that sender, with one mail asked for, and nobody else's rows change. The count that's returned is how many got it. It's refused if the hint's words have changed, and a list of the puzzle's own solvers is accepted whenever someone is due the hint. That the page sends the very list that it showed is only tested.
 - A solver is shown their open request, and can withdraw it. Saying that they've solved a puzzle ends only a request about that one.
 - A tick changes just that insight, for just that solver.
 - Adding, changing, moving or removing an insight is saved, and leaves the others' wording and dependencies as they were. A moved insight ends up where it was put.
@@ -40,8 +42,8 @@ Of every change that the server can make:
 - Nobody begins a puzzle, makes a request or offers to help once they've reached that week's limit. Counting the past week's is only tested.
 
 Of secrets:
-- For anyone but its setter and its current helpers, a puzzle's insights, ticks and record of used hints make no difference to a reply or a refusal from the eleven queries about puzzles, which src/privacy.stet lists. That leaves out the overview of another puzzle whose desk they do have, which is only tested.
-- For anyone but the setter, someone else's offer to help makes no difference to those queries either. That leaves out the overview of a desk that they have, and the offers for another puzzle that they set, which are only tested.
+- For anyone but its setter and its current helpers, a puzzle's insights, ticks and record of used hints make no difference to a reply or a refusal from the twelve queries about puzzles, which src/privacy.stet lists. That leaves out the overview of another puzzle whose desk they do have, and its list of who would get a hint, which are only tested.
+- For anyone but the setter, someone else's offer to help makes no difference to those queries either. That leaves out those same two for a desk that they have, and the offers for another puzzle that they set, which are only tested.
 - The puzzles that are read for someone's first screen are just the opened ones and their own drafts.
 - A released hint, in the form that a solver is shown, is the same whichever insight it was for, apart from its words. That they're sent it in no other form is only tested.
 - Insights, ticks, requests and answers are private rows. The only three functions that let a query or a mutation look inside one do so for its owner, or for that puzzle's setter and its current helpers.
@@ -50,6 +52,7 @@ The proofs stop at the values that the exports take and return, and say nothing 
 
 ## What's only tested
 - That a solver can't detect a draft, or another solver's request, hint or solving, that only the setter sees a helper's address, and that no mutation gives away an insight or a tick. Scenes are played with and without each secret, outsiders try every query and mutation, and the replies are compared. How long a reply takes isn't compared.
+- That a solver can't tell that their hint went to anyone else. What they can read, and their mail apart from its date and id, are compared with those for a hint that went to them alone.
 - That insights never go in a circle, and that people change only their own name and mail setting, apart from staff naming someone they invite. These are also checked on every change.
 - That the server agrees with a plain model over generated runs of requests, ticks, answers, edits, offers to help and crashes.
 - That the other valid calls succeed, and what happens with stale screens, races, lost replies, crashes and restarts. Each race is run in only about five to ten orders.
@@ -57,12 +60,12 @@ The proofs stop at the values that the exports take and return, and say nothing 
 
 ## Where things are
 - src/progress.stet chooses the hint, from the map in src/insight_map.stet.
-- src/state.stet has the tables and lists their rules, which are in src/rules.stet, src/history_rules.stet and src/helper_rules.stet. src/access.stet says who may see and do what.
+- src/state.stet has the tables and lists their rules, which are in src/rules.stet, src/history_rules.stet and src/helper_rules.stet. src/group_release.stet helps to prove them of a change that answers several people. src/access.stet says who may see and do what.
 - src/allowance.stet has the limits on what one account adds in a week.
-- src/routes.stet lists the files that the page calls, such as src/asking.stet for solvers, src/answering.stet for the desk, and src/helping.stet for taking on helpers.
+- src/routes.stet lists the files that the page calls, such as src/asking.stet for solvers, src/answering.stet for the desk, src/group_hint.stet for sending one hint to everyone, and src/helping.stet for taking on helpers.
 - site/src/app.stet lists the screens.
 
-The page uses Stet's look, data_table, sortable, zoomable, icons, dialog, toasts, tabs, tooltips, MultiSelect and relative_time, though the last only once a time is a minute old, since it can't say "just now". It leaves out tree_view, since an insight can depend on several others and a tree can't show that. The offers to help and the helpers are short lists of cards, like the queue, and not data tables, since they have no columns to sort. It also leaves out panes, since its two columns have to stack on a phone, and menus and shortcuts, since no screen has more than a few actions.
+The page uses Stet's look, data_table, sortable, zoomable, icons, dialog, toasts, tabs, tooltips, MultiSelect and relative_time, though the last only once a time is a minute old, since it can't say "just now". It leaves out tree_view, since an insight can depend on several others and a tree can't show that. The offers to help, the helpers and those who will get a hint are short lists of cards, like the queue, and not data tables, since they have no columns to sort. It also leaves out panes, since its two columns have to stack on a phone, and menus and shortcuts, since no screen has more than a few actions.
 
 ## Putting it online
 Stet's pages are experimental, and `stet doc KNOWN.pages` lists their known bugs.
