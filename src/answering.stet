@@ -21,7 +21,7 @@ pub data Step { key insight_id: Int, title: Text, reach: Reach, hints_used: Int 
 // A hint that could be released.
 pub data Offer { key insight_id: Int, title: Text, strength: Strength, text: Text }
 
-pub fn Offer.hint(self) -> Hint { Hint { insight_id: @insight_id, strength: @strength } }
+spec fn Offer.hint(self) -> Hint { Hint { insight_id: @insight_id, strength: @strength } }
 
 pub spec fn Offer.release(self, puzzle_id: Text, sender: User) -> Release {
   Release { puzzle_id, hint: @hint(), text: @text, sender_id: sender.id }
@@ -210,7 +210,7 @@ export mutation release(
   request = request_to_answer(db, user, solver_id, seen)
   map = access.insights(db, user, request.puzzle_id)
   var so_far = access.progress_of(db, user, request.puzzle_id, solver_id)
-  hint = chosen.value.hint()
+  hint = Hint { insight_id: chosen.value.insight_id, strength: chosen.value.strength }
   if not so_far.fair_hints(map).has(hint) {
     fail calls.invalid("That hint doesn't fit what's ticked now, so it wasn't sent.")
   }

@@ -5,6 +5,7 @@ import ./access
 import ./answering { Offer }
 import ./notifications
 import ./overview
+import ./progress { Hint }
 import ./request { ShownRequest }
 import ./state { Release, State }
 
@@ -40,7 +41,8 @@ export query audience(user: User, db: State, puzzle_id: Text, chosen: Offer) -> 
 
   queue = overview.solvers(user, db, puzzle_id)
     .filter_map(it => it.waiting.map(asked => Waiter { id: it.id, name: it.name, asked }))
-  judged = queue.map(waiter => (waiter, is_fair_for(db, user, puzzle_id, waiter.id, chosen)))
+  hint = Hint { insight_id: chosen.insight_id, strength: chosen.strength }
+  judged = queue.map(waiter => (waiter, is_fair_for(db, user, puzzle_id, waiter.id, hint)))
   prove every due: Waiter {
     if db.attempts.has((puzzle_id, due.id)) and is_due(db, released, due) {
       (any waiter in queue { waiter.id == due.id })
@@ -54,9 +56,9 @@ export query audience(user: User, db: State, puzzle_id: Text, chosen: Offer) -> 
   }
 }
 
-fn is_fair_for(db: State, user: User, puzzle_id: Str, solver_id: Str, chosen: Offer) -> Bool {
+fn is_fair_for(db: State, user: User, puzzle_id: Str, solver_id: Str, hint: Hint) -> Bool {
   so_far = access.progress_of(db, user, puzzle_id, solver_id)
-  so_far.fair_hints(access.insights(db, user, puzzle_id)).has(chosen.hint())
+  so_far.fair_hints(access.insights(db, user, puzzle_id)).has(hint)
 }
 
 // `listed` has the recipients that the sender was shown. This returns how many of them got it. Each
@@ -113,7 +115,8 @@ export mutation release(
     }
   }
 
-  current = answering.offer(access.insights(db, user, puzzle_id), chosen.value.hint())
+  hint = Hint { insight_id: chosen.value.insight_id, strength: chosen.value.strength }
+  current = answering.offer(access.insights(db, user, puzzle_id), hint)
   chosen.check_unchanged(current, "That hint has been changed.")
 
   var sent = 0
@@ -134,7 +137,7 @@ export mutation release(
     }
 
     if access.request_about(db, user, puzzle_id, waiter.id)?.shown() == waiter.asked
-        and is_fair_for(db, user, puzzle_id, waiter.id, current) {
+        and is_fair_for(db, user, puzzle_id, waiter.id, hint) {
       spec before = db
       answering.release(user, edit db, edit tx, waiter.id, Seen.of(waiter.asked), chosen)
       proof state.release_reaches_one_more(old db, before, db, released, waiter.id)
