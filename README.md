@@ -16,25 +16,28 @@ Of the code that chooses a hint, for any insights and any ticks:
 - It never repeats a used hint, or skips a weaker one for the same insight.
 - It finds every insight that's within reach. If any of those has an unused hint, it proposes one, and none is weaker. A tie goes to the insight that's higher in the setter's list.
 
+Below, a hint is *fair* for a solver if it meets the first two of those rules. A puzzle's *desk* is open to its setter and its current helpers.
+
 Of the server's queries and mutations:
 - A solver's file is shown just to the setter and the current helpers. It offers that proposal and every other fair hint, and nothing else. They come from that solver's saved ticks and used hints, and each has the title and the words that the setter wrote for it.
-- The overview has everyone who has taken part, and places each by their own ticks. It has each one's open request about that puzzle, how many hints they've had, and whether they're helping. The order of the queue is only tested.
-- A request, a release or a reply is accepted just when it's valid, and is saved as it was given.
-- A request that is accepted asks for mail to the setter and each current helper, and to nobody else. That each gets only one is only tested.
+- The overview has everyone who has taken part, each with their own ticks, their open request about that puzzle, how many hints they've had, and whether they're helping. The order of the queue, and who is shown as having solved it, are only tested.
+- A new request, a release or a reply is accepted just when it's valid, and is saved as it was given. That rewording a request saves the new words is only tested.
+- A new request asks for mail to the setter and each current helper, and to nobody else. That each gets only one is only tested.
+- Each answer, including a hint sent to everyone, asks for exactly one mail, to that solver and about that puzzle.
 - Making, taking back, accepting or declining an offer to help succeeds just when it's valid, and so does removing a helper or stepping down. The setter's list has just the waiting offers and the current helpers.
-- Each release or reply that is accepted asks for exactly one mail, to that solver and about that puzzle. Queuing and sending it are only tested.
 - "Release to everyone waiting" lists just the people who are waiting about that puzzle and for whom the hint is fair, each with their request as it stands. Their order and names, who is said to be left out, and when the button is there are only tested.
-- Sending to a list answers just those on it whose request is still open, word for word, and for whom the hint is still fair. Each gets that hint from that sender, with one mail asked for, and nobody else's rows change. The count that's returned is how many got it. It's refused if the hint's words have changed, and a list of the puzzle's own solvers is accepted whenever someone is due the hint. That the page sends the very list that it showed is only tested.
+- "Send it" answers just those on the list whose request is still open, word for word, and for whom the hint is still fair. Each gets that hint from that sender, nothing changes for anyone else, and the count is right. That the page sends the very list that it showed is only tested.
+- Nothing is sent to a list if the hint has been reworded, or its insight renamed or removed. Otherwise, a list of the puzzle's solvers is accepted if anyone on it can still get the hint.
 - A solver is shown their open request, and can withdraw it. Saying that they've solved a puzzle ends only a request about that one.
 - A tick changes just that insight, for just that solver.
-- Adding, changing, moving or removing an insight is saved, and leaves the others' wording and dependencies as they were. A moved insight ends up where it was put.
+- Adding, changing, moving or removing an insight leaves the others' wording and dependencies as they were. A new one is saved as it was given, a moved one ends up where it was put, and a removed one is gone. That a change saves what the setter typed is only tested.
 
 Of every change that the server can make:
 - A released hint is fair for that solver. Its words are the ones that the setter wrote for that insight and that strength. A written reply can say anything.
 - A hint counts as used just when it has been sent. No solver is sent a hint twice, a clue before its nudge, or a giveaway before both. A hint goes by its insight and strength, so a setter who gives two hints the same words can send those twice.
 - Neither an answer nor a change to a puzzle or its insights changes anyone's ticks. A new insight in an opened puzzle never gets the id of a removed one.
 - Nobody has two requests open. Nobody but its solver can end a request without answering it, and whoever has asked stays in the overview. A request is answered at most once, and the answer never changes.
-- Nobody asks for another's account, or about their own puzzle, or about one that isn't open.
+- Nobody asks from someone else's account, about their own puzzle, or about one that isn't open.
 - Only its setter changes a puzzle or its insights, except that staff may close it. Once opened, it's never deleted or made a draft.
 - Only a puzzle's setter and its current helpers tick or answer, and each answer is saved with its sender. Showing that person's name is only tested.
 - Nobody becomes a helper without having solved the puzzle, offered and been accepted by its setter, and neither the offer nor the acceptance can come while it's closed. Only the setter declines an offer or removes someone else. No puzzle has more than five helpers at once.
@@ -42,21 +45,23 @@ Of every change that the server can make:
 - Nobody begins a puzzle, makes a request or offers to help once they've reached that week's limit. Counting the past week's is only tested.
 
 Of secrets:
-- For anyone but its setter and its current helpers, a puzzle's insights, ticks and record of used hints make no difference to a reply or a refusal from the twelve queries about puzzles, which src/privacy.stet lists. That leaves out the overview of another puzzle whose desk they do have, and its list of who would get a hint, which are only tested.
-- For anyone but the setter, someone else's offer to help makes no difference to those queries either. That leaves out those same two for a desk that they have, and the offers for another puzzle that they set, which are only tested.
-- The puzzles that are read for someone's first screen are just the opened ones and their own drafts.
+- The twelve queries about puzzles, which src/privacy.stet lists, give the same replies and refusals to anyone outside a puzzle's desk, whatever its insights, its ticks and its record of used hints are. A solver still sees the hints that they've been sent.
+- Those queries give away no waiting or declined offer to help, except to the setter and whoever made it.
+- Those two proofs leave out the lists at a desk that the person does have: its overview and who would get a hint, and for the second proof, the offers about a puzzle that they set. That these give away nothing more is only tested.
+- The code that picks the puzzles that someone may see picks just the opened ones and their own drafts. That their first screen lists only those is only tested.
 - A released hint, in the form that a solver is shown, is the same whichever insight it was for, apart from its words. That they're sent it in no other form is only tested.
-- Insights, ticks, requests and answers are private rows. The only three functions that let a query or a mutation look inside one do so for its owner, or for that puzzle's setter and its current helpers.
+- Insights, ticks, requests and answers are private rows, which queries and mutations can open through just three functions. A request or an answer opens only for its solver and that puzzle's desk. Insights and ticks open only for someone at the desk of one of their setter's puzzles.
 
-The proofs stop at the values that the exports take and return, and say nothing of a call that panics. They trust Stet's store, and sign-in to find the right user. The rules about changes don't cover rows that were saved by another release or a migration, though each is also checked on every change as it's made.
+The proofs stop at the values that the exports take and return, and say nothing of a call that panics, is too large or takes too long. They trust Stet's store, and sign-in to find the right user. The rules about changes don't cover rows that were saved by another release or a migration, though each is also checked on every change as it's made.
 
 ## What's only tested
 - That a solver can't detect a draft, or another solver's request, hint or solving, that only the setter sees a helper's address, and that no mutation gives away an insight or a tick. Scenes are played with and without each secret, outsiders try every query and mutation, and the replies are compared. How long a reply takes isn't compared.
 - That a solver can't tell that their hint went to anyone else. What they can read, and their mail apart from its date and id, are compared with those for a hint that went to them alone.
+- That a solver's page and their file show the answers that they were sent, all of them and in order.
 - That insights never go in a circle, and that people change only their own name and mail setting, apart from staff naming someone they invite. These are also checked on every change.
 - That the server agrees with a plain model over generated runs of requests, ticks, answers, edits, offers to help and crashes.
 - That the other valid calls succeed, and what happens with stale screens, races, lost replies, crashes and restarts. Each race is run in only about five to ten orders.
-- The mail, the accounts and all of the page, including the diagram, that it shows the hints that it's sent and the insight that each was for, that a helper's desk has none of the setter's controls, that it marks each hint with its own strength, that it saves just the dependencies that it shows, and that it asks before "I've solved it" withdraws a request.
+- Queuing and sending the mail, the accounts, and all of the page, including the diagram, that it shows the hints that it's sent and the insight that each was for, that a helper's desk has none of the setter's controls, that it marks each hint with its own strength, that it saves just the dependencies that it shows, and that it asks before "I've solved it" withdraws a request.
 
 ## Where things are
 - src/progress.stet chooses the hint, from the map in src/insight_map.stet.
