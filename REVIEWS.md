@@ -24,3 +24,40 @@ I saw each of these. None is counted as a bug, and NOTES.md already allows the f
 5. **The proposal can change just before it's released.** Ann has Bo's file open on the nudge for 1, and Di ticks 1 to 4. A second later Ann presses "Release this hint", and the nudge for 5 goes, with no warning. It's fair by the ticks, but she may not have read it.
 6. **A reworded request doesn't stop "Release to everyone waiting".** NOTES.md says that the next answer is stopped once if a request is reworded while it's on screen. If Bo rewords his and Ann then opens the list, it has his new words and sends at the first try. Either the rule needs that exception, or the button should stop.
 7. **A very long name with no spaces** runs out of its bubble in the list, and is cut off at the dialog's edge.
+
+## 2027-01-08, a second review, at 6d42d9c
+I looked where the review above didn't, and found two bugs, both on the page. I saw no unfair hint or leak, and no saved data lost by a fault. The code hasn't changed since that review, so I didn't retry its bug.
+
+### What I tried
+- **Accounts, on the built server:** joining with an address that's invited, disabled or taken in other capitals, staff inviting or deleting an invited admin, addresses that aren't ASCII, and restarting with a member's address as ADMIN_EMAIL.
+- **The data:** an upgrade from 72b6470, before there were helpers, with answers, open requests and unsent mail. All came through. A second server on the same folder, and one whose log was cut in half, each refused to start and said why.
+- **Limits:** 150 answered requests in one thread, which stayed in order, and the 151st. Also 600,000 dependencies in one call, ids of a megabyte, and 1,040 puzzles with the longest statements and answers, which were listed in 0.5 s.
+- **The page, in scenes and in Chromium:** quick, slow and failed ticks, a request that changes around a tick or in a hidden tab, a half-written reply carried between files, two tabs editing the wording, staff closing a puzzle as its setter does, Back after a helper is removed, another person signing in on the same tab, and diagrams of wide puzzles.
+
+### Bug 1: a request that changes while a tick is being saved is answered with no stop
+**Input.** Bo asks about the worked example, and Ann opens his file. Her connection drops, and she ticks insight 1. Bo rewords his request to "Ignore that, I was wrong". Her connection is back after 15 s, and the tick is saved. She then presses "Release this hint" once.
+
+**Right answer.** Nothing is sent at that press. NOTES.md says "If a request is reworded or replaced while someone at the desk has it on screen, their next answer is stopped once, so that they read it." She is stopped after the same outage if she hasn't ticked, and also if she ticks after the new words have arrived.
+
+**What it did.** The nudge for 2 went at once, and was saved for good as the answer to "Ignore that, I was wrong". The new words had replaced the old on her screen, with no warning. It needs no outage: the same happened when the tick just took 2 s to arrive. With that slow tick, it also happened for "Send the reply", and when Bo withdrew and asked afresh.
+
+### Bug 2: the diagram can't be read when many insights are side by side
+**Input.** Ann opens a puzzle with ten clues that depend on nothing, and an eleventh insight that needs them all. Bo, Cy and Di ask. She opens her desk in a window of 1280 by 800.
+
+**Right answer.** She can read who is stuck where, which is what SPEC.md has the diagram for. NOTES.md allows 30 insights in any arrangement, and src/insight_map.stet says that this limit "keeps its diagram legible".
+
+**What it did.** The diagram is a strip 94 px high, whose titles and names are under 3 px. A window of 1920 by 1080 gives the same. Zooming doesn't make the strip taller, so after two presses of "Zoom in" the words can be read, but not even one clue's box fits in it. The diagram under "Insights and hints" is 48 px high.
+
+With one solver and no dependencies at all, the strip's height is:
+
+| Insights | At 1280 px | On a phone, at 390 px |
+|-|-|-|
+| 6 | 96 px, with text under 5 px | 63 px |
+| 12 | 49 px | 33 px |
+| 30 | 21 px, which also cuts off most of each zoom button | 14 px |
+
+### For the owner to decide
+I saw each of these, and none is counted as a bug.
+1. **"Start from a worked example" throws away a typed puzzle.** Ann types a title and a statement, and presses that button, which is beside "Save the draft". She isn't asked, and neither Back nor "Set a puzzle" brings her words back. When "I've solved it" removes a half-written request, the page at least quotes it.
+2. **A published answer can't be corrected, and reopening erases it.** "Edit the wording" doesn't have the answer, so to mend a typo Ann has to reopen the puzzle. She's told that the answer is "taken down", but it's gone for her too, and the field is empty when she closes it again. If staff close the puzzle first, she also has to reopen it to publish one.
+3. **A former helper can put their answers in the setter's name.** Di replies "Give up" to Bo, is removed, and renames herself ann. Bo's page and his file on Ann's desk then both say "ann replied", and neither shows that it was someone else. NOTES.md allows this, since names can repeat and an answer goes by its sender's current name.
