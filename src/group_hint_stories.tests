@@ -16,6 +16,7 @@ with scenarios, test_tabs
 const nudge_for_1 = "Try following one locker, and not one person."
 const nudge_for_2 = "Does it matter what order they walk in?"
 const nudge_for_3 = "Write out the divisors of a few numbers, in order."
+const clue_for_1 = "Who touches locker 12? What do their numbers have in common?"
 const clue_for_3 = "Multiply the first divisor of 24 by the last. Now work inward."
 const title_of_1 = "A door is flipped once for each divisor"
 const title_of_2 = "An odd number of flips leaves it open"
@@ -31,6 +32,11 @@ fn Pair.open_list(self) -> BrowserTab {
 }
 
 fn listed(tab: BrowserTab) -> List<Text> { tab.texts(css("dialog .question .written")) }
+
+fn listed_names(tab: BrowserTab) -> List<Text> {
+  tab.texts(css("dialog .said-by")).map(it => Text(it.cut(' ').0))
+}
+
 fn queue(tab: BrowserTab) -> List<Text> { tab.texts(css(".request h3")) }
 fn rows(tab: BrowserTab) -> List<Text> { tab.texts(css("tbody tr")) }
 
@@ -48,7 +54,7 @@ test "Ann sends one nudge to Bo, Cy and Di" {
     tab = cy.open_list()
     expect tab.texts(css("dialog .written"))
       == [nudge_for_1, "bo is stuck", "cy is stuck", "di is stuck"]
-    expect tab.texts(css("dialog .said-by")).map(it => Text(it.cut(' ').0)) == ["bo", "cy", "di"]
+    expect listed_names(tab) == ["bo", "cy", "di"]
     tab.click("Send it")
     expect tab.is_visible("Hint sent to 3 people.") and tab.address() == "/desk/{bo.puzzle_id}"
     expect queue(tab).is_empty()
@@ -175,6 +181,61 @@ test "Di replies to everyone while Ann has the list open" {
     expect rows(tab) == ["bo Thinking 0 of 5 0", "cy Thinking 0 of 5 0", "di Helping 0 of 5 0"]
     expect bo.received() == ["Keep going"] and cy.received() == ["Keep going"]
     expect mail_count("bo", since) == 1 and mail_count("cy", since) == 1
+  })
+}
+
+// ## Nobody gets a stronger hint than they need
+
+test "Cy has a gentler hint within reach, so he's left out of Bo's clue" {
+  set_time_limit(2m)
+  play(() => {
+    bo = ann_and_bo_on_example()
+    cy = bo.with_asker("cy")
+    bo.tick([2])
+    bo.open_list().click("Send it")
+    expect bo.received() == [nudge_for_1] and cy.received() == [nudge_for_1]
+
+    for pair in [copy bo, copy cy] { pair.ask() }
+    tab = bo.open_list()
+    expect tab.texts(css("dialog .statement")) == [clue_for_1]
+    expect listed_names(tab) == ["bo"] and tab.screen().contains("cy will keep waiting")
+    tab.click("Send it")
+    expect tab.is_visible("Hint sent to 1 person.")
+    expect rows(tab) == ["cy Waiting 0 of 5 1", "bo Thinking 1 of 5 2"]
+    expect cy.file_tab().texts(css(".proposal .written")) == [nudge_for_2]
+  })
+}
+
+test "Cy's own proposal is just as strong as Bo's, so they both get Bo's" {
+  set_time_limit(2m)
+  play(() => {
+    bo = ann_and_bo_on_example()
+    cy = bo.with_asker("cy")
+    bo.tick([1])
+    expect bo.file().proposal?.text == nudge_for_2 and cy.file().proposal?.text == nudge_for_1
+    bo.open_list().click("Send it")
+    expect bo.received() == [nudge_for_2] and cy.received() == [nudge_for_2]
+  })
+}
+
+test "Cy comes to have a gentler hint while Ann has the list open" {
+  set_time_limit(2m)
+  play(() => {
+    bo = ann_and_bo_on_example()
+    (di, cy) = (bo.with_helper("di"), bo.with_asker("cy"))
+    for pair in [copy bo, copy cy] {
+      pair.tick([2])
+      pair.release()
+      pair.ask()
+    }
+
+    tab = bo.open_list()
+    cy.answered_by(di).tick([2], is_ticked: false)
+    wait(5s)
+    expect listed_names(tab) == ["bo", "cy"]
+    tab.click("Send it")
+    expect tab.is_visible("Hint sent to 1 person.") and queue(tab) == ["cy"]
+    expect bo.received() == [nudge_for_1, clue_for_1] and cy.received() == [nudge_for_1]
   })
 }
 
