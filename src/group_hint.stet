@@ -1,6 +1,7 @@
 // Sending one hint to everyone who is waiting about a puzzle, and whom it's fair for.
 import calls { Seen }
 import server/backend { Tx, User }
+import ../share/strength { Strength }
 import ./access
 import ./answering { Offer }
 import ./notifications
@@ -22,6 +23,19 @@ spec fn is_due(db: State, release: Release, waiter: Waiter) -> Bool {
     and db.saved_progress(puzzle_id, waiter.id)
       .fair_hints(db.saved_insights(puzzle_id))
       .has(release.hint)
+}
+
+// Whether this solver has had every gentler hint for every insight that's within their reach.
+spec fn has_had_all_gentler(db: State, release: Release, solver_id: Text) -> Bool {
+  map = db.saved_insights(release.puzzle_id)
+  theirs = db.saved_progress(release.puzzle_id, solver_id)
+  every insight in map.insights {
+    every strength: Strength {
+      if theirs.can_reach(map, insight) and Int(strength) < Int(release.hint.strength) {
+        theirs.used.has(Hint { insight_id: insight.id, strength })
+      }
+    }
+  }
 }
 
 export query audience(user: User, db: State, puzzle_id: Text, chosen: Offer) -> Audience {
@@ -93,6 +107,13 @@ export mutation release(
   }
 
   claim if succeeds { result == (old db).requests.size() - db.requests.size() }
+
+  // Nobody gets a stronger hint than they need.
+  claim if succeeds {
+    every id: Text {
+      if db.has_ended_request(old db, id) { has_had_all_gentler(old db, released, id) }
+    }
+  }
 
   // Nobody gets an answer to words that the sender wasn't shown.
   claim if succeeds {

@@ -181,7 +181,11 @@ fn take_step(
   }
 }
 
-// The proposal goes to each person who is waiting about that puzzle, if it's one of their offers.
+// A hint's words end with its strength.
+fn strength_of(words: Str) -> Str { words.cut_last(' ').1 else never }
+
+// The proposal goes to each person who is waiting about that puzzle, if it's one of their offers
+// and their own proposal is just as strong.
 fn release_to_everyone(
   at_desk: Pair,
   answerer: Str,
@@ -191,7 +195,11 @@ fn release_to_everyone(
 ) {
   words = copy records[Int(seat)].offers(ideas)[0]
   waiting = Seat.all.filter(it => it.puzzle == seat.puzzle and records[Int(it)].is_waiting)
-  due = waiting.filter(it => records[Int(it)].offers(ideas).has(words))
+  due = waiting.filter(it => {
+    offers = records[Int(it)].offers(ideas)
+    offers.has(words) and strength_of(offers[0]) == strength_of(words)
+  })
+
   expect at_desk.file().is_anyone_else_waiting == (waiting.size > 1)
   expect at_desk.audience().recipients.map(it => it.name).sorted()
     == due.map(it => Text(it.solver_name))
@@ -313,5 +321,14 @@ test "two solvers share some hints, drift apart, and come level again" with scen
     (:bo_first, :toggle_tick(1)), (:bo_first, :crash), (:bo_first, :release_to_everyone),
     (:bo_second, :ask), (:cy_first, :release_to_everyone), (:bo_second, :release_to_everyone),
     (:bo_first, :ask), (:cy_first, :release_to_everyone), (:cy_first, :release_to_everyone),
+  ])
+}
+
+test "a solver who has a nudge left on another track doesn't share a clue" with scenarios {
+  compare_over([
+    (:cy_first, :ask), (:cy_first, :toggle_tick(0)), (:bo_first, :ask),
+    (:bo_first, :toggle_tick(0)), (:bo_first, :toggle_tick(2)), (:bo_first, :release_to_everyone),
+    (:cy_first, :ask), (:bo_first, :release_to_everyone), (:cy_first, :release_to_everyone),
+    (:cy_first, :ask), (:bo_first, :release_to_everyone),
   ])
 }
