@@ -1,7 +1,7 @@
 # Notes
 
 ## Open questions
-- Should "Release to everyone waiting" reach someone whom the hint doesn't fit? The ticket says everyone, but the rules below forbid a hint for an insight that they have or can't reach yet, one that they've had, and one that skips a weaker hint. For now those rules win: such a person isn't on the list, is named under it, and keeps waiting.
+None.
 
 ## Rules that always hold
 Anyone with an account may set a puzzle. They're its *setter*, and everyone else is one of its *solvers*. A solver whose offer to help the setter has accepted is a *helper*, until they step down or are removed. Staff and admins look after accounts, and see no more of a puzzle than any other solver. A visitor sees only the sign-in form.
@@ -32,6 +32,8 @@ Hints and requests, whoever answers:
 - A hint is never proposed or released for an insight that the solver already has.
 - A hint is never proposed or released for an insight whose earlier insights the solver lacks. That means all of them, however far back.
 - Nobody gets the same hint twice, or a stronger hint before that insight's weaker ones.
+- Those rules about fair hints win over the "everyone" in "Release to everyone waiting".
+- A hint sent to everyone never reaches someone who has a gentler one within reach.
 - Every hint is shown with its own strength.
 - A hint is only used up by being sent, so a reply uses up none.
 - An answer changes no ticks, even if it's an insight's strongest hint. Nor does editing, closing or reopening the puzzle.
@@ -60,9 +62,9 @@ Hints and requests, whoever answers:
 - An answer goes by its sender's current name, even on that person's own screen.
 - A solver can reword or withdraw an open request. Rewording keeps its place in the queue. If a request is reworded or replaced while someone at the desk has it on screen, their next answer is stopped once, so that they read it.
 - When two people answer one request, the first answer stands. The second person is told that it's no longer waiting, and nothing of theirs is sent or used up.
-- "Release to everyone waiting" is beside the proposed hint, and no other, whenever someone else is waiting about that puzzle, open or closed. It first shows the hint and who will get it, in the queue's order, with what each wrote. That's everyone waiting whom it's fair for, even if their own file proposes another.
+- "Release to everyone waiting" is beside the proposed hint, and no other, whenever someone else is waiting about that puzzle, open or closed. It first shows the hint and who will get it, in the queue's order, with what each wrote. That's everyone waiting whom it's fair for, unless their own proposal is weaker. One that's equally strong leaves nobody out. Whoever is left out is named under the list, and keeps waiting.
 - That list stays as it is until "Send it" or "Cancel". Cancel and Escape change nothing. Each person gets an ordinary answer to their own request, with the usual mail.
-- Someone is left out if their request no longer waits as it was listed, or the hint has stopped being fair for them. The rest still get it, and whoever wasn't listed keeps waiting. Nothing is sent if the hint has been reworded, or its insight renamed or removed.
+- Someone is left out if their request no longer waits as it was listed, the hint has stopped being fair for them, or they've come to have a weaker proposal. The rest still get it, and whoever wasn't listed keeps waiting. Nothing is sent if the hint has been reworded, or its insight renamed or removed.
 - A list of over 20 MB, which is some 2,300 of the longest requests, is too large to send.
 - The sender then returns to the desk, and reads how many people got it, or that nothing was sent.
 - "I've solved it" is taken on trust, and only shows on the desk. It withdraws any request about that puzzle, and asking again takes it back.

@@ -1,6 +1,6 @@
 # Just One Small Hint
 
-A hint desk for a lunchroom puzzle group. A colleague sets a puzzle, and privately lists its insights, which depend on which, and three hints for each. A solver who is stuck says what they've worked out. The setter ticks the insights that this shows, and the app proposes the gentlest hint that gives away no later step. The setter releases it or writes a reply, and sees a diagram of where everyone is stuck. They can also release that hint to everyone waiting whom it fits. Someone who has solved it can offer to help, and once the setter accepts, they can tick and answer at the same desk.
+A hint desk for a lunchroom puzzle group. A colleague sets a puzzle, and privately lists its insights, which depend on which, and three hints for each. A solver who is stuck says what they've worked out. The setter ticks the insights that this shows, and the app proposes the gentlest hint that gives away no later step. The setter releases it or writes a reply, and sees a diagram of where everyone is stuck. They can also release that hint to everyone waiting whom it fits, and who has no gentler one. Someone who has solved it can offer to help, and once the setter accepts, they can tick and answer at the same desk.
 
     stet run --watch    # serves it at http://127.0.0.1:8081, and needs Node 22.15 or later
     stet test           # runs the tests, some of which need Chromium
@@ -16,7 +16,7 @@ Of the code that chooses a hint, for any insights and any ticks:
 - It never repeats a used hint, or skips a weaker one for the same insight.
 - It finds every insight that's within reach. If any of those has an unused hint, it proposes one, and none is weaker. A tie goes to the insight that's higher in the setter's list.
 
-Below, a hint is *fair* for a solver if it meets the first two of those rules. A puzzle's *desk* is open to its setter and its current helpers.
+Below, a hint is *fair* for a solver if it meets the first two of those rules, and it *suits* them if it's fair and their own proposal is no weaker. A puzzle's *desk* is open to its setter and its current helpers.
 
 Of the server's queries and mutations:
 - A solver's file is shown just to the setter and the current helpers. It offers that proposal and every other fair hint, and nothing else. They come from that solver's saved ticks and used hints, and each has the title and the words that the setter wrote for it.
@@ -25,8 +25,9 @@ Of the server's queries and mutations:
 - A new request asks for mail to the setter and each current helper, and to nobody else. That each gets only one is only tested.
 - Each answer, including a hint sent to everyone, asks for exactly one mail, to that solver and about that puzzle.
 - Making, taking back, accepting or declining an offer to help succeeds just when it's valid, and so does removing a helper or stepping down. The setter's list has just the waiting offers and the current helpers.
-- "Release to everyone waiting" lists just the people who are waiting about that puzzle and for whom the hint is fair, each with their request as it stands. Their order and names, who is said to be left out, and when the button is there are only tested.
-- "Send it" answers just those on the list whose request is still open, word for word, and for whom the hint is still fair. Each gets that hint from that sender, nothing changes for anyone else, and the count is right. That the page sends the very list that it showed is only tested.
+- "Release to everyone waiting" lists just the people who are waiting about that puzzle and whom the hint suits, each with their request as it stands. Their order and names, who is said to be left out, and when the button is there are only tested.
+- "Send it" answers just those on the list whose request is still open, word for word, and whom the hint still suits. Each gets that hint from that sender, nothing changes for anyone else, and the count is right. That the page sends the very list that it showed is only tested.
+- Nobody gets a hint by "Send it" while they have a gentler one that's unused, for any insight within their reach.
 - Nothing is sent to a list if the hint has been reworded, or its insight renamed or removed. Otherwise, a list of the puzzle's solvers is accepted if anyone on it can still get the hint.
 - A solver is shown their open request, and can withdraw it. Saying that they've solved a puzzle ends only a request about that one.
 - A tick changes just that insight, for just that solver.

@@ -1,4 +1,5 @@
-// Sending one hint to everyone who is waiting about a puzzle, and whom it's fair for.
+// Sending one hint to everyone who is waiting about a puzzle, and whom it suits. It suits someone
+// if it's fair for them, and their own proposal is no weaker.
 import calls { Seen }
 import server/backend { Tx, User }
 import ../share/strength { Strength }
@@ -12,17 +13,16 @@ import ./state { Release, State }
 
 pub data Waiter { key id: Text, name: Text, asked: ShownRequest }
 
-// Everyone who is waiting, in the queue's order. The hint isn't fair for those who are `left_out`.
+// Everyone who is waiting, in the queue's order. The hint doesn't suit those who are `left_out`.
 pub data Audience { recipients: List<Waiter>, left_out: List<Waiter> }
 
-// Whether that's their open request, word for word, and the hint is fair for them.
+// Whether that's their open request, word for word, and the hint suits them.
 spec fn is_due(db: State, release: Release, waiter: Waiter) -> Bool {
   puzzle_id = release.puzzle_id
   db.saved_request(waiter.id)?.shown() == waiter.asked
     and waiter.asked.puzzle_id == puzzle_id
     and db.saved_progress(puzzle_id, waiter.id)
-      .fair_hints(db.saved_insights(puzzle_id))
-      .has(release.hint)
+      .can_share(db.saved_insights(puzzle_id), release.hint)
 }
 
 // Whether this solver has had every gentler hint for every insight that's within their reach.
@@ -56,23 +56,23 @@ export query audience(user: User, db: State, puzzle_id: Text, chosen: Offer) -> 
   queue = overview.solvers(user, db, puzzle_id)
     .filter_map(it => it.waiting.map(asked => Waiter { id: it.id, name: it.name, asked }))
   hint = Hint { insight_id: chosen.insight_id, strength: chosen.strength }
-  judged = queue.map(waiter => (waiter, is_fair_for(db, user, puzzle_id, waiter.id, hint)))
+  judged = queue.map(waiter => (waiter, suits(db, user, puzzle_id, waiter.id, hint)))
   prove every due: Waiter {
     if db.attempts.has((puzzle_id, due.id)) and is_due(db, released, due) {
       (any waiter in queue { waiter.id == due.id })
-        and any (waiter, is_fair) in judged { waiter.id == due.id and is_fair }
+        and any (waiter, is_suited) in judged { waiter.id == due.id and is_suited }
     }
   }
 
   Audience {
-    recipients: judged.filter(((_, is_fair)) => is_fair).map(it => it.0),
-    left_out: judged.filter(((_, is_fair)) => not is_fair).map(it => it.0),
+    recipients: judged.filter(((_, is_suited)) => is_suited).map(it => it.0),
+    left_out: judged.filter(((_, is_suited)) => not is_suited).map(it => it.0),
   }
 }
 
-fn is_fair_for(db: State, user: User, puzzle_id: Str, solver_id: Str, hint: Hint) -> Bool {
+fn suits(db: State, user: User, puzzle_id: Str, solver_id: Str, hint: Hint) -> Bool {
   so_far = access.progress_of(db, user, puzzle_id, solver_id)
-  so_far.fair_hints(access.insights(db, user, puzzle_id)).has(hint)
+  so_far.can_share(access.insights(db, user, puzzle_id), hint)
 }
 
 // `listed` has the recipients that the sender was shown. This returns how many of them got it. Each
@@ -158,7 +158,7 @@ export mutation release(
     }
 
     if access.request_about(db, user, puzzle_id, waiter.id)?.shown() == waiter.asked
-        and is_fair_for(db, user, puzzle_id, waiter.id, hint) {
+        and suits(db, user, puzzle_id, waiter.id, hint) {
       spec before = db
       answering.release(user, edit db, edit tx, waiter.id, Seen.of(waiter.asked), chosen)
       proof state.release_reaches_one_more(old db, before, db, released, waiter.id)

@@ -131,6 +131,17 @@ pub fn Progress.proposal(self, map: InsightMap) -> Hint? {
   @fair_hints(map).min_by(hint => Int(hint.strength))
 }
 
+// Whether a hint that was proposed for someone else may go to this solver too.
+pub fn Progress.can_share(self, map: InsightMap, hint: Hint) -> Bool {
+  claim result
+    == (@fair_hints(map).has(hint)
+      and @proposal(map) is some(own)
+      and Int(hint.strength) <= Int(own.strength))
+
+  fair = @fair_hints(map)
+  fair.has(hint) and fair.all(other => Int(hint.strength) <= Int(other.strength))
+}
+
 // ## No later step is given away
 
 // Whether each of these insights directly depends on the next.

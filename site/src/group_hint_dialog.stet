@@ -43,7 +43,7 @@ pub view GroupHintDialog(puzzle_id: Str, offer: Offer, audience: Audience, on.cl
       if not audience.left_out.is_empty() {
         names = locale.list(audience.left_out.map(it => it.name))
         <p class="alert warning written">
-          "{names} will keep waiting, since this hint doesn't fit what they've shown or been sent."
+          "{names} will keep waiting, since they have a gentler hint within reach, or this one doesn't fit what they've shown or been sent."
         </p>
       }
       <footer>
