@@ -156,6 +156,18 @@ test "a made-up list answers nobody twice, and nothing about another puzzle" {
   })
 }
 
+test "a list that names anyone twice is refused, and nothing is sent" {
+  play(() => {
+    bo = ann_and_bo()
+    both = [copy bo, bo.with_asker("cy")]
+    (listed, chosen) = (bo.audience().recipients, Seen.of(bo.file().proposal else never))
+    again = Waiter { ..listed[0], name: each("bo", "Robert") }
+    expect bo.setter.send(Server.group_hint.release(bo.puzzle_id, listed + [again], chosen)) fails e
+      and e.message == "That list names someone twice."
+    expect both.all(it => it.is_waiting() and it.hints_used() == 0)
+  })
+}
+
 test "neither a solver, an admin nor a former helper sees the list or sends to it" {
   play(() => {
     bo = ann_and_bo()

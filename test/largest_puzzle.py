@@ -1,7 +1,8 @@
 #!/usr/bin/env python3
 """Plays the largest puzzle through the built server: 30 insights, each of which needs all the
 earlier ones, with every text at its limit. One solver is given all 90 hints, by the setter and five
-helpers in turn. Then a crowd is sent one hint."""
+helpers in turn. Then a crowd is sent one hint, and made-up lists are sent while someone saves."""
+import concurrent.futures
 import http.cookiejar
 import itertools
 import json
@@ -10,6 +11,7 @@ import re
 import subprocess
 import tempfile
 import time
+import urllib.error
 import urllib.request
 
 STRENGTHS = ["nudge", "clue", "giveaway"]
@@ -102,6 +104,46 @@ def play_crowd(setter, crowd):
         assert answer["text"] == longest("1 nudge", 500)
 
 
+def refusal(caller, export, **arguments):
+    try:
+        caller(export, **arguments)
+    except urllib.error.HTTPError as error:
+        return error.code
+
+
+def longest_wait(bystander, puzzle_id, calls):
+    """How long the bystander's slowest save takes, until those calls have ended."""
+    waits = []
+    while not waits or not all(call.done() for call in calls):
+        start = time.monotonic()
+        bystander("asking/set_solved", puzzle_id=puzzle_id, is_solved=len(waits) % 2 == 0)
+        waits.append(time.monotonic() - start)
+        time.sleep(0.02)
+    return max(waits)
+
+
+def play_made_up_lists(setter, solver, bystander):
+    puzzle_id = set_puzzle(setter)
+    solver("asking/ask", puzzle_id=puzzle_id, description="Stuck")
+    solver_id = setter("overview/solvers", puzzle_id=puzzle_id)[0]["id"]
+    pair = {"puzzle_id": puzzle_id, "solver_id": solver_id}
+    hint = {"puzzle_id": puzzle_id, "chosen": setter("answering/file", **pair)["proposal"]}
+    [entry] = setter("group_hint/audience", **hint)["recipients"]
+    for number in range(1, 31):
+        setter("answering/set_tick", insight_id=number, is_ticked=True, **pair)
+
+    lists = {
+        "one entry over and over": [entry] * 100_000,
+        "one person by many names": [entry | {"name": f"{at}"} for at in range(100_000)],
+    }
+    for kind, listed in lists.items():
+        with concurrent.futures.ThreadPoolExecutor() as pool:
+            call = pool.submit(refusal, setter, "group_hint/release", listed=listed, **hint)
+            wait = longest_wait(bystander, puzzle_id, [call])
+        assert wait < 2, f"a save waited {wait:.1f} s behind {kind}"
+        assert call.result() == 400, f"{kind} got {call.result()}"
+
+
 def join(port, log, name, email):
     member = client(port)
     account = {"name": name, "email": email, "password": PASSWORD}
@@ -134,6 +176,7 @@ with tempfile.TemporaryDirectory() as folder, open(f"{folder}/log", "w") as outp
         setter, solver, helpers, crowd = sign_in_everyone(output.name)
         play(setter, solver, helpers)
         play_crowd(setter, crowd)
+        play_made_up_lists(setter, solver, helpers[0])
     finally:
         server.terminate()
         server.wait()
