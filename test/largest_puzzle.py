@@ -17,6 +17,7 @@ import urllib.request
 STRENGTHS = ["nudge", "clue", "giveaway"]
 PASSWORD = "a-long-password"
 CROWD = 250  # Their requests come to more than the usual limit on a call's size.
+LARGEST_LIST = 19_990_000  # bytes, which leaves room for the hint
 
 
 def logged(log, pattern):
@@ -111,10 +112,10 @@ def refusal(caller, export, **arguments):
         return error.code
 
 
-def longest_wait(bystander, puzzle_id, calls):
-    """How long the bystander's slowest save takes, until those calls have ended."""
+def longest_wait(bystander, puzzle_id, call):
+    """How long the bystander's slowest save takes, until that call has ended."""
     waits = []
-    while not waits or not all(call.done() for call in calls):
+    while not waits or not call.done():
         start = time.monotonic()
         bystander("asking/set_solved", puzzle_id=puzzle_id, is_solved=len(waits) % 2 == 0)
         waits.append(time.monotonic() - start)
@@ -122,24 +123,49 @@ def longest_wait(bystander, puzzle_id, calls):
     return max(waits)
 
 
-def play_made_up_lists(setter, solver, bystander):
-    puzzle_id = set_puzzle(setter)
-    solver("asking/ask", puzzle_id=puzzle_id, description="Stuck")
-    solver_id = setter("overview/solvers", puzzle_id=puzzle_id)[0]["id"]
-    pair = {"puzzle_id": puzzle_id, "solver_id": solver_id}
-    hint = {"puzzle_id": puzzle_id, "chosen": setter("answering/file", **pair)["proposal"]}
-    [entry] = setter("group_hint/audience", **hint)["recipients"]
-    for number in range(1, 31):
-        setter("answering/set_tick", insight_id=number, is_ticked=True, **pair)
+def filled(entries):
+    """As many of these as fit in one call."""
+    listed, size = [], 0
+    for entry in entries:
+        size += len(json.dumps(entry, ensure_ascii=False).encode()) + 2
+        if size > LARGEST_LIST:
+            return listed
+        listed.append(entry)
 
-    lists = {
-        "one entry over and over": [entry] * 100_000,
-        "one person by many names": [entry | {"name": f"{at}"} for at in range(100_000)],
-    }
-    for kind, listed in lists.items():
+
+def made_up_lists(real):
+    """Lists that fill a call by repeating real entries, or by varying each of their parts."""
+    entry = real[0]
+    yield "one entry over and over", [entry] * 100_000
+    yield "one person by many names", [entry | {"name": f"{at}"} for at in range(100_000)]
+    yield "everyone over and over", filled(itertools.cycle(real))
+    for size in [1, 1_000, 1_000_000]:
+        texts = (f"{at}".rjust(size, "x") for at in itertools.count())
+        yield f"strangers with ids of {size}", filled(entry | {"id": it} for it in texts)
+    for part in ["description", "puzzle_id"]:
+        requests = (entry["asked"] | {part: f"{at}"} for at in itertools.count())
+        yield f"one person with any {part}", filled(entry | {"asked": it} for it in requests)
+    yield "everyone once", real
+
+
+def play_made_up_lists(setter, crowd, bystander):
+    """The hint suits nobody by the time that it's sent, so each list could be sent for ever."""
+    puzzle_id = set_puzzle(setter)
+    for solver in crowd:
+        solver("asking/ask", puzzle_id=puzzle_id, description="Stuck")
+    first_id = setter("overview/solvers", puzzle_id=puzzle_id)[0]["id"]
+    chosen = setter("answering/file", puzzle_id=puzzle_id, solver_id=first_id)["proposal"]
+    hint = {"puzzle_id": puzzle_id, "chosen": chosen}
+    real = [it | {"name": "Di"} for it in setter("group_hint/audience", **hint)["recipients"]]
+    for entry in real:
+        pair = {"puzzle_id": puzzle_id, "solver_id": entry["id"]}
+        for number in range(1, 31 if entry is real[0] else 2):
+            setter("answering/set_tick", insight_id=number, is_ticked=True, **pair)
+
+    for kind, listed in made_up_lists(real):
         with concurrent.futures.ThreadPoolExecutor() as pool:
             call = pool.submit(refusal, setter, "group_hint/release", listed=listed, **hint)
-            wait = longest_wait(bystander, puzzle_id, [call])
+            wait = longest_wait(bystander, puzzle_id, call)
         assert wait < 2, f"a save waited {wait:.1f} s behind {kind}"
         assert call.result() == 400, f"{kind} got {call.result()}"
 
@@ -176,7 +202,7 @@ with tempfile.TemporaryDirectory() as folder, open(f"{folder}/log", "w") as outp
         setter, solver, helpers, crowd = sign_in_everyone(output.name)
         play(setter, solver, helpers)
         play_crowd(setter, crowd)
-        play_made_up_lists(setter, solver, helpers[0])
+        play_made_up_lists(setter, crowd, solver)
     finally:
         server.terminate()
         server.wait()
