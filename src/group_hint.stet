@@ -56,7 +56,11 @@ export query audience(user: User, db: State, puzzle_id: Text, chosen: Offer) -> 
   queue = overview.solvers(user, db, puzzle_id)
     .filter_map(it => it.waiting.map(asked => Waiter { id: it.id, name: it.name, asked }))
   hint = Hint { insight_id: chosen.insight_id, strength: chosen.strength }
-  judged = queue.map(waiter => (waiter, suits(db, user, puzzle_id, waiter.id, hint)))
+  map = access.insights(db, user, puzzle_id)
+  judged = queue.map(waiter => {
+    (waiter, access.progress_of(db, user, puzzle_id, waiter.id).can_share(map, hint))
+  })
+
   prove every due: Waiter {
     if db.attempts.has((puzzle_id, due.id)) and is_due(db, released, due) {
       (any waiter in queue { waiter.id == due.id })
@@ -68,11 +72,6 @@ export query audience(user: User, db: State, puzzle_id: Text, chosen: Offer) -> 
     recipients: judged.filter(((_, is_suited)) => is_suited).map(it => it.0),
     left_out: judged.filter(((_, is_suited)) => not is_suited).map(it => it.0),
   }
-}
-
-fn suits(db: State, user: User, puzzle_id: Str, solver_id: Str, hint: Hint) -> Bool {
-  so_far = access.progress_of(db, user, puzzle_id, solver_id)
-  so_far.can_share(access.insights(db, user, puzzle_id), hint)
 }
 
 // `listed` has the recipients that the sender was shown. This returns how many of them got it. Each
@@ -137,8 +136,8 @@ export mutation release(
   }
 
   hint = Hint { insight_id: chosen.value.insight_id, strength: chosen.value.strength }
-  current = answering.offer(access.insights(db, user, puzzle_id), hint)
-  chosen.check_unchanged(current, "That hint has been changed.")
+  map = access.insights(db, user, puzzle_id)
+  chosen.check_unchanged(answering.offer(map, hint), "That hint has been changed.")
 
   var sent = 0
   for done, waiter in listed {
@@ -158,7 +157,7 @@ export mutation release(
     }
 
     if access.request_about(db, user, puzzle_id, waiter.id)?.shown() == waiter.asked
-        and suits(db, user, puzzle_id, waiter.id, hint) {
+        and access.progress_of(db, user, puzzle_id, waiter.id).can_share(map, hint) {
       spec before = db
       answering.release(user, edit db, edit tx, waiter.id, Seen.of(waiter.asked), chosen)
       proof state.release_reaches_one_more(old db, before, db, released, waiter.id)

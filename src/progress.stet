@@ -39,7 +39,10 @@ fn grounded(map: InsightMap, ticked: [Int]) -> List<Int> {
 
 // Whether the solver lacks this insight, and has every one before it.
 pub fn Progress.can_reach(self, map: InsightMap, insight: Insight) -> Bool {
-  ground = grounded(map, @ticked)
+  @can_reach_from(grounded(map, @ticked), insight)
+}
+
+fn Progress.can_reach_from(self, ground: [Int], insight: Insight) -> Bool {
   not @ticked.has(insight.id) and insight.details.needs.all(need => ground.has(need))
 }
 
@@ -89,7 +92,8 @@ pub fn Progress.fair_hints(self, map: InsightMap) -> List<Hint> {
 
   claim are_in_the_setters_order(map, result)
 
-  reachable = map.insights.filter(it => @can_reach(map, it))
+  ground = grounded(map, @ticked)
+  reachable = map.insights.filter(it => @can_reach_from(ground, it))
   prove every later in 0..reachable.size {
     every earlier in 0..later { map.is_above(reachable[earlier].id, reachable[later].id) }
   }
