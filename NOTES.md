@@ -43,6 +43,7 @@ Hints and requests, whoever answers:
 - A solver's page never gives up a request that it shows as waiting unless they choose to withdraw it.
 - Whoever has asked about a puzzle stays on its setter's desk.
 - "Release to everyone waiting" never answers a request that its sender wasn't shown, just as it was written.
+- A made-up list for a shared hint can't stop others from using the site, or keep anyone's save waiting for more than two seconds.
 - A request is answered only once, and what was sent never changes.
 - Every answer names whoever sent it. Those that were saved before there were helpers are the setter's.
 - Every answer, whether it's a hint or a written reply, is mailed to a solver who has mail on.
@@ -65,7 +66,7 @@ Hints and requests, whoever answers:
 - "Release to everyone waiting" is beside the proposed hint, and no other, whenever someone else is waiting about that puzzle, open or closed. It first shows the hint and who will get it, in the queue's order, with what each wrote. That's everyone waiting whom it's fair for, unless their own proposal is weaker. One that's equally strong leaves nobody out. Whoever is left out is named under the list, and keeps waiting.
 - That list stays as it is until "Send it" or "Cancel". Cancel and Escape change nothing. Each person gets an ordinary answer to their own request, with the usual mail.
 - Someone is left out if their request no longer waits as it was listed, the hint has stopped being fair for them, or they've come to have a weaker proposal. The rest still get it, and whoever wasn't listed keeps waiting. Nothing is sent if the hint has been reworded, or its insight renamed or removed.
-- A list of over 20 MB, which is some 2,300 of the longest requests, is too large to send.
+- A list of over 20 MB, which is some 2,300 of the longest requests, is too large to send. One that names anyone twice is refused, and nothing is sent.
 - The sender then returns to the desk, and reads how many people got it, or that nothing was sent.
 - "I've solved it" is taken on trust, and only shows on the desk. It withdraws any request about that puzzle, and asking again takes it back.
 - If the page shows such a request, or is still sending one, that button first asks "Withdraw your request?". The question starts on "Keep waiting", which changes nothing, and nor does Escape.

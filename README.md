@@ -28,7 +28,7 @@ Of the server's queries and mutations:
 - "Release to everyone waiting" lists just the people who are waiting about that puzzle and whom the hint suits, each with their request as it stands. Their order and names, who is said to be left out, and when the button is there are only tested.
 - "Send it" answers just those on the list whose request is still open, word for word, and whom the hint still suits. Each gets that hint from that sender, nothing changes for anyone else, and the count is right. That the page sends the very list that it showed is only tested.
 - Nobody gets a hint by "Send it" while they have a gentler one that's unused, for any insight within their reach.
-- Nothing is sent to a list if the hint has been reworded, or its insight renamed or removed. Otherwise, a list of the puzzle's solvers is accepted if anyone on it can still get the hint.
+- Nothing is sent to a list if it names anyone twice, or if the hint has been reworded, or its insight renamed or removed. Otherwise, a list of the puzzle's solvers is accepted if anyone on it can still get the hint.
 - A solver is shown their open request, and can withdraw it. Saying that they've solved a puzzle ends only a request about that one.
 - A tick changes just that insight, for just that solver.
 - Adding, changing, moving or removing an insight leaves the others' wording and dependencies as they were. A new one is saved as it was given, a moved one ends up where it was put, and a removed one is gone. That a change saves what the setter typed is only tested.
@@ -61,6 +61,7 @@ The proofs stop at the values that the exports take and return, and say nothing 
 - That a solver's page and their file show the answers that they were sent, all of them and in order.
 - That insights never go in a circle, and that people change only their own name and mail setting, apart from staff naming someone they invite. These are also checked on every change.
 - That the server agrees with a plain model over generated runs of requests, ticks, answers, edits, offers to help and crashes.
+- That no made-up list for a shared hint holds up someone else's save for two seconds. The built server is timed behind eight that fill a whole call.
 - That the other valid calls succeed, and what happens with stale screens, races, lost replies, crashes and restarts. Each race is run in only about five to ten orders.
 - Queuing and sending the mail, the accounts, and all of the page, including the diagram, that it shows the hints that it's sent and the insight that each was for, that a helper's desk has none of the setter's controls, that it marks each hint with its own strength, that it saves just the dependencies that it shows, and that it asks before "I've solved it" withdraws a request.
 

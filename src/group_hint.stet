@@ -87,6 +87,7 @@ export mutation release(
   spec released = chosen.value.release(puzzle_id, user)
   spec is_valid = (old db).is_at_desk(user.id, puzzle_id)
     and chosen.value.quotes((old db).saved_insights(puzzle_id))
+    and listed.all_distinct(it => it.id)
     and any waiter in listed { is_due(old db, released, waiter) }
   claim if succeeds { is_valid }
   claim if is_valid
@@ -138,6 +139,9 @@ export mutation release(
   hint = Hint { insight_id: chosen.value.insight_id, strength: chosen.value.strength }
   map = access.insights(db, user, puzzle_id)
   chosen.check_unchanged(answering.offer(map, hint), "That hint has been changed.")
+  if Set.of(listed.map(it => it.id)).size < listed.size {
+    fail calls.invalid("That list names someone twice.")
+  }
 
   var sent = 0
   for done, waiter in listed {
