@@ -23,7 +23,6 @@ const title_of_2 = "An odd number of flips leaves it open"
 const to_everyone = "Release to everyone waiting"
 
 fn Pair.page(self) -> BrowserTab { @solver.open_tab("/puzzles/{@puzzle_id}") }
-fn Pair.file_tab(self) -> BrowserTab { @setter.open_tab("/desk/{@puzzle_id}/solvers/{@solver_id}") }
 
 fn Pair.open_list(self) -> BrowserTab {
   tab = @file_tab()

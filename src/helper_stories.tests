@@ -35,7 +35,6 @@ fn afresh() -> (Pair, Text) {
 
 fn Pair.page(self) -> BrowserTab { @solver.open_tab("/puzzles/{@puzzle_id}") }
 fn Pair.desk(self) -> BrowserTab { @setter.open_tab("/desk/{@puzzle_id}") }
-fn Pair.file_tab(self) -> BrowserTab { @setter.open_tab("/desk/{@puzzle_id}/solvers/{@solver_id}") }
 
 fn offer_in(tab: BrowserTab) {
   tab.click("Offer to help")

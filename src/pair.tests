@@ -1,5 +1,6 @@
 // Helpers for the scenes in which a solver asks and a setter answers.
 import calls { ExportCall, Seen }
+import test_tabs { BrowserTab }
 import server/scenarios { TestClient }
 import ./account { joined }
 import ./answering { SolverFile }
@@ -35,6 +36,8 @@ pub fn ann_and_bo_on_example() -> Pair {
 }
 
 pub fn Pair.file(self) -> SolverFile { @setter.send(Server.answering.file(@puzzle_id, @solver_id)) }
+
+pub fn Pair.file_tab(self) -> BrowserTab { @setter.open_tab("/desk/{@puzzle_id}/solvers/{@solver_id}") }
 
 pub fn Pair.tick(self, ids: [Int], is_ticked: Bool = true) {
   for id in ids {
