@@ -61,3 +61,76 @@ test "Bo changes nothing while Ann's tick is being saved" {
     expect bo.received() == [nudge_for_2]
   })
 }
+
+// ## Whatever happens, in any order
+
+type Line = quick | slow_there | slow_back | lost_reply | outage
+
+// What Ann does in her tab, what others do, and time for the tab to catch up.
+type Event = own_tick(Line) | reworded | asked_afresh | pause
+
+type Events = List<Event> where it.size <= 5
+
+table Button | label: Str {
+  proposal   | "Release this hint"
+  reply      | "Send the reply"
+}
+
+fn tick_over(tab: BrowserTab, line: Line) {
+  match line {
+    :quick => {}
+    :slow_there => tab.set_network(:late_request(2s), optional: true)
+    :slow_back => tab.set_network(:late_reply(2s), optional: true)
+    :lost_reply => tab.set_network(:lost_reply(1), optional: true)
+    :outage => tab.set_network(:offline)
+  }
+
+  tab.click(title_of_1)
+}
+
+fn press(tab: BrowserTab, button: Button) {
+  if button == :reply { tab.type("Or write a reply", "Keep going") }
+  tab.click(button.label)
+}
+
+fn check_stops(events: [Event], first: Button, second: Button) {
+  play(() => {
+    bo = ann_and_bo_on_example()
+    tab = bo.file_tab()
+    for number, event in events {
+      match event {
+        :own_tick(line) => tick_over(tab, line)
+        :reworded => bo.reword("Reworded {number}")
+        :asked_afresh => bo.ask_afresh("Asked {number}")
+        :pause => wait(5s)
+      }
+    }
+
+    tab.set_network(:ok)
+    wait(20s)
+    is_stop_due = events.any(it => it is :reworded | :asked_afresh)
+    if is_stop_due {
+      press(tab, first)
+      expect bo.received().is_empty()
+    }
+
+    // Without its reply the tab stays off the desk, which needs Chromium and would slow each run.
+    tab.set_network(:late_reply(1m))
+    press(tab, if is_stop_due { second } else { first })
+    expect bo.received().size == 1
+  })
+}
+
+test "an answer is stopped just once, and only for someone else's change" (
+  events: Events,
+  first: Button,
+  second: Button,
+) {
+  set_time_limit(5m)
+  check_stops(events, first, second)
+}
+
+test "a change stops an answer however a tick is faring at the time" {
+  set_time_limit(5m)
+  check_stops([:own_tick(each(Line.all)), each(Event.reworded, :asked_afresh)], :proposal, :reply)
+}
