@@ -61,7 +61,7 @@ Hints and requests, whoever answers:
 - A reworded hint isn't a new one. So if the setter swaps a nudge that has been sent with its clue, that solver is offered the same words again, and never the new nudge.
 - A solver sees how strong a hint is, but not which insight it's for. Their file on the desk has that insight's current title, or "a removed insight".
 - An answer goes by its sender's current name, even on that person's own screen.
-- A solver can reword or withdraw an open request. Rewording keeps its place in the queue. If a request is reworded or replaced while someone at the desk has it on screen, their next answer is stopped once, so that they read it.
+- A solver can reword or withdraw an open request. Rewording keeps its place in the queue. If a request is reworded or replaced while someone at the desk has it on screen, their next answer is stopped once, so that they read it. That's so even if they were saving a tick at the time.
 - When two people answer one request, the first answer stands. The second person is told that it's no longer waiting, and nothing of theirs is sent or used up.
 - "Release to everyone waiting" is beside the proposed hint, and no other, whenever someone else is waiting about that puzzle, open or closed. It first shows the hint and who will get it, in the queue's order, with what each wrote. That's everyone waiting whom it's fair for, unless their own proposal is weaker. One that's equally strong leaves nobody out. Whoever is left out is named under the list, and keeps waiting.
 - That list stays as it is until "Send it" or "Cancel". Cancel and Escape change nothing. Each person gets an ordinary answer to their own request, with the usual mail.

@@ -37,7 +37,9 @@ pub fn ann_and_bo_on_example() -> Pair {
 
 pub fn Pair.file(self) -> SolverFile { @setter.send(Server.answering.file(@puzzle_id, @solver_id)) }
 
-pub fn Pair.file_tab(self) -> BrowserTab { @setter.open_tab("/desk/{@puzzle_id}/solvers/{@solver_id}") }
+pub fn Pair.file_tab(self) -> BrowserTab {
+  @setter.open_tab("/desk/{@puzzle_id}/solvers/{@solver_id}")
+}
 
 pub fn Pair.tick(self, ids: [Int], is_ticked: Bool = true) {
   for id in ids {

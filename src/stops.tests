@@ -38,13 +38,14 @@ test "Bo changes his request while Ann's tick is being saved" {
     tab = bo.file_tab()
     tick_slowly(tab, title_of_1)
     words = "Ignore that, I was wrong"
-    if each(true, false) { bo.reword(words) } else { bo.ask_afresh(words) }
+    why = each(request_changed, "They've asked again")
+    if why == request_changed { bo.reword(words) } else { bo.ask_afresh(words) }
     wait(10s)
 
     (button, answer) = each((release, nudge_for_2), (send_reply, "Keep going"))
     if button == send_reply { tab.type("Or write a reply", answer) }
     tab.click(button)
-    expect bo.received().is_empty() and tab.screen().contains(request_changed)
+    expect bo.received().is_empty() and tab.screen().contains(why)
     tab.click(button)
     expect bo.received() == [answer]
   })
@@ -133,4 +134,16 @@ test "an answer is stopped just once, and only for someone else's change" (
 test "a change stops an answer however a tick is faring at the time" {
   set_time_limit(5m)
   check_stops([:own_tick(each(Line.all)), each(Event.reworded, :asked_afresh)], :proposal, :reply)
+}
+
+test "the second half of a double click doesn't get past a stop" {
+  play(() => {
+    bo = ann_and_bo_on_example()
+    (tab, button) = (bo.file_tab(), each(Button.all))
+    tab.type("Or write a reply", "Keep going")
+    bo.reword("Reworded")
+    wait(5s)
+    tab.double_click(button.label)
+    expect bo.received().is_empty() and tab.screen().contains(request_changed)
+  })
 }

@@ -1,16 +1,14 @@
 // The ways to answer a request: the proposed hint, another that's within reach, or a reply.
-import calls
 import router
 import widgets/toasts
 import ../../src/answering { Offer, SolverFile }
 import ../../src/group_hint { Audience }
 import ../../src/request { ShownRequest }
 import ./group_hint_dialog { GroupHintDialog }
+import ./stops { answering_with_stops }
 import ./strength_badge { StrengthBadge }
 
-pub view AnswerPanel(solver_id: Str, asked: ShownRequest, file: SolverFile) {
-  live decision = calls.deciding_on(asked)
-
+pub view AnswerPanel(asked: ShownRequest, file: SolverFile, stops: answering_with_stops) {
   // Until a tick has been saved, the offers are still the ones from before it.
   live is_stale = not Server.answering.set_tick.pending.is_empty()
 
@@ -22,8 +20,7 @@ pub view AnswerPanel(solver_id: Str, asked: ShownRequest, file: SolverFile) {
   }
 
   fn release(offer: Offer) {
-    // allow(unchecked-edit): The offers are meant to change with each tick.
-    await Server.answering.release(solver_id, @decision.seen, calls.Seen.of(offer))
+    await stops.release(asked, offer)
     back_to_desk("Hint sent to {file.name}.")
   }
 
@@ -87,7 +84,7 @@ pub view AnswerPanel(solver_id: Str, asked: ShownRequest, file: SolverFile) {
   }
   <form
     on.submit={
-      await Server.answering.reply(solver_id, @decision.seen, form)
+      await stops.reply(asked, form)
       back_to_desk("Reply sent to {file.name}.")
     }
   >

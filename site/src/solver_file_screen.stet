@@ -5,19 +5,12 @@ import ../../src/puzzles
 import ./answer_panel { AnswerPanel }
 import ./conversation { Answered, Question }
 import ./layout { Shell }
+import ./stops { answering_with_stops }
 
 view SolverFileScreen(id: Text, solver_id: Text) at "/desk/{id}/solvers/{solver_id}" in Shell {
   live shown = await Server.puzzles.one(id)
   live file = await Server.answering.file(id, solver_id)
-
-  // The panel outlasts the request, so that it can stop an answer to one that takes its place.
-  var latest_request = @file.waiting
-
-  task remember_request {
-    restart on @file.waiting
-
-    if @file.waiting is some(asked) { @latest_request = asked }
-  }
+  live stops = answering_with_stops(solver_id, @file)
 
   <title>"{@file.name} · {@shown.wording.title}"</title>
   <header>
@@ -43,8 +36,8 @@ view SolverFileScreen(id: Text, solver_id: Text) at "/desk/{id}/solvers/{solver_
       if @file.waiting is none {
         <p class="empty">"{@file.name} has no request open. You can send a hint when they ask."</p>
       }
-      if (@file.waiting else @latest_request) is some(asked) {
-        <AnswerPanel solver_id={solver_id} asked={asked} file={@file}/>
+      if (@file.waiting else @stops.latest_request) is some(asked) {
+        <AnswerPanel asked={asked} file={@file} stops={@stops}/>
       }
     </div>
   </div>
