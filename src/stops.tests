@@ -10,10 +10,13 @@ import ./pair { Pair, ann_and_bo_on_example }
 with scenarios, test_tabs
 
 const nudge_for_2 = "Does it matter what order they walk in?"
+const nudge_for_3 = "Write out the divisors of a few numbers, in order."
+const nudge_for_5 = "You have two facts that haven't met yet."
 const title_of_1 = "A door is flipped once for each divisor"
 const release = "Release this hint"
 const send_reply = "Send the reply"
 const request_changed = "They've changed their request"
+const hints_changed = "Their ticks or the hints on offer have changed"
 
 fn Pair.reword(self, description: Str) {
   asked = @seen().value
@@ -60,6 +63,45 @@ test "Bo changes nothing while Ann's tick is being saved" {
     wait(10s)
     tab.click(release)
     expect bo.received() == [nudge_for_2]
+  })
+}
+
+test "Di ticks 1 to 4 while Ann has Bo's file open" {
+  set_time_limit(2m)
+  play(() => {
+    bo = ann_and_bo_on_example()
+    (di, tab) = (bo.with_helper("di"), bo.file_tab())
+    bo.answered_by(di).tick([1, 2, 3, 4])
+    wait(1s)
+    expect tab.texts(css(".proposal .written")) == [nudge_for_5]
+    if each(release, send_reply) == release {
+      tab.click(release)
+      expect bo.received().is_empty() and tab.screen().contains(hints_changed)
+      expect bo.file().steps.sum(it => it.hints_used) == 0
+      tab.click(release)
+      expect bo.received() == [nudge_for_5]
+    } else {
+      tab.type("Or write a reply", "Keep going")
+      tab.click(send_reply)
+      expect bo.received() == ["Keep going"]
+    }
+  })
+}
+
+test "Di ticks and Bo rewords while Ann's tick is being saved, and she's stopped just once" {
+  set_time_limit(2m)
+  play(() => {
+    bo = ann_and_bo_on_example()
+    (di, tab) = (bo.with_helper("di"), bo.file_tab())
+    tick_slowly(tab, title_of_1)
+    bo.answered_by(di).tick([2])
+    bo.reword("Ignore that, I was wrong")
+    wait(10s)
+    tab.click(release)
+    expect bo.received().is_empty()
+    expect tab.screen().contains(request_changed) and tab.screen().contains(hints_changed)
+    tab.click(release)
+    expect bo.received() == [nudge_for_3]
   })
 }
 
