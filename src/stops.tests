@@ -3,7 +3,10 @@
 import calls { Edit }
 import test_tabs { BrowserTab, css }
 import server/scenarios { wait }
+import ./answering { Offer, SolverFile }
 import ./asking
+import ./insight_map { Details, details }
+import ./insights
 import ./main { play }
 import ./pair { Pair, ann_and_bo_on_example }
 
@@ -109,14 +112,47 @@ test "Di ticks and Bo rewords while Ann's tick is being saved, and she's stopped
 
 type Line = quick | slow_there | slow_back | lost_reply | outage
 
-// What Ann does in her tab, what others do, and time for the tab to catch up.
-type Event = own_tick(Line) | reworded | asked_afresh | pause
+type InsightId = Int where 1 <= it <= 3
 
-type Events = List<Event> where it.size <= 5
+// What's done outside Ann's tab. Some of these change nothing that's on offer.
+type Change =
+  | reworded
+  | asked_afresh
+  | ticked(InsightId)
+  | nudge_reworded(InsightId)
+  | clue_reworded(InsightId)
+  | renamed(InsightId)
+  | insight_added
+  | reordered
 
-table Button | label: Str {
-  proposal   | "Release this hint"
-  reply      | "Send the reply"
+type Event = own_tick(Line) | elsewhere(Change) | pause
+type Events = List<Event> where it.size <= 6
+type Button = proposal | instead | reply
+
+fn Pair.edit_insight(self, id: Int, change: fn(edit Details)) {
+  saved = @setter.send(Server.insights.list(@puzzle_id)).first_where(it => it.id == id) else never
+  var edited = copy saved.details
+  change(edit edited)
+  _ = @setter.send(Server.insights.change(@puzzle_id, id, Edit.of(saved.details, edited)))
+}
+
+// `words` are new each time, so no change undoes another.
+fn Pair.make(self, change: Change, words: Text) {
+  match change {
+    :reworded => @reword(words)
+    :asked_afresh => @ask_afresh(words)
+    :ticked(id) => @tick([id])
+    :nudge_reworded(id) => @edit_insight(id, it => { it.hints.nudge = words })
+    :clue_reworded(id) => @edit_insight(id, it => { it.hints.clue = words })
+    :renamed(id) => @edit_insight(id, it => { it.title = words })
+    :insight_added => @setter.send(Server.insights.add(@puzzle_id, details(words)))
+    :reordered => @setter.send(Server.insights.move(@puzzle_id, 2, 1))
+  }
+}
+
+fn ticks_and_offers(file: SolverFile) -> (List<Int>, Offer?, List<Offer>) {
+  ticked = file.steps.filter(it => it.reach == :found).map(it => it.insight_id)
+  (ticked.sorted(), file.proposal, file.others)
 }
 
 fn tick_over(tab: BrowserTab, line: Line) {
@@ -128,39 +164,57 @@ fn tick_over(tab: BrowserTab, line: Line) {
     :outage => tab.set_network(:offline)
   }
 
-  tab.click(title_of_1)
+  tab.click(css(".step:first-child input"))
 }
 
+// With no other hint on offer, :instead releases the proposal.
 fn press(tab: BrowserTab, button: Button) {
-  if button == :reply { tab.type("Or write a reply", "Keep going") }
-  tab.click(button.label)
+  if button == :reply {
+    tab.type("Or write a reply", "Keep going")
+    tab.click(send_reply)
+  } else if button == :instead and tab.is_visible(css("summary")) {
+    if not tab.is_visible(css("details[open]")) { tab.click(css("summary")) }
+    tab.click(css("details .card:first-child button"))
+  } else {
+    tab.click(release)
+  }
+}
+
+fn Pair.expect_answer(self, tab: BrowserTab, button: Button) {
+  // Without its reply the tab stays off the desk, which needs Chromium and would slow each run.
+  tab.set_network(:late_reply(1m))
+  press(tab, button)
+  expect @received().size == 1
 }
 
 fn check_stops(events: [Event], first: Button, second: Button) {
   play(() => {
     bo = ann_and_bo_on_example()
     tab = bo.file_tab()
+    var is_stop_due = false
     for number, event in events {
       match event {
         :own_tick(line) => tick_over(tab, line)
-        :reworded => bo.reword("Reworded {number}")
-        :asked_afresh => bo.ask_afresh("Asked {number}")
+        :elsewhere(change) => {
+          before = bo.file()
+          bo.make(change, "Words {number}")
+          after = bo.file()
+          is_stop_due = is_stop_due
+            or after.waiting != before.waiting
+            or (first != :reply and ticks_and_offers(after) != ticks_and_offers(before))
+        }
         :pause => wait(5s)
       }
     }
 
     tab.set_network(:ok)
     wait(20s)
-    is_stop_due = events.any(it => it is :reworded | :asked_afresh)
     if is_stop_due {
       press(tab, first)
       expect bo.received().is_empty()
     }
 
-    // Without its reply the tab stays off the desk, which needs Chromium and would slow each run.
-    tab.set_network(:late_reply(1m))
-    press(tab, if is_stop_due { second } else { first })
-    expect bo.received().size == 1
+    bo.expect_answer(tab, if is_stop_due { second } else { first })
   })
 }
 
@@ -173,19 +227,82 @@ test "an answer is stopped just once, and only for someone else's change" (
   check_stops(events, first, second)
 }
 
-test "a change stops an answer however a tick is faring at the time" {
+const changes: List<Change> = [
+  :reworded, :asked_afresh, :ticked(1), :ticked(2), :nudge_reworded(1), :nudge_reworded(2),
+  :nudge_reworded(3), :clue_reworded(1), :renamed(2), :insight_added, :reordered,
+]
+
+test "each change is judged rightly, however a tick is faring at the time" {
   set_time_limit(5m)
-  check_stops([:own_tick(each(Line.all)), each(Event.reworded, :asked_afresh)], :proposal, :reply)
+  check_stops([:own_tick(each(Line.all)), :elsewhere(each(changes))], :proposal, :reply)
+}
+
+test "each change is judged rightly for each button" {
+  set_time_limit(5m)
+  check_stops([:elsewhere(each(changes))], each(Button.all), :instead)
+}
+
+test "a change that overtakes a release on its way stops it, and just once" {
+  set_time_limit(2m)
+  play(() => {
+    bo = ann_and_bo_on_example()
+    tab = bo.file_tab()
+    tab.set_network(:late_request(2s))
+    tab.click(release)
+    bo.make(each(:reworded, :ticked(1), :ticked(3), :nudge_reworded(2), :reordered), "Words")
+    wait(10s)
+    expect bo.received().is_empty()
+    bo.expect_answer(tab, :proposal)
+  })
+}
+
+test "a run of the tab's own ticks stops nothing" {
+  set_time_limit(5m)
+  check_stops([:own_tick(each(Line.all)), :own_tick(each(Line.all))], :proposal, :proposal)
+}
+
+test "a tick that has come and gone on the screen stops a release, whoever took it away" {
+  set_time_limit(2m)
+  play(() => {
+    bo = ann_and_bo_on_example()
+    tab = bo.file_tab()
+    bo.tick([1])
+    wait(5s)
+    if each(true, false) { tab.click(title_of_1) } else { bo.tick([1], is_ticked: false) }
+    wait(each(0s, 5s))
+    tab.click(release)
+    expect bo.received().is_empty()
+  })
+}
+
+test "ticks from before the first request came on screen stop nothing" {
+  set_time_limit(2m)
+  play(() => {
+    bo = ann_and_bo_on_example()
+    bo.reply("Keep going")
+    tab = bo.file_tab()
+    if each(true, false) { tick_slowly(tab, title_of_1) } else { bo.tick([1]) }
+    wait(each(0s, 5s))
+    bo.ask()
+    wait(10s)
+    tab.click(release)
+    expect bo.received() == ["Keep going", nudge_for_2]
+  })
+}
+
+test "a tick that's never saved stops nothing" {
+  set_time_limit(2m)
+  check_stops([:own_tick(:outage)] + List.filled(8, Event.pause), :proposal, :proposal)
 }
 
 test "the second half of a double click doesn't get past a stop" {
   play(() => {
     bo = ann_and_bo_on_example()
-    (tab, button) = (bo.file_tab(), each(Button.all))
+    tab = bo.file_tab()
     tab.type("Or write a reply", "Keep going")
     bo.reword("Reworded")
     wait(5s)
-    tab.double_click(button.label)
+    tab.double_click(each(release, send_reply))
     expect bo.received().is_empty() and tab.screen().contains(request_changed)
   })
 }
