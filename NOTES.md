@@ -43,6 +43,7 @@ Hints and requests, whoever answers:
 - A solver's page never gives up a request that it shows as waiting unless they choose to withdraw it.
 - Whoever has asked about a puzzle stays on its setter's desk.
 - "Release to everyone waiting" never answers a request that its sender wasn't shown, just as it was written.
+- If someone else changes a request, its solver's ticks or its hints on offer while it's on screen, no hint goes at the first press. "Release to everyone waiting" needs no such stop, since its list shows the hint and the requests to confirm.
 - A made-up list for a shared hint can't stop others from using the site, or keep anyone's save waiting for more than two seconds.
 - A request is answered only once, and what was sent never changes.
 - Every answer names whoever sent it. Those that were saved before there were helpers are the setter's.
@@ -62,6 +63,8 @@ Hints and requests, whoever answers:
 - A solver sees how strong a hint is, but not which insight it's for. Their file on the desk has that insight's current title, or "a removed insight".
 - An answer goes by its sender's current name, even on that person's own screen.
 - A solver can reword or withdraw an open request. Rewording keeps its place in the queue. If a request is reworded or replaced while someone at the desk has it on screen, their next answer is stopped once, so that they read it. That's so even if they were saving a tick at the time.
+- If the ticks or the hints on offer are changed from elsewhere, even the same person's other tab, the next "Release this hint" or "Release this instead" is stopped once, and they're told why. That includes a change to an offer's words, its title or its place among the offers. Ticks made in that tab never cause this stop, and it doesn't hold up a written reply.
+- One stop covers all that has changed so far, for every button. A change that's undone before the screen has shown it stops nothing.
 - When two people answer one request, the first answer stands. The second person is told that it's no longer waiting, and nothing of theirs is sent or used up.
 - "Release to everyone waiting" is beside the proposed hint, and no other, whenever someone else is waiting about that puzzle, open or closed. It first shows the hint and who will get it, in the queue's order, with what each wrote. That's everyone waiting whom it's fair for, unless their own proposal is weaker. One that's equally strong leaves nobody out. Whoever is left out is named under the list, and keeps waiting.
 - That list stays as it is until "Send it" or "Cancel". Cancel and Escape change nothing. Each person gets an ordinary answer to their own request, with the usual mail.

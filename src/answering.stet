@@ -1,5 +1,8 @@
 // The desk's dealings with one solver. The setter and each current helper may do all of this.
 import calls { Seen }
+import codec
+import json { Json }
+import sha256
 import server/backend { Tx, User }
 import server/private_rows { Private }
 import ../share/strength { Strength }
@@ -60,6 +63,22 @@ pub data SolverFile {
   proposal: Offer?,
   others: List<Offer>,
   is_anyone_else_waiting: Bool,
+  version: Text,
+}
+
+data TicksAndOffers { ticked: List<Int>, offers: List<Offer> }
+
+Offer is Json
+TicksAndOffers is Json
+
+// This changes just when a file's ticks or its offers do. It's a hash because a mutation's reply is
+// saved for a day, and each tick's has two.
+fn version_of(map: InsightMap, so_far: Progress) -> Text {
+  claim succeeds
+
+  proposal = so_far.proposal(map)
+  offers = so_far.fair_hints(map).sorted_by(hint => hint != proposal).map(hint => offer(map, hint))
+  codec.hex(sha256.sha256(json.encode(TicksAndOffers { ticked: so_far.ticked.sorted(), offers })))
 }
 
 // Whether the user is at this puzzle's desk, and the solver has taken part in it. The stored rules
@@ -79,6 +98,7 @@ export query file(user: User, db: State, puzzle_id: Text, solver_id: Text) -> So
   claim succeeds == is_their_file(db, user, puzzle_id, solver_id)
   claim if succeeds { result.steps == steps(saved, theirs) }
   claim if succeeds { result.proposal?.hint() == theirs.proposal(saved) }
+  claim if succeeds { result.version == version_of(saved, theirs) }
 
   // Whatever is offered is fair for this solver, and has its own words.
   claim if succeeds {
@@ -110,6 +130,7 @@ export query file(user: User, db: State, puzzle_id: Text, solver_id: Text) -> So
     proposal: proposal.map(hint => offer(map, hint)),
     others: so_far.fair_hints(map).filter(hint => hint != proposal).map(hint => offer(map, hint)),
     is_anyone_else_waiting: is_anyone_else_waiting(db, user, puzzle_id, solver_id),
+    version: version_of(map, so_far),
   }
 }
 
@@ -144,6 +165,9 @@ pub fn offer(map: InsightMap, hint: Hint) -> Offer {
   Offer { insight_id, title: details.title, strength, text: details.hints.text(strength) }
 }
 
+// The file's versions on either side of a tick, by which a page tells its own ticks from others'.
+pub data TickVersions { before: Text, after: Text }
+
 // The insight comes first, so that the page can find each box's pending call.
 export mutation set_tick(
   user: User,
@@ -152,7 +176,7 @@ export mutation set_tick(
   puzzle_id: Text,
   solver_id: Text,
   is_ticked: Bool,
-) {
+) -> TickVersions {
   claim if succeeds {
     db.progress.differs_only_at(old db.progress, (puzzle_id, solver_id))
   }
@@ -169,9 +193,11 @@ export mutation set_tick(
   }
 
   var so_far = access.progress_of(db, user, puzzle_id, solver_id)
-  insight = access.insights(db, user, puzzle_id).get(insight_id)
-  so_far.set_tick(insight.id, is_ticked)
+  map = access.insights(db, user, puzzle_id)
+  before = version_of(map, so_far)
+  so_far.set_tick(map.get(insight_id).id, is_ticked)
   save_progress(user, edit db, puzzle_id, solver_id, so_far)
+  TickVersions { before, after: version_of(map, so_far) }
 }
 
 // A solver has one set of ticks and used hints, which is the setter's whoever changes it.
@@ -180,7 +206,8 @@ fn save_progress(user: User, edit db: State, puzzle_id: Str, solver_id: Str, so_
   db.progress.put((puzzle_id, solver_id), Private(setter_id, so_far))
 }
 
-// They may release the proposal, or any of the others that `file` offers.
+// They may release the proposal, or any of the others that `file` offers. `version` is that of the
+// file that they read. A shared hint has none, since its sender confirms a list instead.
 export mutation release(
   user: User,
   edit db: State,
@@ -188,13 +215,16 @@ export mutation release(
   solver_id: Text,
   seen: Seen<ShownRequest>,
   chosen: Seen<Offer>,
+  version: Text? = none,
 ) {
   spec puzzle_id = seen.value.puzzle_id
   spec saved = (old db).saved_insights(puzzle_id)
   spec is_offered = is_their_file(old db, user, puzzle_id, solver_id)
     and (old db).saved_progress(puzzle_id, solver_id).fair_hints(saved).has(chosen.value.hint())
     and chosen.value.quotes(saved)
-  claim succeeds == (may_answer(old db, user, solver_id, seen.value) and is_offered)
+  spec is_current =
+    version is none or version == version_of(saved, (old db).saved_progress(puzzle_id, solver_id))
+  claim succeeds == (may_answer(old db, user, solver_id, seen.value) and is_offered and is_current)
   claim if succeeds {
     db.answer_since(old db, puzzle_id, solver_id) is some(sent)
       and sent.hint == chosen.value.hint()
@@ -210,6 +240,12 @@ export mutation release(
   request = request_to_answer(db, user, solver_id, seen)
   map = access.insights(db, user, request.puzzle_id)
   var so_far = access.progress_of(db, user, request.puzzle_id, solver_id)
+  if version is not none and version != version_of(map, so_far) {
+    fail calls.invalid(
+      "Their ticks or the hints on offer have changed, so nothing was sent. Please read them again."
+    )
+  }
+
   hint = Hint { insight_id: chosen.value.insight_id, strength: chosen.value.strength }
   if not so_far.fair_hints(map).has(hint) {
     fail calls.invalid("That hint doesn't fit what's ticked now, so it wasn't sent.")

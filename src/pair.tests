@@ -43,7 +43,7 @@ pub fn Pair.file_tab(self) -> BrowserTab {
 
 pub fn Pair.tick(self, ids: [Int], is_ticked: Bool = true) {
   for id in ids {
-    @setter.send(Server.answering.set_tick(id, @puzzle_id, @solver_id, is_ticked))
+    _ = @setter.send(Server.answering.set_tick(id, @puzzle_id, @solver_id, is_ticked))
   }
 }
 
@@ -55,7 +55,8 @@ pub fn Pair.seen(self) -> Seen<ShownRequest> {
   Seen.of(@file().waiting else panic("nobody is waiting"))
 }
 
-// The call that the Release button would make now.
+// The call that the Release button would make now, but without the file's version, so that the
+// server's other checks are reached.
 pub fn Pair.releasing(self) -> ExportCall<()> {
   proposal = @file().proposal else panic("nothing is proposed")
   Server.answering.release(@solver_id, @seen(), Seen.of(proposal))

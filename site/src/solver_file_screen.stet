@@ -10,7 +10,7 @@ import ./stops { answering_with_stops }
 view SolverFileScreen(id: Text, solver_id: Text) at "/desk/{id}/solvers/{solver_id}" in Shell {
   live shown = await Server.puzzles.one(id)
   live file = await Server.answering.file(id, solver_id)
-  live stops = answering_with_stops(solver_id, @file)
+  live stops = answering_with_stops(id, solver_id, @file)
 
   <title>"{@file.name} · {@shown.wording.title}"</title>
   <header>
@@ -27,7 +27,7 @@ view SolverFileScreen(id: Text, solver_id: Text) at "/desk/{id}/solvers/{solver_
       }
       <div class="steps" role="group" aria-label="Insights">
         for step in @file.steps {
-          <StepBox puzzle_id={id} solver_id={solver_id} step={step}/>
+          <StepBox solver_id={solver_id} step={step} on.tick={@stops.tick(step.insight_id, value)}/>
         }
       </div>
     </div>
@@ -62,7 +62,7 @@ view FiledAnswer(filed: FiledExchange, solver: Str) {
   </Answered>
 }
 
-view StepBox(puzzle_id: Str, solver_id: Str, step: Step) {
+view StepBox(solver_id: Str, step: Step, on.tick: Bool) {
   // The box shows the value that's being saved until the server replies.
   live saving = Server.answering.set_tick.pending_for(step.insight_id)
   live is_ticked = if @saving is some(call) and call.solver_id == solver_id {
@@ -76,7 +76,7 @@ view StepBox(puzzle_id: Str, solver_id: Str, step: Step) {
       type="checkbox"
       aria-label={step.title}
       checked={@is_ticked}
-      on.change={Server.answering.set_tick(step.insight_id, puzzle_id, solver_id, checked)}
+      on.change={on.tick(checked)}
     />
     <span class="title">
       {step.title}
