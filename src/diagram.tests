@@ -18,15 +18,16 @@ with scenarios, test_tabs
 const box_width = 236.0
 const name_size = 13.0
 
-type Shape = example | ten_and_one | thirty_apart
+// There's an insight for each number, whose bits say which of the earlier ones it needs.
+type Shape = List<u32> where 1 <= it.size <= 30
 
-fn open_puzzle(setter: TestClient, shape: Shape) -> Text {
-  if shape == :example { return open_example(setter) }
+const needs_all = u32.max_value()
+
+fn open_puzzle(setter: TestClient, shape: Shape, title: Str) -> Text {
   puzzle_id = setter.send(Server.puzzles.create(lockers))
-  for earlier in 0..(if shape == :ten_and_one { 11 } else { 30 }) {
-    needs_all = shape == :ten_and_one and earlier == 10
-    needs = List.filled_by(if needs_all { earlier } else { 0 }, i => i + 1)
-    setter.send(Server.insights.add(puzzle_id, details("Clue {earlier + 1}", needs)))
+  for earlier, bits in shape {
+    needs = List.filled_by(earlier, i => i + 1).filter(id => (bits >> (id - 1)) & 1 == 1)
+    setter.send(Server.insights.add(puzzle_id, details(title, needs)))
   }
 
   setter.send(Server.stages.open(as_seen(setter, puzzle_id)))
@@ -52,20 +53,57 @@ fn expect_legible(tab: BrowserTab, box_count: Int) {
   for button in buttons { expect is_inside(button, frame) }
 }
 
-test "titles and names are 11 pixels or more, and no box or button is cut off" {
+// Scrolling to each box has to bring all of it into the window, clear of the bars along its edges.
+fn expect_reachable(tab: BrowserTab, width: Int) {
+  clear = BoundingBox { x: 0.0, y: 80.0, width: F64(width), height: 640.0 }
+  for at in 0..tab.count(css(".box")) {
+    box = tab.bounding_boxes(css(".box"))[at]
+    if is_inside(box, clear) { continue }
+    tab.scroll_by(css("header .brand"), 0.0, box.y - 100.0)
+    expect is_inside(tab.bounding_boxes(css(".box"))[at], clear)
+  }
+}
+
+fn check_desk(setter: TestClient, puzzle_id: Str, widths: [Int]) {
+  for name in ["bo", "cy", "di"] { _ = stuck(name, setter, puzzle_id) }
+  count = setter.send(Server.insights.list(puzzle_id)).size
+  tab = setter.open_tab("/desk/{puzzle_id}")
+  for (label, box_count) in [("Solvers", count + 1), ("Insights and hints", count)] {
+    tab.click(label)
+    for width in widths {
+      tab.resize(width, 800)
+      expect_legible(tab, box_count)
+      expect_reachable(tab, width)
+    }
+  }
+}
+
+fn check_shape(shape: Shape, title: Str = "A clue") {
+  play(() => {
+    ann = joined("ann")
+    check_desk(ann, open_puzzle(ann, shape, title), [1280, 390])
+  })
+}
+
+test "the worked example can be read at any width" {
   set_time_limit(5m)
   play(() => {
     ann = joined("ann")
-    (shape, count) = each((Shape.ten_and_one, 11), (:thirty_apart, 30), (:example, 5))
-    puzzle_id = open_puzzle(ann, shape)
-    for name in ["bo", "cy", "di"] { _ = stuck(name, ann, puzzle_id) }
-    tab = ann.open_tab("/desk/{puzzle_id}")
-    for (label, box_count) in [("Solvers", count + 1), ("Insights and hints", count)] {
-      tab.click(label)
-      for width in [1280, 390] {
-        tab.resize(width, 800)
-        expect_legible(tab, box_count)
-      }
-    }
+    check_desk(ann, open_example(ann), [1280, 390, 700, 900, 1100, 1920])
   })
+}
+
+test "ten clues and an insight that needs them all can be read" {
+  set_time_limit(5m)
+  check_shape(List.filled(10, u32(0)) + [needs_all])
+}
+
+test "thirty insights can be read, whether they need nothing or everything" {
+  set_time_limit(5m)
+  check_shape(List.filled(30, each(u32(0), needs_all)), each("A clue", "W".repeat(80)))
+}
+
+test "any puzzle can be read" (shape: Shape) {
+  set_time_limit(5m)
+  check_shape(shape)
 }
