@@ -63,7 +63,7 @@ Hints and requests, whoever answers:
 - A solver sees how strong a hint is, but not which insight it's for. Their file on the desk has that insight's current title, or "a removed insight".
 - An answer goes by its sender's current name, even on that person's own screen.
 - A solver can reword or withdraw an open request. Rewording keeps its place in the queue. If a request is reworded or replaced while someone at the desk has it on screen, their next answer is stopped once, so that they read it. That's so even if they were saving a tick at the time.
-- If the ticks or the hints on offer are changed from elsewhere, even the same person's other tab, the next "Release this hint" or "Release this instead" is stopped once, and they're told why. That includes a change to an offer's words, its title or its place among the offers. Ticks made in that tab never cause this stop, and it doesn't hold up a written reply.
+- If the ticks or the hints on offer are changed from elsewhere, even the same person's other tab, the next "Release this hint" or "Release this instead" is stopped once, and they're told why. That includes a change to an offer's words, its title or its place among the offers. Ticks made in that tab don't cause this stop, unless the page had to say that one may or may not have been saved. It doesn't hold up a written reply.
 - One stop covers all that has changed so far, for every button. A change that's undone before the screen has shown it stops nothing.
 - When two people answer one request, the first answer stands. The second person is told that it's no longer waiting, and nothing of theirs is sent or used up.
 - "Release to everyone waiting" is beside the proposed hint, and no other, whenever someone else is waiting about that puzzle, open or closed. It first shows the hint and who will get it, in the queue's order, with what each wrote. That's everyone waiting whom it's fair for, unless their own proposal is weaker. One that's equally strong leaves nobody out. Whoever is left out is named under the list, and keeps waiting.
@@ -74,6 +74,7 @@ Hints and requests, whoever answers:
 - "I've solved it" is taken on trust, and only shows on the desk. It withdraws any request about that puzzle, and asking again takes it back.
 - If the page shows such a request, or is still sending one, that button first asks "Withdraw your request?". The question starts on "Keep waiting", which changes nothing, and nor does Escape.
 - The diagram has everyone who has asked or has said that they've solved it. They're at each insight within their reach, or at the finish if they've solved it or shown every insight.
+- In both of the desk's diagrams, titles and names are 11 px or more without zooming, in any window of 390 px or wider. Boxes that don't fit side by side wrap onto further rows, so a diagram grows downward and the page never scrolls sideways. The one beside the insights stays in view as they scroll, unless it's taller than the window.
 - A request that's waiting when its puzzle closes can still be answered or withdrawn.
 - The setter can publish an answer when they close a puzzle. Only they can reopen it, which takes that answer down.
 - Staff can close a puzzle, but can't take it down. If its setter has been disabled, it takes requests until they close it. Only its helpers can answer those, and each holds its solver's one place until it's answered or withdrawn.

@@ -1,6 +1,6 @@
 // Both of the desk's diagrams can be read as Chromium draws them, at a desktop's width and a
 // phone's.
-import test_tabs { BoundingBox, BrowserTab, css }
+import test_tabs { BoundingBox, BrowserTab, css, open_blank_tab }
 import server/scenarios { TestClient }
 import ./account { joined }
 import ./example { open_example }
@@ -106,4 +106,22 @@ test "thirty insights can be read, whether they need nothing or everything" {
 test "any puzzle can be read" (shape: Shape) {
   set_time_limit(5m)
   check_shape(shape)
+}
+
+test "on a touch screen, a swipe on a tall diagram scrolls the page" {
+  set_time_limit(2m)
+  play(() => {
+    ann = joined("ann")
+    ann.open_tab("/", browser: "phone").close()  // to sign that browser in
+    tab = open_blank_tab(browser: "phone")
+    tab.add_touch_screen()
+    tab.resize(390, 800)
+    tab.visit("/desk/{open_puzzle(ann, List.filled(30, u32(0)), "A clue")}")
+    expect_legible(tab, 31)
+    (first, top) = (css("[data-insight='1']"), tab.bounding_box(css(".diagram")).y)
+    tab.finger_down(first, 100.0, 40.0)
+    tab.finger_move(first, 100.0, -200.0)
+    tab.finger_up()
+    expect tab.bounding_box(css(".diagram")).y < top - 100.0
+  })
 }

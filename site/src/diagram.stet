@@ -1,9 +1,11 @@
 // Draws boxes, with an arrow to each from those that it needs.
+import browser
 import extra/zoomable { Zoomable }
 import ./diagram_layout { Node, Point, box_width, lay_out }
 
 const margin = 20
 const room_for_buttons = 44
+const frame_on_a_phone = 356
 
 // The room that a box's title takes, at a cautious 24 characters to a line.
 pub fn title_height(title: Str) -> Int { 19 * title.char_count().ceil_div(24) }
@@ -13,13 +15,24 @@ pub view BoxTitle(title: Str) { <strong data-tip={title}>{title}</strong> }
 
 // `content` draws the inside of the box that has the given id.
 pub view Diagram(nodes: [Node], label: Str, content: view(Int)) {
-  live layout = lay_out(nodes)
+  var frame_width = frame_on_a_phone  // until it has been measured
 
-  // The picture fills its frame, so a narrow diagram is padded to keep its text at a usual size.
-  live width = max(@layout.width + 2 * margin, 560)
+  // The picture is scaled to fill its frame. A wide one may take a name from 13 pixels down to 12
+  // before it wraps, and a narrow one is padded to keep its text at a usual size.
+  live layout = lay_out(nodes, room: @frame_width * 13 / 12 - 2 * margin)
+  live width = max(@layout.width + 2 * margin, min(@frame_width, 560))
   live height = @layout.height + 2 * margin + room_for_buttons
 
-  <Zoomable label={label} class="diagram">
+  fn measure(frame: HTMLElement) {
+    @frame_width = frame.client_width
+
+    // Wrapping changes the frame's height, which the browser won't allow inside its observer.
+    ResizeObserver(_ => {
+      _ = window.request_animation_frame(_ => @frame_width = frame.client_width)
+    }).observe(frame)
+  }
+
+  <Zoomable label={label} class="diagram" on.mount={measure(element)}>
     <svg viewBox="{-@width / 2} {-margin} {@width} {@height}">
       <marker id="arrowhead" markerWidth="5" markerHeight="6" refX="2.5" refY="5">
         <path d="M0 0H5L2.5 5Z"/>

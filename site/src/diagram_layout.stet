@@ -1,8 +1,10 @@
 // Works out where a diagram's boxes and arrows go. Each box is in a row below all that it needs. An
 // arrow that skips a row gets a narrow lane of its own there, so it never runs behind a box.
+// Boxes that don't fit side by side wrap onto further rows.
 
 pub const box_width = 236
 const column_gap = 28
+const tightest_gap = 4
 const row_gap = 38
 
 pub data Node { id: Int, needs: List<Int>, height: Int }
@@ -18,10 +20,11 @@ pub data Layout { width: Int, height: Int, boxes: List<PlacedBox>, arrows: List<
 data Slot { id: Int, width: Int, x: Int }
 data Row { top: Int, bottom: Int, width: Int, slots: List<Slot> }
 
-// Each node has to come after those that it needs.
-pub fn lay_out(nodes: [Node]) -> Layout {
-  depths = find_depths(nodes)
-  rows = make_rows(nodes, depths)
+// Each node has to come after those that it needs. The diagram is no wider than `room`, unless
+// that's too little for one box and the lanes beside it.
+pub fn lay_out(nodes: [Node], room: Int) -> Layout {
+  depths = wrap(nodes, find_depths(nodes), room)
+  rows = make_rows(nodes, depths, room)
   var boxes = Map<Int, PlacedBox>(), arrows = List<Arrow>()
   for Node { id, needs, height } in nodes {
     row = rows[depths[id]]
@@ -35,7 +38,7 @@ pub fn lay_out(nodes: [Node]) -> Layout {
   Layout { width, height: rows.last()?.bottom else 0, boxes: boxes.values(), arrows }
 }
 
-// Each node's row, by its id.
+// Each node's row, by its id, if rows could be of any width.
 fn find_depths(nodes: [Node]) -> Map<Int, Int> {
   var depths = Map<Int, Int>()
   for node in nodes {
@@ -45,7 +48,22 @@ fn find_depths(nodes: [Node]) -> Map<Int, Int> {
   depths
 }
 
-fn make_rows(nodes: [Node], depths: Map<Int, Int>) -> List<Row> {
+// Splits each row that's too wide, and returns the new rows' numbers.
+fn wrap(nodes: [Node], depths: Map<Int, Int>, room: Int) -> Map<Int, Int> {
+  var wrapped = Map<Int, Int>(), unplaced = nodes.sorted_by(node => depths[node.id]), row = 0
+  while unplaced.first()?.id is some(first) {
+    most_lanes = wrapped.count((id, _) => unplaced.any(node => node.needs.has(id)))
+    fitting = (room - (most_lanes - 1) * tightest_gap) / (box_width + tightest_gap)
+    count = fitting.clamp(1, unplaced.count(node => depths[node.id] == depths[first]))
+    for node in unplaced[..count] { wrapped[node.id] = row }
+    unplaced.remove_range(0, count)
+    row += 1
+  }
+
+  wrapped
+}
+
+fn make_rows(nodes: [Node], depths: Map<Int, Int>, room: Int) -> List<Row> {
   var rows = List<Row>()
   var above = Row { top: 0, bottom: -row_gap, width: 0, slots: [] }
   for depth in 0..=(depths.values().max() else -1) {
@@ -55,7 +73,7 @@ fn make_rows(nodes: [Node], depths: Map<Int, Int>) -> List<Row> {
       above.slots.filter(slot => needed_below.has(slot.id)).map(slot => Slot { ..slot, width: 0 })
     boxes = here.map(node => Slot { id: node.id, width: box_width, x: above.middle_of(node.needs) })
     height = here.map(node => node.height).max() else 0
-    above = pack(boxes + lanes, above.bottom + row_gap, height)
+    above = pack(boxes + lanes, above.bottom + row_gap, height, room)
     rows.push(above)
   }
 
@@ -63,13 +81,15 @@ fn make_rows(nodes: [Node], depths: Map<Int, Int>) -> List<Row> {
 }
 
 // Each slot comes in with the x that it would like. Keeping that order avoids most crossings.
-fn pack(take slots: List<Slot>, top: Int, height: Int) -> Row {
+fn pack(take slots: List<Slot>, top: Int, height: Int, room: Int) -> Row {
   slots.sort_by(slot => slot.x)
-  width = slots.sum(slot => slot.width + column_gap) - column_gap
+  spare = room - slots.sum(slot => slot.width)
+  gap = (spare / max(slots.size - 1, 1)).clamp(tightest_gap, column_gap)
+  width = slots.sum(slot => slot.width + gap) - gap
   var left = -width / 2
   for edit slot in slots {
     slot.x = left + slot.width / 2
-    left += slot.width + column_gap
+    left += slot.width + gap
   }
 
   Row { top, bottom: top + height, width, slots }

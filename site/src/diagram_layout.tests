@@ -1,10 +1,10 @@
 test "an arrow that skips a row goes down a lane beside that row's box" {
-  layout = lay_out([
+  nodes = [
     Node { id: 1, needs: [], height: 50 },
     Node { id: 2, needs: [1], height: 70 },
     Node { id: 3, needs: [1, 2], height: 50 },
-  ])
-
+  ]
+  layout = lay_out(nodes, room: 520)
   expect (layout.width, layout.height) == (264, 246)
   expect layout.boxes.map(it => (it.left, it.top)) == [(-118, 0), (-132, 88), (-118, 196)]
   expect layout.arrows.map(it => (it.from, it.to)) == [(1, 2), (1, 3), (2, 3)]
@@ -12,7 +12,15 @@ test "an arrow that skips a row goes down a lane beside that row's box" {
     == [(0, 50), (0, 50), (132, 88), (132, 158), (0, 196)]
 }
 
-expect lay_out([]) == Layout { width: 0, height: 0, boxes: [], arrows: [] }
+test "three boxes that are side by side wrap if there's room for only two" {
+  nodes = [1, 2, 3].map(id => Node { id, needs: [], height: 50 })
+  expect lay_out(nodes, room: 764).boxes.map(it => (it.left, it.top))
+    == [(-382, 0), (-118, 0), (146, 0)]
+  expect lay_out(nodes, room: 520).boxes.map(it => (it.left, it.top))
+    == [(-250, 0), (14, 0), (-118, 88)]
+}
+
+expect lay_out([], room: 520) == Layout { width: 0, height: 0, boxes: [], arrows: [] }
 
 // Whether the inside of a box meets the rectangle that has these corners. `a` is the higher one.
 fn meets(box: PlacedBox, a: Point, b: Point) -> Bool {
@@ -31,8 +39,8 @@ fn nodes_from(bytes: [u8]) -> List<Node> {
   })
 }
 
-test "the boxes are inside the diagram, and never overlap" (bytes: [u8; 8]) {
-  layout = lay_out(nodes_from(bytes))
+test "the boxes are inside the diagram, and never overlap" (bytes: [u8; 8], room: u16) {
+  layout = lay_out(nodes_from(bytes), room)
   for box in layout.boxes {
     corner = Point { x: box.left, y: box.top }
     opposite = Point { x: box.left + box_width, y: box.top + box.height }
@@ -42,9 +50,9 @@ test "the boxes are inside the diagram, and never overlap" (bytes: [u8; 8]) {
   }
 }
 
-test "each arrow joins its two boxes, going down, and crosses no box" (bytes: [u8; 8]) {
+test "each arrow joins its two boxes, going down, and crosses no box" (bytes: [u8; 8], room: u16) {
   nodes = nodes_from(bytes)
-  Layout { boxes, arrows, .. } = lay_out(nodes)
+  Layout { boxes, arrows, .. } = lay_out(nodes, room)
   expect arrows.map(it => (it.from, it.to))
     == nodes.flat_map(node => node.needs.map(need => (need, node.id)))
   for Arrow { from, to, points } in arrows {
@@ -56,4 +64,17 @@ test "each arrow joins its two boxes, going down, and crosses no box" (bytes: [u
       expect not boxes.any(box => meets(box, points[i - 1], points[i]))
     }
   }
+}
+
+// 352 is one box and 29 lanes, which a phone has room for.
+test "the largest map keeps to its room" (needs: [u32; 30], extra_room: u8) {
+  var nodes = List.filled_by(30, id => Node {
+    id,
+    needs: List.filled_by(id, i => Int(i)).filter(need => (needs[id] >> need) & 1 == 1),
+    height: 40,
+  })
+
+  nodes.push(Node { id: 30, needs: nodes.map(it => it.id), height: 40 })
+  room = 352 + 4 * Int(extra_room)
+  expect lay_out(nodes, room).width <= room
 }

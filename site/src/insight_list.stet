@@ -1,4 +1,5 @@
 // The list of insights, with their hints. Helpers can only read it.
+import browser
 import calls
 import icons { Icon }
 import locale
@@ -14,6 +15,7 @@ import ./insight_forms { EditInsight, NewInsight }
 import ./strength_badge { StrengthBadge }
 
 const tie_break = "Of two equally gentle hints, the higher goes first."
+const room_for_header = 80
 
 pub view Insights(shown: ShownPuzzle, listed: [Insight]) {
   live nodes = listed.map(it => Node {
@@ -29,15 +31,34 @@ pub view Insights(shown: ShownPuzzle, listed: [Insight]) {
       <InsightsToRead setter={shown.setter} listed={listed}/>
     }
     if not listed.is_empty() {
-      <div class="in-view">
+      <KeptInView>
         <Diagram nodes={@nodes} label="How the insights depend on each other">
           view content(id) {
             insight = listed.first_where(it => it.id == id) else return
             <div class="box"><BoxTitle title={insight.details.title}/></div>
           }
         </Diagram>
-      </div>
+      </KeptInView>
     }
+  </div>
+}
+
+// Stays put as the page scrolls, unless it's so tall that its end would then be out of reach.
+view KeptInView(children: view()) {
+  var fits_window = false
+
+  fn measure(box: HTMLElement) {
+    @fits_window = F64(box.offset_height + room_for_header) <= window.inner_height
+  }
+
+  <div
+    class.in-view={@fits_window}
+    on.mount={
+      ResizeObserver(_ => measure(element)).observe(element)
+      window.on_resize(_ => measure(element))
+    }
+  >
+    children()
   </div>
 }
 
