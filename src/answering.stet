@@ -192,11 +192,24 @@ export mutation set_tick(
     }
   }
 
+  claim if succeeds {
+    db.saved_progress(puzzle_id, solver_id).used
+      == (old db).saved_progress(puzzle_id, solver_id).used
+  }
+
+  spec saved = (old db).saved_insights(puzzle_id)
+  claim if succeeds {
+    result.before == version_of(saved, (old db).saved_progress(puzzle_id, solver_id))
+      and result.after == version_of(saved, db.saved_progress(puzzle_id, solver_id))
+  }
+
   var so_far = access.progress_of(db, user, puzzle_id, solver_id)
   map = access.insights(db, user, puzzle_id)
+  prove identical(map, saved) and identical(so_far, db.saved_progress(puzzle_id, solver_id))
   before = version_of(map, so_far)
   so_far.set_tick(map.get(insight_id).id, is_ticked)
   save_progress(user, edit db, puzzle_id, solver_id, so_far)
+  prove identical(so_far, db.saved_progress(puzzle_id, solver_id))
   TickVersions { before, after: version_of(map, so_far) }
 }
 
@@ -240,6 +253,7 @@ export mutation release(
   request = request_to_answer(db, user, solver_id, seen)
   map = access.insights(db, user, request.puzzle_id)
   var so_far = access.progress_of(db, user, request.puzzle_id, solver_id)
+  prove identical(map, saved) and identical(so_far, db.saved_progress(puzzle_id, solver_id))
   if version is not none and version != version_of(map, so_far) {
     fail calls.invalid(
       "Their ticks or the hints on offer have changed, so nothing was sent. Please read them again."
@@ -256,12 +270,14 @@ export mutation release(
   so_far.used.push(hint)
   save_progress(user, edit db, request.puzzle_id, solver_id, so_far)
   prove db.progress.differs_only_at(old db.progress, (puzzle_id, solver_id))
+  prove identical(so_far, db.saved_progress(puzzle_id, solver_id))
   send_back(user, edit db, edit tx, solver_id, request, released.text, hint)
   prove db.exchanges.differs_only_at(
     old db.exchanges,
     (puzzle_id, solver_id, (old db).exchanges.count_under((puzzle_id, solver_id))),
   )
   prove db.answer_since(old db, puzzle_id, solver_id)?.request == request
+  prove db.has_ended_request(old db, solver_id)
   proof state.release_keeps_the_record(old db, db, request.puzzle_id, solver_id, hint)
 }
 

@@ -160,8 +160,15 @@ export mutation release(
       }
     }
 
+    prove not db.has_ended_request(old db, waiter.id)
+    proof state.release_leaves_the_rest(old db, db, released, waiter.id)
+    prove identical(map, db.saved_insights(puzzle_id))
     if access.request_about(db, user, puzzle_id, waiter.id)?.shown() == waiter.asked
         and access.progress_of(db, user, puzzle_id, waiter.id).can_share(map, hint) {
+      prove is_due(old db, released, waiter)
+      prove db.saved_progress(puzzle_id, waiter.id)
+        .fair_hints(db.saved_insights(puzzle_id))
+        .has(hint)
       spec before = db
       answering.release(user, edit db, edit tx, waiter.id, Seen.of(waiter.asked), chosen)
       proof state.release_reaches_one_more(old db, before, db, released, waiter.id)

@@ -75,6 +75,19 @@ spec fn State.has_given_or_left(self, before: State, release: Release, id: Text)
     and @next_key(release.puzzle_id, id) == before.next_key(release.puzzle_id, id)
 }
 
+pub proof fn release_leaves_the_rest(before: State, after: State, release: Release, id: Text) {
+  require after.differs_only_by(before, release) and not after.has_ended_request(before, id)
+  claim after.has_same_other_tables(before)
+  claim identical(after.requests.row(id), before.requests.row(id))
+  claim identical(
+    after.progress.row((release.puzzle_id, id)),
+    before.progress.row((release.puzzle_id, id)),
+  )
+
+  unfold after.differs_only_by(before, release)
+  prove after.has_given_or_left(before, release, id)
+}
+
 pub proof fn release_reaches_one_more(
   start: State,
   before: State,
