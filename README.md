@@ -28,9 +28,10 @@ Of the server's queries and mutations:
 - "Release to everyone waiting" lists just the people who are waiting about that puzzle and whom the hint suits, each with their request as it stands. Their order and names, who is said to be left out, and when the button is there are only tested.
 - "Send it" answers just those on the list whose request is still open, word for word, and whom the hint still suits. Each gets that hint from that sender, nothing changes for anyone else, and the count is right. That the page sends the very list that it showed is only tested.
 - Nobody gets a hint by "Send it" while they have a gentler one that's unused, for any insight within their reach.
-- Nothing is sent to a list if it names anyone twice, or if the hint has been reworded, or its insight renamed or removed. Otherwise, a list of the puzzle's solvers is accepted if anyone on it can still get the hint.
+- Nothing is sent to a list if it names anyone twice, if the hint has been reworded, or if its insight has been renamed or removed. Otherwise, a list of the puzzle's solvers is accepted if anyone on it can still get the hint.
 - A solver is shown their open request, and can withdraw it. Saying that they've solved a puzzle ends only a request about that one.
 - A tick changes just that insight, for just that solver.
+- A file has a *version*, which is a hash of its ticks and its offers, and a tick's reply has the versions from just before and after it. A release that names any version but the current one is refused. That the version changes just when the ticks or the offers do, and that the page always names one, are only tested.
 - Adding, changing, moving or removing an insight leaves the others' wording and dependencies as they were. A new one is saved as it was given, a moved one ends up where it was put, and a removed one is gone. That a change saves what the setter typed is only tested.
 
 Of every change that the server can make:
@@ -61,6 +62,8 @@ The proofs stop at the values that the exports take and return, and say nothing 
 - That a solver's page and their file show the answers that they were sent, all of them and in order.
 - That insights never go in a circle, and that people change only their own name and mail setting, apart from staff naming someone they invite. These are also checked on every change.
 - That the server agrees with a plain model over generated runs of requests, ticks, answers, edits, offers to help and crashes.
+- That an answer is stopped once, and just when it should be. The page is played through generated runs of its own ticks, on slow and broken lines, and changes from elsewhere.
+- That both diagrams can be read, and each box scrolled into view. They're measured in Chromium at 1280 and 390 px, for the extreme puzzles and some generated ones. The size of a name is worked out from its box's scale.
 - That no made-up list for a shared hint holds up someone else's save for two seconds. The built server is timed behind eight that fill a whole call.
 - That the other valid calls succeed, and what happens with stale screens, races, lost replies, crashes and restarts. Each race is run in only about five to ten orders.
 - Queuing and sending the mail, the accounts, and all of the page, including the diagram, that it shows the hints that it's sent and the insight that each was for, that a helper's desk has none of the setter's controls, that it marks each hint with its own strength, that it saves just the dependencies that it shows, and that it asks before "I've solved it" withdraws a request.
@@ -70,7 +73,7 @@ The proofs stop at the values that the exports take and return, and say nothing 
 - src/state.stet has the tables and lists their rules, which are in src/rules.stet, src/history_rules.stet and src/helper_rules.stet. src/group_release.stet helps to prove them of a change that answers several people. src/access.stet says who may see and do what.
 - src/allowance.stet has the limits on what one account adds in a week.
 - src/routes.stet lists the files that the page calls, such as src/asking.stet for solvers, src/answering.stet for the desk, src/group_hint.stet for sending one hint to everyone, and src/helping.stet for taking on helpers.
-- site/src/app.stet lists the screens.
+- site/src/app.stet lists the screens, and site/src/stops.stet decides when an answer is stopped.
 
 The page uses Stet's look, data_table, sortable, zoomable, icons, dialog, toasts, tabs, tooltips, MultiSelect and relative_time, though the last only once a time is a minute old, since it can't say "just now". It leaves out tree_view, since an insight can depend on several others and a tree can't show that. The offers to help, the helpers and those who will get a hint are short lists of cards, like the queue, and not data tables, since they have no columns to sort. It also leaves out panes, since its two columns have to stack on a phone, and menus and shortcuts, since no screen has more than a few actions.
 
