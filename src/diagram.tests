@@ -1,5 +1,6 @@
 // Both of the desk's diagrams can be read as Chromium draws them, at a desktop's width and a
 // phone's.
+import random
 import test_tabs { BoundingBox, BrowserTab, css, open_blank_tab }
 import server/scenarios { TestClient }
 import ./account { joined }
@@ -103,9 +104,16 @@ test "thirty insights can be read, whether they need nothing or everything" {
   check_shape(List.filled(30, each(u32(0), needs_all)), each("A clue", "W".repeat(80)))
 }
 
-test "any puzzle can be read" (shape: Shape) {
+// A run takes seconds, so there are few. diagram_layout.tests fits hundreds more to their room.
+test "a puzzle of any shape can be read" {
   set_time_limit(5m)
-  check_shape(shape)
+  var rng = random.new(each(0..10))
+  masks = 1 + rng.below(4)  // Each one halves the number of dependencies.
+  check_shape(List.filled_by(1 + rng.below(30), _ => {
+    var bits = needs_all
+    for _ in 0..masks { bits &= u32(rng.below(1 << 32)) }
+    bits
+  }))
 }
 
 test "on a touch screen, a swipe on a tall diagram scrolls the page" {
