@@ -275,6 +275,22 @@ test "a tick that has come and gone on the screen stops a release, whoever took 
   })
 }
 
+test "a rewording that has come and gone on the screen stops any answer, once" {
+  set_time_limit(2m)
+  play(() => {
+    bo = ann_and_bo_on_example()
+    tab = bo.file_tab()
+    for words in ["Got it", "bo is stuck"] {
+      bo.reword(words)
+      wait(5s)
+    }
+
+    press(tab, each(Button.all))
+    expect bo.received().is_empty() and tab.screen().contains(request_changed)
+    bo.expect_answer(tab, :proposal)
+  })
+}
+
 test "ticks from before the first request came on screen stop nothing" {
   set_time_limit(2m)
   play(() => {
