@@ -102,6 +102,33 @@ test "a hint isn't sent if its insight has been ticked, reworded or put out of r
   })
 }
 
+test "a release that names an outdated version is refused, and one that names none is sent" {
+  play(() => {
+    bo = ann_and_bo_on_example()
+    (file, seen) = (bo.file(), bo.seen())
+    chosen = Seen.of(file.proposal else never)
+    bo.tick([5])
+    expect bo.file().proposal == file.proposal
+    expect bo.setter.send(
+      Server.answering.release(bo.solver_id, seen, chosen, file.version)
+    ) fails e and e.message.starts_with("Their ticks or the hints on offer have changed")
+    expect bo.received().is_empty()
+    bo.setter.send(Server.answering.release(bo.solver_id, seen, chosen))
+    expect bo.received() == ["Try following one locker, and not one person."]
+  })
+}
+
+// A tab that's open through a deploy would otherwise be stopped for nothing. The ticks are out of
+// order here, and the proposal isn't the highest insight's.
+test "a file's version is the same from one release of the server to the next" {
+  play(() => {
+    bo = ann_and_bo()
+    bo.tick([4, 1])
+    bo.release()
+    expect bo.file().version == "bcd3522159259d059f0c60a4f27d14d33f477c2c3a875a90889d0e558da9171b"
+  })
+}
+
 test "a late second press doesn't answer the solver's next request" {
   play(() => {
     bo = ann_and_bo()
@@ -368,6 +395,27 @@ test "a solver who has every insight gets a reply" with test_tabs {
     tab.type("Or write a reply", "That's it!")
     tab.click("Send the reply")
     expect bo.received() == ["That's it!"] and not bo.open_file().is_visible("Send the reply")
+  })
+}
+
+test "a solver who has had every hint within reach gets no more until the next tick"
+    with test_tabs {
+  play(() => {
+    bo = ann_and_bo_on_example()
+    bo.tick([2])
+    for _ in 0..3 {
+      bo.release()
+      bo.ask()
+    }
+
+    tab = bo.file_tab()
+    expect tab.is_visible(
+      "bo has had every hint that's within reach. Tick what they have now, or write a reply."
+    )
+    expect not tab.is_visible("Release this hint")
+    tab.click("A door is flipped once for each divisor")
+    expect tab.texts(css(".proposal .written"))
+      == ["Write out the divisors of a few numbers, in order."]
   })
 }
 

@@ -2,7 +2,7 @@
 // phone's.
 import random
 import test_tabs { BoundingBox, BrowserTab, css, open_blank_tab }
-import server/scenarios { TestClient }
+import server/scenarios { TestClient, wait }
 import ./account { joined }
 import ./example { open_example }
 import ./insight_map { details }
@@ -131,5 +131,29 @@ test "on a touch screen, a swipe on a tall diagram scrolls the page" {
     tab.finger_move(first, 100.0, -200.0)
     tab.finger_up()
     expect tab.bounding_box(css(".diagram")).y < top - 100.0
+  })
+}
+
+test "the diagram beside the insights stays in view until it's taller than the window" {
+  set_time_limit(2m)
+  play(() => {
+    ann = joined("ann")
+    puzzle_id = open_example(ann)
+    tab = ann.open_tab("/desk/{puzzle_id}")
+    tab.resize(1280, 800)
+    tab.click("Insights and hints")
+    tab.scroll_by(css("header .brand"), 0.0, 300.0)
+    (header, pinned) = (tab.bounding_box(css(".shell > header")), tab.bounding_box(css(".diagram")))
+    expect 0.0 < header.y + header.height <= pinned.y < 800.0
+
+    for number in 1..=25 {
+      ann.send(Server.insights.add(puzzle_id, details("Clue {number}")))
+    }
+
+    wait(5s)
+    expect tab.count(css(".box")) == 30
+    top = tab.bounding_box(css(".diagram")).y
+    tab.scroll_by(css("header .brand"), 0.0, 300.0)
+    expect tab.bounding_box(css(".diagram")).y == top - 300.0
   })
 }

@@ -8,6 +8,7 @@ import ./insights
 import ./main { play }
 import ./notifications { mail_to, quiet_moment }
 import ./pair { Pair, ann_and_bo_on_example, stuck }
+import ./people { invited }
 import ./stages
 import ./stages { as_seen }
 
@@ -71,6 +72,19 @@ test "Ann sends one nudge to Bo, Cy and Di" {
 
     bo.ask()
     expect bo.file_tab().texts(css(".proposal .written")) == [nudge_for_2]
+  })
+}
+
+test "Bo rewords his request, and is still ahead of Cy in the queue and on the list" {
+  set_time_limit(2m)
+  play(() => {
+    bo = ann_and_bo_on_example()
+    (solver, solver_id) = invited("cy")
+    (cy, asked) = (Pair { ..bo, solver, solver_id }, bo.seen().value)
+    cy.ask("Lost")
+    _ = bo.solver.send(Server.asking.reword(asked.asked_at, Edit.of(asked.description, "Got 1")))
+    expect queue(bo.setter.open_tab("/desk/{bo.puzzle_id}")) == ["bo", "cy"]
+    expect listed(cy.open_list()) == ["Got 1", "Lost"]
   })
 }
 
@@ -256,6 +270,19 @@ test "Cy already has the insight, so the list says that he'll keep waiting" {
     tab.click("Send it")
     expect tab.is_visible("Hint sent to 1 person.") and queue(tab) == ["cy"]
     expect cy.received().is_empty() and mail_count("cy", since) == 0
+  })
+}
+
+test "Cy and Di both have the insight, so both are named under the list" {
+  set_time_limit(2m)
+  play(() => {
+    bo = ann_and_bo_on_example()
+    for name in ["cy", "di"] { bo.with_asker(name).tick([1]) }
+    tab = bo.open_list()
+    expect listed_names(tab) == ["bo"]
+    expect tab.texts(css("dialog .warning")) == [
+      "cy and di will keep waiting, since they have a gentler hint within reach, or this one doesn't fit what they've shown or been sent.",
+    ]
   })
 }
 

@@ -247,3 +247,47 @@ test "Di carries on once Ann is disabled and the puzzle is closed" {
     expect bo.with_finisher("cy").offer() fails e and e.message.contains("has closed")
   })
 }
+
+test "Di sends a hint, and then changes her name" {
+  set_time_limit(2m)
+  play(() => {
+    (bo, _) = afresh()
+    di = bo.with_helper("di")
+    bo.ask()
+    bo.answered_by(di).release()
+    _ = di.solver.send(Server.account.rename(Edit.of("di", "Diana")))
+    bos = bo.page()
+    expect bos.texts(css(".answer .said-by")) == ["Diana sent a hint just now Nudge"]
+    expect bos.is_visible("Helpers: Diana")
+  })
+}
+
+test "Di and Cy are disabled, and she's still named and he can still be accepted" {
+  set_time_limit(2m)
+  play(() => {
+    (bo, _) = afresh()
+    (di, cy, admin) = (bo.with_helper("di"), bo.with_finisher("cy"), signed_in("admin"))
+    cy.offer()
+    for id in [di.solver_id, cy.solver_id] { admin.send(Server.people.set_disabled(id, true)) }
+    bo.desk().click("Accept cy@example.com")
+    expect bo.page().is_visible("Helpers: cy and di")
+  })
+}
+
+test "Di takes her offer back while the puzzle is closed, and may offer again once it reopens" {
+  set_time_limit(2m)
+  play(() => {
+    di = afresh().0.with_finisher("di")
+    di.offer()
+    di.setter.send(Server.stages.close(as_seen(di.setter, di.puzzle_id), "Ten"))
+    (dis, anns) = (di.page(), di.desk())
+    expect dis.is_visible("Show the answer") and anns.is_visible("Offers to help")
+    dis.click("Take back my offer")
+    wait(5s)
+    expect not dis.is_visible("Offer to help") and not anns.is_visible("Offers to help")
+    anns.click("Reopen")
+    anns.click("Open it")
+    wait(5s)
+    expect dis.is_visible("Offer to help") and not dis.is_visible("Show the answer")
+  })
+}
