@@ -5,7 +5,6 @@ import json { Json }
 import sha256
 import server/backend { Tx, User }
 import server/private_rows { Private }
-import ../share/strength { Strength }
 import ./access
 import ./account
 import ./asking { shown_exchange }
@@ -13,31 +12,14 @@ import ./insight_map { InsightMap }
 import ./notifications
 import ./progress { Hint, Progress, Reach }
 import ./request { Exchange, Request, ShownExchange, ShownRequest }
-import ./state { Release, State }
+import ./state { State }
+import ./worded_hint { WordedHint, with_words }
 
 pub type ReplyText = Text
   where not it.is_blank() and it.char_count() <= 2_000, "Write a reply of up to 2,000 characters."
 
 // One insight, for one solver.
 pub data Step { key insight_id: Int, title: Text, reach: Reach, hints_used: Int }
-
-// A hint that could be released.
-pub data Offer { key insight_id: Int, title: Text, strength: Strength, text: Text }
-
-spec fn Offer.hint(self) -> Hint { Hint { insight_id: @insight_id, strength: @strength } }
-
-pub spec fn Offer.release(self, puzzle_id: Text, sender: User) -> Release {
-  Release { puzzle_id, hint: @hint(), text: @text, sender_id: sender.id }
-}
-
-// Whether it has the title and the words that the setter wrote for its hint.
-pub spec fn Offer.quotes(self, map: InsightMap) -> Bool {
-  any insight in map.insights {
-    insight.id == @insight_id
-      and insight.details.title == @title
-      and insight.details.hints.says(@strength, @text)
-  }
-}
 
 // An answered request, as the desk sees it. `insight_title` is the current title of the insight
 // that its hint was for. It's none for a written reply, or if that insight has been removed.
@@ -60,25 +42,26 @@ pub data SolverFile {
   history: List<FiledExchange>,
   waiting: ShownRequest?,
   steps: List<Step>,
-  proposal: Offer?,
-  others: List<Offer>,
+  proposal: WordedHint?,
+  others: List<WordedHint>,
   is_anyone_else_waiting: Bool,
   version: Text,
 }
 
-data TicksAndOffers { ticked: List<Int>, offers: List<Offer> }
+data TicksAndHints { ticked: List<Int>, hints: List<WordedHint> }
 
-Offer is Json
-TicksAndOffers is Json
+// A new name here would change every version, and so stop an answer in each tab that's open.
+TicksAndHints is Json { hints as "offers" }
 
-// This changes just when a file's ticks or its offers do. It's a hash because a mutation's reply is
+// This changes just when a file's ticks or its hints do. It's a hash because a mutation's reply is
 // saved for a day, and each tick's has two.
 fn version_of(map: InsightMap, so_far: Progress) -> Text {
   claim succeeds
 
   proposal = so_far.proposal(map)
-  offers = so_far.fair_hints(map).sorted_by(hint => hint != proposal).map(hint => offer(map, hint))
-  codec.hex(sha256.sha256(json.encode(TicksAndOffers { ticked: so_far.ticked.sorted(), offers })))
+  hints =
+    so_far.fair_hints(map).sorted_by(hint => hint != proposal).map(hint => with_words(map, hint))
+  codec.hex(sha256.sha256(json.encode(TicksAndHints { ticked: so_far.ticked.sorted(), hints })))
 }
 
 // Whether the user is at this puzzle's desk, and the solver has taken part in it. The stored rules
@@ -100,11 +83,11 @@ export query file(user: User, db: State, puzzle_id: Text, solver_id: Text) -> So
   claim if succeeds { result.proposal?.hint() == theirs.proposal(saved) }
   claim if succeeds { result.version == version_of(saved, theirs) }
 
-  // Whatever is offered is fair for this solver, and has its own words.
+  // Whatever may be chosen is fair for this solver, and has its own words.
   claim if succeeds {
-    every offered: Offer {
-      if result.proposal == offered or result.others.has(offered) {
-        theirs.fair_hints(saved).has(offered.hint()) and offered.quotes(saved)
+    every choice: WordedHint {
+      if result.proposal == choice or result.others.has(choice) {
+        theirs.fair_hints(saved).has(choice.hint()) and choice.quotes(saved)
       }
     }
   }
@@ -127,8 +110,10 @@ export query file(user: User, db: State, puzzle_id: Text, solver_id: Text) -> So
     }),
     waiting: access.request_about(db, user, puzzle_id, solver_id)?.shown(),
     steps: steps(map, so_far),
-    proposal: proposal.map(hint => offer(map, hint)),
-    others: so_far.fair_hints(map).filter(hint => hint != proposal).map(hint => offer(map, hint)),
+    proposal: proposal.map(hint => with_words(map, hint)),
+    others: so_far.fair_hints(map)
+      .filter(hint => hint != proposal)
+      .map(hint => with_words(map, hint)),
     is_anyone_else_waiting: is_anyone_else_waiting(db, user, puzzle_id, solver_id),
     version: version_of(map, so_far),
   }
@@ -155,14 +140,6 @@ pub fn steps(map: InsightMap, so_far: Progress) -> List<Step> {
     reach: so_far.reach(map, insight),
     hints_used: so_far.used.count(hint => hint.insight_id == insight.id),
   })
-}
-
-pub fn offer(map: InsightMap, hint: Hint) -> Offer {
-  claim if succeeds { result.hint() == hint and result.quotes(map) }
-
-  Hint { insight_id, strength } = hint
-  details = map.get(insight_id).details
-  Offer { insight_id, title: details.title, strength, text: details.hints.text(strength) }
 }
 
 // The file's versions on either side of a tick, by which a page tells its own ticks from others'.
@@ -219,7 +196,7 @@ fn save_progress(user: User, edit db: State, puzzle_id: Str, solver_id: Str, so_
   db.progress.put((puzzle_id, solver_id), Private(setter_id, so_far))
 }
 
-// They may release the proposal, or any of the others that `file` offers. `version` is that of the
+// They may release the proposal, or any of the others that `file` lists. `version` is that of the
 // file that they read. A shared hint has none, since its sender confirms a list instead.
 export mutation release(
   user: User,
@@ -227,17 +204,17 @@ export mutation release(
   edit tx: Tx,
   solver_id: Text,
   seen: Seen<ShownRequest>,
-  chosen: Seen<Offer>,
+  chosen: Seen<WordedHint>,
   version: Text? = none,
 ) {
   spec puzzle_id = seen.value.puzzle_id
   spec saved = (old db).saved_insights(puzzle_id)
-  spec is_offered = is_their_file(old db, user, puzzle_id, solver_id)
+  spec is_a_choice = is_their_file(old db, user, puzzle_id, solver_id)
     and (old db).saved_progress(puzzle_id, solver_id).fair_hints(saved).has(chosen.value.hint())
     and chosen.value.quotes(saved)
   spec is_current =
     version is none or version == version_of(saved, (old db).saved_progress(puzzle_id, solver_id))
-  claim succeeds == (may_answer(old db, user, solver_id, seen.value) and is_offered and is_current)
+  claim succeeds == (may_answer(old db, user, solver_id, seen.value) and is_a_choice and is_current)
   claim if succeeds {
     db.answer_since(old db, puzzle_id, solver_id) is some(sent)
       and sent.hint == chosen.value.hint()
@@ -265,7 +242,7 @@ export mutation release(
     fail calls.invalid("That hint doesn't fit what's ticked now, so it wasn't sent.")
   }
 
-  released = offer(map, hint)
+  released = with_words(map, hint)
   chosen.check_unchanged(released)
   so_far.used.push(hint)
   save_progress(user, edit db, request.puzzle_id, solver_id, so_far)

@@ -58,13 +58,13 @@ test "each request gets the weakest hint that's left, and a reply uses none up" 
   })
 }
 
-test "a setter who calls the server directly can't release a hint that isn't offered" {
+test "a setter who calls the server directly can't release a hint that isn't fair" {
   play(() => {
     bo = ann_and_bo()
     bo.tick([1])
     for unfair in [hint(1, :nudge), hint(2, :clue), hint(4, :nudge)] {
       releasing =
-        Server.answering.release(bo.solver_id, bo.seen(), Seen.of(offer(diamond(), unfair)))
+        Server.answering.release(bo.solver_id, bo.seen(), Seen.of(with_words(diamond(), unfair)))
       expect bo.setter.send(releasing) fails e and e.message.contains("doesn't fit what's ticked")
     }
 
@@ -319,7 +319,7 @@ test "the setter picks the track that the solver is on" with test_tabs {
   })
 }
 
-test "each hint is marked with its own strength, as it's offered and once sent" with test_tabs {
+test "each hint is marked with its own strength, as it's proposed and once sent" with test_tabs {
   set_time_limit(2m)
   play(() => {
     bo = ann_and_bo_on_example()

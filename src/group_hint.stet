@@ -4,12 +4,13 @@ import calls { Seen }
 import server/backend { Tx, User }
 import ../share/strength { Strength }
 import ./access
-import ./answering { Offer }
+import ./answering
 import ./notifications
 import ./overview
 import ./progress { Hint }
 import ./request { ShownRequest }
 import ./state { Release, State }
+import ./worded_hint { WordedHint, with_words }
 
 pub data Waiter { key id: Text, name: Text, asked: ShownRequest }
 
@@ -38,7 +39,7 @@ spec fn has_had_all_gentler(db: State, release: Release, solver_id: Text) -> Boo
   }
 }
 
-export query audience(user: User, db: State, puzzle_id: Text, chosen: Offer) -> Audience {
+export query audience(user: User, db: State, puzzle_id: Text, chosen: WordedHint) -> Audience {
   spec released = chosen.release(puzzle_id, user)
   claim if succeeds { db.is_at_desk(user.id, puzzle_id) }
   claim if succeeds {
@@ -82,7 +83,7 @@ export mutation release(
   edit tx: Tx,
   puzzle_id: Text,
   listed: List<Waiter>,
-  chosen: Seen<Offer>,
+  chosen: Seen<WordedHint>,
 ) -> Int {
   spec released = chosen.value.release(puzzle_id, user)
   spec is_valid = (old db).is_at_desk(user.id, puzzle_id)
@@ -138,7 +139,7 @@ export mutation release(
 
   hint = Hint { insight_id: chosen.value.insight_id, strength: chosen.value.strength }
   map = access.insights(db, user, puzzle_id)
-  chosen.check_unchanged(answering.offer(map, hint), "That hint has been changed.")
+  chosen.check_unchanged(with_words(map, hint), "That hint has been changed.")
   if Set.of(listed.map(it => it.id)).size < listed.size {
     fail calls.invalid("That list names someone twice.")
   }

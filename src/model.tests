@@ -3,7 +3,7 @@
 import calls { Seen }
 import server/scenarios { kill, start }
 import ./account { joined }
-import ./answering { Offer }
+import ./answering
 import ./asking
 import ./helping
 import ./insight_map { Insight, details }
@@ -13,6 +13,7 @@ import ./pair { Pair }
 import ./people { invited }
 import ./stages { open_diamond }
 import ./volunteer { Standing }
+import ./worded_hint { WordedHint }
 
 // Ann has set two puzzles. Bo tries both, and Cy the first.
 table Seat  | solver: Int | puzzle: Int | solver_name: Str {
@@ -21,7 +22,7 @@ table Seat  | solver: Int | puzzle: Int | solver_name: Str {
   cy_first  | 1           | 0           | "cy"
 }
 
-// Each u8 picks one of the offers or the insights that there are at the time.
+// Each u8 picks one of the hints or the insights that there are at the time.
 type Action =
   | ask
   | release(u8)
@@ -70,8 +71,8 @@ fn Record.has_all_before(self, ideas: [Idea], idea: Idea) -> Bool {
   })
 }
 
-// The words of the proposal, and then of the other offers.
-fn Record.offers(self, ideas: [Idea]) -> List<Text> {
+// The words of the proposal, and then of the other hints that may be chosen.
+fn Record.choices(self, ideas: [Idea]) -> List<Text> {
   var found = List<(Int, Text)>()
   for idea in ideas {
     if @ticked.has(idea.title) or not @has_all_before(ideas, idea) { continue }
@@ -125,13 +126,13 @@ fn take_step(
 
   match action {
     :ask => {}
-    :release(pick) => if record.is_waiting and not record.offers(ideas).is_empty() {
-      offers = offers_for(at_desk)
-      chosen = offers[Int(pick) % offers.size]
+    :release(pick) => if record.is_waiting and not record.choices(ideas).is_empty() {
+      choices = choices_for(at_desk)
+      chosen = choices[Int(pick) % choices.size]
       at_desk.setter.send(Server.answering.release(pair.solver_id, pair.seen(), Seen.of(chosen)))
       record.answer(chosen.text, answerer)
     }
-    :release_to_everyone => if record.is_waiting and not record.offers(ideas).is_empty() {
+    :release_to_everyone => if record.is_waiting and not record.choices(ideas).is_empty() {
       release_to_everyone(at_desk, answerer, seat, edit records, ideas)
     }
     :reply => if record.is_waiting {
@@ -184,7 +185,7 @@ fn take_step(
 // A hint's words end with its strength.
 fn strength_of(words: Str) -> Str { words.cut_last(' ').1 else never }
 
-// The proposal goes to each person who is waiting about that puzzle, if it's one of their offers
+// The proposal goes to each person who is waiting about that puzzle, if it's one of their choices
 // and their own proposal is just as strong.
 fn release_to_everyone(
   at_desk: Pair,
@@ -193,11 +194,11 @@ fn release_to_everyone(
   edit records: List<Record>,
   ideas: [Idea],
 ) {
-  words = copy records[Int(seat)].offers(ideas)[0]
+  words = copy records[Int(seat)].choices(ideas)[0]
   waiting = Seat.all.filter(it => it.puzzle == seat.puzzle and records[Int(it)].is_waiting)
   due = waiting.filter(it => {
-    offers = records[Int(it)].offers(ideas)
-    offers.has(words) and strength_of(offers[0]) == strength_of(words)
+    choices = records[Int(it)].choices(ideas)
+    choices.has(words) and strength_of(choices[0]) == strength_of(words)
   })
 
   expect at_desk.file().is_anyone_else_waiting == (waiting.size > 1)
@@ -241,7 +242,7 @@ fn offer_help(pair: Pair, outcome: Outcome, edit record: Record) {
 
 fn listed(pair: Pair) -> List<Insight> { pair.setter.send(Server.insights.list(pair.puzzle_id)) }
 
-fn offers_for(pair: Pair) -> List<Offer> {
+fn choices_for(pair: Pair) -> List<WordedHint> {
   file = pair.file()
   if file.proposal is some(first) { [first] + file.others } else { file.others }
 }
@@ -283,7 +284,7 @@ fn compare_over(lunchtime: [(Seat, Action)]) {
         expect desk.status() == if record.standing == :helping { 200 } else { 403 }
         if not record.has_begun { continue }
         expect (pair.file().waiting is not none) == record.is_waiting
-        expect offers_for(pair).map(it => it.text) == record.offers(ideas[shown.puzzle])
+        expect choices_for(pair).map(it => it.text) == record.choices(ideas[shown.puzzle])
       }
     }
   })

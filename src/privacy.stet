@@ -3,7 +3,6 @@
 import server/backend { User }
 import server/private_rows { Private }
 import ./answering
-import ./answering { Offer }
 import ./asking
 import ./group_hint
 import ./helping
@@ -15,6 +14,7 @@ import ./progress { Progress }
 import ./puzzles
 import ./state { State }
 import ./volunteer { HelpOffer }
+import ./worded_hint { WordedHint }
 
 // Every query about puzzles, with its arguments. Add a case for each new one.
 pub type Query =
@@ -27,7 +27,7 @@ pub type Query =
   | insight_list(id: Text)
   | file(id: Text, solver_id: Text)
   | solvers(id: Text)
-  | audience(id: Text, chosen: Offer)
+  | audience(id: Text, chosen: WordedHint)
   | helper_names(id: Text)
   | volunteers(id: Text)
 

@@ -4,7 +4,6 @@ import calls { Edit, Seen }
 import server/scenarios { TestClient }
 import ../share/strength { Strength }
 import ./answering
-import ./answering { Offer }
 import ./asking
 import ./asking { own_request }
 import ./group_hint
@@ -17,6 +16,7 @@ import ./puzzles
 import ./puzzles { ShownPuzzle, lockers }
 import ./request { ShownRequest }
 import ./stages
+import ./worded_hint { WordedHint }
 
 // Tries each of the setter's changes to a puzzle. It's closed with an answer, which even staff may
 // not do, so that it stays open for the later calls.
@@ -40,17 +40,17 @@ pub fn probe_insight(outsider: TestClient, puzzle_id: Str, guess: Insight) {
 pub fn probe_answers(outsider: TestClient, solver_id: Str, asked: ShownRequest, guess: Insight) {
   Insight { id, details: guessed } = guess
   for strength in Strength.all {
-    offer = Offer {
+    hint = WordedHint {
       insight_id: id,
       title: guessed.title,
       strength,
       text: guessed.hints.text(strength),
     }
 
-    _ = outsider.post_call(Server.answering.release(solver_id, Seen.of(asked), Seen.of(offer)))
+    _ = outsider.post_call(Server.answering.release(solver_id, Seen.of(asked), Seen.of(hint)))
     listed = [Waiter { id: solver_id, name: "bo", asked }]
-    _ = outsider.post_call(Server.group_hint.audience(asked.puzzle_id, offer))
-    _ = outsider.post_call(Server.group_hint.release(asked.puzzle_id, listed, Seen.of(offer)))
+    _ = outsider.post_call(Server.group_hint.audience(asked.puzzle_id, hint))
+    _ = outsider.post_call(Server.group_hint.release(asked.puzzle_id, listed, Seen.of(hint)))
   }
 
   _ = outsider.post_call(Server.answering.reply(solver_id, Seen.of(asked), "Ten"))

@@ -3,12 +3,13 @@
 import calls { Edit }
 import test_tabs { BrowserTab, css }
 import server/scenarios { wait }
-import ./answering { Offer, SolverFile }
+import ./answering { SolverFile }
 import ./asking
 import ./insight_map { Details, details }
 import ./insights
 import ./main { play }
 import ./pair { Pair, ann_and_bo_on_example }
+import ./worded_hint { WordedHint }
 
 with scenarios, test_tabs
 
@@ -114,7 +115,7 @@ type Line = quick | slow_there | slow_back | lost_reply | outage
 
 type InsightId = Int where 1 <= it <= 3
 
-// What's done outside Ann's tab. Some of these change nothing that's on offer.
+// What's done outside Ann's tab. Some of these change no hint that she could release.
 type Change =
   | reworded
   | asked_afresh
@@ -150,7 +151,7 @@ fn Pair.make(self, change: Change, words: Text) {
   }
 }
 
-fn ticks_and_offers(file: SolverFile) -> (List<Int>, Offer?, List<Offer>) {
+fn ticks_and_hints(file: SolverFile) -> (List<Int>, WordedHint?, List<WordedHint>) {
   ticked = file.steps.filter(it => it.reach == :found).map(it => it.insight_id)
   (ticked.sorted(), file.proposal, file.others)
 }
@@ -167,7 +168,7 @@ fn tick_over(tab: BrowserTab, line: Line) {
   tab.click(css(".step:first-child input"))
 }
 
-// With no other hint on offer, :instead releases the proposal.
+// With no other hint to choose, :instead releases the proposal.
 fn press(tab: BrowserTab, button: Button) {
   if button == :reply {
     tab.type("Or write a reply", "Keep going")
@@ -201,7 +202,7 @@ fn check_stops(events: [Event], first: Button, second: Button) {
           after = bo.file()
           is_stop_due = is_stop_due
             or after.waiting != before.waiting
-            or (first != :reply and ticks_and_offers(after) != ticks_and_offers(before))
+            or (first != :reply and ticks_and_hints(after) != ticks_and_hints(before))
         }
         :pause => wait(5s)
       }

@@ -1,26 +1,27 @@
 // The ways to answer a request: the proposed hint, another that's within reach, or a reply.
 import router
 import widgets/toasts
-import ../../src/answering { Offer, SolverFile }
+import ../../src/answering { SolverFile }
 import ../../src/group_hint { Audience }
 import ../../src/request { ShownRequest }
+import ../../src/worded_hint { WordedHint }
 import ./group_hint_dialog { GroupHintDialog }
+import ./hint_preview { HintPreview }
 import ./stops { answering_with_stops }
-import ./strength_badge { StrengthBadge }
 
 pub view AnswerPanel(asked: ShownRequest, file: SolverFile, stops: answering_with_stops) {
-  // Until a tick has been saved, the offers are still the ones from before it.
+  // Until a tick has been saved, the hints are still the ones from before it.
   live is_stale = not Server.answering.set_tick.pending.is_empty()
 
   // This is a copy, so that the list stays as it was shown, even if this request ends.
-  var listed: (Offer, Audience)? = none
+  var listed: (WordedHint, Audience)? = none
 
-  fn list_everyone(offer: Offer) {
-    @listed = (offer, await Server.group_hint.audience(asked.puzzle_id, offer))
+  fn list_everyone(hint: WordedHint) {
+    @listed = (hint, await Server.group_hint.audience(asked.puzzle_id, hint))
   }
 
-  fn release(offer: Offer) {
-    await stops.release(asked, offer)
+  fn release(hint: WordedHint) {
+    await stops.release(asked, hint)
     back_to_desk("Hint sent to {file.name}.")
   }
 
@@ -29,24 +30,24 @@ pub view AnswerPanel(asked: ShownRequest, file: SolverFile, stops: answering_wit
     router.push("/desk/{asked.puzzle_id}")
   }
 
-  if @listed is some((offer, audience)) {
+  if @listed is some((hint, audience)) {
     <GroupHintDialog
       puzzle_id={asked.puzzle_id}
-      offer={offer}
+      hint={hint}
       audience={audience}
       on.close={@listed = none}
     />
   }
   if file.waiting is none { return }
-  if file.proposal is some(offer) {
+  if file.proposal is some(hint) {
     <div class="card stack sheet-of-paper proposal" aria-live="polite" aria-busy={@is_stale}>
-      <OfferText offer={offer}/>
+      <HintPreview hint={hint}/>
       <div class="row">
-        <button class="primary" disabled={@is_stale} on.click={await release(offer)}>
+        <button class="primary" disabled={@is_stale} on.click={await release(hint)}>
           "Release this hint"
         </button>
         if file.is_anyone_else_waiting {
-          <button disabled={@is_stale} on.click={await list_everyone(offer)}>
+          <button disabled={@is_stale} on.click={await list_everyone(hint)}>
             "Release to everyone waiting"
           </button>
         }
@@ -65,14 +66,14 @@ pub view AnswerPanel(asked: ShownRequest, file: SolverFile, stops: answering_wit
     <details>
       <summary>"Are they on another track? {file.others.size} more within reach"</summary>
       <div class="stack">
-        for offer in file.others {
+        for hint in file.others {
           <div class="card stack">
-            <OfferText offer={offer}/>
+            <HintPreview hint={hint}/>
             <div>
               <button
-                aria-label="Release this instead: {offer.title}"
+                aria-label="Release this instead: {hint.title}"
                 disabled={@is_stale}
-                on.click={await release(offer)}
+                on.click={await release(hint)}
               >
                 "Release this instead"
               </button>
@@ -91,11 +92,4 @@ pub view AnswerPanel(asked: ShownRequest, file: SolverFile, stops: answering_wit
     <div><label>"Or write a reply" <textarea name="text" required></textarea></label></div>
     <button>"Send the reply"</button>
   </form>
-}
-
-pub view OfferText(offer: Offer) {
-  <p class="row muted">
-    <StrengthBadge strength={offer.strength}/><span>"toward “{offer.title}”"</span>
-  </p>
-  <p class="statement written">{offer.text}</p>
 }

@@ -3,19 +3,19 @@ import calls
 import locale
 import router
 import widgets/toasts
-import ../../src/answering { Offer }
 import ../../src/group_hint { Audience }
-import ./answer_panel { OfferText }
+import ../../src/worded_hint { WordedHint }
 import ./conversation { Question }
 import ./form_dialog { FormDialog }
+import ./hint_preview { HintPreview }
 
-pub view GroupHintDialog(puzzle_id: Str, offer: Offer, audience: Audience, on.close) {
+pub view GroupHintDialog(puzzle_id: Str, hint: WordedHint, audience: Audience, on.close) {
   // Once it's on its way, it's too late to cancel.
   live is_sending = not Server.group_hint.release.pending.is_empty()
 
   fn send() {
-    // allow(unchecked-edit): The offer is a copy, which no refresh changes.
-    chosen = calls.Seen.of(offer)
+    // allow(unchecked-edit): The hint is a copy, which no refresh changes.
+    chosen = calls.Seen.of(hint)
     count = await Server.group_hint.release(puzzle_id, audience.recipients, chosen) catch e {
       if e.kind != :invalid { fail e }
       return back_to_desk("Nothing was sent. {e.message}", :warning)
@@ -36,7 +36,7 @@ pub view GroupHintDialog(puzzle_id: Str, offer: Offer, audience: Audience, on.cl
   >
     <form id="group-hint" on.submit={await send()}>
       <h2 tabindex="-1" autofocus>"Send this hint?"</h2>
-      <div class="stack"><OfferText offer={offer}/></div>
+      <div class="stack"><HintPreview hint={hint}/></div>
       <h3>"Who will get it"</h3>
       if audience.recipients.is_empty() { <p class="empty">"Nobody is waiting for this hint."</p> }
       for waiter in audience.recipients { <Question asked={waiter.asked} solver={waiter.name}/> }

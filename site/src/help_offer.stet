@@ -6,7 +6,7 @@ import ../../src/helping
 import ../../src/puzzles { ShownPuzzle }
 import ../../src/volunteer { Standing }
 
-pub view HelpOffer(shown: ShownPuzzle, standing: Standing) {
+pub view HelpOfferCard(shown: ShownPuzzle, standing: Standing) {
   fn offer() {
     is_sure = await dialog.confirm(
       "Offer to help with this puzzle?",

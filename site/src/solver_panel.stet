@@ -8,7 +8,7 @@ import ../../src/asking { Thread }
 import ../../src/puzzles { ShownPuzzle }
 import ../../src/request { ShownRequest }
 import ./conversation { Answered, Question }
-import ./help_offer { HelpOffer }
+import ./help_offer { HelpOfferCard }
 import ./puzzle_parts { waiting_for }
 
 pub view SolverPanel(shown: ShownPuzzle, thread: Thread, waiting: ShownRequest?, helpers: [Text]) {
@@ -66,7 +66,7 @@ pub view SolverPanel(shown: ShownPuzzle, thread: Thread, waiting: ShownRequest?,
           </button>
         }
       </p>
-      <HelpOffer shown={shown} standing={thread.standing}/>
+      <HelpOfferCard shown={shown} standing={thread.standing}/>
     } else if shown.stage == :closed {
       <p class="muted">"This puzzle has closed, so it takes no new requests."</p>
     } else if waiting is some(elsewhere) {

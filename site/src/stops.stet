@@ -4,8 +4,9 @@
 // calls.deciding_on won't do here, since it takes whatever arrives while a tick is being saved for
 // that tick's own doing.
 import calls { CallError, Seen }
-import ../../src/answering { Offer, ReplyText, SolverFile }
+import ../../src/answering { ReplyText, SolverFile }
 import ../../src/request { ShownRequest }
+import ../../src/worded_hint { WordedHint }
 
 // No file has this version, not even one whose changes have been undone.
 const outdated_version = ""
@@ -46,12 +47,12 @@ pub helper answering_with_stops(puzzle_id: Str, solver_id: Str, file: SolverFile
     @latest_version = versions.after
   }
 
-  pub fn release(asked: ShownRequest, offer: Offer) {
+  pub fn release(asked: ShownRequest, hint: WordedHint) {
     is_stop_due = @have_hints_changed or @earlier_request is not none
     version = if is_stop_due { outdated_version } else { file.version }
 
-    // allow(unchecked-edit): The version covers the offers.
-    await Server.answering.release(solver_id, as_read(asked), Seen.of(offer), version) catch e {
+    // allow(unchecked-edit): The version covers the hints.
+    await Server.answering.release(solver_id, as_read(asked), Seen.of(hint), version) catch e {
       fail await after_refusal(e)
     }
   }
