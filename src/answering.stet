@@ -1,13 +1,15 @@
-// The desk's dealings with one solver. The setter and each current helper may do all of this.
+// Answering one solver, with a hint or a written reply. The setter and each current helper may do
+// this, and all that's in its parts, whose calls are also under Server.answering.
+part solver_file
+part ticking
+
 import calls { Seen }
-import codec
-import json { Json }
-import sha256
 import server/backend { Tx, User }
 import server/private_rows { Private }
 import ./access
 import ./account
 import ./asking { shown_exchange }
+import ./choices { choices_for, version_of }
 import ./insight_map { InsightMap }
 import ./notifications
 import ./progress { Hint, Progress, Reach }
@@ -17,184 +19,6 @@ import ./worded_hint { WordedHint, with_words }
 
 pub type ReplyText = Text
   where not it.is_blank() and it.char_count() <= 2_000, "Write a reply of up to 2,000 characters."
-
-// One insight, for one solver.
-pub data Step { key insight_id: Int, title: Text, reach: Reach, hints_used: Int }
-
-// An answered request, as the desk sees it. `insight_title` is the current title of the insight
-// that its hint was for. It's none for a written reply, or if that insight has been removed.
-pub data FiledExchange { shown: ShownExchange, insight_title: Text? }
-
-fn insight_title(map: InsightMap, sent: Hint?) -> Text? {
-  claim every insight in map.insights {
-    if sent?.insight_id == insight.id { result == Text(insight.details.title) }
-  }
-
-  claim (result is none) == every insight in map.insights { sent?.insight_id != insight.id }
-
-  hint = try sent
-  Text(try map.insights.first_where(it => it.id == hint.insight_id)?.details.title)
-}
-
-// `others` has the weakest unused hint of each other insight that's within reach.
-pub data SolverFile {
-  name: Text,
-  history: List<FiledExchange>,
-  waiting: ShownRequest?,
-  steps: List<Step>,
-  proposal: WordedHint?,
-  others: List<WordedHint>,
-  is_anyone_else_waiting: Bool,
-  version: Text,
-}
-
-data TicksAndHints { ticked: List<Int>, hints: List<WordedHint> }
-
-// A new name here would change every version, and so stop an answer in each tab that's open.
-TicksAndHints is Json { hints as "offers" }
-
-// This changes just when a file's ticks or its hints do. It's a hash because a mutation's reply is
-// saved for a day, and each tick's has two.
-fn version_of(map: InsightMap, so_far: Progress) -> Text {
-  claim succeeds
-
-  proposal = so_far.proposal(map)
-  hints =
-    so_far.fair_hints(map).sorted_by(hint => hint != proposal).map(hint => with_words(map, hint))
-  codec.hex(sha256.sha256(json.encode(TicksAndHints { ticked: so_far.ticked.sorted(), hints })))
-}
-
-// Whether the user is at this puzzle's desk, and the solver has taken part in it. The stored rules
-// only ever give the two private rows to the setter, but a proof starts from any rows at all.
-pub spec fn is_their_file(db: State, user: User, puzzle_id: Text, solver_id: Text) -> Bool {
-  db.is_at_desk(user.id, puzzle_id)
-    and db.attempts.has((puzzle_id, solver_id))
-    and db.puzzles.row(puzzle_id) is some(saved)
-    and (db.insights.row(puzzle_id)?.owner else saved.setter_id) == saved.setter_id
-    and (db.progress.row((puzzle_id, solver_id))?.owner else saved.setter_id) == saved.setter_id
-}
-
-export query file(user: User, db: State, puzzle_id: Text, solver_id: Text) -> SolverFile {
-  spec saved = db.saved_insights(puzzle_id)
-  spec theirs = db.saved_progress(puzzle_id, solver_id)
-
-  claim succeeds == is_their_file(db, user, puzzle_id, solver_id)
-  claim if succeeds { result.steps == steps(saved, theirs) }
-  claim if succeeds { result.proposal?.hint() == theirs.proposal(saved) }
-  claim if succeeds { result.version == version_of(saved, theirs) }
-
-  // Whatever may be chosen is fair for this solver, and has its own words.
-  claim if succeeds {
-    every choice: WordedHint {
-      if result.proposal == choice or result.others.has(choice) {
-        theirs.fair_hints(saved).has(choice.hint()) and choice.quotes(saved)
-      }
-    }
-  }
-
-  // Each fair hint is either the proposal or one of the others.
-  claim if succeeds {
-    every hint in theirs.fair_hints(saved) {
-      (result.proposal?.hint() == hint) != any other in result.others { other.hint() == hint }
-    }
-  }
-
-  map = access.insights(db, user, puzzle_id)
-  so_far = access.progress_of(db, user, puzzle_id, solver_id)
-  proposal = so_far.proposal(map)
-  SolverFile {
-    name: account.name_of(db, solver_id),
-    history: access.history(db, user, puzzle_id, solver_id).map(it => FiledExchange {
-      shown: shown_exchange(db, it),
-      insight_title: insight_title(map, it.hint),
-    }),
-    waiting: access.request_about(db, user, puzzle_id, solver_id)?.shown(),
-    steps: steps(map, so_far),
-    proposal: proposal.map(hint => with_words(map, hint)),
-    others: so_far.fair_hints(map)
-      .filter(hint => hint != proposal)
-      .map(hint => with_words(map, hint)),
-    is_anyone_else_waiting: is_anyone_else_waiting(db, user, puzzle_id, solver_id),
-    version: version_of(map, so_far),
-  }
-}
-
-fn is_anyone_else_waiting(db: State, user: User, puzzle_id: Str, solver_id: Str) -> Bool {
-  claim succeeds == db.is_at_desk(user.id, puzzle_id)
-
-  access.attempts(db, user, puzzle_id)
-    .any(((id, _)) => id != solver_id and access.request_about(db, user, puzzle_id, id) is not none)
-}
-
-pub fn steps(map: InsightMap, so_far: Progress) -> List<Step> {
-  claim result.size == map.insights.size
-  claim every at, insight in map.insights {
-    result[at].insight_id == insight.id
-      and result[at].title == insight.details.title
-      and result[at].reach == so_far.reach(map, insight)
-  }
-
-  map.insights.map(insight => Step {
-    insight_id: insight.id,
-    title: insight.details.title,
-    reach: so_far.reach(map, insight),
-    hints_used: so_far.used.count(hint => hint.insight_id == insight.id),
-  })
-}
-
-// The file's versions on either side of a tick, by which a page tells its own ticks from others'.
-pub data TickVersions { before: Text, after: Text }
-
-// The insight comes first, so that the page can find each box's pending call.
-export mutation set_tick(
-  user: User,
-  edit db: State,
-  insight_id: Int,
-  puzzle_id: Text,
-  solver_id: Text,
-  is_ticked: Bool,
-) -> TickVersions {
-  claim if succeeds {
-    db.progress.differs_only_at(old db.progress, (puzzle_id, solver_id))
-  }
-
-  claim if succeeds {
-    every id: Int {
-      db.saved_progress(puzzle_id, solver_id).ticked.has(id)
-        == if id == insight_id {
-          is_ticked
-        } else {
-          (old db).saved_progress(puzzle_id, solver_id).ticked.has(id)
-        }
-    }
-  }
-
-  claim if succeeds {
-    db.saved_progress(puzzle_id, solver_id).used
-      == (old db).saved_progress(puzzle_id, solver_id).used
-  }
-
-  spec saved = (old db).saved_insights(puzzle_id)
-  claim if succeeds {
-    result.before == version_of(saved, (old db).saved_progress(puzzle_id, solver_id))
-      and result.after == version_of(saved, db.saved_progress(puzzle_id, solver_id))
-  }
-
-  var so_far = access.progress_of(db, user, puzzle_id, solver_id)
-  map = access.insights(db, user, puzzle_id)
-  prove identical(map, saved) and identical(so_far, db.saved_progress(puzzle_id, solver_id))
-  before = version_of(map, so_far)
-  so_far.set_tick(map.get(insight_id).id, is_ticked)
-  save_progress(user, edit db, puzzle_id, solver_id, so_far)
-  prove identical(so_far, db.saved_progress(puzzle_id, solver_id))
-  TickVersions { before, after: version_of(map, so_far) }
-}
-
-// A solver has one set of ticks and used hints, which is the setter's whoever changes it.
-fn save_progress(user: User, edit db: State, puzzle_id: Str, solver_id: Str, so_far: Progress) {
-  setter_id = access.desk_puzzle(db, user, puzzle_id).setter_id
-  db.progress.put((puzzle_id, solver_id), Private(setter_id, so_far))
-}
 
 // They may release the proposal, or any of the others that `file` lists. `version` is that of the
 // file that they read. A shared hint has none, since its sender confirms a list instead.
