@@ -1,44 +1,25 @@
 // The ways to answer a request: the proposed hint, another that's within reach, or a reply.
-import router
-import widgets/toasts
 import ../../src/answering { SolverFile }
-import ../../src/group_hint { Audience }
 import ../../src/request { ShownRequest }
 import ../../src/worded_hint { WordedHint }
-import ./group_hint_dialog { GroupHintDialog }
+import ./back_to_desk { back_to_desk }
 import ./hint_preview { HintPreview }
 import ./stops { answering_with_stops }
 
-pub view AnswerPanel(asked: ShownRequest, file: SolverFile, stops: answering_with_stops) {
+pub view AnswerPanel(
+  asked: ShownRequest,
+  file: SolverFile,
+  stops: answering_with_stops,
+  on.list_everyone: WordedHint,
+) {
   // Until a tick has been saved, the hints are still the ones from before it.
-  live is_stale = not Server.answering.set_tick.pending.is_empty()
-
-  // This is a copy, so that the list stays as it was shown, even if this request ends.
-  var listed: (WordedHint, Audience)? = none
-
-  fn list_everyone(hint: WordedHint) {
-    @listed = (hint, await Server.group_hint.audience(asked.puzzle_id, hint))
-  }
+  live is_stale = stops.is_saving_tick
 
   fn release(hint: WordedHint) {
     await stops.release(asked, hint)
-    back_to_desk("Hint sent to {file.name}.")
+    back_to_desk(asked.puzzle_id, "Hint sent to {file.name}.")
   }
 
-  fn back_to_desk(message: Str) {
-    toasts.show(message, kind: :success)
-    router.push("/desk/{asked.puzzle_id}")
-  }
-
-  if @listed is some((hint, audience)) {
-    <GroupHintDialog
-      puzzle_id={asked.puzzle_id}
-      hint={hint}
-      audience={audience}
-      on.close={@listed = none}
-    />
-  }
-  if file.waiting is none { return }
   if file.proposal is some(hint) {
     <div class="card stack sheet-of-paper proposal" aria-live="polite" aria-busy={@is_stale}>
       <HintPreview hint={hint}/>
@@ -47,7 +28,7 @@ pub view AnswerPanel(asked: ShownRequest, file: SolverFile, stops: answering_wit
           "Release this hint"
         </button>
         if file.is_anyone_else_waiting {
-          <button disabled={@is_stale} on.click={await list_everyone(hint)}>
+          <button disabled={@is_stale} on.click={await on.list_everyone(hint)}>
             "Release to everyone waiting"
           </button>
         }
@@ -86,7 +67,7 @@ pub view AnswerPanel(asked: ShownRequest, file: SolverFile, stops: answering_wit
   <form
     on.submit={
       await stops.reply(asked, form)
-      back_to_desk("Reply sent to {file.name}.")
+      back_to_desk(asked.puzzle_id, "Reply sent to {file.name}.")
     }
   >
     <div><label>"Or write a reply" <textarea name="text" required></textarea></label></div>

@@ -1,10 +1,9 @@
 // Shows a hint and who will get it, and sends it to them all.
 import calls
 import locale
-import router
-import widgets/toasts
 import ../../src/group_hint { Audience }
 import ../../src/worded_hint { WordedHint }
+import ./back_to_desk { back_to_desk }
 import ./conversation { Question }
 import ./form_dialog { FormDialog }
 import ./hint_preview { HintPreview }
@@ -18,15 +17,10 @@ pub view GroupHintDialog(puzzle_id: Str, hint: WordedHint, audience: Audience, o
     chosen = calls.Seen.of(hint)
     count = await Server.group_hint.release(puzzle_id, audience.recipients, chosen) catch e {
       if e.kind != :invalid { fail e }
-      return back_to_desk("Nothing was sent. {e.message}", :warning)
+      return back_to_desk(puzzle_id, "Nothing was sent. {e.message}", kind: :warning)
     }
 
-    back_to_desk("Hint sent to {count.with_noun("person", "people")}.", :success)
-  }
-
-  fn back_to_desk(message: Str, kind: toasts.Kind) {
-    toasts.show(message, kind: kind)
-    router.push("/desk/{puzzle_id}")
+    back_to_desk(puzzle_id, "Hint sent to {count.with_noun("person", "people")}.")
   }
 
   <FormDialog

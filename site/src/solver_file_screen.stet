@@ -1,9 +1,12 @@
 // Where the setter or a helper reads one solver's request, ticks what it shows, and answers it.
 import icons { Icon }
 import ../../src/answering { FiledExchange, Step }
+import ../../src/group_hint { Audience }
 import ../../src/puzzles
+import ../../src/worded_hint { WordedHint }
 import ./answer_panel { AnswerPanel }
 import ./conversation { Answered, Question }
+import ./group_hint_dialog { GroupHintDialog }
 import ./layout { Shell }
 import ./stops { answering_with_stops }
 
@@ -11,6 +14,13 @@ view SolverFileScreen(id: Text, solver_id: Text) at "/desk/{id}/solvers/{solver_
   live shown = await Server.puzzles.one(id)
   live file = await Server.answering.file(id, solver_id)
   live stops = answering_with_stops(id, solver_id, @file)
+
+  // This is a copy, so that the list stays as it was shown, even if this solver's request ends.
+  var listed: (WordedHint, Audience)? = none
+
+  fn list_everyone(hint: WordedHint) {
+    @listed = (hint, await Server.group_hint.audience(id, hint))
+  }
 
   <title>"{@file.name} · {@shown.wording.title}"</title>
   <header>
@@ -33,11 +43,18 @@ view SolverFileScreen(id: Text, solver_id: Text) at "/desk/{id}/solvers/{solver_
     </div>
     <div class="stack">
       <h2>"The gentlest hint"</h2>
-      if @file.waiting is none {
-        <p class="empty">"{@file.name} has no request open. You can send a hint when they ask."</p>
+      if @listed is some((hint, audience)) {
+        <GroupHintDialog puzzle_id={id} hint={hint} audience={audience} on.close={@listed = none}/>
       }
-      if (@file.waiting else @stops.latest_request) is some(asked) {
-        <AnswerPanel asked={asked} file={@file} stops={@stops}/>
+      if @file.waiting is some(asked) {
+        <AnswerPanel
+          asked={asked}
+          file={@file}
+          stops={@stops}
+          on.list_everyone={await list_everyone(value)}
+        />
+      } else {
+        <p class="empty">"{@file.name} has no request open. You can send a hint when they ask."</p>
       }
     </div>
   </div>

@@ -13,22 +13,24 @@ const outdated_version = ""
 
 pub helper answering_with_stops(puzzle_id: Str, solver_id: Str, file: SolverFile) {
   // This outlasts the request, so that one which takes its place counts as a change.
-  pub var latest_request = file.waiting
+  var latest_request = file.waiting
   var latest_version = file.version
 
   // These two are cleared by a stop.
   var earlier_request: ShownRequest? = none
   var have_hints_changed = false
 
+  pub live is_saving_tick = tick.running
+
   task follow_file {
-    restart on file.waiting, file.version, tick.running
+    restart on file.waiting, file.version, @is_saving_tick
 
     notice_changes()
   }
 
   fn notice_changes() {
     // While a tick is being saved, the file may or may not have it yet.
-    if not tick.running { notice_version(file.version) }
+    if not @is_saving_tick { notice_version(file.version) }
     if file.waiting is some(asked) and asked != @latest_request {
       (@earlier_request, @latest_request) = (@latest_request, asked)
     }
