@@ -8,17 +8,14 @@ import ../../src/answering { ReplyText, SolverFile }
 import ../../src/request { ShownRequest }
 import ../../src/worded_hint { WordedHint }
 
-// No file has this version, not even one whose changes have been undone.
+// No file has this version. The earlier one won't do, since a tick may have brought it back.
 const outdated_version = ""
 
 pub helper answering_with_stops(puzzle_id: Str, solver_id: Str, file: SolverFile) {
-  // This outlasts the request, so that one which takes its place counts as a change.
-  var latest_request = file.waiting
-  var latest_version = file.version
-
-  // These two are cleared by a stop.
-  var earlier_request: ShownRequest? = none
-  var have_hints_changed = false
+  // Any answer rests on the request. A hint also rests on the ticks and the hints to choose from,
+  // which the file's version stands for.
+  var request = Watched<ShownRequest> { latest: file.waiting }
+  var version = Watched<Text> { latest: file.version }
 
   pub live is_saving_tick = tick.running
 
@@ -31,14 +28,14 @@ pub helper answering_with_stops(puzzle_id: Str, solver_id: Str, file: SolverFile
   fn notice_changes() {
     // While a tick is being saved, the file may or may not have it yet.
     if not @is_saving_tick { notice_version(file.version) }
-    if file.waiting is some(asked) and asked != @latest_request {
-      (@earlier_request, @latest_request) = (@latest_request, asked)
-    }
+
+    // A request that has ended is remembered, so that one which takes its place is a change.
+    if file.waiting is some(asked) { @request.notice(asked) }
   }
 
-  fn notice_version(version: Str) {
-    if version != @latest_version and @latest_request is not none { @have_hints_changed = true }
-    @latest_version = version
+  // Nothing counts as a change until there has been a request to answer.
+  fn notice_version(current: Text) {
+    if @request.latest is none { @version.accept(current) } else { @version.notice(current) }
   }
 
   pub action tick(insight_id: Int, is_ticked: Bool) {
@@ -46,38 +43,64 @@ pub helper answering_with_stops(puzzle_id: Str, solver_id: Str, file: SolverFile
 
     versions = await Server.answering.set_tick(insight_id, puzzle_id, solver_id, is_ticked)
     notice_version(versions.before)
-    @latest_version = versions.after
+    @version.accept(versions.after)
   }
 
   pub fn release(asked: ShownRequest, hint: WordedHint) {
-    is_stop_due = @have_hints_changed or @earlier_request is not none
-    version = if is_stop_due { outdated_version } else { file.version }
+    is_stop_due = @request.has_changed() or @version.has_changed()
+    version_read = if is_stop_due { outdated_version } else { file.version }
 
     // allow(unchecked-edit): The version covers the hints.
-    await Server.answering.release(solver_id, as_read(asked), Seen.of(hint), version) catch e {
-      fail await after_refusal(e)
+    await Server.answering.release(solver_id, as_read(asked), Seen.of(hint), version_read) catch e {
+      fail await count_as_stop(e)
     }
   }
 
   pub fn reply(asked: ShownRequest, text: ReplyText) {
     await Server.answering.reply(solver_id, as_read(asked), text) catch e {
-      fail await after_refusal(e)
+      fail await count_as_stop(e)
     }
   }
 
   fn as_read(asked: ShownRequest) -> Seen<ShownRequest> {
     // allow(unchecked-edit): This helper does the job of deciding_on.
-    Seen.of(@earlier_request else asked)
+    Seen.of(@request.earlier else asked)
   }
 
   // A refusal brings the file up to date, and that one stop covers all that has changed so far.
-  fn after_refusal(refusal: CallError) -> CallError {
-    if refusal.kind != :invalid { return refusal }
+  // This returns the error to show.
+  fn count_as_stop(failure: CallError) -> CallError {
+    if failure.kind != :invalid { return failure }
     await next_draw()
     notice_changes()
-    have_both_changed = @have_hints_changed and @earlier_request is not none
-    (@earlier_request, @have_hints_changed) = (none, false)
-    if not have_both_changed { return refusal }
-    calls.invalid("{refusal.message} Their ticks or the hints on offer have changed too.")
+    explained(failure, @request.take_change(), @version.take_change())
   }
 }
+
+// The server gives just one reason, and it looks at the request first.
+fn explained(
+  refusal: CallError,
+  has_request_changed: Bool,
+  has_version_changed: Bool,
+) -> CallError {
+  if not (has_request_changed and has_version_changed) { return refusal }
+  calls.invalid("{refusal.message} Their ticks or the hints on offer have changed too.")
+}
+
+// ## Watching for a change
+
+// `earlier` is what the latest value took the place of, if that still calls for a stop.
+type Watched<T: Equal + Copy + Owned> { latest: T?, earlier: T? = none }
+
+// Takes in a value that may have been changed from elsewhere.
+fn Watched.notice(edit self, value: T) {
+  if value != @latest { (@earlier, @latest) = (@latest, value) }
+}
+
+// Takes in a value that calls for no stop. One that was already due stays due.
+fn Watched.accept(edit self, value: T) { @latest = value }
+
+fn Watched.has_changed(self) -> Bool { @earlier is not none }
+
+// Returns whether a stop was due, after which it no longer is.
+fn Watched.take_change(edit self) -> Bool { @earlier.take() is not none }
