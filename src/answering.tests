@@ -1,9 +1,10 @@
 import calls { Edit }
 import tasks
-import test_tabs { BrowserTab, css }
+import test_tabs { css }
 import server/scenarios { kill, start, wait }
 import ./account { signed_in }
 import ./asking
+import ./example { nudge_for_1, nudge_for_3, title_of_1 }
 import ./insight_map { details, diamond }
 import ./insights
 import ./main { play }
@@ -114,7 +115,7 @@ test "a release that names an outdated version is refused, and one that names no
     ) fails e and e.message.starts_with("Their ticks or the hints on offer have changed")
     expect bo.received().is_empty()
     bo.setter.send(Server.answering.release(bo.solver_id, seen, chosen))
-    expect bo.received() == ["Try following one locker, and not one person."]
+    expect bo.received() == [nudge_for_1]
   })
 }
 
@@ -144,8 +145,8 @@ test "a late second press doesn't answer the solver's next request" {
 test "an answer to a request that has been reworded isn't sent" {
   play(() => {
     bo = ann_and_bo()
-    (releasing, asked) = (bo.releasing(), bo.seen().value)
-    _ = bo.solver.send(Server.asking.reword(asked.asked_at, Edit.of(asked.description, "Got A")))
+    releasing = bo.releasing()
+    bo.reword("Got A")
     expect bo.setter.send(releasing) fails e and e.message.contains("read it again")
   })
 }
@@ -283,14 +284,10 @@ test "when the setter and two helpers answer at once, exactly one answer stands"
 
 // ## Through the page
 
-fn Pair.open_file(self) -> BrowserTab {
-  @setter.open_tab("/desk/{@puzzle_id}/solvers/{@solver_id}")
-}
-
 test "the setter ticks, sees the proposal change, and releases it" with test_tabs {
   play(() => {
     bo = ann_and_bo()
-    tab = bo.open_file()
+    tab = bo.file_tab()
     expect tab.is_visible("bo is stuck") and tab.texts(css(".proposal .written")) == ["A nudge"]
     tab.click("A")
     tab.click("B")
@@ -301,7 +298,7 @@ test "the setter ticks, sees the proposal change, and releases it" with test_tab
     expect tab.is_visible("Hint sent to bo.") and tab.address() == "/desk/{bo.puzzle_id}"
 
     bo.ask()
-    again = bo.open_file()
+    again = bo.file_tab()
     expect again.is_checked("B") and again.texts(css(".proposal .written")) == ["C clue"]
     expect again.texts(css(".step small")) == ["1 of 3 hints sent"]
     expect again.texts(css(".exchange .written")) == ["bo is stuck", "C nudge"]
@@ -312,7 +309,7 @@ test "the setter picks the track that the solver is on" with test_tabs {
   play(() => {
     bo = ann_and_bo()
     bo.tick([1])
-    tab = bo.open_file()
+    tab = bo.file_tab()
     tab.click("Are they on another track? 1 more within reach")
     tab.click("Release this instead: C")
     expect bo.received() == ["C nudge"]
@@ -326,7 +323,7 @@ test "each hint is marked with its own strength, as it's proposed and once sent"
     strengths: List<Text> = ["Nudge", "Nudge", "Clue", "Clue", "Giveaway", "Giveaway"]
     for number, strength in strengths {
       if number > 0 { bo.ask() }
-      tab = bo.open_file()
+      tab = bo.file_tab()
       expect tab.texts(css(".proposal .badge")) == [strength]
 
       // Two insights take turns, so the other track has the hint that will be proposed next.
@@ -339,7 +336,7 @@ test "each hint is marked with its own strength, as it's proposed and once sent"
       tab.close()
     }
 
-    for tab in [bo.solver.open_tab("/puzzles/{bo.puzzle_id}"), bo.open_file()] {
+    for tab in [bo.page(), bo.file_tab()] {
       expect tab.texts(css(".exchange .badge")) == strengths
 
       // A badge's color and its dots say the same as its word.
@@ -363,7 +360,7 @@ test "a file says what each hint was for, by that insight's current title" with 
     bo.tick([2, 3])
     bo.release()
 
-    tab = bo.open_file()
+    tab = bo.file_tab()
     expect tab.texts(css(".toward")) == ["toward “B”", "toward “D”"]
 
     // A new insight takes the removed one's title, but not its hint.
@@ -378,7 +375,7 @@ test "a file says what each hint was for, by that insight's current title" with 
       "ann sent a hint just now Nudge toward a removed insight D nudge",
     ]
 
-    expect bo.solver.open_tab("/puzzles/{bo.puzzle_id}").texts(css(".answer")) == [
+    expect bo.page().texts(css(".answer")) == [
       "ann replied just now Keep going",
       "ann sent a hint just now Nudge B nudge",
       "ann sent a hint just now Nudge D nudge",
@@ -390,11 +387,11 @@ test "a solver who has every insight gets a reply" with test_tabs {
   play(() => {
     bo = ann_and_bo()
     bo.tick([1, 2, 3, 4])
-    tab = bo.open_file()
+    tab = bo.file_tab()
     expect tab.is_visible("bo has every insight, so there's nothing left to hint at.")
     tab.type("Or write a reply", "That's it!")
     tab.click("Send the reply")
-    expect bo.received() == ["That's it!"] and not bo.open_file().is_visible("Send the reply")
+    expect bo.received() == ["That's it!"] and not bo.file_tab().is_visible("Send the reply")
   })
 }
 
@@ -413,17 +410,16 @@ test "a solver who has had every hint within reach gets no more until the next t
       "bo has had every hint that's within reach. Tick what they have now, or write a reply."
     )
     expect not tab.is_visible("Release this hint")
-    tab.click("A door is flipped once for each divisor")
-    expect tab.texts(css(".proposal .written"))
-      == ["Write out the divisors of a few numbers, in order."]
+    tab.click(title_of_1)
+    expect tab.texts(css(".proposal .written")) == [nudge_for_3]
   })
 }
 
 test "the setter is stopped once if the request changes while they read" with test_tabs {
   play(() => {
     bo = ann_and_bo()
-    (tab, asked) = (bo.open_file(), bo.seen().value)
-    _ = bo.solver.send(Server.asking.reword(asked.asked_at, Edit.of(asked.description, "Got A")))
+    tab = bo.file_tab()
+    bo.reword("Got A")
     wait(5s)
     tab.click("Release this hint")
     expect tab.is_visible("Got A") and bo.received().is_empty()
@@ -440,7 +436,7 @@ test "no answer goes to a request that took the place of the one that was read" 
   play(() => {
     bo = ann_and_bo()
     bo.tick([1])
-    tab = bo.open_file()
+    tab = bo.file_tab()
     tab.click("Are they on another track? 1 more within reach")
     match each(Ending.all) {
       :withdrawn => bo.solver.send(Server.asking.withdraw(bo.seen()))
@@ -468,7 +464,7 @@ test "the first request to arrive on an open file is answered with one press" wi
   play(() => {
     bo = ann_and_bo()
     bo.reply("Keep going")
-    tab = bo.open_file()
+    tab = bo.file_tab()
     bo.ask()
     wait(5s)
     tab.click("Release this hint")
@@ -478,7 +474,7 @@ test "the first request to arrive on an open file is answered with one press" wi
 
 test "a hint can't be released while a tick is still on its way" with test_tabs {
   play(() => {
-    tab = ann_and_bo().open_file()
+    tab = ann_and_bo().file_tab()
     tab.set_network(:late_request(5s))
     tab.click("A")
     expect tab.is_checked("A") and tab.is_disabled("Release this hint")

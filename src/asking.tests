@@ -154,7 +154,7 @@ test "a solver sees their own questions and answers arrive, and nobody else's" w
   play(() => {
     bo = ann_and_bo()
     stuck("cy", bo.setter, bo.puzzle_id).reply("Just for Cy")
-    tab = bo.solver.open_tab("/puzzles/{bo.puzzle_id}")
+    tab = bo.page()
     expect tab.is_visible("Waiting for ann") and not tab.is_visible(ask_field)
     bo.release()
     wait(5s)
@@ -175,9 +175,9 @@ test "a solver sees their own questions and answers arrive, and nobody else's" w
 test "what has only just been said reads “just now”, for both people" with test_tabs {
   play(() => {
     bo = ann_and_bo_on_example()
-    tab = bo.solver.open_tab("/puzzles/{bo.puzzle_id}")
+    tab = bo.page()
     expect tab.texts(css(".said-by")) == ["You asked just now"]
-    desk = bo.setter.open_tab("/desk/{bo.puzzle_id}")
+    desk = bo.desk()
     expect desk.texts(css(".request time")) == ["just now"]
     desk.click("Answer bo")
     expect desk.texts(css(".said-by")) == ["bo asked just now"]
@@ -229,8 +229,8 @@ test "a solver who is waiting is asked before solving withdraws their request" w
     bo = ann_and_bo_on_example()
     _ = stuck("cy", bo.setter, bo.puzzle_id)
     asked = own_request(bo.solver)
-    tab = bo.solver.open_tab("/puzzles/{bo.puzzle_id}")
-    desk = bo.setter.open_tab("/desk/{bo.puzzle_id}")
+    tab = bo.page()
+    desk = bo.desk()
     for is_by_escape in [false, true] {
       tab.click("I've solved it")
       expect tab.is_visible("Withdraw your request?") and tab.is_focused("Keep waiting")

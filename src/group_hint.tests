@@ -101,10 +101,7 @@ test "whoever's request or ticks have changed is left out, even if it was their 
     cy = bo.with_asker("cy")
     (releasing, asked, change) = (bo.releasing_to_everyone(), bo.seen(), each(Change.all))
     match change {
-      :reworded => {
-        edited = Edit.of(asked.value.description, "Got A")
-        _ = bo.solver.send(Server.asking.reword(asked.value.asked_at, edited))
-      }
+      :reworded => bo.reword("Got A")
       :withdrawn | :asked_again | :asked_elsewhere => bo.solver.send(Server.asking.withdraw(asked))
       :solved => bo.solver.send(Server.asking.set_solved(bo.puzzle_id, true))
       :answered => bo.reply("Keep going")

@@ -1,10 +1,11 @@
 // Whole stories of sending one hint to everyone, played through the page on the worked example.
-import calls { Edit }
 import test_tabs { BrowserTab, css }
 import server/scenarios { Checkpoint, becomes_true, kill, start, wait }
 import ./asking
-import ./example { open_example }
-import ./insights
+import ./example {
+  clue_for_1, clue_for_3, nudge_for_1, nudge_for_2, nudge_for_3, open_example, title_of_1,
+  title_of_2,
+}
 import ./main { play }
 import ./notifications { mail_to, quiet_moment }
 import ./pair { Pair, ann_and_bo_on_example, stuck }
@@ -14,16 +15,7 @@ import ./stages { as_seen }
 
 with scenarios, test_tabs
 
-const nudge_for_1 = "Try following one locker, and not one person."
-const nudge_for_2 = "Does it matter what order they walk in?"
-const nudge_for_3 = "Write out the divisors of a few numbers, in order."
-const clue_for_1 = "Who touches locker 12? What do their numbers have in common?"
-const clue_for_3 = "Multiply the first divisor of 24 by the last. Now work inward."
-const title_of_1 = "A door is flipped once for each divisor"
-const title_of_2 = "An odd number of flips leaves it open"
 const to_everyone = "Release to everyone waiting"
-
-fn Pair.page(self) -> BrowserTab { @solver.open_tab("/puzzles/{@puzzle_id}") }
 
 fn Pair.open_list(self) -> BrowserTab {
   tab = @file_tab()
@@ -80,10 +72,10 @@ test "Bo rewords his request, and is still ahead of Cy in the queue and on the l
   play(() => {
     bo = ann_and_bo_on_example()
     (solver, solver_id) = invited("cy")
-    (cy, asked) = (Pair { ..bo, solver, solver_id }, bo.seen().value)
+    cy = Pair { ..bo, solver, solver_id }
     cy.ask("Lost")
-    _ = bo.solver.send(Server.asking.reword(asked.asked_at, Edit.of(asked.description, "Got 1")))
-    expect queue(bo.setter.open_tab("/desk/{bo.puzzle_id}")) == ["bo", "cy"]
+    bo.reword("Got 1")
+    expect queue(bo.desk()) == ["bo", "cy"]
     expect listed(cy.open_list()) == ["Got 1", "Lost"]
   })
 }
@@ -119,8 +111,7 @@ test "on a closed puzzle, Ann cancels and then sends" {
     tab = bo.open_list()
     if each(true, false) { tab.click("Cancel") } else { tab.press("escape") }
     expect not tab.is_visible("Send it")
-    expect rows(bo.setter.open_tab("/desk/{bo.puzzle_id}"))
-      == ["bo Waiting 0 of 5 0", "cy Waiting 0 of 5 0"]
+    expect rows(bo.desk()) == ["bo Waiting 0 of 5 0", "cy Waiting 0 of 5 0"]
     expect mail_count("bo", since) == 0 and mail_count("cy", since) == 0
 
     tab.click(to_everyone)
@@ -160,8 +151,8 @@ test "Cy rewords, Di withdraws and Ed asks while Ann has the list open" {
   play(() => {
     bo = ann_and_bo_on_example()
     (cy, di) = (bo.with_asker("cy"), bo.with_asker("di"))
-    (tab, asked) = (bo.open_list(), cy.seen().value)
-    _ = cy.solver.send(Server.asking.reword(asked.asked_at, Edit.of(asked.description, "Got 1")))
+    tab = bo.open_list()
+    cy.reword("Got 1")
     di.solver.send(Server.asking.withdraw(di.seen()))
     _ = bo.with_asker("ed")
     wait(5s)
@@ -291,10 +282,8 @@ test "the hint is reworded while Ann has the list open" {
   play(() => {
     bo = ann_and_bo_on_example()
     _ = bo.with_asker("cy")
-    (tab, first) = (bo.open_list(), bo.setter.send(Server.insights.list(bo.puzzle_id))[0].details)
-    var reworded = copy first
-    reworded.hints.nudge = "Pick a locker."
-    _ = bo.setter.send(Server.insights.change(bo.puzzle_id, 1, Edit.of(first, reworded)))
+    tab = bo.open_list()
+    bo.edit_insight(1, it => { it.hints.nudge = "Pick a locker." })
     wait(5s)
     expect tab.texts(css("dialog .statement")) == [nudge_for_1]
     tab.click("Send it")

@@ -5,7 +5,9 @@ import server/scenarios { kill, start, wait }
 import ./account { signed_in }
 import ./asking
 import ./asking { own_request }
-import ./example { open_example }
+import ./example {
+  nudge_for_1, nudge_for_2, nudge_for_3, open_example, title_of_1, title_of_2, title_of_3,
+}
 import ./helping
 import ./insight_map { details }
 import ./insights
@@ -21,10 +23,6 @@ import ./stages { as_seen }
 
 with scenarios, test_tabs
 
-const nudge_for_1 = "Try following one locker, and not one person."
-const nudge_for_2 = "Does it matter what order they walk in?"
-const nudge_for_3 = "Write out the divisors of a few numbers, in order."
-const title_of_1 = "A door is flipped once for each divisor"
 const refusal = "That's only for this puzzle's setter and its helpers."
 
 // Ann has the worked example open. This returns Bo, who hasn't done anything yet, and Ann's id.
@@ -32,9 +30,6 @@ fn afresh() -> (Pair, Text) {
   ((setter, setter_id), (solver, solver_id)) = (invited("ann"), invited("bo"))
   (Pair { setter, puzzle_id: open_example(setter), solver, solver_id }, setter_id)
 }
-
-fn Pair.page(self) -> BrowserTab { @solver.open_tab("/puzzles/{@puzzle_id}") }
-fn Pair.desk(self) -> BrowserTab { @setter.open_tab("/desk/{@puzzle_id}") }
 
 fn offer_in(tab: BrowserTab) {
   tab.click("Offer to help")
@@ -94,8 +89,7 @@ test "Ann follows on from Di" {
     for file in [bo.file_tab(), via_di.file_tab()] {
       expect file.texts(css(".answer .said-by"))
         == ["di sent a hint just now Nudge", "ann sent a hint just now Nudge"]
-      expect file.texts(css(".toward"))
-        == ["toward “An odd number of flips leaves it open”", "toward “Divisors come in pairs”"]
+      expect file.texts(css(".toward")) == ["toward “{title_of_2}”", "toward “{title_of_3}”"]
     }
   })
 }

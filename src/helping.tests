@@ -202,7 +202,7 @@ test "of three offers that are accepted at once, only those that there's room fo
 test "a solver is warned before offering, and can take the offer back" with test_tabs {
   play(() => {
     bo = ann_and_bo()
-    tab = bo.solver.open_tab("/puzzles/{bo.puzzle_id}")
+    tab = bo.page()
     expect tab.is_visible("Only you, ann and anyone helping can see these.")
     expect tab.count(css(".helping")) == 0 and not tab.is_visible("Offer to help")
     tab.click("I've solved it")
@@ -237,7 +237,7 @@ test "the setter tells namesakes apart by address, to accept, decline or remove 
     }
 
     for volunteer in [copy cy, copy di, copy ed] { volunteer.offer() }
-    desk = bo.setter.open_tab("/desk/{bo.puzzle_id}")
+    desk = bo.desk()
     expect desk.texts(css(".offers .who"))
       == ["di cy@example.com", "di di@example.com", "di ed@example.com"]
     for button in ["Accept ed@example.com", "Decline di@example.com", "Accept cy@example.com"] {
@@ -258,11 +258,10 @@ test "a closed puzzle's offer can be declined, and has no button to accept it" w
     di = ann_and_bo().with_finisher("di")
     di.offer()
     di.setter.send(Server.stages.close(as_seen(di.setter, di.puzzle_id)))
-    desk = di.setter.open_tab("/desk/{di.puzzle_id}")
+    desk = di.desk()
     expect desk.texts(css(".offers button")) == ["Decline"]
     desk.click("Decline di@example.com")
-    expect di.solver.open_tab("/puzzles/{di.puzzle_id}").texts(css(".help-offer"))
-      == ["ann declined your offer to help."]
+    expect di.page().texts(css(".help-offer")) == ["ann declined your offer to help."]
   })
 }
 
@@ -270,8 +269,7 @@ test "a helper steps down from the desk or the puzzle, and stays solved" with te
   play(() => {
     bo = ann_and_bo()
     (di, _) = (bo.with_helper("di"), bo.with_helper("cy"))
-    (tab, bos) =
-      (di.solver.open_tab("/puzzles/{bo.puzzle_id}"), bo.solver.open_tab("/puzzles/{bo.puzzle_id}"))
+    (tab, bos) = (di.page(), bo.page())
     expect bos.texts(css(".helping")) == ["Helpers: cy and di"]
     expect not tab.is_visible("I spoke too soon")
     if each(true, false) { tab.click("Go to your desk") }

@@ -2,6 +2,7 @@ import test_tabs { BrowserTab, css, role }
 import server/scenarios { TestClient, wait }
 import ./account { joined, signed_in }
 import ./example
+import ./example { title_of_3 }
 import ./insight_map { details, diamond }
 import ./main { play }
 import ./pair { ann_and_bo }
@@ -217,7 +218,7 @@ test "a new insight is saved without a dependency that has been removed" with te
     for at in [2, 4] { choose_need(tab, example[at].title) }
     type_words(tab, details("New"))
     remove_in_another_tab(ann, id, example[4].title)
-    expect needs_shown(tab) == ["Divisors come in pairs"]
+    expect needs_shown(tab) == [title_of_3]
     tab.click("Save")
     expect tab.count(css("dialog")) == 0
     expect saved_details(ann, id) == example[..4] + [details("New", [3])]
@@ -235,7 +236,7 @@ test "an edit is saved without a dependency that has been removed" with test_tab
     choose_need(tab, "X")
     tab.type("Clue", "Try 49.")
     remove_in_another_tab(ann, id, "X")
-    expect needs_shown(tab) == ["Divisors come in pairs"]
+    expect needs_shown(tab) == [title_of_3]
     tab.click("Save")
     expect tab.count(css("dialog")) == 0
     expected[3].hints.clue = "Try 49."

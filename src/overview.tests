@@ -1,5 +1,5 @@
 import calls { Edit }
-import test_tabs { BrowserTab, css }
+import test_tabs { css }
 import server/scenarios { wait }
 import ./account
 import ./account { joined, signed_in }
@@ -39,11 +39,9 @@ fn busy_lunchroom() -> Pair {
   bo
 }
 
-fn open_desk(pair: Pair) -> BrowserTab { pair.setter.open_tab("/desk/{pair.puzzle_id}") }
-
 test "the diagram shows where each solver is stuck" with test_tabs {
   play(() => {
-    tab = open_desk(busy_lunchroom())
+    tab = busy_lunchroom().desk()
     names = [1, 2, 3, 4].map(id => tab.texts(css("[data-insight='{id}'] .name")).join(" "))
     expect names == ["cy", "bo", "bo", "ed"]
     expect tab.texts(css(".finish .name")) == ["di", "flo"]
@@ -62,7 +60,7 @@ test "the diagram shows where each solver is stuck" with test_tabs {
 
 test "the table has each solver's status, insights and hints" with test_tabs {
   play(() => {
-    cells = open_desk(busy_lunchroom()).texts(css("tbody td")).filter(it => not it.is_empty())
+    cells = busy_lunchroom().desk().texts(css("tbody td")).filter(it => not it.is_empty())
     expect cells.chunks(4).map(row => row.join(", ")) == [
       "cy, Waiting, 2 of 4, 0",
       "bo, Waiting, 1 of 4, 3",
@@ -81,7 +79,7 @@ test "all four figures are in view at any width, even beside the longest name" w
     bo.release()
     name = each("bo", "W".repeat(100))
     _ = bo.solver.send(Server.account.rename(Edit.of("bo", name)))
-    tab = open_desk(bo)
+    tab = bo.desk()
     for width in [390, 700, 900, 1280] {
       tab.resize(width, 800)
       expect tab.texts(css("tbody tr")) == ["{name} Thinking 0 of 5 1"]
@@ -96,7 +94,7 @@ test "all four figures are in view at any width, even beside the longest name" w
 test "requests are queued from the oldest, and follow what happens" with test_tabs {
   play(() => {
     bo = busy_lunchroom()
-    tab = open_desk(bo)
+    tab = bo.desk()
     expect tab.texts(css(".request h3")) == ["cy", "bo"] and tab.title() == "(2) Lockers"
     expect tab.texts(css(".request .written")) == ["cy is stuck", "Still stuck"]
     tab.click("Answer cy")
@@ -128,7 +126,7 @@ test "the largest map is drawn whole, and a name in it leads to that solver" wit
       bo.setter.send(Server.insights.add(bo.puzzle_id, insight))
     }
 
-    tab = open_desk(bo)
+    tab = bo.desk()
     expect tab.count(css(".box")) == 31 and tab.count(css(".arrow")) == 4 + 429 + 1
     tab.click(css(".box a"))
     expect tab.texts(css("h1")) == ["bo"] and tab.count(css(".step")) == 30
@@ -155,7 +153,7 @@ test "a helper has the setter's view of the desk, and none of their controls" wi
 
     // Staff may close any puzzle, but not from a desk that they only help at.
     signed_in("admin").send(Server.people.set_role(hal.solver_id, :staff))
-    (setters, helpers) = (open_desk(bo), signed_in("hal").open_tab("/desk/{bo.puzzle_id}"))
+    (setters, helpers) = (bo.desk(), signed_in("hal").open_tab("/desk/{bo.puzzle_id}"))
     for part in [".request", "tbody tr", ".box"] {
       expect helpers.texts(css(part)) == setters.texts(css(part))
     }

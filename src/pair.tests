@@ -1,5 +1,5 @@
 // Helpers for the scenes in which a solver asks and a setter answers.
-import calls { ExportCall, Seen }
+import calls { Edit, ExportCall, Seen }
 import test_tabs { BrowserTab }
 import server/scenarios { TestClient }
 import ./account { joined }
@@ -8,6 +8,8 @@ import ./asking
 import ./example { open_example }
 import ./group_hint { Audience }
 import ./helping { Volunteer, Volunteers }
+import ./insight_map { Details }
+import ./insights
 import ./people { invited }
 import ./request { ShownRequest }
 import ./stages { open_diamond }
@@ -37,10 +39,6 @@ pub fn ann_and_bo_on_example() -> Pair {
 
 pub fn Pair.file(self) -> SolverFile { @setter.send(Server.answering.file(@puzzle_id, @solver_id)) }
 
-pub fn Pair.file_tab(self) -> BrowserTab {
-  @setter.open_tab("/desk/{@puzzle_id}/solvers/{@solver_id}")
-}
-
 pub fn Pair.tick(self, ids: [Int], is_ticked: Bool = true) {
   for id in ids {
     _ = @setter.send(Server.answering.set_tick(id, @puzzle_id, @solver_id, is_ticked))
@@ -49,6 +47,11 @@ pub fn Pair.tick(self, ids: [Int], is_ticked: Bool = true) {
 
 pub fn Pair.ask(self, description: Str = "Still stuck") {
   @solver.send(Server.asking.ask(@puzzle_id, description))
+}
+
+pub fn Pair.reword(self, description: Str) {
+  asked = @seen().value
+  _ = @solver.send(Server.asking.reword(asked.asked_at, Edit.of(asked.description, description)))
 }
 
 pub fn Pair.seen(self) -> Seen<ShownRequest> {
@@ -70,6 +73,24 @@ pub fn Pair.reply(self, text: Str) {
 
 pub fn Pair.received(self) -> List<Text> {
   @solver.send(Server.asking.thread(@puzzle_id)).history.map(it => it.text)
+}
+
+pub fn Pair.edit_insight(self, id: Int, change: fn(edit Details)) {
+  saved = @setter.send(Server.insights.list(@puzzle_id)).first_where(it => it.id == id) else never
+  var edited = copy saved.details
+  change(edit edited)
+  _ = @setter.send(Server.insights.change(@puzzle_id, id, Edit.of(saved.details, edited)))
+}
+
+// ## Screens, each in a new tab
+
+// The puzzle, as the solver sees it.
+pub fn Pair.page(self) -> BrowserTab { @solver.open_tab("/puzzles/{@puzzle_id}") }
+
+pub fn Pair.desk(self) -> BrowserTab { @setter.open_tab("/desk/{@puzzle_id}") }
+
+pub fn Pair.file_tab(self) -> BrowserTab {
+  @setter.open_tab("/desk/{@puzzle_id}/solvers/{@solver_id}")
 }
 
 // ## Everyone who is waiting

@@ -1,11 +1,11 @@
 // An answer is stopped once if what it rests on has changed while the request was on screen. These
 // are played through the page on the worked example.
-import calls { Edit }
 import test_tabs { BrowserTab, css }
 import server/scenarios { wait }
 import ./answering { SolverFile }
 import ./asking
-import ./insight_map { Details, details }
+import ./example { nudge_for_2, nudge_for_3, nudge_for_5, title_of_1 }
+import ./insight_map { details }
 import ./insights
 import ./main { play }
 import ./pair { Pair, ann_and_bo_on_example }
@@ -13,19 +13,10 @@ import ./worded_hint { WordedHint }
 
 with scenarios, test_tabs
 
-const nudge_for_2 = "Does it matter what order they walk in?"
-const nudge_for_3 = "Write out the divisors of a few numbers, in order."
-const nudge_for_5 = "You have two facts that haven't met yet."
-const title_of_1 = "A door is flipped once for each divisor"
 const release = "Release this hint"
 const send_reply = "Send the reply"
 const request_changed = "They've changed their request"
 const hints_changed = "Their ticks or the hints on offer have changed"
-
-fn Pair.reword(self, description: Str) {
-  asked = @seen().value
-  _ = @solver.send(Server.asking.reword(asked.asked_at, Edit.of(asked.description, description)))
-}
 
 fn Pair.ask_afresh(self, description: Str) {
   @solver.send(Server.asking.withdraw(@seen()))
@@ -129,13 +120,6 @@ type Change =
 type Event = own_tick(Line) | elsewhere(Change) | pause
 type Events = List<Event> where it.size <= 6
 type Button = proposal | instead | reply
-
-fn Pair.edit_insight(self, id: Int, change: fn(edit Details)) {
-  saved = @setter.send(Server.insights.list(@puzzle_id)).first_where(it => it.id == id) else never
-  var edited = copy saved.details
-  change(edit edited)
-  _ = @setter.send(Server.insights.change(@puzzle_id, id, Edit.of(saved.details, edited)))
-}
 
 // `words` are new each time, so no change undoes another.
 fn Pair.make(self, change: Change, words: Text) {
