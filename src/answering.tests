@@ -219,7 +219,7 @@ test "a helper sees the same file, and shares its ticks and used hints with the 
     bo.ask()
     via_di = bo.answered_by(bo.with_helper("di"))
     expect via_di.file() == bo.file() and via_di.file().history.size == 1
-    expect via_di.setter.send(Server.insights.list(bo.puzzle_id)) == diamond().insights
+    expect via_di.answerer().send(Server.insights.list(bo.puzzle_id)) == diamond().insights
     via_di.release()
     bo.ask()
     via_di.tick([1])

@@ -129,7 +129,8 @@ fn take_step(
     :release(pick) => if record.is_waiting and not record.choices(ideas).is_empty() {
       choices = choices_for(at_desk)
       chosen = choices[Int(pick) % choices.size]
-      at_desk.setter.send(Server.answering.release(pair.solver_id, pair.seen(), Seen.of(chosen)))
+      at_desk.answerer()
+        .send(Server.answering.release(pair.solver_id, pair.seen(), Seen.of(chosen)))
       record.answer(chosen.text, answerer)
     }
     :release_to_everyone => if record.is_waiting and not record.choices(ideas).is_empty() {

@@ -1,4 +1,4 @@
-// Helpers for the scenes in which a solver asks and a setter answers.
+// What the scenes share, in which a solver asks and someone at the desk answers.
 import calls { Edit, ExportCall, Seen }
 import test_tabs { BrowserTab }
 import server/scenarios { TestClient }
@@ -15,8 +15,17 @@ import ./request { ShownRequest }
 import ./stages { open_diamond }
 import ./volunteer { Standing }
 
-// A solver of a puzzle, and the calls that pass between them and its setter.
-pub data Pair { setter: TestClient, puzzle_id: Text, solver: TestClient, solver_id: Text }
+// A solver of a puzzle, and the calls that pass between them and its desk.
+pub data Pair {
+  setter: TestClient,
+  puzzle_id: Text,
+  solver: TestClient,
+  solver_id: Text,
+  helper: TestClient? = none,
+}
+
+// Whoever reads, ticks and answers at the desk. What only a setter may do is still done by them.
+pub fn Pair.answerer(self) -> TestClient { @helper else @setter }
 
 // Adds a solver, who asks for help.
 pub fn stuck(name: Str, setter: TestClient, puzzle_id: Str) -> Pair {
@@ -37,11 +46,11 @@ pub fn ann_and_bo_on_example() -> Pair {
   stuck("bo", ann, open_example(ann))
 }
 
-pub fn Pair.file(self) -> SolverFile { @setter.send(Server.answering.file(@puzzle_id, @solver_id)) }
+pub fn Pair.file(self) -> SolverFile { @answerer().send(Server.answering.file(@puzzle_id, @solver_id)) }
 
 pub fn Pair.tick(self, ids: [Int], is_ticked: Bool = true) {
   for id in ids {
-    _ = @setter.send(Server.answering.set_tick(id, @puzzle_id, @solver_id, is_ticked))
+    _ = @answerer().send(Server.answering.set_tick(id, @puzzle_id, @solver_id, is_ticked))
   }
 }
 
@@ -65,10 +74,10 @@ pub fn Pair.releasing(self) -> ExportCall<()> {
   Server.answering.release(@solver_id, @seen(), Seen.of(proposal))
 }
 
-pub fn Pair.release(self) { @setter.send(@releasing()) }
+pub fn Pair.release(self) { @answerer().send(@releasing()) }
 
 pub fn Pair.reply(self, text: Str) {
-  @setter.send(Server.answering.reply(@solver_id, @seen(), text))
+  @answerer().send(Server.answering.reply(@solver_id, @seen(), text))
 }
 
 pub fn Pair.received(self) -> List<Text> {
@@ -87,10 +96,10 @@ pub fn Pair.edit_insight(self, id: Int, change: fn(edit Details)) {
 // The puzzle, as the solver sees it.
 pub fn Pair.page(self) -> BrowserTab { @solver.open_tab("/puzzles/{@puzzle_id}") }
 
-pub fn Pair.desk(self) -> BrowserTab { @setter.open_tab("/desk/{@puzzle_id}") }
+pub fn Pair.desk(self) -> BrowserTab { @answerer().open_tab("/desk/{@puzzle_id}") }
 
 pub fn Pair.file_tab(self) -> BrowserTab {
-  @setter.open_tab("/desk/{@puzzle_id}/solvers/{@solver_id}")
+  @answerer().open_tab("/desk/{@puzzle_id}/solvers/{@solver_id}")
 }
 
 // ## Everyone who is waiting
@@ -101,7 +110,7 @@ pub fn Pair.with_asker(self, name: Str) -> Pair { stuck(name, @setter, @puzzle_i
 // Who would get the hint that's proposed for this solver.
 pub fn Pair.audience(self) -> Audience {
   proposal = @file().proposal else panic("nothing is proposed")
-  @setter.send(Server.group_hint.audience(@puzzle_id, proposal))
+  @answerer().send(Server.group_hint.audience(@puzzle_id, proposal))
 }
 
 // The call that "Send it" would make, if the list were opened now from this solver's file.
@@ -110,7 +119,7 @@ pub fn Pair.releasing_to_everyone(self) -> ExportCall<Int> {
   Server.group_hint.release(@puzzle_id, @audience().recipients, Seen.of(proposal))
 }
 
-pub fn Pair.release_to_everyone(self) -> Int { @setter.send(@releasing_to_everyone()) }
+pub fn Pair.release_to_everyone(self) -> Int { @answerer().send(@releasing_to_everyone()) }
 
 // ## Helping
 
@@ -152,5 +161,5 @@ pub fn Pair.step_down(self) { @solver.send(Server.helping.step_down(@puzzle_id))
 
 pub fn Pair.helper_names(self) -> List<Text> { @solver.send(Server.helping.names(@puzzle_id)) }
 
-// The same solver, with a helper in the setter's seat.
-pub fn Pair.answered_by(self, helper: Pair) -> Pair { Pair { ..self, setter: helper.solver } }
+// The same solver, with the other pair's solver as their answerer.
+pub fn Pair.answered_by(self, other: Pair) -> Pair { Pair { ..self, helper: other.solver } }
