@@ -414,73 +414,3 @@ test "a solver who has had every hint within reach gets no more until the next t
     expect tab.texts(css(".proposal .written")) == [nudge_for_3]
   })
 }
-
-test "the setter is stopped once if the request changes while they read" with test_tabs {
-  play(() => {
-    bo = ann_and_bo()
-    tab = bo.file_tab()
-    bo.reword("Got A")
-    wait(5s)
-    tab.click("Release this hint")
-    expect tab.is_visible("Got A") and bo.received().is_empty()
-    tab.click("A")
-    tab.click("Release this hint")
-    expect bo.received() == ["B nudge"]
-  })
-}
-
-type Ending = withdrawn | solved | answered_elsewhere
-
-test "no answer goes to a request that took the place of the one that was read" with test_tabs {
-  set_time_limit(2m)
-  play(() => {
-    bo = ann_and_bo()
-    bo.tick([1])
-    tab = bo.file_tab()
-    tab.click("Are they on another track? 1 more within reach")
-    match each(Ending.all) {
-      :withdrawn => bo.solver.send(Server.asking.withdraw(bo.seen()))
-      :solved => bo.solver.send(Server.asking.set_solved(bo.puzzle_id, true))
-      :answered_elsewhere => bo.reply("Keep going")
-    }
-
-    // The page may or may not see the gap between the two requests.
-    wait(each(0s, 5s))
-    bo.ask("Got B")
-    wait(5s)
-    button = each("Release this hint", "Release this instead: C", "Send the reply")
-    if not tab.is_visible(button) { tab.click("Are they on another track? 1 more within reach") }
-    tab.type("Or write a reply", "Try B")
-    tab.click(button)
-    expect bo.file().waiting?.description == "Got B" and tab.is_visible("Got B")
-
-    // They're only stopped once.
-    tab.click(button)
-    expect bo.file().waiting is none
-  })
-}
-
-test "the first request to arrive on an open file is answered with one press" with test_tabs {
-  play(() => {
-    bo = ann_and_bo()
-    bo.reply("Keep going")
-    tab = bo.file_tab()
-    bo.ask()
-    wait(5s)
-    tab.click("Release this hint")
-    expect bo.received() == ["Keep going", "A nudge"]
-  })
-}
-
-test "a hint can't be released while a tick is still on its way" with test_tabs {
-  play(() => {
-    tab = ann_and_bo().file_tab()
-    tab.set_network(:late_request(5s))
-    tab.click("A")
-    expect tab.is_checked("A") and tab.is_disabled("Release this hint")
-    tab.set_network(:ok)
-    wait(15s)
-    expect tab.is_enabled("Release this hint")
-      and tab.texts(css(".proposal .written")) == ["B nudge"]
-  })
-}

@@ -146,6 +146,8 @@ test "Di, who helps, ticks for Bo and Cy and sends to both" {
   })
 }
 
+// ## When things change meanwhile
+
 test "Cy rewords, Di withdraws and Ed asks while Ann has the list open" {
   set_time_limit(2m)
   play(() => {
@@ -185,6 +187,77 @@ test "Di replies to everyone while Ann has the list open" {
     expect rows(tab) == ["bo Thinking 0 of 5 0", "cy Thinking 0 of 5 0", "di Helping 0 of 5 0"]
     expect bo.received() == ["Keep going"] and cy.received() == ["Keep going"]
     expect mail_count("bo", since) == 1 and mail_count("cy", since) == 1
+  })
+}
+
+test "the hint is reworded while Ann has the list open" {
+  set_time_limit(2m)
+  play(() => {
+    bo = ann_and_bo_on_example()
+    _ = bo.with_asker("cy")
+    tab = bo.open_list()
+    bo.edit_insight(1, it => { it.hints.nudge = "Pick a locker." })
+    wait(5s)
+    expect tab.texts(css("dialog .statement")) == [nudge_for_1]
+    tab.click("Send it")
+    expect tab.is_visible("Nothing was sent. That hint has been changed.")
+    expect rows(tab) == ["bo Waiting 0 of 5 0", "cy Waiting 0 of 5 0"]
+  })
+}
+
+test "on a bad line, the list waits for a tick, and sending can't be canceled or done twice" {
+  set_time_limit(2m)
+  play(() => {
+    bo = ann_and_bo_on_example()
+    cy = bo.with_asker("cy")
+    tab = bo.file_tab()
+    tab.set_network(:late_request(5s))
+    tab.click(title_of_1)
+    expect tab.is_disabled(to_everyone)
+    tab.set_network(:ok)
+    wait(15s)
+    tab.click(to_everyone)
+    tab.set_network(each(:late_request(2s), :lost_reply(1)))
+    tab.click("Send it")
+    tab.press("escape")
+    expect tab.is_disabled("Cancel")
+    tab.set_network(:ok)
+    expect becomes_true(1m, () => tab.is_visible("Hint sent to 2 people."))
+    expect bo.received() == [nudge_for_2] and cy.received() == [nudge_for_2]
+  })
+}
+
+// ## Nobody gets a hint that isn't fair for them
+
+test "Cy already has the insight, so the list says that he'll keep waiting" {
+  set_time_limit(2m)
+  play(() => {
+    bo = ann_and_bo_on_example()
+    cy = bo.with_asker("cy")
+    cy.tick([1])
+    since = quiet_moment()
+    tab = bo.open_list()
+    expect listed(tab) == ["bo is stuck"] and tab.screen().contains("cy will keep waiting")
+
+    // It comes to fit him, but Ann wasn't shown his request.
+    cy.tick([1], is_ticked: false)
+    wait(5s)
+    tab.click("Send it")
+    expect tab.is_visible("Hint sent to 1 person.") and queue(tab) == ["cy"]
+    expect cy.received().is_empty() and mail_count("cy", since) == 0
+  })
+}
+
+test "Cy and Di both have the insight, so both are named under the list" {
+  set_time_limit(2m)
+  play(() => {
+    bo = ann_and_bo_on_example()
+    for name in ["cy", "di"] { bo.with_asker(name).tick([1]) }
+    tab = bo.open_list()
+    expect listed_names(tab) == ["bo"]
+    expect tab.texts(css("dialog .warning")) == [
+      "cy and di will keep waiting, since they have a gentler hint within reach, or this one doesn't fit what they've shown or been sent.",
+    ]
   })
 }
 
@@ -240,76 +313,5 @@ test "Cy comes to have a gentler hint while Ann has the list open" {
     tab.click("Send it")
     expect tab.is_visible("Hint sent to 1 person.") and queue(tab) == ["cy"]
     expect bo.received() == [nudge_for_1, clue_for_1] and cy.received() == [nudge_for_1]
-  })
-}
-
-// ## Beyond the ticket's cases
-
-test "Cy already has the insight, so the list says that he'll keep waiting" {
-  set_time_limit(2m)
-  play(() => {
-    bo = ann_and_bo_on_example()
-    cy = bo.with_asker("cy")
-    cy.tick([1])
-    since = quiet_moment()
-    tab = bo.open_list()
-    expect listed(tab) == ["bo is stuck"] and tab.screen().contains("cy will keep waiting")
-
-    // It comes to fit him, but Ann wasn't shown his request.
-    cy.tick([1], is_ticked: false)
-    wait(5s)
-    tab.click("Send it")
-    expect tab.is_visible("Hint sent to 1 person.") and queue(tab) == ["cy"]
-    expect cy.received().is_empty() and mail_count("cy", since) == 0
-  })
-}
-
-test "Cy and Di both have the insight, so both are named under the list" {
-  set_time_limit(2m)
-  play(() => {
-    bo = ann_and_bo_on_example()
-    for name in ["cy", "di"] { bo.with_asker(name).tick([1]) }
-    tab = bo.open_list()
-    expect listed_names(tab) == ["bo"]
-    expect tab.texts(css("dialog .warning")) == [
-      "cy and di will keep waiting, since they have a gentler hint within reach, or this one doesn't fit what they've shown or been sent.",
-    ]
-  })
-}
-
-test "the hint is reworded while Ann has the list open" {
-  set_time_limit(2m)
-  play(() => {
-    bo = ann_and_bo_on_example()
-    _ = bo.with_asker("cy")
-    tab = bo.open_list()
-    bo.edit_insight(1, it => { it.hints.nudge = "Pick a locker." })
-    wait(5s)
-    expect tab.texts(css("dialog .statement")) == [nudge_for_1]
-    tab.click("Send it")
-    expect tab.is_visible("Nothing was sent. That hint has been changed.")
-    expect rows(tab) == ["bo Waiting 0 of 5 0", "cy Waiting 0 of 5 0"]
-  })
-}
-
-test "on a bad line, the list waits for a tick, and sending can't be canceled or done twice" {
-  set_time_limit(2m)
-  play(() => {
-    bo = ann_and_bo_on_example()
-    cy = bo.with_asker("cy")
-    tab = bo.file_tab()
-    tab.set_network(:late_request(5s))
-    tab.click(title_of_1)
-    expect tab.is_disabled(to_everyone)
-    tab.set_network(:ok)
-    wait(15s)
-    tab.click(to_everyone)
-    tab.set_network(each(:late_request(2s), :lost_reply(1)))
-    tab.click("Send it")
-    tab.press("escape")
-    expect tab.is_disabled("Cancel")
-    tab.set_network(:ok)
-    expect becomes_true(1m, () => tab.is_visible("Hint sent to 2 people."))
-    expect bo.received() == [nudge_for_2] and cy.received() == [nudge_for_2]
   })
 }
