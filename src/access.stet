@@ -94,7 +94,7 @@ pub fn helper_ids(db: State, puzzle_id: Str) -> List<Text> {
 // ## What the setter and the current helpers see
 
 pub fn desk_puzzle(db: State, user: User, id: Str) -> Puzzle {
-  claim if succeeds { db.is_at_desk(user.id, id) }
+  claim if succeeds { db.is_at_desk(id, user.id) }
 
   saved = visible_puzzle(db, user, id)
   if not is_at_desk(db, user, id, saved) {
@@ -217,7 +217,7 @@ pub fn read_at_desk<T: Copy + Owned>(
   stored: Private<T>,
 ) -> T {
   claim succeeds
-    == (db.is_at_desk(user.id, puzzle_id) and db.puzzles.row(puzzle_id)?.setter_id == stored.owner)
+    == (db.is_at_desk(puzzle_id, user.id) and db.puzzles.row(puzzle_id)?.setter_id == stored.owner)
 
   setter_id = desk_puzzle(db, user, puzzle_id).setter_id
   stored.read(private_rows.read_as(setter_id)) else fail calls.not_found()
@@ -226,7 +226,7 @@ pub fn read_at_desk<T: Copy + Owned>(
 // A solver's open request. It's none if they have none, or if the user may not see it.
 pub fn open_request(db: State, user: User, solver_id: Str) -> Request? {
   claim if result is some(request) {
-    solver_id == user.id or db.is_at_desk(user.id, request.puzzle_id)
+    solver_id == user.id or db.is_at_desk(request.puzzle_id, user.id)
   }
 
   stored = try db.requests.get(solver_id)
@@ -236,7 +236,7 @@ pub fn open_request(db: State, user: User, solver_id: Str) -> Request? {
 
 pub fn read_exchange(db: State, user: User, stored: Private<Exchange>) -> Exchange? {
   claim if result is some(exchange) {
-    stored.owner == user.id or db.is_at_desk(user.id, exchange.request.puzzle_id)
+    stored.owner == user.id or db.is_at_desk(exchange.request.puzzle_id, user.id)
   }
 
   found = try stored.read(private_rows.read_as(stored.owner))

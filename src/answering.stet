@@ -106,7 +106,7 @@ export mutation reply(
 
 // Whether `asked` is that solver's open request, and the user is at its puzzle's desk.
 spec fn may_answer(db: State, user: User, solver_id: Text, asked: ShownRequest) -> Bool {
-  db.is_at_desk(user.id, asked.puzzle_id) and db.saved_request(solver_id)?.shown() == asked
+  db.is_at_desk(asked.puzzle_id, user.id) and db.saved_request(solver_id)?.shown() == asked
 }
 
 // Whether this call queued just one mail, which tells that solver of an answer about that puzzle.
@@ -119,7 +119,7 @@ const no_longer_waiting = "That request is no longer waiting, so your answer was
 
 fn request_to_answer(db: State, user: User, solver_id: Str, seen: Seen<ShownRequest>) -> Request {
   claim if succeeds {
-    db.saved_request(solver_id) == result and db.is_at_desk(user.id, result.puzzle_id)
+    db.saved_request(solver_id) == result and db.is_at_desk(result.puzzle_id, user.id)
   }
 
   _ = access.desk_puzzle(db, user, seen.value.puzzle_id)

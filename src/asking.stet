@@ -63,12 +63,12 @@ export mutation ask(
 
   // The setter and each current helper are told of it, and nobody else is.
   claim before notifications.notify(_, recipient_id, about, event) {
-    (old db).is_at_desk(recipient_id, puzzle_id) and about == puzzle_id and event == :asked
+    (old db).is_at_desk(puzzle_id, recipient_id) and about == puzzle_id and event == :asked
   }
 
   claim if succeeds {
     every id: Text {
-      if (old db).is_at_desk(id, puzzle_id) { notifications.notify(recipient_id: id) called }
+      if (old db).is_at_desk(puzzle_id, id) { notifications.notify(recipient_id: id) called }
     }
   }
 

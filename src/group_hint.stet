@@ -41,7 +41,7 @@ spec fn has_had_all_gentler(db: State, release: Release, solver_id: Text) -> Boo
 
 export query audience(user: User, db: State, puzzle_id: Text, chosen: WordedHint) -> Audience {
   spec released = chosen.release(puzzle_id, user)
-  claim if succeeds { db.is_at_desk(user.id, puzzle_id) }
+  claim if succeeds { db.is_at_desk(puzzle_id, user.id) }
   claim if succeeds {
     every waiter in result.recipients { is_due(db, released, waiter) }
   }
@@ -86,7 +86,7 @@ export mutation release(
   chosen: Seen<WordedHint>,
 ) -> Int {
   spec released = chosen.value.release(puzzle_id, user)
-  spec is_valid = (old db).is_at_desk(user.id, puzzle_id)
+  spec is_valid = (old db).is_at_desk(puzzle_id, user.id)
     and chosen.value.quotes((old db).saved_insights(puzzle_id))
     and listed.all_distinct(it => it.id)
     and any waiter in listed { is_due(old db, released, waiter) }

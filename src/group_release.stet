@@ -37,7 +37,7 @@ spec fn State.has_given(self, before: State, release: Release, solver_id: Text) 
     and sent.hint == hint
     and sent.text == text
     and sent.answerer_id == sender_id
-    and before.is_setter(stored.owner, puzzle_id)
+    and before.is_setter(puzzle_id, stored.owner)
     and now.used == was.used + [hint]
     and now.ticked == was.ticked
 }

@@ -1,8 +1,6 @@
 // The rules about offers to help, and helpers. A `key` is a puzzle and whoever offered.
 part of state
 
-fn is_waiting(row: HelpOffer?) -> Bool { row is some(made) and not made.is_declined }
-
 fn is_new_offer(was: HelpOffer?, now: HelpOffer?) -> Bool { is_waiting(now) and was != now }
 
 fn offers_change_in_the_right_hands(before: State, after: State, user_id: Str) -> Bool {
@@ -10,26 +8,27 @@ fn offers_change_in_the_right_hands(before: State, after: State, user_id: Str) -
     if is_waiting(now) { return key.1 == user_id }
     if now is none {
       return key.1 == user_id
-        or (before.is_setter(user_id, key.0) and after.is_helper(key.0, key.1))
+        or (before.is_setter(key.0, user_id) and after.is_helper(key.0, key.1))
     }
 
     made = was else return false
-    before.is_setter(user_id, key.0) and now == HelpOffer { ..made, is_declined: true }
+    before.is_setter(key.0, user_id) and now == HelpOffer { ..made, is_declined: true }
   })
 }
 
 fn offers_are_for_open_puzzles(before: State, after: State) -> Bool {
   after.help_offers.all_changes(before.help_offers, (key, was, now) => {
-    not is_new_offer(was, now) or (before.is_open(key.0) and not before.is_setter(key.1, key.0))
+    not is_new_offer(was, now) or (before.is_open(key.0) and not before.is_setter(key.0, key.1))
   })
 }
 
 fn volunteers_have_solved_it(before: State, after: State) -> Bool {
   after.help_offers.all_changes(before.help_offers, (key, was, now) => {
-    not is_new_offer(was, now) or after.has_solved(key)
+    not is_new_offer(was, now) or after.has_solved(key.0, key.1)
   })
     and after.attempts.all_changes(before.attempts, (key, _, _) => {
-      after.has_solved(key) or not (after.has_offered(key.0, key.1) or after.helpers.has(key))
+      after.has_solved(key.0, key.1)
+        or not (after.has_offered(key.0, key.1) or after.helpers.has(key))
     })
 }
 
@@ -41,7 +40,7 @@ fn helpers_offered_and_were_accepted(before: State, after: State, user_id: Str) 
     if not after.is_helper(key.0, key.1) { return true }
     before.has_offered(key.0, key.1)
       and not after.help_offers.has(key)
-      and before.is_setter(user_id, key.0)
+      and before.is_setter(key.0, user_id)
       and before.is_open(key.0)
   })
 }
@@ -51,7 +50,7 @@ fn helpers_stop_and_stay_on_record(before: State, after: State, user_id: Str) ->
     if after.is_helper(key.0, key.1) { return true }
     saved = was else return false
     now == Helper { ..saved, has_stopped: true }
-      and (key.1 == user_id or before.is_setter(user_id, key.0))
+      and (key.1 == user_id or before.is_setter(key.0, user_id))
   })
 }
 
@@ -64,7 +63,7 @@ fn helpers_are_few(before: State, after: State) -> Bool {
 // ## Nobody who has seen the hints asks for one
 
 fn helpers_have_no_request(before: State, after: State) -> Bool {
-  after.helpers.all_changes(before.helpers, (key, _, _) => not after.is_asking(key))
+  after.helpers.all_changes(before.helpers, (key, _, _) => not after.is_asking(key.0, key.1))
     and after.requests.all_changes(before.requests, (solver_id, _, now) => {
       not after.helpers.has((inside(now else return true).puzzle_id, solver_id))
     })
@@ -73,8 +72,8 @@ fn helpers_have_no_request(before: State, after: State) -> Bool {
 // Whoever has helped, or is offering to, has solved it, and whoever has solved it isn't asking.
 spec fn State.keeps_helping_and_asking_apart(self) -> Bool {
   every key: (Text, Text) {
-    if @has_solved(key) {
-      not @is_asking(key)
+    if @has_solved(key.0, key.1) {
+      not @is_asking(key.0, key.1)
     } else {
       not @helpers.has(key) and not @has_offered(key.0, key.1)
     }
@@ -83,30 +82,4 @@ spec fn State.keeps_helping_and_asking_apart(self) -> Bool {
 
 pub proof fn a_new_server_keeps_helping_and_asking_apart() {
   claim State {}.keeps_helping_and_asking_apart()
-}
-
-// ## Reading rows
-
-fn State.is_open(self, puzzle_id: Str) -> Bool { @puzzles.get(puzzle_id)?.stage == :open }
-
-fn State.has_solved(self, key: (Text, Text)) -> Bool { @attempts.get(key)?.is_solved == true }
-
-fn State.is_asking(self, key: (Text, Text)) -> Bool {
-  @requests.get(key.1) is some(stored)
-    and stored.owner == key.1
-    and inside(stored).puzzle_id == key.0
-}
-
-// These three are for the rules and the claims. Other code asks access.stet.
-pub fn State.is_at_desk(self, member_id: Str, puzzle_id: Str) -> Bool {
-  @is_setter(member_id, puzzle_id)
-    or (@is_helper(puzzle_id, member_id) and is_public(@puzzles.get(puzzle_id)))
-}
-
-pub fn State.is_helper(self, puzzle_id: Str, member_id: Str) -> Bool {
-  @helpers.get((puzzle_id, member_id))?.has_stopped == false
-}
-
-pub fn State.has_offered(self, puzzle_id: Str, member_id: Str) -> Bool {
-  is_waiting(@help_offers.get((puzzle_id, member_id)))
 }

@@ -1,4 +1,4 @@
-// Hints are chosen from the setter's record of which are used. These rules are about what each
+// Hints are chosen from the desk's record of which are used. These rules are about what each
 // solver has really been sent, and tie that record to it. A `pair` is a puzzle and a solver.
 part of state
 
@@ -37,11 +37,7 @@ fn State.was_sent(self, pair: (Text, Text), hint: Hint) -> Bool {
   @exchanges.all().under(pair).keys().any(key => @hint_at(key) == hint)
 }
 
-fn State.hint_at(self, key: (Text, Text, Int)) -> Hint? { inside(try @exchanges.get(key)).hint }
-
 // ## The record matches the history
-
-pub spec fn State.saved_hint(self, key: (Text, Text, Int)) -> Hint? { @hint_at(key) }
 
 spec fn State.is_in_history(self, pair: (Text, Text), hint: Hint) -> Bool {
   any key: (Text, Text, Int) {

@@ -46,7 +46,9 @@ pub fn ann_and_bo_on_example() -> Pair {
   stuck("bo", ann, open_example(ann))
 }
 
-pub fn Pair.file(self) -> SolverFile { @answerer().send(Server.answering.file(@puzzle_id, @solver_id)) }
+pub fn Pair.file(self) -> SolverFile {
+  @answerer().send(Server.answering.file(@puzzle_id, @solver_id))
+}
 
 pub fn Pair.tick(self, ids: [Int], is_ticked: Bool = true) {
   for id in ids {

@@ -22,8 +22,6 @@ fn puzzles_stay_public(before: State, after: State) -> Bool {
   after.puzzles.all_changes(before.puzzles, (_, was, now) => is_public(now) or not is_public(was))
 }
 
-fn is_public(row: Puzzle?) -> Bool { row is some(saved) and saved.stage != :draft }
-
 // Puzzles are added one at a time and aren't backdated, so each counts against the next.
 fn puzzles_are_within_allowance(before: State, after: State, time: Moment) -> Bool {
   after.puzzles.size() <= before.puzzles.size() + 1
@@ -36,8 +34,8 @@ fn puzzles_are_within_allowance(before: State, after: State, time: Moment) -> Bo
 
 fn only_setter_changes_insights(before: State, after: State, user_id: Str) -> Bool {
   after.insights.all_changes(before.insights, (id, _, now) => {
-    stored = now else return before.is_setter(user_id, id)
-    after.is_setter(user_id, id) and stored.owner == user_id
+    stored = now else return before.is_setter(id, user_id)
+    after.is_setter(id, user_id) and stored.owner == user_id
   })
 }
 
@@ -67,7 +65,7 @@ fn solvers_speak_for_themselves(before: State, after: State, user_id: Str) -> Bo
     and after.requests.all_changes(before.requests, (solver_id, was, now) => {
       if now is some(stored) { return user_id == solver_id and stored.owner == solver_id }
       user_id == solver_id
-        or (was is some(removed) and before.is_at_desk(user_id, inside(removed).puzzle_id))
+        or (was is some(removed) and before.is_at_desk(inside(removed).puzzle_id, user_id))
     })
 }
 
@@ -131,9 +129,9 @@ fn askers_stay_in_sight(before: State, after: State) -> Bool {
 
 fn only_the_desk_ticks(before: State, after: State, user_id: Str) -> Bool {
   after.progress.all_changes(before.progress, (key, _, now) => {
-    before.is_at_desk(user_id, key.0)
+    before.is_at_desk(key.0, user_id)
       and now is some(stored)
-      and before.is_setter(stored.owner, key.0)
+      and before.is_setter(key.0, stored.owner)
   })
 }
 
@@ -152,7 +150,7 @@ fn the_desk_answers_once(before: State, after: State, user_id: Str) -> Bool {
     stored = now else return false
     asked = inside(before.requests.get(solver_id) else return false)
     was is none
-      and before.is_at_desk(user_id, puzzle_id)
+      and before.is_at_desk(puzzle_id, user_id)
       and asked.puzzle_id == puzzle_id
       and inside(stored).request == asked
       and stored.owner == solver_id
@@ -196,47 +194,4 @@ fn hints_are_used_by_being_sent(before: State, after: State) -> Bool {
     (used, sent) = (before.progress_at(key).used, new_answer(before, after, key.0, key.1)?.hint)
     after.progress_at(key).used.all(hint => used.has(hint) or hint == sent)
   })
-}
-
-// ## Reading rows
-
-// The exchange that this change adds to the end of a solver's history, if there is one.
-fn new_answer(before: State, after: State, puzzle_id: Str, solver_id: Str) -> Exchange? {
-  number = before.exchanges.count_under((puzzle_id, solver_id))
-  if before.exchanges.has((puzzle_id, solver_id, number)) { return none }
-  inside(try after.exchanges.get((puzzle_id, solver_id, number)))
-}
-
-fn State.is_setter(self, user_id: Str, puzzle_id: Str) -> Bool {
-  @puzzles.get(puzzle_id) is some(saved) and saved.setter_id == user_id
-}
-
-fn State.progress_at(self, key: (Text, Text)) -> Progress {
-  inside(@progress.get(key) else return Progress {})
-}
-
-// These let a claim say what's saved without going through access.stet. Code can't call them.
-pub spec fn State.saved_insights(self, puzzle_id: Text) -> InsightMap {
-  if @insights.row(puzzle_id) is some(stored) { inside(stored) } else { InsightMap() }
-}
-
-pub spec fn State.saved_progress(self, puzzle_id: Text, solver_id: Text) -> Progress {
-  @progress_at((puzzle_id, solver_id))
-}
-
-pub spec fn State.saved_request(self, solver_id: Text) -> Request? {
-  if @requests.row(solver_id) is some(stored) and stored.owner == solver_id {
-    inside(stored)
-  } else {
-    none
-  }
-}
-
-pub spec fn State.answer_since(self, before: State, puzzle_id: Text, solver_id: Text) -> Exchange? {
-  new_answer(before, self, puzzle_id, solver_id)
-}
-
-// The rules may look inside anyone's row, since they send nothing back.
-fn inside<T: Copy + Owned>(stored: Private<T>) -> T {
-  stored.read(private_rows.read_as(stored.owner)) else never
 }

@@ -16,7 +16,7 @@ pub data SolverFile {
 // Whether the user is at this puzzle's desk, and the solver has taken part in it. The stored rules
 // only ever give the two private rows to the setter, but a proof starts from any rows at all.
 pub spec fn is_their_file(db: State, user: User, puzzle_id: Text, solver_id: Text) -> Bool {
-  db.is_at_desk(user.id, puzzle_id)
+  db.is_at_desk(puzzle_id, user.id)
     and db.attempts.has((puzzle_id, solver_id))
     and db.puzzles.row(puzzle_id) is some(saved)
     and (db.insights.row(puzzle_id)?.owner else saved.setter_id) == saved.setter_id
@@ -67,7 +67,7 @@ export query file(user: User, db: State, puzzle_id: Text, solver_id: Text) -> So
 }
 
 fn is_anyone_else_waiting(db: State, user: User, puzzle_id: Str, solver_id: Str) -> Bool {
-  claim succeeds == db.is_at_desk(user.id, puzzle_id)
+  claim succeeds == db.is_at_desk(puzzle_id, user.id)
 
   access.attempts(db, user, puzzle_id)
     .any(((id, _)) => id != solver_id and access.request_about(db, user, puzzle_id, id) is not none)

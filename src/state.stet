@@ -3,6 +3,7 @@
 part group_release
 part helper_rules
 part history_rules
+part readers
 part rules
 
 import server/members
@@ -189,10 +190,8 @@ pub State is saved_state.Stored {
     )
     proved require kept_few_requests
 
-    kept_in_sight = tx.keeps_rule(
-      "whoever has asked stays on the setter's desk",
-      askers_stay_in_sight(before, after),
-    )
+    kept_in_sight =
+      tx.keeps_rule("whoever has asked stays on the desk", askers_stay_in_sight(before, after))
     proved require kept_in_sight
 
     kept_offers = tx.keeps_rule(

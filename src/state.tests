@@ -179,14 +179,14 @@ test "a solver makes only so many requests in a week" {
   expect broken_rule_from(before, "cy", :member, db => db.request_times.remove("cy")).contains(rule)
 }
 
-test "whoever has asked stays on the setter's desk" {
+test "whoever has asked stays on the desk" {
   unlisted = broken_rule("cy", db => {
     force_request(edit db)
     db.attempts.remove(("open", "cy"))
   })
 
-  expect unlisted.contains("setter's desk")
-  expect broken_rule("bo", db => db.attempts.remove(("open", "bo"))).contains("setter's desk")
+  expect unlisted.contains("stays on the desk")
+  expect broken_rule("bo", db => db.attempts.remove(("open", "bo"))).contains("stays on the desk")
 }
 
 test "a solver can't tick an insight" {
@@ -205,7 +205,7 @@ fn force_answer(edit db: State, sent: Hint?, number: Int = 1) {
   db.requests.remove("bo")
 }
 
-test "the setter answers a request once, and for good" {
+test "the desk answers a request once, and for good" {
   rule = "once, and for good"
   expect broken_rule("ann", db => force_answer(edit db, none)) == ""
   expect broken_rule("bo", db => force_answer(edit db, none)).contains(rule)
