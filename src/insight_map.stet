@@ -3,7 +3,7 @@ import calls
 import server/store
 import ../share/strength { Strength }
 
-// This is far more than a lunchtime puzzle needs, and keeps its diagram legible.
+// This is far more than a lunchtime puzzle needs.
 const max_insights = 30
 
 pub type InsightTitle = Text

@@ -2,25 +2,19 @@
 import browser
 import extra/zoomable { Zoomable }
 import ./diagram_layout { Node, Point, box_width, lay_out }
-
-const margin = 20
-const room_for_buttons = 44
-const frame_on_a_phone = 356
-
-// The room that a box's title takes, at a cautious 24 characters to a line.
-pub fn title_height(title: Str) -> Int { 19 * title.char_count().ceil_div(24) }
+import ./diagram_sizes {
+  frame_width_on_a_phone, margin, picture_width, room_for_boxes, room_for_buttons,
+}
 
 // A title with unusually wide letters may be cut short, so it's a tooltip too.
 pub view BoxTitle(title: Str) { <strong data-tip={title}>{title}</strong> }
 
 // `content` draws the inside of the box that has the given id.
 pub view Diagram(nodes: [Node], label: Str, content: view(Int)) {
-  var frame_width = frame_on_a_phone  // until it has been measured
+  var frame_width = frame_width_on_a_phone  // until it has been measured
 
-  // The picture is scaled to fill its frame. A wide one may take a name from 13 pixels down to 12
-  // before it wraps, and a narrow one is padded to keep its text at a usual size.
-  live layout = lay_out(nodes, room: @frame_width * 13 / 12 - 2 * margin)
-  live width = max(@layout.width + 2 * margin, min(@frame_width, 560))
+  live layout = lay_out(nodes, room: room_for_boxes(@frame_width))
+  live width = picture_width(@layout.width, @frame_width)
   live height = @layout.height + 2 * margin + room_for_buttons
 
   fn measure(frame: HTMLElement) {

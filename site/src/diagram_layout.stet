@@ -52,8 +52,11 @@ fn find_depths(nodes: [Node]) -> Map<Int, Int> {
 fn wrap(nodes: [Node], depths: Map<Int, Int>, room: Int) -> Map<Int, Int> {
   var wrapped = Map<Int, Int>(), unplaced = nodes.sorted_by(node => depths[node.id]), row = 0
   while unplaced.first()?.id is some(first) {
+    // Each box above that's still needed may have a lane in this row.
     most_lanes = wrapped.count((id, _) => unplaced.any(node => node.needs.has(id)))
-    fitting = (room - (most_lanes - 1) * tightest_gap) / (box_width + tightest_gap)
+    fitting = boxes_that_fit(room, most_lanes)
+
+    // A row takes a box even if none fits, and its boxes all have one depth, so none needs another.
     count = fitting.clamp(1, unplaced.count(node => depths[node.id] == depths[first]))
     for node in unplaced[..count] { wrapped[node.id] = row }
     unplaced.remove_range(0, count)
@@ -61,6 +64,11 @@ fn wrap(nodes: [Node], depths: Map<Int, Int>, room: Int) -> Map<Int, Int> {
   }
 
   wrapped
+}
+
+// A lane has no width, but there's a gap after every box and every lane except the last.
+fn boxes_that_fit(room: Int, lanes: Int) -> Int {
+  (room - (lanes - 1) * tightest_gap) / (box_width + tightest_gap)
 }
 
 fn make_rows(nodes: [Node], depths: Map<Int, Int>, room: Int) -> List<Row> {

@@ -20,6 +20,10 @@ test "three boxes that are side by side wrap if there's room for only two" {
     == [(-250, 0), (14, 0), (-118, 88)]
 }
 
+// Two boxes and three lanes have four gaps between them.
+expect boxes_that_fit(2 * 236 + 4 * 4, lanes: 3) == 2
+expect boxes_that_fit(2 * 236 + 4 * 4 - 1, lanes: 3) == 1
+
 expect lay_out([], room: 520) == Layout { width: 0, height: 0, boxes: [], arrows: [] }
 
 // Whether the inside of a box meets the rectangle that has these corners. `a` is the higher one.

@@ -9,19 +9,22 @@ import ../../share/strength { Strength }
 import ../../src/insight_map { Insight }
 import ../../src/insights
 import ../../src/puzzles { ShownPuzzle }
-import ./diagram { BoxTitle, Diagram, title_height }
+import ./diagram { BoxTitle, Diagram }
 import ./diagram_layout { Node }
+import ./diagram_sizes { plain_box_height }
 import ./insight_forms { EditInsight, NewInsight }
 import ./strength_badge { StrengthBadge }
 
 const tie_break = "Of two equally gentle hints, the higher goes first."
+
+// This is the `top` of `.in-view` in insight_list.css, in pixels, with a little to spare.
 const room_for_header = 80
 
 pub view Insights(shown: ShownPuzzle, listed: [Insight]) {
   live nodes = listed.map(it => Node {
     id: it.id,
     needs: it.details.needs,
-    height: title_height(it.details.title) + 22,
+    height: plain_box_height(it.details.title),
   })
 
   <div class="side-by-side">

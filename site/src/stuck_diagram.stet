@@ -3,14 +3,12 @@ import icons { Icon }
 import ../../src/answering { Step }
 import ../../src/insight_map { Insight }
 import ../../src/overview { Solver }
-import ./diagram { BoxTitle, Diagram, title_height }
+import ./diagram { BoxTitle, Diagram }
 import ./diagram_layout { Node }
+import ./diagram_sizes { box_height_with_names }
 
 // The box below all of the insights, whose ids start at 1.
 const finish_id = 0
-
-const frame_height = 44
-const name_height = 27
 
 pub view StuckDiagram(puzzle_id: Str, listed: [Insight], solvers: [Solver]) {
   <Diagram nodes={nodes_for(listed, solvers)} label="Where everyone is stuck">
@@ -27,12 +25,12 @@ pub view StuckDiagram(puzzle_id: Str, listed: [Insight], solvers: [Solver]) {
 fn nodes_for(listed: [Insight], solvers: [Solver]) -> List<Node> {
   var nodes = listed.map(insight => {
     names = solvers.count(it => is_stuck_at(it, insight.id))
-    height = frame_height + title_height(insight.details.title) + names * name_height
+    height = box_height_with_names(insight.details.title, names)
     Node { id: insight.id, needs: insight.details.needs, height }
   })
 
   last_ids = listed.map(it => it.id).filter(id => not nodes.any(node => node.needs.has(id)))
-  height = frame_height + title_height("The finish") + solvers.count(has_finished) * name_height
+  height = box_height_with_names("The finish", solvers.count(has_finished))
   nodes.push(Node { id: finish_id, needs: last_ids, height })
   nodes
 }
