@@ -4,7 +4,7 @@
 None.
 
 ## Rules that always hold
-Whoever sets a puzzle is its *setter*, and everyone else is one of its *solvers*. A solver whose offer to help the setter has accepted is a *helper*, until they step down or are removed.
+Anyone with an account may set a puzzle. They're its *setter*, and everyone else is one of its *solvers*. A solver whose offer to help the setter has accepted is a *helper*, until they step down or are removed.
 
 Who sees and does what:
 - A visitor sees only the sign-in form. Staff and admins see no more of a puzzle than any other solver, and only its setter sees a draft.
@@ -29,7 +29,7 @@ Hints:
 Requests and answers:
 - Nobody has more than one request open, across all the puzzles. It stays open until it's answered or its solver chooses to withdraw it, and whoever has asked stays on the desk.
 - A request is answered only once, and what was sent never changes. Every answer names its sender, who is the setter if it was saved before there were helpers.
-- If what an answer rests on is changed from elsewhere while the request is on screen, even from the same person's other tab, the next press is *stopped* once and they're told why. A reworded or replaced request stops a hint or a reply. A change to the ticks, or to the words, titles or order of the hints to choose from, stops only a hint. One stop covers all that has changed so far, for every button, and a shared hint needs none, since its sender confirms a list.
+- If what an answer rests on is changed from elsewhere while the request is on screen, even from the same person's other tab, the next press is *stopped* once and they're told why. A reworded or replaced request stops a hint or a reply. A change to the ticks, or to the words, titles or order of the hints to choose from, stops only a hint. One stop covers all that has changed so far, for every button. The tab's own ticks cause none, unless the page had to say that one may or may not have been saved, and nor does a change that's undone before the screen has shown it. A shared hint needs no stop, since its sender confirms a list, and a release that's made by hand may leave out the file's version.
 - The solver is mailed about every answer, the setter and the current helpers about each request, and the setter about each offer to help, unless they've turned mail off. A mail has a link, and none of what was said. An answer's subject is "Your request has been answered".
 
 ## Other rules that a user would notice
@@ -50,12 +50,11 @@ Asking and answering:
 - A solver sees how strong a hint is, but not which insight it's for. Their file on the desk has that insight's current title, or "a removed insight".
 - Two people may have the same name. An answer goes by its sender's current name, even on that person's own screen.
 - When two people answer one request, the second is told that it's no longer waiting, and nothing of theirs is sent or used up.
-- A tab's own ticks cause no stop, unless the page had to say that one may or may not have been saved. Nor does a change that's undone before the screen has shown it. A release that's made by hand may leave out the file's version, and is then only checked for its own request and hint.
-- "Release to everyone waiting" is beside the proposal, and no other hint, whenever someone else is waiting about that puzzle. It first shows the hint and who will get it, in the queue's order and with what each wrote, and names whoever is left out. That list stays as it is until it's sent or canceled. After "Send it", the sender returns to the desk and reads how many got it, or that nothing was sent. A list of over 20 MB, which is some 2,300 of the longest requests, is too large to send.
+- "Release to everyone waiting" is beside the proposal, and no other hint, whenever someone else is waiting about that puzzle, open or closed. It first shows the hint and who will get it, in the queue's order and with what each wrote, and names whoever is left out. That list stays as it is until it's sent or canceled. After "Send it", the sender returns to the desk and reads how many got it, or that nothing was sent. A list of over 20 MB, which is some 2,300 of the longest requests, is too large to send.
 
 Helping:
 - "Offer to help" first warns that the setter will see their address, and that once accepted they'll be named to solvers and can never ask about that puzzle again.
-- A waiting offer can be declined or taken back, even while the puzzle is closed. "I spoke too soon" takes it back, and so does asking about that puzzle. A declined person's page says so, and they may offer again, as may a former helper. An offer that would make a sixth helper keeps waiting.
+- An offer doesn't use their one open request. While it waits, it can be declined or taken back, even while the puzzle is closed. "I spoke too soon" takes it back, and so does asking about that puzzle. A declined person's page says so, and they may offer again, as may a former helper. An offer that would make a sixth helper keeps waiting.
 - Helpers carry on if the puzzle is closed or its setter is disabled. A disabled helper is still named and keeps their place, and a disabled person's offer can still be accepted.
 - A helper's first screen counts the requests that are waiting, and leads to the desk. That has no controls for the puzzle, its insights or other helpers, even for staff, and its table says that they're "Helping".
 - A solver's page says "Only you, ann and anyone helping can see these", and names the current helpers, as in "Helpers: di". While there are any, "Waiting for ann" reads "Waiting for an answer", there and on the first screen.

@@ -1,6 +1,6 @@
-import test_tabs { css }
-import server/scenarios { TestClient }
-import ./account { joined }
+import test_tabs { css, open_tab }
+import server/scenarios { TestClient, wait }
+import ./account { join_by_form, joined }
 import ./main { play }
 import ./stages
 import ./stages { as_seen }
@@ -30,5 +30,26 @@ test "the worked example becomes a draft of one's own" with scenarios, test_tabs
     tab.click("Start from a worked example")
     expect tab.texts(css("h1")) == ["The hundred lockers"] and tab.is_visible("Draft")
     expect tab.count(css(".insight")) == 5
+  })
+}
+
+test "README.md's steps lead from joining to a first hint" with scenarios, test_tabs {
+  set_time_limit(2m)
+  play(() => {
+    anns = open_tab("/")
+    join_by_form(anns, "Ann")
+    for button in ["Set a puzzle", "Start from a worked example", "Open to solvers", "Open it"] {
+      anns.click(button)
+    }
+
+    bos = open_tab("/", browser: "private")
+    join_by_form(bos, "Bo")
+    bos.click("Go to the hint desk")
+    bos.type("What have you worked out so far?", "Each door is flipped by its divisors")
+    bos.click("Ask for a small hint")
+    wait(5s)
+    for button in ["Answer Bo", title_of_1, "Release this hint"] { anns.click(button) }
+    wait(5s)
+    expect bos.texts(css(".answer")) == ["Ann sent a hint just now Nudge {nudge_for_2}"]
   })
 }
