@@ -164,6 +164,8 @@ export mutation release(
     prove not db.has_ended_request(old db, waiter.id)
     proof state.release_leaves_the_rest(old db, db, released, waiter.id)
     prove identical(map, db.saved_insights(puzzle_id))
+    prove answering.is_their_file(db, user, puzzle_id, waiter.id)
+      == answering.is_their_file(old db, user, puzzle_id, waiter.id)
     if access.request_about(db, user, puzzle_id, waiter.id)?.shown() == waiter.asked
         and access.progress_of(db, user, puzzle_id, waiter.id).can_share(map, hint) {
       prove is_due(old db, released, waiter)
@@ -175,6 +177,10 @@ export mutation release(
       proof state.release_reaches_one_more(old db, before, db, released, waiter.id)
       sent += 1
     }
+  }
+
+  prove if is_valid {
+    any id: Text { db.has_ended_request(old db, id) }
   }
 
   if sent == 0 {
